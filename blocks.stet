@@ -1,0 +1,55 @@
+// A bitmap is a list of blocks, and every hot loop works on a whole block at once. A block is as
+// large as it can be while a loop still keeps two of them in vector registers.
+
+pub const block_words = 16
+pub const block_bits = 64 * block_words
+
+// Position p of a block is bit p % 64 of word p / 64.
+pub type Block = [u64; block_words]
+
+pub const zeros: Block = [0; block_words]
+pub const ones: Block = [u64.max_value(); block_words]
+
+pub fn blocks_for(size: Size) -> Size { size.ceil_div(block_bits) }
+
+pub inline fn is_set(bitmap: [Block], position: Size) -> Bool {
+  require position / block_bits < bitmap.size
+
+  word = bitmap[position / block_bits][position % block_bits / 64]
+  (word >> (position % 64)) & 1 == 1
+}
+
+pub inline fn put_bit(edit bitmap: [Block], position: Size, is_on: Bool) {
+  require position / block_bits < bitmap.size
+
+  edit word = bitmap[position / block_bits][position % block_bits / 64]
+  bit = u64(1) << (position % 64)
+  word = if is_on { word | bit } else { word & ~bit }
+}
+
+// Clears the part of the last block that lies past the end of a bitmap of `size` positions.
+pub fn clear_padding(edit bitmap: [Block], size: Size) {
+  require bitmap.size == blocks_for(size)
+
+  used = size % block_bits
+  if used == 0 { return }
+  edit last = bitmap[bitmap.size - 1]
+  last[used / 64] &= (u64(1) << (used % 64)) - 1
+  for word in used / 64 + 1..block_words { last[word] = 0 }
+}
+
+pub inline fn combine(a: Block, b: Block, rule: fn(u64, u64) -> u64) -> Block {
+  var combined = zeros
+  for word in 0..block_words { combined[word] = rule(a[word], b[word]) }
+  combined
+}
+
+// Counts bits in a column for each word, so that a loop only adds the columns up once, at its end.
+pub data Tally { columns: Block = zeros }
+
+pub inline fn Tally.add(edit self, block: Block) {
+  // No bitmap that fits in memory has enough bits to make a column wrap.
+  for word in 0..block_words { @columns[word] +%= u64(block[word].count_ones()) }
+}
+
+pub inline fn Tally.total(self) -> Size { Size(@columns.sum()) }
