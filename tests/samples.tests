@@ -17,3 +17,16 @@ pub fn positions_where(size: Int, is_chosen: fn(Int) -> Bool) -> List<Int> {
 
   positions
 }
+
+// Numbers of up to `width` digits, counting the sign. One in eight is at an end of that range.
+pub fn random_values(edit rng: random.Rng, size: Int, width: Int) -> List<Int> {
+  List.filled_by(size, _ => {
+    full_width = match rng.below(16) {
+      0 => Int.min_value()
+      1 => Int.max_value()
+      else => (rng.below(1 << 32) <<% 32) | rng.below(1 << 32)
+    }
+
+    full_width >> (64 - width)
+  })
+}

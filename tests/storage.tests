@@ -1,0 +1,41 @@
+import bitplanes { Vector }
+import random
+import ./plain
+import ./samples { edge_sizes, random_values }
+
+fn planes_for(values: List<Int>) -> Int { Vector.of(values).plane_count() }
+
+test planes_for {
+  []                => 1
+  [0, -1]           => 1
+  [1]               => 2
+  [-128, 127]       => 8
+  [128]             => 9
+  [-129]            => 9
+  [Int.min_value()] => 64
+  [Int.max_value()] => 64
+}
+
+fn expect_reads_back(values: [Int]) {
+  vector = Vector.of(values)
+  expect vector.size == values.size
+  expect vector.values() == values
+  expect vector.plane_count() == plain.plane_count(values)
+  for position in -1..=values.size { expect vector.get(position) == values.get(position) }
+}
+
+test "any numbers read back" (values: List<Int>) { expect_reads_back(values) }
+
+test "numbers of every width read back" {
+  var rng = random.new(1)
+  expect_reads_back(random_values(edit rng, 130, each(1..=64)))
+}
+
+test "numbers read back across words and blocks" {
+  var rng = random.new(2)
+  expect_reads_back(random_values(edit rng, each(edge_sizes), each(1, 9, 64)))
+}
+
+test "vectors are equal when their numbers are" (a: List<i8>, b: List<i8>) {
+  expect (Vector.of(a.map(n => Int(n))) == Vector.of(b.map(n => Int(n)))) == (a == b)
+}
