@@ -3,20 +3,30 @@
 
 pub module
 
+import ./blocks { blocks_for, put_bit, zeros }
 import ./mask
-import ./planes { Plane, covers, max_width, pack, unpack, value_at, width_of_all }
+import ./planes { Plane, covers, max_width, pack, trim, unpack, value_at, width_of, width_of_all }
 
 pub type Mask = mask.Mask
 
 // A list of Ints. The last plane never just repeats the one below it, and the bits past the last
 // position are zero, so vectors of the same numbers are equal part by part.
-pub type Vector { pub readonly size: Size, planes: List<Plane> }
-  where covers(planes, size), planes.size <= max_width
+pub type Vector {
+  pub readonly size: Size,
+  planes: List<Plane>,
+
+  // How many numbers need every plane. It tells `set` when a plane can go, without a search.
+  widest_count: Size,
+} where covers(planes, size), planes.size <= max_width
 
 pub Vector is Equal
 
+pub fn Vector.new() -> Vector { Vector.of([]) }
+
 pub fn Vector.of(values: [Int]) -> Vector {
-  Vector { size: values.size, planes: pack(values, width_of_all(values)) }
+  var planes = pack(values, width_of_all(values))
+  widest_count = trim(edit planes, values.size)
+  Vector { size: values.size, planes, widest_count }
 }
 
 // The number of bits that each position takes, counting the sign.
@@ -28,3 +38,29 @@ pub fn Vector.get(self, position: Int) -> Int? {
 }
 
 pub fn Vector.values(self) -> List<Int> { unpack(@planes, @size) }
+
+// Takes a step for each plane. If it adds or drops planes, it also has to copy or read those.
+pub fn Vector.set(edit self, position: Int, value: Int) {
+  require 0 <= position < @size
+
+  if width_of(value_at(@planes, position)) == @planes.size { @widest_count -= 1 }
+
+  width = width_of(value)
+  if width > @planes.size {
+    @planes.grow_to(width, copy @planes[@planes.size - 1])
+    @widest_count = 0
+  }
+
+  for digit, edit plane in @planes { put_bit(edit plane, position, (value >> digit) & 1 == 1) }
+  if width == @planes.size { @widest_count += 1 }
+  if @widest_count == 0 { @widest_count = trim(edit @planes, @size) }
+}
+
+// Adds a number at the end. To store many at once, `Vector.of` is much faster.
+pub fn Vector.push(edit self, value: Int) {
+  // The padding is zeros, so the new position starts as a 0, which needs one plane.
+  @size += 1
+  for edit plane in @planes { plane.grow_to(blocks_for(@size), zeros) }
+  if @planes.size == 1 { @widest_count += 1 }
+  @set(@size - 1, value)
+}

@@ -2,7 +2,7 @@
 // the last plane is the sign, which stands for every digit above it too.
 
 import masks
-import ./blocks { Block, block_bits, block_words, blocks_for, is_set, zeros }
+import ./blocks { Block, Tally, block_bits, block_words, blocks_for, combine, is_set, zeros }
 
 pub type Plane = List<Block>
 
@@ -19,11 +19,35 @@ pub fn covers(planes: [Plane], size: Size) -> Bool {
 // A bit is set for each digit that differs from the sign.
 inline fn significant_bits(value: Int) -> u64 { u64(value ^ (value >> 63)) }
 
-// The fewest digits that hold every number, counting the sign.
+// The fewest digits that hold a number, counting its sign.
+pub fn width_of(value: Int) -> Width { significant_bits(value).bit_width() + 1 }
+
 pub simd fn width_of_all(values: [Int]) -> Width {
   var significant: u64 = 0
   for value in values { significant |= significant_bits(value) }
   significant.bit_width() + 1
+}
+
+// Drops the planes that only repeat the sign. Returns how many numbers need all that are left.
+pub fn trim(edit planes: List<Plane>, size: Size) -> Size {
+  require covers(planes, size)
+  claim covers(planes, size) and planes.size <= old planes.size
+
+  while planes.size > 1 {
+    differing = count_differing(planes[planes.size - 1], planes[planes.size - 2])
+    if differing > 0 { return differing }
+    planes.pop()
+  }
+
+  size
+}
+
+simd fn count_differing(a: [Block], b: [Block]) -> Size {
+  require a.size == b.size
+
+  var tally = Tally {}
+  for at, block in a { tally.add(combine(block, b[at], (x, y) => x ^ y)) }
+  tally.total()
 }
 
 pub fn value_at(planes: [Plane], position: Size) -> Int {

@@ -1,0 +1,60 @@
+import bitplanes { Vector }
+import random
+import ./plain
+import ./samples { random_values }
+
+test "planes come with a wide number, and go with the last one" {
+  var vector = Vector.of([1, -2, 0])
+  vector.set(0, 1000)
+  vector.set(2, -1000)
+  expect vector.values() == [1000, -2, -1000] and vector.plane_count() == 11
+  vector.set(0, 0)
+  expect vector.plane_count() == 11
+  vector.set(2, 0)
+  expect vector.values() == [0, -2, 0] and vector.plane_count() == 2
+}
+
+// The narrow kinds of number make it likely that several share the greatest width.
+type Tiny = Int where -3 <= it <= 2
+type Number = tiny(Tiny) | small(i8) | wide(Int)
+type Step = push(Number) | set(u8, Number)
+
+fn Number.value(self) -> Int {
+  match self {
+    :tiny(n) => n
+    :small(n) => n
+    :wide(n) => n
+  }
+}
+
+test "a vector behaves like a list" (steps: List<Step>) {
+  var vector = Vector.new(), model = List<Int>()
+  for step in steps {
+    match step {
+      :push(number) => {
+        vector.push(number.value())
+        model.push(number.value())
+      }
+      :set(pick, number) => if not model.is_empty() {
+        position = Int(pick) % model.size
+        vector.set(position, number.value())
+        model[position] = number.value()
+      }
+    }
+
+    expect vector.values() == model
+    expect vector.plane_count() == plain.plane_count(model)
+    expect vector == Vector.of(model)
+  }
+}
+
+test "a vector grows across blocks, and shrinks to one plane" {
+  var rng = random.new(3), vector = Vector.new()
+  values = random_values(edit rng, 2100, each(1, 5, 64))
+  for value in values { vector.push(value) }
+  expect vector == Vector.of(values)
+
+  for position in 0..values.size { vector.set(position, -1) }
+  expect vector == Vector.of(List.filled(values.size, -1))
+  expect vector.plane_count() == 1
+}
