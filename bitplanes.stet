@@ -4,10 +4,12 @@
 pub module
 
 import ./blocks { blocks_for, put_bit, zeros }
+import ./comparing { compare_with_number, compare_with_planes }
 import ./mask
 import ./planes { Plane, covers, max_width, pack, trim, unpack, value_at, width_of, width_of_all }
 
 pub type Mask = mask.Mask
+pub type Comparison = comparing.Comparison
 
 // A list of Ints. The last plane never just repeats the one below it, and the bits past the last
 // position are zero, so vectors of the same numbers are equal part by part.
@@ -63,4 +65,16 @@ pub fn Vector.push(edit self, value: Int) {
   for edit plane in @planes { plane.grow_to(blocks_for(@size), zeros) }
   if @planes.size == 1 { @widest_count += 1 }
   @set(@size - 1, value)
+}
+
+// The positions whose number passes the comparison, as in `scores.compare(:greater, 90)`.
+pub fn Vector.compare(self, comparison: Comparison, limit: Int) -> Mask {
+  Mask.of_bitmap(@size, compare_with_number(@planes, comparison, limit))
+}
+
+// Like `compare`, but each number's limit is the other vector's number at the same position.
+pub fn Vector.compare_each(self, comparison: Comparison, other: Vector) -> Mask {
+  require other.size == @size
+
+  Mask.of_bitmap(@size, compare_with_planes(@planes, comparison, other.planes))
 }

@@ -53,3 +53,14 @@ pub inline fn Tally.add(edit self, block: Block) {
 }
 
 pub inline fn Tally.total(self) -> Size { Size(@columns.sum()) }
+
+pub inline fn is_zero(block: Block) -> Bool {
+  var seen: u64 = 0
+  for word in 0..block_words { seen |= block[word] }
+  seen == 0
+}
+
+// A word whose every bit is `is_on`.
+pub inline fn spread(is_on: Bool) -> u64 {
+  if is_on { u64.max_value() } else { 0 }
+}

@@ -50,6 +50,11 @@ simd fn count_differing(a: [Block], b: [Block]) -> Size {
   tally.total()
 }
 
+// Returns one block of a digit, which may be above the last plane.
+pub inline fn block_of_digit(planes: [Plane], digit: Int, at: Int) -> Block {
+  planes[min(digit, planes.size - 1)][at]
+}
+
 pub fn value_at(planes: [Plane], position: Size) -> Int {
   require planes.size >= 1, every plane in planes { position / block_bits < plane.size }
 

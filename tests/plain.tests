@@ -1,4 +1,5 @@
-// What each call should return, worked out a number at a time. This uses none of the package.
+// What each call should return, worked out a number at a time. It calls none of the package.
+import bitplanes { Comparison }
 
 pub fn plane_count(values: [Int]) -> Int {
   var width = 1, limit: i128 = 1
@@ -8,4 +9,15 @@ pub fn plane_count(values: [Int]) -> Int {
   }
 
   width
+}
+
+pub fn holds(left: Int, comparison: Comparison, right: Int) -> Bool {
+  match comparison {
+    :less => left < right
+    :at_most => left <= right
+    :equal => left == right
+    :not_equal => left != right
+    :at_least => left >= right
+    :greater => left > right
+  }
 }
