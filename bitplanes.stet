@@ -3,6 +3,7 @@
 
 pub module
 
+import ./arithmetic { sum_among }
 import ./blocks { blocks_for, put_bit, zeros }
 import ./comparing { compare_with_number, compare_with_planes }
 import ./mask
@@ -67,6 +68,9 @@ pub fn Vector.push(edit self, value: Int) {
   @set(@size - 1, value)
 }
 
+// A mask for the calls below to use when no position is to be left out.
+pub fn Vector.all_positions(self) -> Mask { Mask.full(@size) }
+
 // The positions whose number passes the comparison, as in `scores.compare(:greater, 90)`.
 pub fn Vector.compare(self, comparison: Comparison, limit: Int) -> Mask {
   Mask.of_bitmap(@size, compare_with_number(@planes, comparison, limit))
@@ -77,4 +81,11 @@ pub fn Vector.compare_each(self, comparison: Comparison, other: Vector) -> Mask 
   require other.size == @size
 
   Mask.of_bitmap(@size, compare_with_planes(@planes, comparison, other.planes))
+}
+
+// Adds up the numbers at the mask's positions. An i128 holds the sum of any vector.
+pub fn Vector.sum(self, among: Mask) -> i128 {
+  require among.size == @size
+
+  sum_among(@planes, among.bitmap)
 }

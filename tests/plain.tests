@@ -21,3 +21,9 @@ pub fn holds(left: Int, comparison: Comparison, right: Int) -> Bool {
     :greater => left > right
   }
 }
+
+pub fn sum(values: [Int], among: [Int]) -> i128 {
+  var total: i128 = 0
+  for position in among { total += values[position] }
+  total
+}

@@ -30,3 +30,8 @@ pub fn random_values(edit rng: random.Rng, size: Int, width: Int) -> List<Int> {
     full_width >> (64 - width)
   })
 }
+
+// Turns generated pairs into a list of numbers and the positions that are chosen from it.
+pub fn values_and_positions(items: [(Int, Bool)]) -> (List<Int>, List<Int>) {
+  (items.map(item => item.0), positions_where(items.size, position => items[position].1))
+}
