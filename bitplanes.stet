@@ -3,11 +3,13 @@
 
 pub module
 
-import ./arithmetic { sum_among }
+import ./arithmetic { ripple, sum_among }
 import ./blocks { blocks_for, put_bit, zeros }
 import ./comparing { compare_with_number, compare_with_planes }
 import ./mask
-import ./planes { Plane, covers, max_width, pack, trim, unpack, value_at, width_of, width_of_all }
+import ./planes {
+  Plane, covers, first_widest, max_width, pack, trim, unpack, value_at, width_of, width_of_all,
+}
 
 pub type Mask = mask.Mask
 pub type Comparison = comparing.Comparison
@@ -23,6 +25,13 @@ pub type Vector {
 } where covers(planes, size), planes.size <= max_width
 
 pub Vector is Equal
+
+// A sum or a difference of two vectors doesn't fit in an Int. This is the lowest such position.
+pub data Overflow { position: Int }
+
+Overflow is Shown {
+  fn text(self) -> Text { "the result at position {@position} doesn't fit in an Int" }
+}
 
 pub fn Vector.new() -> Vector { Vector.of([]) }
 
@@ -88,4 +97,29 @@ pub fn Vector.sum(self, among: Mask) -> i128 {
   require among.size == @size
 
   sum_among(@planes, among.bitmap)
+}
+
+// Adds the two vectors' numbers at each position.
+pub fn Vector.plus(self, other: Vector) -> Vector fails Overflow {
+  require other.size == @size
+
+  Vector.of_result(@size, ripple(@planes, :add, other.planes))
+}
+
+// Subtracts the other vector's number from this one's at each position.
+pub fn Vector.minus(self, other: Vector) -> Vector fails Overflow {
+  require other.size == @size
+
+  Vector.of_result(@size, ripple(@planes, :subtract, other.planes))
+}
+
+fn Vector.of_result(size: Size, take planes: List<Plane>) -> Vector fails Overflow {
+  require covers(planes, size)
+
+  widest_count = trim(edit planes, size)
+  if planes.size > max_width {
+    fail Overflow { position: first_widest(planes) else panic("trim keeps only needed planes") }
+  }
+
+  Vector { size, planes, widest_count }
 }

@@ -50,6 +50,22 @@ simd fn count_differing(a: [Block], b: [Block]) -> Size {
   tally.total()
 }
 
+// The lowest position whose number needs every plane, if there's more than one plane.
+pub fn first_widest(planes: [Plane]) -> Int? {
+  sign = try planes.last()
+  below = try planes.get(planes.size - 2)
+  for at, block in sign {
+    for index, word in block {
+      differing = word ^ below[at][index]
+      if differing != 0 {
+        return at * block_bits + index * 64 + masks.first_set_bit(differing)
+      }
+    }
+  }
+
+  none
+}
+
 // Returns one block of a digit, which may be above the last plane.
 pub inline fn block_of_digit(planes: [Plane], digit: Int, at: Int) -> Block {
   planes[min(digit, planes.size - 1)][at]
