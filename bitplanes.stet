@@ -10,6 +10,7 @@ import ./mask
 import ./planes {
   Plane, covers, first_widest, max_width, pack, trim, unpack, value_at, width_of, width_of_all,
 }
+import ./selecting { position_of_rank }
 
 pub type Mask = mask.Mask
 pub type Comparison = comparing.Comparison
@@ -97,6 +98,23 @@ pub fn Vector.sum(self, among: Mask) -> i128 {
   require among.size == @size
 
   sum_among(@planes, among.bitmap)
+}
+
+// The number that would be at index `rank` if the mask's numbers were sorted, so rank 0 is their
+// minimum. Returns none if there's no such index.
+pub fn Vector.nth_smallest(self, rank: Int, among: Mask) -> Int? {
+  require among.size == @size
+
+  if not (0 <= rank < among.count()) { return none }
+  value_at(@planes, position_of_rank(@planes, among, rank))
+}
+
+// The middle one of the mask's numbers, or the lower of the two in the middle. Returns none if the
+// mask is empty.
+pub fn Vector.median(self, among: Mask) -> Int? {
+  require among.size == @size
+
+  @nth_smallest((among.count() - 1).floor_div(2), among)
 }
 
 // Adds the two vectors' numbers at each position.

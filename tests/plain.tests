@@ -27,3 +27,12 @@ pub fn sum(values: [Int], among: [Int]) -> i128 {
   for position in among { total += values[position] }
   total
 }
+
+pub fn sorted(values: [Int], among: [Int]) -> List<Int> {
+  among.map(position => values[position]).sorted()
+}
+
+pub fn median(values: [Int], among: [Int]) -> Int? {
+  middle = among.size / 2
+  sorted(values, among).get(if among.size % 2 == 1 { middle } else { middle - 1 })
+}

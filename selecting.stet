@@ -1,0 +1,82 @@
+// Finds a number by its rank without sorting. Each plane, from the sign down, splits the positions
+// that are still tied in two, and a count says which side the rank is on.
+
+import masks
+import ./blocks { Block, Tally, block_bits, combine, is_zero, spread }
+import ./mask { Mask }
+import ./planes { Plane }
+
+// Which numbers rank first.
+pub type End = smallest | largest
+
+// The position of a number that would be at index `rank` if the mask's numbers were sorted.
+pub simd fn position_of_rank(planes: [Plane], among: Mask, rank: Size) -> Int {
+  ties = narrow(planes, among, :smallest, rank + 1, (_, _) => {})
+  for at in ties.live {
+    for index, word in ties.bitmap[at] {
+      if word != 0 {
+        return at * block_bits + index * 64 + masks.first_set_bit(word)
+      }
+    }
+  }
+
+  panic("the rank is less than the mask's count, so some position has it")
+}
+
+// The positions whose numbers equal the one that was sought.
+type Ties {
+  bitmap: List<Block>,
+
+  // Every block that has a tied position is listed here, in order. The others are empty.
+  live: List<Int>,
+  count: Int,
+
+  // The place that was sought, counting from 1 among the tied positions.
+  place: Int,
+}
+
+// Looks for the number in the given place, which is from 1 to the mask's count. It reports the
+// positions that rank strictly ahead of that number, as a block's index and some of its bits.
+inline fn narrow(
+  planes: [Plane],
+  among: Mask,
+  end: End,
+  place: Int,
+  on_ahead: fn(Int, Block),
+) -> Ties {
+  live = List.filled_by(among.bitmap.size, at => at)
+  var ties = Ties { bitmap: among.bitmap, live, count: among.count(), place }
+
+  for digit, plane in reverse planes {
+    if ties.count == 1 { break }
+
+    // Looking for empty blocks costs a pass, so it waits until at least half are sure to go.
+    if ties.count * 2 <= ties.live.size { ties.live.retain(at => not is_zero(ties.bitmap[at])) }
+
+    // A 1 makes a number larger, except in the sign. After the flip, a 1 ranks ahead of a 0.
+    flip = spread((end is :largest) == (digit == planes.size - 1))
+    var tally = Tally {}
+    for at in ties.live { tally.add(leaders(ties.bitmap[at], plane[at], flip)) }
+    leading = tally.total()
+    if leading == 0 or leading == ties.count { continue }
+
+    if ties.place <= leading {
+      for at in ties.live { ties.bitmap[at] = leaders(ties.bitmap[at], plane[at], flip) }
+      ties.count = leading
+    } else {
+      for at in ties.live {
+        on_ahead(at, leaders(ties.bitmap[at], plane[at], flip))
+        ties.bitmap[at] = leaders(ties.bitmap[at], plane[at], ~flip)
+      }
+
+      ties.count -= leading
+      ties.place -= leading
+    }
+  }
+
+  ties
+}
+
+inline fn leaders(tied: Block, digits: Block, flip: u64) -> Block {
+  combine(tied, digits, (is_tied, digit) => is_tied & (digit ^ flip))
+}
