@@ -10,7 +10,7 @@ import ./mask
 import ./planes {
   Plane, covers, first_widest, max_width, pack, trim, unpack, value_at, width_of, width_of_all,
 }
-import ./selecting { position_of_rank }
+import ./selecting { End, first_ranked, position_of_rank }
 
 pub type Mask = mask.Mask
 pub type Comparison = comparing.Comparison
@@ -115,6 +115,29 @@ pub fn Vector.median(self, among: Mask) -> Int? {
   require among.size == @size
 
   @nth_smallest((among.count() - 1).floor_div(2), among)
+}
+
+// The positions of the `count` largest numbers in the mask, or the whole mask if it has no more
+// than that. Ties go to lower positions.
+pub fn Vector.top(self, count: Int, among: Mask) -> Mask {
+  require count >= 0, among.size == @size
+
+  @select(:largest, count, among)
+}
+
+// Like `top`, for the smallest numbers. Ties go to lower positions here too.
+pub fn Vector.bottom(self, count: Int, among: Mask) -> Mask {
+  require count >= 0, among.size == @size
+
+  @select(:smallest, count, among)
+}
+
+fn Vector.select(self, end: End, count: Int, among: Mask) -> Mask {
+  require count >= 0, among.size == @size
+
+  if count == 0 { return Mask.empty(@size) }
+  if count >= among.count() { return among }
+  Mask.of_bitmap(@size, first_ranked(@planes, among, end, count))
 }
 
 // Adds the two vectors' numbers at each position.

@@ -2,7 +2,7 @@
 // that are still tied in two, and a count says which side the rank is on.
 
 import masks
-import ./blocks { Block, Tally, block_bits, combine, is_zero, spread }
+import ./blocks { Block, Tally, block_bits, combine, is_zero, spread, zeros }
 import ./mask { Mask }
 import ./planes { Plane }
 
@@ -21,6 +21,39 @@ pub simd fn position_of_rank(planes: [Plane], among: Mask, rank: Size) -> Int {
   }
 
   panic("the rank is less than the mask's count, so some position has it")
+}
+
+// The positions of the `count` numbers that rank first, where `count` is from 1 to the mask's
+// count.
+pub simd fn first_ranked(planes: [Plane], among: Mask, end: End, count: Size) -> List<Block> {
+  claim result.size == among.bitmap.size
+
+  var chosen = List.filled(among.bitmap.size, zeros)
+  ties = narrow(planes, among, end, count, (at, ahead) => {
+    chosen[at] = combine(chosen[at], ahead, (a, b) => a | b)
+  })
+
+  // The places that are left go to the lowest of the tied positions.
+  var places_left = ties.place
+  for at in ties.live {
+    for index, word in ties.bitmap[at] {
+      taken = lowest_set_bits(word, places_left)
+      chosen[at][index] |= taken
+      places_left -= taken.count_ones()
+    }
+
+    if places_left == 0 { break }
+  }
+
+  chosen
+}
+
+// Keeps at most `count` of a word's set bits.
+inline fn lowest_set_bits(word: u64, count: Int) -> u64 {
+  if word.count_ones() <= count { return word }
+  var higher = word
+  for _ in 0..count { higher = masks.clear_first_set_bit(higher) }
+  word ^ higher
 }
 
 // The positions whose numbers equal the one that was sought.

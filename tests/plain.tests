@@ -36,3 +36,11 @@ pub fn median(values: [Int], among: [Int]) -> Int? {
   middle = among.size / 2
   sorted(values, among).get(if among.size % 2 == 1 { middle } else { middle - 1 })
 }
+
+pub fn top(values: [Int], count: Int, among: [Int]) -> List<Int> {
+  among.sorted_by(position => (-i128(values[position]), position)).first_items(count).sorted()
+}
+
+pub fn bottom(values: [Int], count: Int, among: [Int]) -> List<Int> {
+  among.sorted_by(position => (values[position], position)).first_items(count).sorted()
+}
