@@ -1,29 +1,37 @@
-import ./blocks { Block, Tally, block_words, combine, is_zero, spread, zeros }
+import ./blocks { Block, block_words, combine, count_set, is_zero, spread, zeros }
 import ./planes { Plane, block_of_digit, max_width }
 
 // Each plane adds its digit's weight once for each chosen position that has the digit.
 pub simd fn sum_among(planes: [Plane], chosen: [Block]) -> i128 {
   require 1 <= planes.size <= max_width, every plane in planes { plane.size == chosen.size }
 
-  var tallies = List.filled(planes.size, Tally {})
+  // Only these blocks of each plane are read, so a sparse mask is quick.
+  var live = List<Int>()
   for at, block in chosen {
-    if is_zero(block) { continue }
-    for digit, plane in planes {
-      tallies[digit].add(combine(plane[at], block, (a, b) => a & b))
-    }
+    if not is_zero(block) { live.push(at) }
   }
 
-  // The sign's weight is negative.
-  sign = planes.size - 1
-  var sum = -i128(tallies[sign].total())
-  for digit in reverse 0..sign { sum = sum * 2 + tallies[digit].total() }
+  var sum: i128 = 0
+  for digit, plane in reverse planes {
+    var count = 0
+    for at in live {
+      count += count_set(combine(plane[at], chosen[at], (a, b) => a & b))
+    }
+
+    // The sign's weight is negative.
+    sum = if digit == planes.size - 1 { -count } else { sum * 2 + count }
+  }
+
   sum
 }
 
 pub type Operation = add | subtract
 
-// Ripples a carry up through the planes, a block at a time. The result has one more plane than the
-// wider side, which is always enough, so the caller has to trim it.
+// Memory is read fastest in long runs, and this many blocks of carries still fit in the L1 cache.
+const tile_blocks = 64
+
+// Ripples a carry up through the planes, a tile of blocks at a time. The result has one more plane
+// than the wider side, which is always enough, so the caller has to trim it.
 pub simd fn ripple(left: [Plane], operation: Operation, right: [Plane]) -> List<Plane> {
   require left.size >= 1, right.size >= 1
 
@@ -34,17 +42,21 @@ pub simd fn ripple(left: [Plane], operation: Operation, right: [Plane]) -> List<
   var planes = List.filled(max(left.size, right.size) + 1, List<Block>())
   for edit plane in planes { plane.reserve_exact(block_count) }
 
-  for at in 0..block_count {
-    var carry = [flip; block_words]
+  var carries = [zeros; tile_blocks]
+  for first in 0..block_count by tile_blocks {
+    carries.fill([flip; block_words])
     for digit, edit plane in planes {
-      a = block_of_digit(left, digit, at)
-      b = block_of_digit(right, digit, at)
-      var sum = zeros
-      for word in 0..block_words {
-        (sum[word], carry[word]) = add_bits(a[word], b[word] ^ flip, carry[word])
-      }
+      for at in first..min(first + tile_blocks, block_count) {
+        a = block_of_digit(left, digit, at)
+        b = block_of_digit(right, digit, at)
+        var sum = zeros, carry = carries[at - first]
+        for word in 0..block_words {
+          (sum[word], carry[word]) = add_bits(a[word], b[word] ^ flip, carry[word])
+        }
 
-      plane.push(sum)
+        carries[at - first] = carry
+        plane.push(sum)
+      }
     }
   }
 

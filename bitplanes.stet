@@ -4,7 +4,7 @@
 pub module
 
 import ./arithmetic { ripple, sum_among }
-import ./blocks { blocks_for, put_bit, zeros }
+import ./blocks { block_bits, put_bit, zeros }
 import ./comparing { compare_with_number, compare_with_planes }
 import ./mask
 import ./planes {
@@ -57,6 +57,22 @@ pub fn Vector.set(edit self, position: Int, value: Int) {
   require 0 <= position < @size
 
   if width_of(value_at(@planes, position)) == @planes.size { @widest_count -= 1 }
+  @store(position, value)
+}
+
+// Adds a number at the end. To store many at once, `Vector.of` is much faster.
+pub fn Vector.push(edit self, value: Int) {
+  if @size % block_bits == 0 {
+    for edit plane in @planes { plane.push(zeros) }
+  }
+
+  @size += 1
+  @store(@size - 1, value)
+}
+
+// Overwrites a position that `widest_count` doesn't count.
+fn Vector.store(edit self, position: Size, value: Int) {
+  require position < @size
 
   width = width_of(value)
   if width > @planes.size {
@@ -67,15 +83,6 @@ pub fn Vector.set(edit self, position: Int, value: Int) {
   for digit, edit plane in @planes { put_bit(edit plane, position, (value >> digit) & 1 == 1) }
   if width == @planes.size { @widest_count += 1 }
   if @widest_count == 0 { @widest_count = trim(edit @planes, @size) }
-}
-
-// Adds a number at the end. To store many at once, `Vector.of` is much faster.
-pub fn Vector.push(edit self, value: Int) {
-  // The padding is zeros, so the new position starts as a 0, which needs one plane.
-  @size += 1
-  for edit plane in @planes { plane.grow_to(blocks_for(@size), zeros) }
-  if @planes.size == 1 { @widest_count += 1 }
-  @set(@size - 1, value)
 }
 
 // A mask for the calls below to use when no position is to be left out.

@@ -24,7 +24,7 @@ pub inline fn put_bit(edit bitmap: [Block], position: Size, is_on: Bool) {
 
   edit word = bitmap[position / block_bits][position % block_bits / 64]
   bit = u64(1) << (position % 64)
-  word = if is_on { word | bit } else { word & ~bit }
+  word = (word & ~bit) | (spread(is_on) & bit)  // A branch here would be hard to predict.
 }
 
 // Clears the part of the last block that lies past the end of a bitmap of `size` positions.
@@ -44,15 +44,11 @@ pub inline fn combine(a: Block, b: Block, rule: fn(u64, u64) -> u64) -> Block {
   combined
 }
 
-// Counts bits in a column for each word, so that a loop only adds the columns up once, at its end.
-pub data Tally { columns: Block = zeros }
-
-pub inline fn Tally.add(edit self, block: Block) {
-  // No bitmap that fits in memory has enough bits to make a column wrap.
-  for word in 0..block_words { @columns[word] +%= u64(block[word].count_ones()) }
+pub inline fn count_set(block: Block) -> Int {
+  var count = 0
+  for word in 0..block_words { count += block[word].count_ones() }
+  count
 }
-
-pub inline fn Tally.total(self) -> Size { Size(@columns.sum()) }
 
 pub inline fn is_zero(block: Block) -> Bool {
   var seen: u64 = 0
@@ -61,6 +57,4 @@ pub inline fn is_zero(block: Block) -> Bool {
 }
 
 // A word whose every bit is `is_on`.
-pub inline fn spread(is_on: Bool) -> u64 {
-  if is_on { u64.max_value() } else { 0 }
-}
+pub inline fn spread(is_on: Bool) -> u64 { u64.wrap(-Int(is_on)) }

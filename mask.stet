@@ -1,6 +1,6 @@
 import masks
 import ./blocks {
-  Block, Tally, block_bits, blocks_for, clear_padding, combine, is_set, ones, put_bit, zeros,
+  Block, block_bits, blocks_for, clear_padding, combine, count_set, is_set, ones, put_bit, zeros,
 }
 
 // A set of positions from 0 up to `size`, which is the size of the vectors that it's used with.
@@ -37,9 +37,9 @@ pub fn Mask.of(size: Size, positions: [Int]) -> Mask {
 pub fn Mask.has(self, position: Int) -> Bool { 0 <= position < @size and is_set(@bitmap, position) }
 
 pub simd fn Mask.count(self) -> Size {
-  var tally = Tally {}
-  for block in @bitmap { tally.add(block) }
-  tally.total()
+  var count = 0
+  for block in @bitmap { count += count_set(block) }
+  count
 }
 
 // Lists the positions from lowest to highest.

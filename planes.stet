@@ -2,7 +2,7 @@
 // the last plane is the sign, which stands for every digit above it too.
 
 import masks
-import ./blocks { Block, Tally, block_bits, block_words, blocks_for, combine, is_set, zeros }
+import ./blocks { Block, block_bits, block_words, blocks_for, combine, count_set, is_set, zeros }
 
 pub type Plane = List<Block>
 
@@ -45,9 +45,9 @@ pub fn trim(edit planes: List<Plane>, size: Size) -> Size {
 simd fn count_differing(a: [Block], b: [Block]) -> Size {
   require a.size == b.size
 
-  var tally = Tally {}
-  for at, block in a { tally.add(combine(block, b[at], (x, y) => x ^ y)) }
-  tally.total()
+  var count = 0
+  for at, block in a { count += count_set(combine(block, b[at], (x, y) => x ^ y)) }
+  count
 }
 
 // The lowest position whose number needs every plane, if there's more than one plane.

@@ -2,7 +2,7 @@
 // that are still tied in two, and a count says which side the rank is on.
 
 import masks
-import ./blocks { Block, Tally, block_bits, combine, is_zero, spread, zeros }
+import ./blocks { Block, block_bits, combine, count_set, is_zero, spread, zeros }
 import ./mask { Mask }
 import ./planes { Plane }
 
@@ -88,9 +88,11 @@ inline fn narrow(
 
     // A 1 makes a number larger, except in the sign. After the flip, a 1 ranks ahead of a 0.
     flip = spread((end is :largest) == (digit == planes.size - 1))
-    var tally = Tally {}
-    for at in ties.live { tally.add(leaders(ties.bitmap[at], plane[at], flip)) }
-    leading = tally.total()
+    var leading = 0
+    for at in ties.live {
+      leading += count_set(leaders(ties.bitmap[at], plane[at], flip))
+    }
+
     if leading == 0 or leading == ties.count { continue }
 
     if ties.place <= leading {

@@ -58,6 +58,11 @@ test "vectors of different widths add and subtract across blocks" {
   )
 }
 
+test "carries start afresh in each tile of blocks" {
+  var rng = random.new(12)
+  expect_adds(random_values(edit rng, 67_000, 3), random_values(edit rng, 67_000, 2))
+}
+
 test "an overflow names its lowest position" {
   var values = List.filled(2100, 1)
   values[1500] = Int.min_value()
