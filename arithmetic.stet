@@ -65,5 +65,10 @@ pub simd fn ripple(left: [Plane], operation: Operation, right: [Plane]) -> List<
 
 // A full adder for each bit of a word. It returns the sums and the carries.
 inline fn add_bits(a: u64, b: u64, carry: u64) -> (u64, u64) {
+  claim every k in 0..64 {
+    Int(has_bit(result.0, k)) + 2 * Int(has_bit(result.1, k))
+      == Int(has_bit(a, k)) + Int(has_bit(b, k)) + Int(has_bit(carry, k))
+  }
+
   (a ^ b ^ carry, (a & b) | (carry & (a | b)))
 }

@@ -37,6 +37,8 @@ Overflow is Shown {
 pub fn Vector.new() -> Vector { Vector.of([]) }
 
 pub fn Vector.of(values: [Int]) -> Vector {
+  claim result.size == values.size
+
   var planes = pack(values, width_of_all(values))
   widest_count = trim(edit planes, values.size)
   Vector { size: values.size, planes, widest_count }
@@ -90,12 +92,15 @@ pub fn Vector.all_positions(self) -> Mask { Mask.full(@size) }
 
 // The positions whose number passes the comparison, as in `scores.compare(:greater, 90)`.
 pub fn Vector.compare(self, comparison: Comparison, limit: Int) -> Mask {
+  claim result.size == @size
+
   Mask.of_bitmap(@size, compare_with_number(@planes, comparison, limit))
 }
 
 // Like `compare`, but each number's limit is the other vector's number at the same position.
 pub fn Vector.compare_each(self, comparison: Comparison, other: Vector) -> Mask {
   require other.size == @size
+  claim result.size == @size
 
   Mask.of_bitmap(@size, compare_with_planes(@planes, comparison, other.planes))
 }
@@ -128,6 +133,7 @@ pub fn Vector.median(self, among: Mask) -> Int? {
 // than that. Ties go to lower positions.
 pub fn Vector.top(self, count: Int, among: Mask) -> Mask {
   require count >= 0, among.size == @size
+  claim result.size == @size
 
   @select(:largest, count, among)
 }
@@ -135,6 +141,7 @@ pub fn Vector.top(self, count: Int, among: Mask) -> Mask {
 // Like `top`, for the smallest numbers. Ties go to lower positions here too.
 pub fn Vector.bottom(self, count: Int, among: Mask) -> Mask {
   require count >= 0, among.size == @size
+  claim result.size == @size
 
   @select(:smallest, count, among)
 }
@@ -150,6 +157,7 @@ fn Vector.select(self, end: End, count: Int, among: Mask) -> Mask {
 // Adds the two vectors' numbers at each position.
 pub fn Vector.plus(self, other: Vector) -> Vector fails Overflow {
   require other.size == @size
+  claim if succeeds { result.size == @size }
 
   Vector.of_result(@size, ripple(@planes, :add, other.planes))
 }
@@ -157,6 +165,7 @@ pub fn Vector.plus(self, other: Vector) -> Vector fails Overflow {
 // Subtracts the other vector's number from this one's at each position.
 pub fn Vector.minus(self, other: Vector) -> Vector fails Overflow {
   require other.size == @size
+  claim if succeeds { result.size == @size }
 
   Vector.of_result(@size, ripple(@planes, :subtract, other.planes))
 }

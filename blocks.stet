@@ -12,8 +12,8 @@ pub const ones: Block = [u64.max_value(); block_words]
 
 pub fn blocks_for(size: Size) -> Size { size.ceil_div(block_bits) }
 
-pub inline fn is_set(bitmap: [Block], position: Size) -> Bool {
-  require position / block_bits < bitmap.size
+pub inline fn is_set(bitmap: [Block], position: Int) -> Bool {
+  require position >= 0, position / block_bits < bitmap.size
 
   word = bitmap[position / block_bits][position % block_bits / 64]
   (word >> (position % 64)) & 1 == 1
@@ -21,6 +21,9 @@ pub inline fn is_set(bitmap: [Block], position: Size) -> Bool {
 
 pub inline fn put_bit(edit bitmap: [Block], position: Size, is_on: Bool) {
   require position / block_bits < bitmap.size
+  claim every p in 0..bitmap.size * block_bits {
+    is_set(bitmap, p) == if p == position { is_on } else { is_set(old bitmap, p) }
+  }
 
   edit word = bitmap[position / block_bits][position % block_bits / 64]
   bit = u64(1) << (position % 64)
@@ -30,6 +33,9 @@ pub inline fn put_bit(edit bitmap: [Block], position: Size, is_on: Bool) {
 // Clears the part of the last block that lies past the end of a bitmap of `size` positions.
 pub fn clear_padding(edit bitmap: [Block], size: Size) {
   require bitmap.size == blocks_for(size)
+  claim every p in 0..bitmap.size * block_bits {
+    is_set(bitmap, p) == (p < size and is_set(old bitmap, p))
+  }
 
   used = size % block_bits
   if used == 0 { return }

@@ -20,7 +20,12 @@ pub fn covers(planes: [Plane], size: Size) -> Bool {
 inline fn significant_bits(value: Int) -> u64 { u64(value ^ (value >> 63)) }
 
 // The fewest digits that hold a number, counting its sign.
-pub fn width_of(value: Int) -> Width { significant_bits(value).bit_width() + 1 }
+pub fn width_of(value: Int) -> Width {
+  claim -1 <= value >> (result - 1) <= 0
+  claim result == 1 or not (-1 <= value >> (result - 2) <= 0)
+
+  significant_bits(value).bit_width() + 1
+}
 
 pub simd fn width_of_all(values: [Int]) -> Width {
   var significant: u64 = 0
