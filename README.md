@@ -1,3 +1,83 @@
 # bitplanes
 
-A Stet package for integer vectors that are kept as one bitmap per binary digit.
+A Stet package for filtering and scoring many small integers. A `Vector` keeps one bitmap, or
+*plane*, for each binary digit, so a single instruction works on 64 or more positions. Comparisons
+return a `Mask` of positions, which you can combine and pass to sums, medians and top selections.
+
+Add it to your program with `stet add PATH_TO_THIS_FOLDER local/bitplanes`.
+
+```stet
+import local/bitplanes { Vector }
+
+fn main() {
+  scores = Vector.of([70, -5, 92, 70, 41])
+  totals = scores.plus(Vector.of([10, 0, 3, 10, -50]))  // 80, -5, 95, 80, -9
+  passed = totals.compare(:greater, 0)
+
+  Console.print("{passed.positions()}")                 // [0, 2, 3]
+  Console.print("{totals.sum(passed)}")                 // 255
+  Console.print("{totals.top(2, passed).positions()}")  // [0, 2], since ties go to lower positions
+}
+```
+
+demo/main.stet is a longer example.
+
+## Calls
+
+| Vector | What it does |
+|-|-|
+| `Vector.of(values)`, `Vector.new()` | Makes a vector of any Ints, or an empty one. |
+| `size`, `get(position)`, `values()` | Reads it. `get` returns none out of range. |
+| `set(position, value)`, `push(value)` | Changes or appends a number. |
+| `plane_count()` | The fewest bits that hold every number, counting the sign. |
+| `compare(comparison, limit)` | The mask where `:less`, `:at_most`, `:equal`, `:not_equal`, `:at_least` or `:greater` holds. |
+| `compare_each(comparison, other)` | The same, against another vector's number at each position. |
+| `all_positions()` | The mask that leaves nothing out. |
+| `sum(mask)` | The exact sum, as an i128. |
+| `median(mask)` | The middle number, or the lower of the two in the middle. None if the mask is empty. |
+| `nth_smallest(rank, mask)` | The number of that rank, where 0 is the minimum. None if there isn't one. |
+| `top(count, mask)`, `bottom(count, mask)` | The mask of the `count` largest or smallest, or all of `mask` if it has fewer. Ties go to lower positions. |
+| `plus(other)`, `minus(other)` | A new vector. Fails with `Overflow { position }`, the lowest one, if a result doesn't fit in an Int. |
+
+| Mask | What it does |
+|-|-|
+| `Mask.of(size, positions)`, `Mask.empty(size)`, `Mask.full(size)` | Makes a mask for vectors of that size. |
+| `size`, `has(position)`, `count()`, `positions()` | Reads it. Positions are listed from the lowest. |
+| `intersection(other)`, `union(other)`, `difference(other)`, `complement()` | Makes a new mask. |
+
+Both types have `==`. Vectors and masks that are used together must have the same size, a `count`
+can't be negative, and a position for `set` or `Mask.of` must be in range. A call that breaks one of
+those rules panics.
+
+## Speed
+
+These are rough times from bench/main.stet, for a million random numbers and a mask of half of them,
+on one core of a Xeon with AVX-512. Without AVX-512, sums and selections take up to three times as long.
+
+| Call | 8 bits | 20 bits | 62 bits | Plain code on a list of Ints |
+|-|-:|-:|-:|-:|
+| `compare` | 0.03 ms | 0.07 ms | 0.07 ms | 0.4 ms |
+| `sum` | 0.03 ms | 0.1 ms | 0.4 ms | 1.5 ms |
+| `median`, `top` | 0.07 ms | 0.1 ms | 0.1 ms | 10 to 20 ms, by sorting |
+| `plus` | 0.15 ms | 0.35 ms | 1.2 ms | 1 ms |
+| `Vector.of` | 0.8 ms | 1.2 ms | 3.5 ms | |
+
+One wide number widens the whole vector. `get`, `set` and `push` take a step for each plane, so
+they're much slower than a list's.
+
+## What's proved, and what's tested
+
+Proved, for every call that returns:
+- Making a mask, and taking an intersection, a union, a difference or a complement, gives exactly the
+  right positions, as `has` reports them. No mask has a bit set past its end.
+- A comparison, a top selection, and a sum or difference of vectors have the size of the vector
+  that they came from.
+
+Only tested:
+- The numbers that are read back, the positions that comparisons and top selections pick, sums,
+  medians, addition, subtraction and overflow, the dropping of planes, and a mask's `count` and
+  `positions`. The tests compare them with plain arithmetic on lists, on generated inputs, at Int's
+  limits and across word and block boundaries.
+- The optimized vector code, which test/million.sh checks on a million numbers.
+
+Indexes that aren't proved to be in range are checked at run time.
