@@ -20,6 +20,7 @@ const digits_before_early_exit = 13
 // The bitmap's padding may have bits set.
 pub simd fn compare_with_number(left: [Plane], comparison: Comparison, right: Int) -> List<Block> {
   require 1 <= left.size <= max_width
+  require every plane in left { plane.size == left[0].size }
   claim result.size == left[0].size
 
   width = max(left.size, width_of(right))
@@ -33,6 +34,8 @@ pub simd fn compare_with_planes(
   right: [Plane],
 ) -> List<Block> {
   require 1 <= left.size <= max_width, 1 <= right.size <= max_width
+  require every plane in left { plane.size == left[0].size }
+  require every plane in right { plane.size == left[0].size }
   claim result.size == left[0].size
 
   width = max(left.size, right.size)

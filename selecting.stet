@@ -4,13 +4,15 @@
 import masks
 import ./blocks { Block, block_bits, combine, count_set, is_zero, spread, zeros }
 import ./mask { Mask }
-import ./planes { Plane }
+import ./planes { Plane, covers }
 
 // Which numbers rank first.
 pub type End = smallest | largest
 
 // The position of a number that would be at index `rank` if the mask's numbers were sorted.
 pub simd fn position_of_rank(planes: [Plane], among: Mask, rank: Size) -> Int {
+  require covers(planes, among.size)
+
   ties = narrow(planes, among, :smallest, rank + 1, (_, _) => {})
   for at in ties.live {
     for index, word in ties.bitmap[at] {
@@ -26,6 +28,7 @@ pub simd fn position_of_rank(planes: [Plane], among: Mask, rank: Size) -> Int {
 // The positions of the `count` numbers that rank first, where `count` is from 1 to the mask's
 // count.
 pub simd fn first_ranked(planes: [Plane], among: Mask, end: End, count: Size) -> List<Block> {
+  require covers(planes, among.size)
   claim result.size == among.bitmap.size
 
   var chosen = List.filled(among.bitmap.size, zeros)
