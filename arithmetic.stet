@@ -1,66 +1,90 @@
-import ./blocks { Block, block_words, combine, count_set, is_zero, spread, zeros }
-import ./planes { Plane, block_of_digit, max_width }
+import ./blocks { Block, block_words, combine, add_set_bits, no_bits, is_zero, spread, zeros }
+import ./planes { Planes, Shape }
 
 // Each plane adds its digit's weight once for each chosen position that has the digit.
-pub simd fn sum_among(planes: [Plane], chosen: [Block]) -> i128 {
-  require 1 <= planes.size <= max_width, every plane in planes { plane.size == chosen.size }
+pub simd fn sum_among(planes: Planes, chosen: [Block]) -> i128 {
+  require chosen.size == planes.stack_count()
 
-  // Only these blocks of each plane are read, so a sparse mask is quick.
-  var live = List<Int>()
+  var tallies = [no_bits; 64]
   for at, block in chosen {
-    if not is_zero(block) { live.push(at) }
-  }
-
-  var sum: i128 = 0
-  for digit, plane in reverse planes {
-    var count = 0
-    for at in live {
-      count += count_set(combine(plane[at], chosen[at], (a, b) => a & b))
+    if is_zero(block) { continue }
+    for digit, bits in planes.stack(at) {
+      planes.prefetch(at, digit)
+      add_set_bits(edit tallies[digit], combine(bits, block, (a, b) => a & b))
     }
-
-    // The sign's weight is negative.
-    sum = if digit == planes.size - 1 { -count } else { sum * 2 + count }
   }
 
+  // The sign's weight is negative.
+  var sum: i128 = -tallies[planes.shape.digits].sum()
+  for tally in reverse tallies[..planes.shape.digits] { sum = sum * 2 + tally.sum() }
   sum
 }
 
 pub type Operation = add | subtract
 
-// Memory is read fastest in long runs, and this many blocks of carries still fit in the L1 cache.
-const tile_blocks = 64
-
-// Ripples a carry up through the planes, a tile of blocks at a time. The result has one more plane
-// than the wider side, which is always enough, so the caller has to trim it.
-pub simd fn ripple(left: [Plane], operation: Operation, right: [Plane]) -> List<Plane> {
-  require left.size >= 1, right.size >= 1
+// Ripples a carry up through each stack. The result may need a sign, and one more digit than the
+// wider side. It starts with neither, and starts again if a stack needs one. That happens at most
+// twice, and usually at the first stack.
+pub simd fn ripple(left: Planes, operation: Operation, right: Planes) -> Planes {
+  require left.size == right.size
+  claim result.size == left.size
 
   // To subtract, add the flipped bits and a carry of 1. In the padding that's 0 + -1 + 1, so it
   // stays zero.
   flip = spread(operation is :subtract)
-  block_count = left[0].size
-  var planes = List.filled(max(left.size, right.size) + 1, List<Block>())
-  for edit plane in planes { plane.reserve_exact(block_count) }
+  shared = min(left.shape.digits, right.shape.digits)
+  wider = max(left.shape.digits, right.shape.digits)
+  stack_count = left.stack_count()
+  var blocks = List<Block>()
+  blocks.reserve_exact(stack_count * (wider + 2))
 
-  var carries = [zeros; tile_blocks]
-  for first in 0..block_count by tile_blocks {
-    carries.fill([flip; block_words])
-    for digit, edit plane in planes {
-      for at in first..min(first + tile_blocks, block_count) {
-        a = block_of_digit(left, digit, at)
-        b = block_of_digit(right, digit, at)
-        var sum = zeros, carry = carries[at - first]
-        for word in 0..block_words {
-          (sum[word], carry[word]) = add_bits(a[word], b[word] ^ flip, carry[word])
-        }
+  var has_extra = false, has_sign = false, at = 0
+  while at < stack_count {
+    decreases (3 - Int(has_extra) - Int(has_sign)) * stack_count - at
 
-        carries[at - first] = carry
-        plane.push(sum)
-      }
+    a = left.stack(at)
+    b = right.stack(at)
+    a_sign = left.shape.sign_in(a)
+    b_sign = right.shape.sign_in(b)
+    var carry = [flip; block_words]
+    for digit in 0..shared {
+      blocks.push(add_blocks(a[digit], b[digit], flip, edit carry))
+    }
+
+    for digit in shared..left.shape.digits {
+      blocks.push(add_blocks(a[digit], b_sign, flip, edit carry))
+    }
+
+    for digit in shared..right.shape.digits {
+      blocks.push(add_blocks(a_sign, b[digit], flip, edit carry))
+    }
+
+    extra = add_blocks(a_sign, b_sign, flip, edit carry)
+    sign = add_blocks(a_sign, b_sign, flip, edit carry)
+    if has_extra { blocks.push(extra) }
+    if has_sign { blocks.push(sign) }
+    at += 1
+
+    lacks_extra = not has_extra and not is_zero(combine(extra, sign, (x, y) => x ^ y))
+    lacks_sign = not has_sign and not is_zero(sign)
+    if lacks_extra or lacks_sign {
+      has_extra = has_extra or lacks_extra
+      has_sign = has_sign or lacks_sign
+      blocks.clear()
+      at = 0
     }
   }
 
-  planes
+  Planes.of_stacks(left.size, Shape { digits: wider + Int(has_extra), has_sign }, blocks)
+}
+
+inline fn add_blocks(a: Block, b: Block, flip: u64, edit carry: Block) -> Block {
+  var sum = zeros
+  for word in 0..block_words {
+    (sum[word], carry[word]) = add_bits(a[word], b[word] ^ flip, carry[word])
+  }
+
+  sum
 }
 
 // A full adder for each bit of a word. It returns the sums and the carries.

@@ -4,26 +4,17 @@
 pub module
 
 import ./arithmetic { ripple, sum_among }
-import ./blocks { block_bits, put_bit, zeros }
 import ./comparing { compare_with_number, compare_with_planes }
 import ./mask
-import ./planes {
-  Plane, covers, first_widest, max_width, pack, trim, unpack, value_at, width_of, width_of_all,
-}
+import ./packing { pack, unpack }
+import ./planes { Planes, int_digits }
 import ./selecting { End, first_ranked, position_of_rank }
 
 pub type Mask = mask.Mask
 pub type Comparison = comparing.Comparison
 
-// A list of Ints. The last plane never just repeats the one below it, and the bits past the last
-// position are zero, so vectors of the same numbers are equal part by part.
-pub type Vector {
-  pub readonly size: Size,
-  planes: List<Plane>,
-
-  // How many numbers need every plane. It tells `set` when a plane can go, without a search.
-  widest_count: Size,
-} where covers(planes, size), planes.size <= max_width
+// A list of Ints. Vectors of the same numbers are equal part by part.
+pub type Vector { pub readonly size: Size, planes: Planes } where planes.size == size
 
 pub Vector is Equal
 
@@ -39,52 +30,34 @@ pub fn Vector.new() -> Vector { Vector.of([]) }
 pub fn Vector.of(values: [Int]) -> Vector {
   claim result.size == values.size
 
-  var planes = pack(values, width_of_all(values))
-  widest_count = trim(edit planes, values.size)
-  Vector { size: values.size, planes, widest_count }
+  Vector { size: values.size, planes: pack(values) }
 }
 
 // The number of bits that each position takes, counting the sign.
-pub fn Vector.plane_count(self) -> Int { @planes.size }
+pub fn Vector.plane_count(self) -> Int { @planes.shape.digits + 1 }
 
 // Returns none if the position is out of range.
 pub fn Vector.get(self, position: Int) -> Int? {
-  if 0 <= position < @size { value_at(@planes, position) } else { none }
+  if 0 <= position < @size { @planes.get(position) } else { none }
 }
 
-pub fn Vector.values(self) -> List<Int> { unpack(@planes, @size) }
+pub fn Vector.values(self) -> List<Int> {
+  var values = List.filled(@size, 0)
+  unpack(@planes, edit values)
+  values
+}
 
 // Takes a step for each plane. If it adds or drops planes, it also has to copy or read those.
 pub fn Vector.set(edit self, position: Int, value: Int) {
   require 0 <= position < @size
 
-  if width_of(value_at(@planes, position)) == @planes.size { @widest_count -= 1 }
-  @store(position, value)
+  @planes.set(position, value)
 }
 
 // Adds a number at the end. To store many at once, `Vector.of` is much faster.
 pub fn Vector.push(edit self, value: Int) {
-  if @size % block_bits == 0 {
-    for edit plane in @planes { plane.push(zeros) }
-  }
-
+  @planes.push(value)
   @size += 1
-  @store(@size - 1, value)
-}
-
-// Overwrites a position that `widest_count` doesn't count.
-fn Vector.store(edit self, position: Size, value: Int) {
-  require position < @size
-
-  width = width_of(value)
-  if width > @planes.size {
-    @planes.grow_to(width, copy @planes[@planes.size - 1])
-    @widest_count = 0
-  }
-
-  for digit, edit plane in @planes { put_bit(edit plane, position, (value >> digit) & 1 == 1) }
-  if width == @planes.size { @widest_count += 1 }
-  if @widest_count == 0 { @widest_count = trim(edit @planes, @size) }
 }
 
 // A mask for the calls below to use when no position is to be left out.
@@ -118,7 +91,7 @@ pub fn Vector.nth_smallest(self, rank: Int, among: Mask) -> Int? {
   require among.size == @size
 
   if not (0 <= rank < among.count()) { return none }
-  value_at(@planes, position_of_rank(@planes, among, rank))
+  @planes.get(position_of_rank(@planes, among, rank))
 }
 
 // The middle one of the mask's numbers, or the lower of the two in the middle. Returns none if the
@@ -170,13 +143,7 @@ pub fn Vector.minus(self, other: Vector) -> Vector fails Overflow {
   Vector.of_result(@size, ripple(@planes, :subtract, other.planes))
 }
 
-fn Vector.of_result(size: Size, take planes: List<Plane>) -> Vector fails Overflow {
-  require covers(planes, size)
-
-  widest_count = trim(edit planes, size)
-  if planes.size > max_width {
-    fail Overflow { position: first_widest(planes) else panic("trim keeps only needed planes") }
-  }
-
-  Vector { size, planes, widest_count }
+fn Vector.of_result(size: Size, take planes: Planes) -> Vector fails Overflow {
+  if planes.shape.digits > int_digits { fail Overflow { position: planes.first_widest() } }
+  Vector { size, planes }
 }

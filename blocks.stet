@@ -1,7 +1,7 @@
-// A bitmap is a list of blocks, and every hot loop works on a whole block at once. A block is as
-// large as it can be while a loop still keeps two of them in vector registers.
+// A bitmap is made of blocks, and every hot loop works on a whole block at once. A block is one
+// cache line, and one AVX-512 register.
 
-pub const block_words = 16
+pub const block_words = 8
 pub const block_bits = 64 * block_words
 
 // Position p of a block is bit p % 64 of word p / 64.
@@ -50,16 +50,20 @@ pub inline fn combine(a: Block, b: Block, rule: fn(u64, u64) -> u64) -> Block {
   combined
 }
 
-pub inline fn count_set(block: Block) -> Int {
-  var count = 0
-  for word in 0..block_words { count += block[word].count_ones() }
-  count
+// A count for each word of a block. Adding across a vector is slow, so a loop leaves that until
+// last.
+pub type Tally = [Int; block_words]
+
+pub const no_bits: Tally = [0; block_words]
+
+pub inline fn add_set_bits(edit tally: Tally, block: Block) {
+  for word in 0..block_words { tally[word] += block[word].count_ones() }
 }
 
 pub inline fn is_zero(block: Block) -> Bool {
-  var seen: u64 = 0
-  for word in 0..block_words { seen |= block[word] }
-  seen == 0
+  var has_bits = false
+  for word in 0..block_words { has_bits = has_bits | (block[word] != 0) }
+  not has_bits
 }
 
 // A word whose every bit is `is_on`.

@@ -1,7 +1,7 @@
 // Compares numbers as one would by hand: from the top digit down, the first that differs decides.
 
-import ./blocks { Block, block_words, is_zero, ones, spread, zeros }
-import ./planes { Plane, Width, block_of_digit, max_width, width_of }
+import ./blocks { Block, block_words, combine, is_zero, ones, spread, zeros }
+import ./planes { Digits, Planes, int_digits }
 
 // The columns say whether a comparison holds if its left side is less, equal or greater.
 pub table Comparison | if_less: Bool | if_equal: Bool | if_greater: Bool {
@@ -13,76 +13,104 @@ pub table Comparison | if_less: Bool | if_equal: Bool | if_greater: Bool {
   greater            | false         | false          | true
 }
 
-// Each digit settles about half of the ties, so a block is seldom done in fewer digits than this,
-// and it isn't worth asking.
-const digits_before_early_exit = 13
+// Each digit settles about half of the ties, so a run of this many usually settles a whole block,
+// and the digits below it needn't be read.
+const run_digits = 14
 
 // The bitmap's padding may have bits set.
-pub simd fn compare_with_number(left: [Plane], comparison: Comparison, right: Int) -> List<Block> {
-  require 1 <= left.size <= max_width
-  require every plane in left { plane.size == left[0].size }
-  claim result.size == left[0].size
+pub simd fn compare_with_number(left: Planes, comparison: Comparison, right: Int) -> List<Block> {
+  require left.shape.digits <= int_digits
+  claim result.size == left.stack_count()
 
-  width = max(left.size, width_of(right))
-  compare(left, comparison, width, (digit, _) => [spread((right >> digit) & 1 == 1); block_words])
+  if not left.shape.holds(right) {
+    holds = if right < 0 { comparison.if_greater } else { comparison.if_less }
+    return List.filled(left.stack_count(), if holds { ones } else { zeros })
+  }
+
+  var right_digits = [u64(0); 64]
+  for digit in 0..64 { right_digits[digit] = spread((right >> digit) & 1 == 1) }
+
+  List.filled_by(left.stack_count(), at => {
+    stack = left.stack(at)
+    order = Order.of_signs(left.shape.sign_in(stack), [spread(right < 0); block_words])
+      .then_digits(left.shape.digits, digit => {
+        left.prefetch(at, digit)
+        (stack[digit], [right_digits[digit]; block_words])
+      })
+
+    order.passing(comparison)
+  })
 }
 
 // The bitmap's padding may have bits set.
 pub simd fn compare_with_planes(
-  left: [Plane],
+  left: Planes,
   comparison: Comparison,
-  right: [Plane],
+  right: Planes,
 ) -> List<Block> {
-  require 1 <= left.size <= max_width, 1 <= right.size <= max_width
-  require every plane in left { plane.size == left[0].size }
-  require every plane in right { plane.size == left[0].size }
-  claim result.size == left[0].size
+  require left.size == right.size
+  claim result.size == left.stack_count()
 
-  width = max(left.size, right.size)
-  compare(left, comparison, width, (digit, at) => block_of_digit(right, digit, at))
+  digits = max(left.shape.digits, right.shape.digits)
+  List.filled_by(left.stack_count(), at => {
+    a = left.stack(at)
+    b = right.stack(at)
+    order = Order.of_signs(left.shape.sign_in(a), right.shape.sign_in(b))
+      .then_digits(digits, digit => {
+        left.prefetch(at, digit)
+        right.prefetch(at, digit)
+        (left.shape.digit_in(a, digit), right.shape.digit_in(b, digit))
+      })
+
+    order.passing(comparison)
+  })
 }
 
-inline fn compare(
-  left: [Plane],
-  comparison: Comparison,
-  width: Width,
-  right_block: fn(Int, Int) -> Block,
-) -> List<Block> {
-  require left.size >= 1
+// How the two sides compare at a block of positions. `greater` means nothing where they're tied.
+type Order { tied: Block, greater: Block }
 
+inline fn Order.of_signs(left: Block, right: Block) -> Order {
+  Order { tied: combine(left, right, (a, b) => ~(a ^ b)), greater: right }
+}
+
+// Breaks ties by the digits below the sign, a run at a time. Each run is read upward, as it lies in
+// memory, so within one the last difference decides.
+inline fn Order.then_digits(self, digits: Digits, blocks_of: fn(Size) -> (Block, Block)) -> Order {
+  var tied = @tied, greater = @greater, end = digits
+  while end > 0 {
+    start = max(end - run_digits, 0)
+    var run_tied = ones, run_greater = zeros
+    for digit in start..end {
+      (left, right) = blocks_of(digit)
+      for word in 0..block_words {
+        run_greater[word] = choose(left[word] ^ right[word], left[word], run_greater[word])
+        run_tied[word] &= ~(left[word] ^ right[word])
+      }
+    }
+
+    for word in 0..block_words {
+      greater[word] = choose(tied[word], run_greater[word], greater[word])
+      tied[word] &= run_tied[word]
+    }
+
+    if start == 0 or is_zero(tied) { break }
+    end = start
+  }
+
+  Order { tied, greater }
+}
+
+inline fn Order.passing(self, comparison: Comparison) -> Block {
   if_less = spread(comparison.if_less)
   if_equal = spread(comparison.if_equal)
   if_greater = spread(comparison.if_greater)
-
-  var bitmap = List<Block>()
-  bitmap.reserve_exact(left[0].size)
-  for at in 0..left[0].size {
-    var greater = zeros, tied = ones
-
-    // A 1 in the sign makes a number smaller, so there the two sides swap.
-    left_sign = block_of_digit(left, width - 1, at)
-    compare_digit(right_block(width - 1, at), left_sign, edit greater, edit tied)
-    for digit in reverse 0..width - 1 {
-      left_digit = block_of_digit(left, digit, at)
-      compare_digit(left_digit, right_block(digit, at), edit greater, edit tied)
-      if width - digit >= digits_before_early_exit and is_zero(tied) { break }
-    }
-
-    var holds = zeros
-    for word in 0..block_words {
-      less = ~(greater[word] | tied[word])
-      holds[word] = (less & if_less) | (tied[word] & if_equal) | (greater[word] & if_greater)
-    }
-
-    bitmap.push(holds)
-  }
-
-  bitmap
+  combine(
+    @tied,
+    @greater,
+    (tied, greater) => choose(tied, if_equal, choose(greater, if_greater, if_less)),
+  )
 }
 
-inline fn compare_digit(left: Block, right: Block, edit greater: Block, edit tied: Block) {
-  for word in 0..block_words {
-    greater[word] |= tied[word] & left[word] & ~right[word]
-    tied[word] &= ~(left[word] ^ right[word])
-  }
+inline fn choose(which: u64, if_set: u64, if_clear: u64) -> u64 {
+  (which & if_set) | (~which & if_clear)
 }

@@ -1,7 +1,7 @@
 import masks
 import ./blocks {
-  Block, block_bits, block_words, blocks_for, clear_padding, combine, count_set, is_set, ones,
-  put_bit, zeros,
+  Block, block_bits, block_words, blocks_for, clear_padding, combine, add_set_bits, no_bits, is_set,
+  ones, put_bit, zeros,
 }
 
 // A set of positions from 0 up to `size`, which is the size of the vectors that it's used with.
@@ -51,9 +51,9 @@ pub fn Mask.of(size: Size, positions: [Int]) -> Mask {
 pub fn Mask.has(self, position: Int) -> Bool { 0 <= position < @size and is_set(@bitmap, position) }
 
 pub simd fn Mask.count(self) -> Size {
-  var count = 0
-  for block in @bitmap { count += count_set(block) }
-  count
+  var tally = no_bits
+  for block in @bitmap { add_set_bits(edit tally, block) }
+  tally.sum()
 }
 
 // Lists the positions from lowest to highest.

@@ -1,69 +1,160 @@
-// Numbers in two's complement, with a bitmap for each digit. The lowest digit's plane is first, and
-// the last plane is the sign, which stands for every digit above it too.
+// Numbers in two's complement, with a bitmap for each digit. The sign's plane stands for every
+// digit above it too, and isn't stored while it's all zeros.
+//
+// The bitmaps are interleaved in memory. A *stack* is one block of each, for the same positions,
+// with the lowest digit first. So a hot loop reads memory in order and keeps its carries in
+// registers, and the bits of one number lie close together.
 
 import masks
-import ./blocks { Block, block_bits, block_words, blocks_for, combine, count_set, is_set, zeros }
+import ./blocks { Block, block_bits, blocks_for, combine, is_zero, spread, zeros }
 
-pub type Plane = List<Block>
+// The number of digits below an Int's sign. A sum that overflows has one more.
+pub const int_digits = 63
 
-// The number of digits in an Int, counting its sign.
-pub const max_width = 64
+pub type Digits = Int where 0 <= it <= int_digits + 1
 
-pub type Width = Int where 1 <= it <= max_width
+// Which planes are stored. `digits` doesn't count the sign.
+pub data Shape { digits: Digits, has_sign: Bool }
 
-// Whether there's a sign plane, and every plane is the right length for `size` positions.
-pub fn covers(planes: [Plane], size: Size) -> Bool {
-  planes.size >= 1 and planes.all(plane => plane.size == blocks_for(size))
+// The number of blocks in a stack.
+pub inline fn Shape.depth(self) -> Int { @digits + Int(@has_sign) }
+
+// The smallest shape that holds a number.
+pub inline fn Shape.of(value: Int) -> Shape {
+  claim -1 <= value >> result.digits <= 0
+  claim result.digits == 0 or not (-1 <= value >> (result.digits - 1) <= 0)
+
+  Shape { digits: significant_bits(value).bit_width(), has_sign: value < 0 }
 }
 
 // A bit is set for each digit that differs from the sign.
-inline fn significant_bits(value: Int) -> u64 { u64(value ^ (value >> 63)) }
+pub inline fn significant_bits(value: Int) -> u64 { u64(value ^ (value >> 63)) }
 
-// The fewest digits that hold a number, counting its sign.
-pub fn width_of(value: Int) -> Width {
-  claim -1 <= value >> (result - 1) <= 0
-  claim result == 1 or not (-1 <= value >> (result - 2) <= 0)
+pub inline fn Shape.holds(self, value: Int) -> Bool { @widened(Shape.of(value)) == self }
 
-  significant_bits(value).bit_width() + 1
+// The smallest shape that holds all that either of the two does.
+pub inline fn Shape.widened(self, other: Shape) -> Shape {
+  Shape { digits: max(@digits, other.digits), has_sign: @has_sign | other.has_sign }
 }
 
-pub simd fn width_of_all(values: [Int]) -> Width {
-  var significant: u64 = 0
-  for value in values { significant |= significant_bits(value) }
-  significant.bit_width() + 1
+// A stack's block for any digit, including those that only repeat the sign.
+pub inline fn Shape.digit_in(self, stack: [Block], digit: Size) -> Block {
+  index = min(digit, @digits)
+  if index < stack.size { stack[index] } else { zeros }
 }
 
-// Drops the planes that only repeat the sign. Returns how many numbers need all that are left.
-pub fn trim(edit planes: List<Plane>, size: Size) -> Size {
-  require covers(planes, size)
-  claim covers(planes, size) and planes.size <= old planes.size
+pub inline fn Shape.sign_in(self, stack: [Block]) -> Block { @digit_in(stack, @digits) }
 
-  while planes.size > 1 {
-    differing = count_differing(planes[planes.size - 1], planes[planes.size - 2])
-    if differing > 0 { return differing }
-    planes.pop()
+// The shape is the smallest that holds the numbers, and the bits past the last position are zero,
+// so the same numbers always have the same blocks.
+pub type Planes {
+  pub readonly size: Size,
+  pub readonly shape: Shape,
+  pub readonly blocks: List<Block>,
+}
+
+// The shape may be larger than the numbers need.
+pub fn Planes.of_stacks(size: Size, shape: Shape, take blocks: List<Block>) -> Planes {
+  require blocks.size == blocks_for(size) * shape.depth()
+  claim result.size == size
+
+  var planes = Planes { size, shape, blocks }
+  planes.trim()
+  planes
+}
+
+pub inline fn Planes.stack_count(self) -> Size { blocks_for(@size) }
+
+pub inline fn Planes.stack(self, at: Size) -> [Block] { @blocks.chunk(at, @shape.depth()) }
+
+// A loop that reads a digit of one stack calls this to fetch that digit of a later one.
+pub inline fn Planes.prefetch(self, at: Size, digit: Digits) {
+  @blocks.prefetch((at + 3) * @shape.depth() + digit)
+}
+
+pub fn Planes.get(self, position: Size) -> Int {
+  require position < @size, @shape.digits <= int_digits
+
+  word = position % block_bits / 64
+  var value = 0
+  for digit, block in @stack(position / block_bits) {
+    value |= Int((block[word] >> (position % 64)) & 1) <<% digit
   }
 
-  size
+  // Shifting up and back copies the sign into the digits that have no plane.
+  unused = int_digits - @shape.digits
+  (value <<% unused) >> unused
 }
 
-simd fn count_differing(a: [Block], b: [Block]) -> Size {
-  require a.size == b.size
+pub fn Planes.set(edit self, position: Size, value: Int) {
+  require position < @size
+  claim @size == old @size
 
-  var count = 0
-  for at, block in a { count += count_set(combine(block, b[at], (x, y) => x ^ y)) }
-  count
+  if not @shape.holds(value) { @reshape(@shape.widened(Shape.of(value))) }
+
+  word = position % block_bits / 64
+  bit = u64(1) << (position % 64)
+  edit stack = @blocks.chunk(position / block_bits, @shape.depth())
+  before = needs_of_word(stack, @shape, word)
+  for digit, edit block in stack {
+    block[word] = (block[word] & ~bit) | (spread((value >> digit) & 1 == 1) & bit)
+  }
+
+  // A plane can only have become spare if this word has just stopped needing it.
+  after = needs_of_word(stack, @shape, word)
+  if (before.sign and not after.sign) or (before.top_digit and not after.top_digit) { @trim() }
 }
 
-// The lowest position whose number needs every plane, if there's more than one plane.
-pub fn first_widest(planes: [Plane]) -> Int? {
-  sign = try planes.last()
-  below = try planes.get(planes.size - 2)
-  for at, block in sign {
+type Needs { sign: Bool, top_digit: Bool }
+
+inline fn needs_of_word(stack: [Block], shape: Shape, word: Size) -> Needs {
+  signs = if shape.has_sign { stack[shape.digits][word] } else { 0 }
+  Needs { sign: signs != 0, top_digit: shape.digits > 0 and stack[shape.digits - 1][word] != signs }
+}
+
+pub fn Planes.push(edit self, value: Int) {
+  claim @size == old @size + 1
+
+  if @size % block_bits == 0 { @blocks.grow_by(@shape.depth(), zeros) }
+  @size += 1
+  @set(@size - 1, value)
+}
+
+// Drops the planes that only repeat the sign, and the sign if no number is negative.
+simd fn Planes.trim(edit self) {
+  claim @size == old @size
+
+  var digits = @shape.digits
+  while digits > 0 and @first_set(stack => @significant_in(stack, digits - 1)) is none {
+    digits -= 1
+  }
+
+  has_sign = @shape.has_sign and @first_set(stack => @shape.sign_in(stack)) is not none
+  needed = Shape { digits, has_sign }
+  if needed != @shape { @reshape(needed) }
+}
+
+// The lowest position whose number needs the top digit.
+pub fn Planes.first_widest(self) -> Int {
+  require @shape.digits > 0
+
+  @first_set(stack => @significant_in(stack, @shape.digits - 1))
+    else panic("trim keeps only needed planes")
+}
+
+// The positions at which a digit differs from the sign.
+inline fn Planes.significant_in(self, stack: [Block], digit: Size) -> Block {
+  combine(stack[digit], @shape.sign_in(stack), (bits, signs) => bits ^ signs)
+}
+
+// The lowest position that's set in a bitmap, which is worked out a stack at a time.
+inline fn Planes.first_set(self, block_of: fn([Block]) -> Block) -> Int? {
+  for at in 0..@stack_count() {
+    block = block_of(@stack(at))
+    if is_zero(block) { continue }
     for index, word in block {
-      differing = word ^ below[at][index]
-      if differing != 0 {
-        return at * block_bits + index * 64 + masks.first_set_bit(differing)
+      if word != 0 {
+        return at * block_bits + index * 64 + masks.first_set_bit(word)
       }
     }
   }
@@ -71,83 +162,17 @@ pub fn first_widest(planes: [Plane]) -> Int? {
   none
 }
 
-// Returns one block of a digit, which may be above the last plane.
-pub inline fn block_of_digit(planes: [Plane], digit: Int, at: Int) -> Block {
-  planes[min(digit, planes.size - 1)][at]
-}
+// The new shape has to hold every number.
+simd fn Planes.reshape(edit self, shape: Shape) {
+  claim @size == old @size
 
-pub fn value_at(planes: [Plane], position: Size) -> Int {
-  require planes.size >= 1, every plane in planes { position / block_bits < plane.size }
-
-  sign = planes.size - 1
-  var value = -Int(is_set(planes[sign], position))
-  for digit in reverse 0..sign { value = value * 2 + Int(is_set(planes[digit], position)) }
-  value
-}
-
-// Splits numbers into their lowest `width` digits. It narrows 64 numbers to a byte each, since one
-// vector instruction can then collect a bit from all of them.
-pub simd fn pack(values: [Int], width: Width) -> List<Plane> {
-  claim result.size == width and covers(result, values.size)
-
-  var planes = List.filled_by(width, _ => List.filled(blocks_for(values.size), zeros))
-  for word in 0..values.size / 64 {
-    pack_word(values[word * 64..word * 64 + 64], edit planes, word)
+  var blocks = List<Block>()
+  blocks.reserve_exact(@stack_count() * shape.depth())
+  for at in 0..@stack_count() {
+    stack = @stack(at)
+    for digit in 0..shape.depth() { blocks.push(@shape.digit_in(stack, digit)) }
   }
 
-  rest = values[values.size / 64 * 64..]
-  if not rest.is_empty() {
-    var padded = [0; 64]
-    padded[..rest.size].copy_from(rest)
-    pack_word(padded, edit planes, values.size / 64)
-  }
-
-  planes
-}
-
-inline fn pack_word(values: [Int], edit planes: [Plane], word: Size) {
-  require values.size == 64, planes.size <= max_width
-  require every plane in planes { word / block_words < plane.size }
-
-  for lowest in 0..planes.size by 8 {
-    var bytes = [u8(0); 64]
-    for lane in 0..64 { bytes[lane] = u8.wrap(values[lane] >> lowest) }
-    for digit in lowest..min(lowest + 8, planes.size) {
-      bit = u8(1) << (digit - lowest)
-      collected = masks.bitmask_x64(lane => bytes[lane] & bit != 0)
-      planes[digit][word / block_words][word % block_words] = collected
-    }
-  }
-}
-
-// Joins the digits up again, a byte at a time.
-pub simd fn unpack(planes: [Plane], size: Size) -> List<Int> {
-  require covers(planes, size), planes.size <= max_width
-
-  unused = max_width - planes.size
-  words = size.ceil_div(64)
-  var values = List<Int>()
-  values.reserve_exact(words * 64)
-  for word in 0..words {
-    var joined = [0; 64]
-    for lowest in 0..planes.size by 8 {
-      var bytes = [u8(0); 64]
-      for digit in lowest..min(lowest + 8, planes.size) {
-        bit = u8(1) << (digit - lowest)
-        bits = planes[digit][word / block_words][word % block_words]
-        for lane in 0..64 {
-          bytes[lane] |= if (bits >> lane) & 1 == 1 { bit } else { 0 }
-        }
-      }
-
-      for lane in 0..64 { joined[lane] |= Int(bytes[lane]) <<% lowest }
-    }
-
-    // Shifting up and back copies the sign into the digits that have no plane.
-    for lane in 0..64 { joined[lane] = (joined[lane] <<% unused) >> unused }
-    values.extend(joined)
-  }
-
-  values.truncate(size)
-  values
+  @blocks = blocks
+  @shape = shape
 }

@@ -2,16 +2,16 @@
 // that are still tied in two, and a count says which side the rank is on.
 
 import masks
-import ./blocks { Block, block_bits, combine, count_set, is_zero, spread, zeros }
+import ./blocks { Block, block_bits, combine, add_set_bits, no_bits, is_zero, spread, zeros }
 import ./mask { Mask }
-import ./planes { Plane, covers }
+import ./planes { Planes }
 
 // Which numbers rank first.
 pub type End = smallest | largest
 
 // The position of a number that would be at index `rank` if the mask's numbers were sorted.
-pub simd fn position_of_rank(planes: [Plane], among: Mask, rank: Size) -> Int {
-  require covers(planes, among.size)
+pub simd fn position_of_rank(planes: Planes, among: Mask, rank: Size) -> Int {
+  require planes.size == among.size
 
   ties = narrow(planes, among, :smallest, rank + 1, (_, _) => {})
   for at in ties.live {
@@ -27,8 +27,8 @@ pub simd fn position_of_rank(planes: [Plane], among: Mask, rank: Size) -> Int {
 
 // The positions of the `count` numbers that rank first, where `count` is from 1 to the mask's
 // count.
-pub simd fn first_ranked(planes: [Plane], among: Mask, end: End, count: Size) -> List<Block> {
-  require covers(planes, among.size)
+pub simd fn first_ranked(planes: Planes, among: Mask, end: End, count: Size) -> List<Block> {
+  require planes.size == among.size
   claim result.size == among.bitmap.size
 
   var chosen = List.filled(among.bitmap.size, zeros)
@@ -74,7 +74,7 @@ type Ties {
 // Looks for the number in the given place, which is from 1 to the mask's count. It reports the
 // positions that rank strictly ahead of that number, as a block's index and some of its bits.
 inline fn narrow(
-  planes: [Plane],
+  planes: Planes,
   among: Mask,
   end: End,
   place: Int,
@@ -83,28 +83,32 @@ inline fn narrow(
   live = List.filled_by(among.bitmap.size, at => at)
   var ties = Ties { bitmap: among.bitmap, live, count: among.count(), place }
 
-  for digit, plane in reverse planes {
+  for digit in reverse 0..planes.shape.depth() {
     if ties.count == 1 { break }
 
     // Looking for empty blocks costs a pass, so it waits until at least half are sure to go.
     if ties.count * 2 <= ties.live.size { ties.live.retain(at => not is_zero(ties.bitmap[at])) }
 
     // A 1 makes a number larger, except in the sign. After the flip, a 1 ranks ahead of a 0.
-    flip = spread((end is :largest) == (digit == planes.size - 1))
-    var leading = 0
+    flip = spread((end is :largest) == (digit == planes.shape.digits))
+    var tally = no_bits
     for at in ties.live {
-      leading += count_set(leaders(ties.bitmap[at], plane[at], flip))
+      add_set_bits(edit tally, leaders(ties.bitmap[at], planes.stack(at)[digit], flip))
     }
 
+    leading = tally.sum()
     if leading == 0 or leading == ties.count { continue }
 
     if ties.place <= leading {
-      for at in ties.live { ties.bitmap[at] = leaders(ties.bitmap[at], plane[at], flip) }
+      for at in ties.live {
+        ties.bitmap[at] = leaders(ties.bitmap[at], planes.stack(at)[digit], flip)
+      }
+
       ties.count = leading
     } else {
       for at in ties.live {
-        on_ahead(at, leaders(ties.bitmap[at], plane[at], flip))
-        ties.bitmap[at] = leaders(ties.bitmap[at], plane[at], ~flip)
+        on_ahead(at, leaders(ties.bitmap[at], planes.stack(at)[digit], flip))
+        ties.bitmap[at] = leaders(ties.bitmap[at], planes.stack(at)[digit], ~flip)
       }
 
       ties.count -= leading

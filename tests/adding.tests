@@ -70,3 +70,9 @@ test "an overflow names its lowest position" {
   message = "{added(values, 1, values).size}" catch e { "{e}" }
   expect message == "the result at position 1500 doesn't fit in an Int"
 }
+
+test "a carry or a sign that only a late position needs gets its plane" {
+  var left = List.filled(2100, 3), right = List.filled(2100, 2)
+  (left[each(600, 2099)], right[each(0, 1100, 2099)]) = (7, each(-8, 7))
+  expect_adds(left, right)
+}

@@ -34,7 +34,8 @@ test "any two vectors compare" (pairs: List<(Int, Int)>) {
 }
 
 test "a limit may be wider than the vector" {
-  values = List.filled_by(16, n => n - 8)
+  lowest = each(-8, 0)
+  values = List.filled_by(16, n => lowest + n)
   for limit in -40..=40 { expect_compares(values, limit) }
   expect_compares(values, Int.min_value())
   expect_compares(values, Int.max_value())

@@ -58,3 +58,12 @@ test "a vector grows across blocks, and shrinks to one plane" {
   expect vector == Vector.of(List.filled(values.size, -1))
   expect vector.plane_count() == 1
 }
+
+test "the last negative number may be in any block" {
+  var values = List.filled(1100, 5), vector = Vector.of(values)
+  for (position, value) in [(3, -1), (1099, -2), (3, 5), (1099, 5)] {
+    vector.set(position, value)
+    values[position] = value
+    expect vector.values() == values and vector == Vector.of(values)
+  }
+}

@@ -1,0 +1,96 @@
+// Turns a list of Ints into planes, and back.
+
+import masks
+import ./blocks { Block, block_words, blocks_for, zeros }
+import ./planes { Planes, Shape, int_digits, significant_bits }
+
+pub simd fn pack(values: [Int]) -> Planes {
+  claim result.size == values.size
+
+  shape = shape_of_all(values)
+  depth = shape.depth()
+  var blocks = List.filled(blocks_for(values.size) * depth, zeros)
+  whole_words = values.size / 64
+  for word in 0..whole_words {
+    pack_word(
+      values.chunk(word, 64),
+      edit blocks.chunk(word / block_words, depth),
+      word % block_words,
+    )
+  }
+
+  rest = values[whole_words * 64..]
+  if not rest.is_empty() {
+    var padded = [0; 64]
+    padded[..rest.size].copy_from(rest)
+    pack_word(
+      padded,
+      edit blocks.chunk(whole_words / block_words, depth),
+      whole_words % block_words,
+    )
+  }
+
+  Planes.of_stacks(values.size, shape, blocks)
+}
+
+inline fn shape_of_all(values: [Int]) -> Shape {
+  var significant: u64 = 0, all_bits = 0
+  for value in values {
+    significant |= significant_bits(value)
+    all_bits |= value
+  }
+
+  Shape { digits: significant.bit_width(), has_sign: all_bits < 0 }
+}
+
+// It narrows 64 numbers to a byte each, since one vector instruction can then collect a bit from
+// all of them.
+inline fn pack_word(values: [Int], edit stack: [Block], word: Size) {
+  require values.size == 64, stack.size <= 64, word < block_words
+
+  for lowest in 0..stack.size by 8 {
+    var bytes = [u8(0); 64]
+    for lane in 0..64 { bytes[lane] = u8.wrap(values[lane] >> lowest) }
+    for digit in lowest..min(lowest + 8, stack.size) {
+      bit = u8(1) << (digit - lowest)
+      stack[digit][word] = masks.bitmask_x64(lane => bytes[lane] & bit != 0)
+    }
+  }
+}
+
+pub simd fn unpack(planes: Planes, edit values: [Int]) {
+  require values.size == planes.size
+
+  whole_words = values.size / 64
+  for word in 0..whole_words { values.chunk(word, 64).copy_from(unpack_word(planes, word)) }
+
+  edit rest = values[whole_words * 64..]
+  if not rest.is_empty() {
+    rest.copy_from(unpack_word(planes, whole_words)[..rest.size])
+  }
+}
+
+// Joins the digits of 64 numbers up again, a byte at a time.
+inline fn unpack_word(planes: Planes, word: Size) -> [Int; 64] {
+  require planes.shape.digits <= int_digits
+
+  stack = planes.stack(word / block_words)
+  var joined = [0; 64]
+  for lowest in 0..stack.size by 8 {
+    var bytes = [u8(0); 64]
+    for digit in lowest..min(lowest + 8, stack.size) {
+      bit = u8(1) << (digit - lowest)
+      bits = stack[digit][word % block_words]
+      for lane in 0..64 {
+        bytes[lane] |= if (bits >> lane) & 1 == 1 { bit } else { 0 }
+      }
+    }
+
+    for lane in 0..64 { joined[lane] |= Int(bytes[lane]) <<% lowest }
+  }
+
+  // Shifting up and back copies the sign into the digits that have no plane.
+  unused = int_digits - planes.shape.digits
+  for lane in 0..64 { joined[lane] = (joined[lane] <<% unused) >> unused }
+  joined
+}
