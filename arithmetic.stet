@@ -1,22 +1,24 @@
-import ./blocks { Block, block_words, combine, add_set_bits, no_bits, is_zero, spread, zeros }
-import ./planes { Planes, Shape }
+import ./blocks {
+  Block, block_words, combine, add_set_bits, no_bits, is_zero, spread, total, zeros,
+}
+import ./planes { Planes, Shape, int_digits, lookahead }
 
 // Each plane adds its digit's weight once for each chosen position that has the digit.
 pub simd fn sum_among(planes: Planes, chosen: [Block]) -> i128 {
-  require chosen.size == planes.stack_count()
+  require chosen.size == planes.stack_count(), planes.shape.digits <= int_digits
 
   var tallies = [no_bits; 64]
   for at, block in chosen {
     if is_zero(block) { continue }
     for digit, bits in planes.stack(at) {
-      planes.prefetch(at, digit)
+      planes.prefetch(at + lookahead, digit)
       add_set_bits(edit tallies[digit], combine(bits, block, (a, b) => a & b))
     }
   }
 
   // The sign's weight is negative.
-  var sum: i128 = -tallies[planes.shape.digits].sum()
-  for tally in reverse tallies[..planes.shape.digits] { sum = sum * 2 + tally.sum() }
+  var sum: i128 = -total(tallies[planes.shape.digits])
+  for tally in reverse tallies[..planes.shape.digits] { sum = sum * 2 + total(tally) }
   sum
 }
 

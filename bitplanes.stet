@@ -8,7 +8,7 @@ import ./comparing { compare_with_number, compare_with_planes }
 import ./mask
 import ./packing { pack, unpack }
 import ./planes { Planes, int_digits }
-import ./selecting { End, first_ranked, position_of_rank }
+import ./selecting { End, first_ranked, value_of_rank }
 
 pub type Mask = mask.Mask
 pub type Comparison = comparing.Comparison
@@ -91,7 +91,7 @@ pub fn Vector.nth_smallest(self, rank: Int, among: Mask) -> Int? {
   require among.size == @size
 
   if not (0 <= rank < among.count()) { return none }
-  @planes.get(position_of_rank(@planes, among, rank))
+  value_of_rank(@planes, among, rank)
 }
 
 // The middle one of the mask's numbers, or the lower of the two in the middle. Returns none if the

@@ -52,13 +52,15 @@ pub inline fn combine(a: Block, b: Block, rule: fn(u64, u64) -> u64) -> Block {
 
 // A count for each word of a block. Adding across a vector is slow, so a loop leaves that until
 // last.
-pub type Tally = [Int; block_words]
+pub type Tally = [u64; block_words]
 
 pub const no_bits: Tally = [0; block_words]
 
 pub inline fn add_set_bits(edit tally: Tally, block: Block) {
-  for word in 0..block_words { tally[word] += block[word].count_ones() }
+  for word in 0..block_words { tally[word] += u64(block[word].count_ones()) }
 }
+
+pub inline fn total(tally: Tally) -> Int { Int(tally.sum()) }
 
 pub inline fn is_zero(block: Block) -> Bool {
   var has_bits = false

@@ -1,7 +1,7 @@
 // Compares numbers as one would by hand: from the top digit down, the first that differs decides.
 
 import ./blocks { Block, block_words, combine, is_zero, ones, spread, zeros }
-import ./planes { Digits, Planes, int_digits }
+import ./planes { Digits, Planes, int_digits, lookahead }
 
 // The columns say whether a comparison holds if its left side is less, equal or greater.
 pub table Comparison | if_less: Bool | if_equal: Bool | if_greater: Bool {
@@ -34,7 +34,7 @@ pub simd fn compare_with_number(left: Planes, comparison: Comparison, right: Int
     stack = left.stack(at)
     order = Order.of_signs(left.shape.sign_in(stack), [spread(right < 0); block_words])
       .then_digits(left.shape.digits, digit => {
-        left.prefetch(at, digit)
+        left.prefetch(at + lookahead, digit)
         (stack[digit], [right_digits[digit]; block_words])
       })
 
@@ -57,8 +57,8 @@ pub simd fn compare_with_planes(
     b = right.stack(at)
     order = Order.of_signs(left.shape.sign_in(a), right.shape.sign_in(b))
       .then_digits(digits, digit => {
-        left.prefetch(at, digit)
-        right.prefetch(at, digit)
+        left.prefetch(at + lookahead, digit)
+        right.prefetch(at + lookahead, digit)
         (left.shape.digit_in(a, digit), right.shape.digit_in(b, digit))
       })
 

@@ -1,7 +1,7 @@
 import masks
 import ./blocks {
   Block, block_bits, block_words, blocks_for, clear_padding, combine, add_set_bits, no_bits, is_set,
-  ones, put_bit, zeros,
+  ones, put_bit, total, zeros,
 }
 
 // A set of positions from 0 up to `size`, which is the size of the vectors that it's used with.
@@ -53,7 +53,7 @@ pub fn Mask.has(self, position: Int) -> Bool { 0 <= position < @size and is_set(
 pub simd fn Mask.count(self) -> Size {
   var tally = no_bits
   for block in @bitmap { add_set_bits(edit tally, block) }
-  tally.sum()
+  total(tally)
 }
 
 // Lists the positions from lowest to highest.

@@ -6,12 +6,15 @@
 // registers, and the bits of one number lie close together.
 
 import masks
-import ./blocks { Block, block_bits, blocks_for, combine, is_zero, spread, zeros }
+import ./blocks { Block, block_bits, block_words, blocks_for, combine, is_zero, spread, zeros }
 
 // The number of digits below an Int's sign. A sum that overflows has one more.
 pub const int_digits = 63
 
 pub type Digits = Int where 0 <= it <= int_digits + 1
+
+// How many stacks ahead a loop prefetches.
+pub const lookahead = 3
 
 // Which planes are stored. `digits` doesn't count the sign.
 pub data Shape { digits: Digits, has_sign: Bool }
@@ -67,9 +70,10 @@ pub inline fn Planes.stack_count(self) -> Size { blocks_for(@size) }
 
 pub inline fn Planes.stack(self, at: Size) -> [Block] { @blocks.chunk(at, @shape.depth()) }
 
-// A loop that reads a digit of one stack calls this to fetch that digit of a later one.
-pub inline fn Planes.prefetch(self, at: Size, digit: Digits) {
-  @blocks.prefetch((at + 3) * @shape.depth() + digit)
+// The processor's own prefetching stops at each page, and can't tell which digits a loop skips.
+pub inline fn Planes.prefetch(self, at: Int, digit: Int) {
+  // This names a word, since naming a block would fetch both of its ends.
+  if @blocks.first() is some(first) { first.prefetch((at * @shape.depth() + digit) * block_words) }
 }
 
 pub fn Planes.get(self, position: Size) -> Int {

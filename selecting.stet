@@ -1,21 +1,208 @@
-// Finds a number by its rank without sorting. Each plane, from the sign down, splits the positions
-// that are still tied in two, and a count says which side the rank is on.
+// Finds a number by its rank without sorting. Each round reads three digits, from the sign down,
+// which split the positions that are still tied eight ways. Counts then say which way the rank
+// lies.
 
 import masks
-import ./blocks { Block, block_bits, combine, add_set_bits, no_bits, is_zero, spread, zeros }
+import ./blocks {
+  Block, Tally, combine, total, add_set_bits, block_bits, block_words, is_zero, no_bits, spread,
+  zeros,
+}
 import ./mask { Mask }
-import ./planes { Planes }
+import ./planes { Digits, Planes, Shape }
 
 // Which numbers rank first.
 pub type End = smallest | largest
 
-// The position of a number that would be at index `rank` if the mask's numbers were sorted.
-pub simd fn position_of_rank(planes: Planes, among: Mask, rank: Size) -> Int {
+const round_digits = 3
+const pattern_count = 1 << round_digits
+
+// The number that would be at index `rank` if the mask's numbers were sorted.
+pub fn value_of_rank(planes: Planes, among: Mask, rank: Size) -> Int {
   require planes.size == among.size
 
-  ties = narrow(planes, among, :smallest, rank + 1, (_, _) => {})
-  for at in ties.live {
-    for index, word in ties.bitmap[at] {
+  var ties = Ties.of(among.bitmap, [])
+  verdict = search(planes, edit ties, :smallest, rank + 1, verdict => verdict.tied == 1)
+  ties.narrow(planes, verdict.cut)
+  planes.get(ties.first_position())
+}
+
+// The positions of the `count` numbers that rank first, where `count` is from 1 to the mask's
+// count.
+pub fn first_ranked(planes: Planes, among: Mask, end: End, count: Size) -> List<Block> {
+  require planes.size == among.size
+
+  var ties = Ties.of(among.bitmap, List.filled(among.bitmap.size, zeros))
+  verdict = search(planes, edit ties, end, count, verdict => verdict.tied == verdict.place)
+  ties.narrow(planes, verdict.cut)
+  ties.promote_first(verdict.place)
+  ties.ahead
+}
+
+// What a round found: the sought number has `pattern` in the three digits from `lowest` up. `best`
+// is the pattern that ranks first there.
+type Cut { lowest: Digits, pattern: Size, best: Size }
+
+// `tied` positions pass the cut, and the sought one is in `place` among them, counting from 1.
+type Verdict { cut: Cut, tied: Int, place: Int }
+
+// Looks for the number in the given place, which is from 1 to the number of ties. The last cut is
+// left for the caller to make.
+fn search(
+  planes: Planes,
+  edit ties: Ties,
+  end: End,
+  place: Int,
+  is_enough: fn(Verdict) -> Bool,
+) -> Verdict {
+  var lowest = next_round(planes.shape.depth())
+  ties.count_patterns(planes, lowest)
+  var verdict = judge(ties.counts, lowest, best_pattern(planes.shape, lowest, end), place)
+  while lowest > 0 and not is_enough(verdict) {
+    lowest = next_round(lowest)
+    ties.narrow(planes, verdict.cut)
+    ties.count_patterns(planes, lowest)
+    verdict = judge(ties.counts, lowest, best_pattern(planes.shape, lowest, end), verdict.place)
+  }
+
+  verdict
+}
+
+// The last round may read some digits again, which is harmless since the ties all agree on those.
+inline fn next_round(lowest: Int) -> Digits { max(lowest - round_digits, 0) }
+
+// A 1 makes a number larger, except in the sign and the digits that repeat it.
+fn best_pattern(shape: Shape, lowest: Digits, end: End) -> Size {
+  below_sign = (1 << min(shape.digits - lowest, round_digits)) - 1
+  match end {
+    :largest => below_sign
+    :smallest => pattern_count - 1 - below_sign
+  }
+}
+
+fn judge(counts: [Int; pattern_count], lowest: Digits, best: Size, place: Int) -> Verdict {
+  var ahead = 0
+  for step in 0..pattern_count {
+    pattern = best ^ step
+    tied = counts[pattern]
+    if place <= ahead + tied {
+      return Verdict { cut: Cut { lowest, pattern, best }, tied, place: place - ahead }
+    }
+
+    ahead += tied
+  }
+
+  panic("the place is at most the number of ties")
+}
+
+// The positions that match the sought number in every digit so far.
+type Ties {
+  bitmap: List<Block>,
+
+  // Every block that has a tied position is listed here, in order. The others are empty.
+  live: List<Size>,
+
+  // The positions that rank strictly ahead. A search that doesn't need them leaves this empty.
+  ahead: List<Block>,
+
+  // How many of the ties have each pattern in the latest round.
+  counts: [Int; pattern_count] = [0; pattern_count],
+}
+
+fn Ties.of(bitmap: [Block], take ahead: List<Block>) -> Ties {
+  var ties = Ties { bitmap, live: List.filled_by(bitmap.size, at => Size(at)), ahead }
+  ties.drop_empty_blocks()
+  ties
+}
+
+// This has no branch, since it would be hard to predict.
+simd fn Ties.drop_empty_blocks(edit self) {
+  var kept = 0
+  for index in 0..@live.size {
+    at = @live[index]
+    @live[kept] = at
+    kept += Int(not is_zero(@bitmap[at]))
+  }
+
+  @live.truncate(kept)
+}
+
+simd fn Ties.count_patterns(edit self, planes: Planes, lowest: Digits) {
+  // These aren't an array, since the compiler would then keep their overflow guards.
+  var t0 = no_bits, t1 = no_bits, t2 = no_bits, t3 = no_bits
+  var t4 = no_bits, t5 = no_bits, t6 = no_bits, t7 = no_bits
+  for index, at in @live {
+    if @live.get(index + 8) is some(later) {
+      for digit in 0..round_digits { planes.prefetch(later, lowest + digit) }
+    }
+
+    digits = digits_from(planes, at, lowest)
+    (low, high) = split(@bitmap[at], digits[2])
+    tally_four_ways(low, digits[1], digits[0], edit t0, edit t1, edit t2, edit t3)
+    tally_four_ways(high, digits[1], digits[0], edit t4, edit t5, edit t6, edit t7)
+  }
+
+  @counts = [total(t0), total(t1), total(t2), total(t3), total(t4), total(t5), total(t6), total(t7)]
+}
+
+inline fn tally_four_ways(
+  tied: Block,
+  upper: Block,
+  lower: Block,
+  edit t0: Tally,
+  edit t1: Tally,
+  edit t2: Tally,
+  edit t3: Tally,
+) {
+  (low, high) = split(tied, upper)
+  add_set_bits(edit t0, split(low, lower).0)
+  add_set_bits(edit t1, split(low, lower).1)
+  add_set_bits(edit t2, split(high, lower).0)
+  add_set_bits(edit t3, split(high, lower).1)
+}
+
+// The tied positions whose digit is 0, and those whose digit is 1.
+inline fn split(tied: Block, digit: Block) -> (Block, Block) {
+  (combine(tied, digit, (a, b) => a & ~b), combine(tied, digit, (a, b) => a & b))
+}
+
+// Keeps the ties that have the cut's pattern.
+simd fn Ties.narrow(edit self, planes: Planes, cut: Cut) {
+  left = @counts[cut.pattern]
+  if left == @counts.sum() { return }
+
+  for at in @live {
+    var tied = @bitmap[at], ahead = zeros
+    digits = digits_from(planes, at, cut.lowest)
+    for digit in reverse 0..round_digits {
+      wanted = spread((cut.pattern >> digit) & 1 == 1)
+      can_be_beaten = spread(((cut.pattern ^ cut.best) >> digit) & 1 == 1)
+      for word in 0..block_words {
+        leaving = tied[word] & (digits[digit][word] ^ wanted)
+        ahead[word] |= leaving & can_be_beaten
+        tied[word] ^= leaving
+      }
+    }
+
+    @bitmap[at] = tied
+    if edit @ahead.get(at) is some(block) {
+      for word in 0..block_words { block[word] |= ahead[word] }
+    }
+  }
+
+  // Looking for empty blocks costs a pass, so it waits until many are likely to go.
+  if left < @live.size { @drop_empty_blocks() }
+}
+
+inline fn digits_from(planes: Planes, at: Size, lowest: Digits) -> [Block; round_digits] {
+  stack = planes.stack(at)
+  var digits = [zeros; round_digits]
+  for digit in 0..round_digits { digits[digit] = planes.shape.digit_in(stack, lowest + digit) }
+  digits
+}
+
+fn Ties.first_position(self) -> Int {
+  for at in @live {
+    for index, word in @bitmap[at] {
       if word != 0 {
         return at * block_bits + index * 64 + masks.first_set_bit(word)
       }
@@ -25,30 +212,17 @@ pub simd fn position_of_rank(planes: Planes, among: Mask, rank: Size) -> Int {
   panic("the rank is less than the mask's count, so some position has it")
 }
 
-// The positions of the `count` numbers that rank first, where `count` is from 1 to the mask's
-// count.
-pub simd fn first_ranked(planes: Planes, among: Mask, end: End, count: Size) -> List<Block> {
-  require planes.size == among.size
-  claim result.size == among.bitmap.size
-
-  var chosen = List.filled(among.bitmap.size, zeros)
-  ties = narrow(planes, among, end, count, (at, ahead) => {
-    chosen[at] = combine(chosen[at], ahead, (a, b) => a | b)
-  })
-
-  // The places that are left go to the lowest of the tied positions.
-  var places_left = ties.place
-  for at in ties.live {
-    for index, word in ties.bitmap[at] {
+// Adds the lowest `count` of the tied positions to those that are ahead.
+simd fn Ties.promote_first(edit self, count: Int) {
+  var places_left = count
+  for at in @live {
+    if places_left == 0 { break }
+    for index, word in @bitmap[at] {
       taken = lowest_set_bits(word, places_left)
-      chosen[at][index] |= taken
+      @ahead[at][index] |= taken
       places_left -= taken.count_ones()
     }
-
-    if places_left == 0 { break }
   }
-
-  chosen
 }
 
 // Keeps at most `count` of a word's set bits.
@@ -57,68 +231,4 @@ inline fn lowest_set_bits(word: u64, count: Int) -> u64 {
   var higher = word
   for _ in 0..count { higher = masks.clear_first_set_bit(higher) }
   word ^ higher
-}
-
-// The positions whose numbers equal the one that was sought.
-type Ties {
-  bitmap: List<Block>,
-
-  // Every block that has a tied position is listed here, in order. The others are empty.
-  live: List<Int>,
-  count: Int,
-
-  // The place that was sought, counting from 1 among the tied positions.
-  place: Int,
-}
-
-// Looks for the number in the given place, which is from 1 to the mask's count. It reports the
-// positions that rank strictly ahead of that number, as a block's index and some of its bits.
-inline fn narrow(
-  planes: Planes,
-  among: Mask,
-  end: End,
-  place: Int,
-  on_ahead: fn(Int, Block),
-) -> Ties {
-  live = List.filled_by(among.bitmap.size, at => at)
-  var ties = Ties { bitmap: among.bitmap, live, count: among.count(), place }
-
-  for digit in reverse 0..planes.shape.depth() {
-    if ties.count == 1 { break }
-
-    // Looking for empty blocks costs a pass, so it waits until at least half are sure to go.
-    if ties.count * 2 <= ties.live.size { ties.live.retain(at => not is_zero(ties.bitmap[at])) }
-
-    // A 1 makes a number larger, except in the sign. After the flip, a 1 ranks ahead of a 0.
-    flip = spread((end is :largest) == (digit == planes.shape.digits))
-    var tally = no_bits
-    for at in ties.live {
-      add_set_bits(edit tally, leaders(ties.bitmap[at], planes.stack(at)[digit], flip))
-    }
-
-    leading = tally.sum()
-    if leading == 0 or leading == ties.count { continue }
-
-    if ties.place <= leading {
-      for at in ties.live {
-        ties.bitmap[at] = leaders(ties.bitmap[at], planes.stack(at)[digit], flip)
-      }
-
-      ties.count = leading
-    } else {
-      for at in ties.live {
-        on_ahead(at, leaders(ties.bitmap[at], planes.stack(at)[digit], flip))
-        ties.bitmap[at] = leaders(ties.bitmap[at], planes.stack(at)[digit], ~flip)
-      }
-
-      ties.count -= leading
-      ties.place -= leading
-    }
-  }
-
-  ties
-}
-
-inline fn leaders(tied: Block, digits: Block, flip: u64) -> Block {
-  combine(tied, digits, (is_tied, digit) => is_tied & (digit ^ flip))
 }
