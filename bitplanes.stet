@@ -3,7 +3,9 @@
 
 pub module
 
-import ./arithmetic { ripple, sum_among }
+import parallel
+import ./arithmetic { Operation, ripple, sum_among }
+import ./blocks { segment_bits, segment_blocks, segments_for }
 import ./comparing { compare_with_number, compare_with_planes }
 import ./mask
 import ./packing { pack, unpack }
@@ -13,8 +15,10 @@ import ./selecting { End, first_ranked, value_of_rank }
 pub type Mask = mask.Mask
 pub type Comparison = comparing.Comparison
 
-// A list of Ints. Vectors of the same numbers are equal part by part.
-pub type Vector { pub readonly size: Size, planes: Planes } where planes.size == size
+// A list of Ints. Every segment but the last is full, and each has just the planes that it needs,
+// so vectors of the same numbers are equal part by part.
+pub type Vector { pub readonly size: Size, segments: List<Planes> }
+  where segments.size == segments_for(size)
 
 pub Vector is Equal
 
@@ -30,33 +34,46 @@ pub fn Vector.new() -> Vector { Vector.of([]) }
 pub fn Vector.of(values: [Int]) -> Vector {
   claim result.size == values.size
 
-  Vector { size: values.size, planes: pack(values) }
+  segments = parallel.filled_by(segments_for(values.size), index => {
+    pack(values.chunk_up_to(index, segment_bits))
+  })
+
+  Vector { size: values.size, segments }
 }
 
-// The number of bits that each position takes, counting the sign.
-pub fn Vector.plane_count(self) -> Int { @planes.shape.digits + 1 }
+// The fewest bits that hold every number, counting the sign.
+pub fn Vector.plane_count(self) -> Int {
+  var digits = 0
+  for segment in @segments { digits = max(digits, segment.shape.digits) }
+  digits + 1
+}
 
 // Returns none if the position is out of range.
 pub fn Vector.get(self, position: Int) -> Int? {
-  if 0 <= position < @size { @planes.get(position) } else { none }
+  if not (0 <= position < @size) { return none }
+  @segments[position / segment_bits].get(position % segment_bits)
 }
 
 pub fn Vector.values(self) -> List<Int> {
   var values = List.filled(@size, 0)
-  unpack(@planes, edit values)
+  values.parallel_chunks(segment_bits, (start, edit chunk) => {
+    unpack(@segments[start / segment_bits], edit chunk)
+  })
+
   values
 }
 
-// Takes a step for each plane. If it adds or drops planes, it also has to copy or read those.
+// Takes a step for each plane. If it adds or drops planes, it also copies the position's segment.
 pub fn Vector.set(edit self, position: Int, value: Int) {
   require 0 <= position < @size
 
-  @planes.set(position, value)
+  @segments[position / segment_bits].set(position % segment_bits, value)
 }
 
 // Adds a number at the end. To store many at once, `Vector.of` is much faster.
 pub fn Vector.push(edit self, value: Int) {
-  @planes.push(value)
+  if @size % segment_bits == 0 { @segments.push(pack([])) }
+  @segments[@size / segment_bits].push(value)
   @size += 1
 }
 
@@ -67,7 +84,8 @@ pub fn Vector.all_positions(self) -> Mask { Mask.full(@size) }
 pub fn Vector.compare(self, comparison: Comparison, limit: Int) -> Mask {
   claim result.size == @size
 
-  Mask.of_bitmap(@size, compare_with_number(@planes, comparison, limit))
+  bitmaps = parallel.map(@segments, segment => compare_with_number(segment, comparison, limit))
+  Mask.of_bitmap(@size, bitmaps.flatten())
 }
 
 // Like `compare`, but each number's limit is the other vector's number at the same position.
@@ -75,14 +93,22 @@ pub fn Vector.compare_each(self, comparison: Comparison, other: Vector) -> Mask 
   require other.size == @size
   claim result.size == @size
 
-  Mask.of_bitmap(@size, compare_with_planes(@planes, comparison, other.planes))
+  bitmaps = parallel.filled_by(@segments.size, index => {
+    compare_with_planes(@segments[index], comparison, other.segments[index])
+  })
+
+  Mask.of_bitmap(@size, bitmaps.flatten())
 }
 
 // Adds up the numbers at the mask's positions. An i128 holds the sum of any vector.
 pub fn Vector.sum(self, among: Mask) -> i128 {
   require among.size == @size
 
-  sum_among(@planes, among.bitmap)
+  sums = parallel.filled_by(@segments.size, index => {
+    sum_among(@segments[index], among.bitmap.chunk_up_to(index, segment_blocks))
+  })
+
+  sums.sum()
 }
 
 // The number that would be at index `rank` if the mask's numbers were sorted, so rank 0 is their
@@ -91,7 +117,7 @@ pub fn Vector.nth_smallest(self, rank: Int, among: Mask) -> Int? {
   require among.size == @size
 
   if not (0 <= rank < among.count()) { return none }
-  value_of_rank(@planes, among, rank)
+  value_of_rank(@segments, among, rank)
 }
 
 // The middle one of the mask's numbers, or the lower of the two in the middle. Returns none if the
@@ -124,7 +150,7 @@ fn Vector.select(self, end: End, count: Int, among: Mask) -> Mask {
 
   if count == 0 { return Mask.empty(@size) }
   if count >= among.count() { return among }
-  Mask.of_bitmap(@size, first_ranked(@planes, among, end, count))
+  Mask.of_bitmap(@size, first_ranked(@segments, among, end, count))
 }
 
 // Adds the two vectors' numbers at each position.
@@ -132,7 +158,7 @@ pub fn Vector.plus(self, other: Vector) -> Vector fails Overflow {
   require other.size == @size
   claim if succeeds { result.size == @size }
 
-  Vector.of_result(@size, ripple(@planes, :add, other.planes))
+  @combined(:add, other)
 }
 
 // Subtracts the other vector's number from this one's at each position.
@@ -140,10 +166,21 @@ pub fn Vector.minus(self, other: Vector) -> Vector fails Overflow {
   require other.size == @size
   claim if succeeds { result.size == @size }
 
-  Vector.of_result(@size, ripple(@planes, :subtract, other.planes))
+  @combined(:subtract, other)
 }
 
-fn Vector.of_result(size: Size, take planes: Planes) -> Vector fails Overflow {
-  if planes.shape.digits > int_digits { fail Overflow { position: planes.first_widest() } }
-  Vector { size, planes }
+fn Vector.combined(self, operation: Operation, other: Vector) -> Vector fails Overflow {
+  require other.size == @size
+
+  segments = parallel.filled_by(@segments.size, index => {
+    ripple(@segments[index], operation, other.segments[index])
+  })
+
+  for index, segment in segments {
+    if segment.shape.digits > int_digits {
+      fail Overflow { position: index * segment_bits + segment.first_widest() }
+    }
+  }
+
+  Vector { size: @size, segments }
 }

@@ -10,6 +10,15 @@ pub type Block = [u64; block_words]
 pub const zeros: Block = [0; block_words]
 pub const ones: Block = [u64.max_value(); block_words]
 
+// Positions are divided into segments, which are the jobs that cores share. One is large enough to
+// be worth handing out, and small enough to stay in a core's cache.
+pub const segment_blocks = 128
+pub const segment_bits = segment_blocks * block_bits
+
+pub type SegmentSize = Int where 0 <= it <= segment_bits
+
+pub fn segments_for(size: Size) -> Size { size.ceil_div(segment_bits) }
+
 pub fn blocks_for(size: Size) -> Size { size.ceil_div(block_bits) }
 
 pub inline fn is_set(bitmap: [Block], position: Int) -> Bool {

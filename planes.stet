@@ -6,7 +6,10 @@
 // registers, and the bits of one number lie close together.
 
 import masks
-import ./blocks { Block, block_bits, block_words, blocks_for, combine, is_zero, spread, zeros }
+import ./blocks {
+  Block, SegmentSize, segment_bits, block_bits, block_words, blocks_for, combine, is_zero, spread,
+  zeros,
+}
 
 // The number of digits below an Int's sign. A sum that overflows has one more.
 pub const int_digits = 63
@@ -48,16 +51,16 @@ pub inline fn Shape.digit_in(self, stack: [Block], digit: Size) -> Block {
 
 pub inline fn Shape.sign_in(self, stack: [Block]) -> Block { @digit_in(stack, @digits) }
 
-// The shape is the smallest that holds the numbers, and the bits past the last position are zero,
-// so the same numbers always have the same blocks.
+// One segment of a vector. The shape is the smallest that holds the numbers, and the bits past the
+// last position are zero, so the same numbers always have the same blocks.
 pub type Planes {
-  pub readonly size: Size,
+  pub readonly size: SegmentSize,
   pub readonly shape: Shape,
   pub readonly blocks: List<Block>,
 }
 
 // The shape may be larger than the numbers need.
-pub fn Planes.of_stacks(size: Size, shape: Shape, take blocks: List<Block>) -> Planes {
+pub fn Planes.of_stacks(size: SegmentSize, shape: Shape, take blocks: List<Block>) -> Planes {
   require blocks.size == blocks_for(size) * shape.depth()
   claim result.size == size
 
@@ -117,11 +120,13 @@ inline fn needs_of_word(stack: [Block], shape: Shape, word: Size) -> Needs {
 }
 
 pub fn Planes.push(edit self, value: Int) {
+  require @size < segment_bits
   claim @size == old @size + 1
 
   if @size % block_bits == 0 { @blocks.grow_by(@shape.depth(), zeros) }
   @size += 1
   @set(@size - 1, value)
+  if @size == segment_bits { @blocks.shrink_to_fit() }
 }
 
 // Drops the planes that only repeat the sign, and the sign if no number is negative.

@@ -3,9 +3,10 @@
 // lies.
 
 import masks
+import parallel
 import ./blocks {
-  Block, Tally, combine, total, add_set_bits, block_bits, block_words, is_zero, no_bits, spread,
-  zeros,
+  Block, Tally, combine, total, add_set_bits, block_bits, block_words, is_zero, no_bits,
+  segment_blocks, spread, zeros,
 }
 import ./mask { Mask }
 import ./planes { Digits, Planes, Shape }
@@ -17,26 +18,39 @@ const round_digits = 3
 const pattern_count = 1 << round_digits
 
 // The number that would be at index `rank` if the mask's numbers were sorted.
-pub fn value_of_rank(planes: Planes, among: Mask, rank: Size) -> Int {
-  require planes.size == among.size
-
-  var ties = Ties.of(among.bitmap, [])
-  verdict = search(planes, edit ties, :smallest, rank + 1, verdict => verdict.tied == 1)
-  ties.narrow(planes, verdict.cut)
-  planes.get(ties.first_position())
+pub fn value_of_rank(segments: [Planes], among: Mask, rank: Size) -> Int {
+  var ties = List<Ties>()
+  verdict = search(segments, among, :number, :smallest, rank + 1, edit ties)
+  index = ties.find_where(part => part.counts[verdict.cut.pattern] > 0)
+    else panic("some position passes every cut")
+  ties[index].narrow(segments[index], verdict.cut)
+  segments[index].get(ties[index].first_position())
 }
 
 // The positions of the `count` numbers that rank first, where `count` is from 1 to the mask's
 // count.
-pub fn first_ranked(planes: Planes, among: Mask, end: End, count: Size) -> List<Block> {
-  require planes.size == among.size
+pub fn first_ranked(segments: [Planes], among: Mask, end: End, count: Size) -> List<Block> {
+  var ties = List<Ties>()
+  verdict = search(segments, among, :positions, end, count, edit ties)
 
-  var ties = Ties.of(among.bitmap, List.filled(among.bitmap.size, zeros))
-  verdict = search(planes, edit ties, end, count, verdict => verdict.tied == verdict.place)
-  ties.narrow(planes, verdict.cut)
-  ties.promote_first(verdict.place)
-  ties.ahead
+  // The places that are left go to the lowest of the tied positions.
+  var places_left = verdict.place
+  places = ties.map(part => {
+    taken = min(places_left, part.counts[verdict.cut.pattern])
+    places_left -= taken
+    taken
+  })
+
+  ties.parallel_each((index, edit part) => {
+    part.narrow(segments[index], verdict.cut)
+    part.promote_first(places[index])
+  })
+
+  ties.flat_map(part => part.ahead)
 }
+
+// Whether a search is for the number in some place, or for all the positions up to that place.
+type Goal = number | positions
 
 // What a round found: the sought number has `pattern` in the three digits from `lowest` up. `best`
 // is the pattern that ranks first there.
@@ -45,23 +59,45 @@ type Cut { lowest: Digits, pattern: Size, best: Size }
 // `tied` positions pass the cut, and the sought one is in `place` among them, counting from 1.
 type Verdict { cut: Cut, tied: Int, place: Int }
 
-// Looks for the number in the given place, which is from 1 to the number of ties. The last cut is
-// left for the caller to make.
+fn Verdict.meets(self, goal: Goal) -> Bool {
+  match goal {
+    :number => @tied == 1
+    :positions => @tied == @place
+  }
+}
+
+// Looks for the number in the given place, which is from 1 to the mask's count. It leaves each
+// segment's ties in `ties`, with the last cut still to be made.
 fn search(
-  planes: Planes,
-  edit ties: Ties,
+  segments: [Planes],
+  among: Mask,
+  goal: Goal,
   end: End,
   place: Int,
-  is_enough: fn(Verdict) -> Bool,
+  edit ties: List<Ties>,
 ) -> Verdict {
-  var lowest = next_round(planes.shape.depth())
-  ties.count_patterns(planes, lowest)
-  var verdict = judge(ties.counts, lowest, best_pattern(planes.shape, lowest, end), place)
-  while lowest > 0 and not is_enough(verdict) {
-    lowest = next_round(lowest)
-    ties.narrow(planes, verdict.cut)
-    ties.count_patterns(planes, lowest)
-    verdict = judge(ties.counts, lowest, best_pattern(planes.shape, lowest, end), verdict.place)
+  var shape = Shape.of(0)
+  for segment in segments { shape = shape.widened(segment.shape) }
+
+  highest = next_round(shape.depth())
+  ties = parallel.filled_by(segments.size, index => {
+    var part = Ties.of(among.bitmap.chunk_up_to(index, segment_blocks), goal)
+    part.count_patterns(segments[index], highest)
+    part
+  })
+
+  var verdict = judge(ties, highest, best_pattern(shape, highest, end), place)
+  while verdict.cut.lowest > 0 and not verdict.meets(goal) {
+    decreases verdict.cut.lowest
+
+    cut = verdict.cut
+    lowest = next_round(cut.lowest)
+    ties.parallel_each((index, edit part) => {
+      part.narrow(segments[index], cut)
+      part.count_patterns(segments[index], lowest)
+    })
+
+    verdict = judge(ties, lowest, best_pattern(shape, lowest, end), verdict.place)
   }
 
   verdict
@@ -79,11 +115,13 @@ fn best_pattern(shape: Shape, lowest: Digits, end: End) -> Size {
   }
 }
 
-fn judge(counts: [Int; pattern_count], lowest: Digits, best: Size, place: Int) -> Verdict {
+fn judge(ties: [Ties], lowest: Digits, best: Size, place: Int) -> Verdict {
+  claim result.cut.lowest == lowest
+
   var ahead = 0
   for step in 0..pattern_count {
     pattern = best ^ step
-    tied = counts[pattern]
+    tied = ties.sum(part => part.counts[pattern])
     if place <= ahead + tied {
       return Verdict { cut: Cut { lowest, pattern, best }, tied, place: place - ahead }
     }
@@ -94,12 +132,12 @@ fn judge(counts: [Int; pattern_count], lowest: Digits, best: Size, place: Int) -
   panic("the place is at most the number of ties")
 }
 
-// The positions that match the sought number in every digit so far.
+// A segment's positions that match the sought number in every digit so far.
 type Ties {
   bitmap: List<Block>,
 
   // Every block that has a tied position is listed here, in order. The others are empty.
-  live: List<Size>,
+  live: List<u8>,
 
   // The positions that rank strictly ahead. A search that doesn't need them leaves this empty.
   ahead: List<Block>,
@@ -108,8 +146,9 @@ type Ties {
   counts: [Int; pattern_count] = [0; pattern_count],
 }
 
-fn Ties.of(bitmap: [Block], take ahead: List<Block>) -> Ties {
-  var ties = Ties { bitmap, live: List.filled_by(bitmap.size, at => Size(at)), ahead }
+fn Ties.of(bitmap: [Block], goal: Goal) -> Ties {
+  ahead = List.filled(if goal is :positions { bitmap.size } else { 0 }, zeros)
+  var ties = Ties { bitmap, live: List.filled_by(bitmap.size, at => u8(at)), ahead }
   ties.drop_empty_blocks()
   ties
 }

@@ -1,0 +1,82 @@
+// Vectors that are long enough to have several segments, which needn't have the same planes.
+import bitplanes { Comparison, Mask, Overflow, Vector }
+import random
+import ./plain
+import ./samples { positions_where, random_positions, random_values }
+
+const segment = 65_536
+
+// Two whole segments and part of a third, with a width for each. An odd width has no negatives.
+fn uneven_values(edit rng: random.Rng, widths: [Int; 3]) -> List<Int> {
+  var values = List<Int>()
+  for index, width in widths {
+    part = random_values(edit rng, if index < 2 { segment } else { 700 }, width)
+    values.append(part.map(n => if n < 0 and width % 2 == 1 { ~n } else { n }))
+  }
+
+  values
+}
+
+test "segments of different widths read back, compare and add" {
+  var rng = random.new(13)
+  left = uneven_values(edit rng, [1, 12, 5])
+  right = uneven_values(edit rng, [4, 3, 40])
+  a = Vector.of(left)
+  b = Vector.of(right)
+  expect a.values() == left and a.plane_count() == 12 and b.plane_count() == 40
+  for p in [segment - 1, segment, 2 * segment, left.size] { expect b.get(p) == right.get(p) }
+  expect a.plus(b) == Vector.of(List.filled_by(left.size, p => left[p] + right[p]))
+  expect a.minus(b) == Vector.of(List.filled_by(left.size, p => left[p] - right[p]))
+
+  for comparison in Comparison.all {
+    expect a.compare(comparison, 7).positions()
+      == positions_where(left.size, p => plain.holds(left[p], comparison, 7))
+    expect a.compare_each(comparison, b).positions()
+      == positions_where(left.size, p => plain.holds(left[p], comparison, right[p]))
+  }
+}
+
+test "segments of different widths are summed and ranked together" {
+  var rng = random.new(14)
+  values = uneven_values(edit rng, each([1, 12, 5], [4, 3, 64], [7, 1, 3], [1, 1, 1]))
+  among = random_positions(edit rng, values.size, each(20, 3000))
+  vector = Vector.of(values)
+  mask = Mask.of(values.size, among)
+  expect vector.sum(mask) == plain.sum(values, among)
+
+  sorted = plain.sorted(values, among)
+  for count in [1, among.size / 5, among.size / 2, among.size - 1] {
+    expect vector.nth_smallest(count, mask) == sorted[count]
+    expect vector.top(count, mask) == Mask.of(values.size, plain.top(values, count, among))
+    expect vector.bottom(count, mask) == Mask.of(values.size, plain.bottom(values, count, among))
+  }
+}
+
+test "ties go to lower positions across segments" {
+  vector = Vector.of(List.filled(2 * segment + 5, 9))
+  count = each(segment - 1, segment, segment + 1, 2 * segment + 1)
+  expect vector.top(count, vector.all_positions()).positions() == positions_where(count, _ => true)
+}
+
+test "a vector grows into a new segment, and its widest number may be in any" {
+  var values = List.filled(segment - 2, 1), vector = Vector.of(values)
+  for value in [5, -300, 0, 70_000] {
+    vector.push(value)
+    values.push(value)
+    expect vector == Vector.of(values) and vector.plane_count() == plain.plane_count(values)
+  }
+
+  for position in [segment + 1, segment - 1] {
+    vector.set(position, 0)
+    values[position] = 0
+    expect vector == Vector.of(values) and vector.plane_count() == plain.plane_count(values)
+  }
+}
+
+test "an overflow in a later segment names its position in the vector" {
+  var values = List.filled(2 * segment + 5, 1)
+  values[segment + 600] = Int.max_value()
+  values[2 * segment] = Int.max_value()
+  vector = Vector.of(values)
+  expect vector.plus(vector) fails Overflow { position: segment + 600 }
+}
