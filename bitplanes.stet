@@ -5,7 +5,8 @@ pub module
 
 import parallel
 import ./arithmetic { Operation, ripple, sum_among }
-import ./blocks { segment_bits, segment_blocks, segments_for }
+import ./bitmap { Bitmap }
+import ./blocks { segment_bits, segments_for }
 import ./comparing { compare_with_number, compare_with_planes }
 import ./mask
 import ./packing { pack, unpack }
@@ -84,8 +85,10 @@ pub fn Vector.all_positions(self) -> Mask { Mask.full(@size) }
 pub fn Vector.compare(self, comparison: Comparison, limit: Int) -> Mask {
   claim result.size == @size
 
-  bitmaps = parallel.map(@segments, segment => compare_with_number(segment, comparison, limit))
-  Mask.of_bitmap(@size, bitmaps.flatten())
+  Mask.filled_by(@size, index => {
+    segment = @segments[index]
+    Bitmap.of_blocks(segment.size, compare_with_number(segment, comparison, limit))
+  })
 }
 
 // Like `compare`, but each number's limit is the other vector's number at the same position.
@@ -93,11 +96,10 @@ pub fn Vector.compare_each(self, comparison: Comparison, other: Vector) -> Mask 
   require other.size == @size
   claim result.size == @size
 
-  bitmaps = parallel.filled_by(@segments.size, index => {
-    compare_with_planes(@segments[index], comparison, other.segments[index])
+  Mask.filled_by(@size, index => {
+    segment = @segments[index]
+    Bitmap.of_blocks(segment.size, compare_with_planes(segment, comparison, other.segments[index]))
   })
-
-  Mask.of_bitmap(@size, bitmaps.flatten())
 }
 
 // Adds up the numbers at the mask's positions. An i128 holds the sum of any vector.
@@ -105,7 +107,7 @@ pub fn Vector.sum(self, among: Mask) -> i128 {
   require among.size == @size
 
   sums = parallel.filled_by(@segments.size, index => {
-    sum_among(@segments[index], among.bitmap.chunk_up_to(index, segment_blocks))
+    sum_among(@segments[index], among.segments[index].blocks)
   })
 
   sums.sum()
@@ -150,7 +152,7 @@ fn Vector.select(self, end: End, count: Int, among: Mask) -> Mask {
 
   if count == 0 { return Mask.empty(@size) }
   if count >= among.count() { return among }
-  Mask.of_bitmap(@size, first_ranked(@segments, among, end, count))
+  first_ranked(@segments, among, end, count)
 }
 
 // Adds the two vectors' numbers at each position.

@@ -19,6 +19,13 @@ pub type SegmentSize = Int where 0 <= it <= segment_bits
 
 pub fn segments_for(size: Size) -> Size { size.ceil_div(segment_bits) }
 
+// Every segment but the last is full.
+pub fn segment_size(size: Size, index: Size) -> SegmentSize {
+  require index < segments_for(size)
+
+  min(size - index * segment_bits, segment_bits)
+}
+
 pub fn blocks_for(size: Size) -> Size { size.ceil_div(block_bits) }
 
 pub inline fn is_set(bitmap: [Block], position: Int) -> Bool {
@@ -70,6 +77,16 @@ pub inline fn add_set_bits(edit tally: Tally, block: Block) {
 }
 
 pub inline fn total(tally: Tally) -> Int { Int(tally.sum()) }
+
+// A bit is set for each of the block's words that isn't zero.
+pub inline fn nonzero_words(block: Block) -> u8 {
+  var found: u8 = 0
+  for word in 0..block_words {
+    found |= if block[word] != 0 { u8(1) << word } else { 0 }
+  }
+
+  found
+}
 
 pub inline fn is_zero(block: Block) -> Bool {
   var has_bits = false

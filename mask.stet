@@ -1,130 +1,117 @@
-import masks
+import parallel
+import ./bitmap { Bitmap, Rule }
 import ./blocks {
-  Block, block_bits, block_words, blocks_for, clear_padding, combine, add_set_bits, no_bits, is_set,
-  ones, put_bit, total, zeros,
+  Block, blocks_for, ones, put_bit, segment_bits, segment_blocks, segment_size, segments_for, zeros,
 }
 
-// A set of positions from 0 up to `size`, which is the size of the vectors that it's used with.
-// The bits past the last position are always zero, so that counts and `==` needn't skip them.
-pub type Mask { pub readonly size: Size, internal readonly bitmap: List<Block> }
-  where bitmap.size == blocks_for(size)
-  claim every p in @size..@bitmap.size * block_bits { not is_set(@bitmap, p) }
+// A set of positions from 0 up to `size`, which is the size of the vectors that it's used with. It
+// has the same segments as they do.
+pub type Mask { pub readonly size: Size, internal readonly segments: List<Bitmap> }
+  where segments.size == segments_for(size),
+    every index in 0..segments.size { segments[index].size == segment_size(size, index) }
 
 pub Mask is Equal
 
-// Ignores any bits past the last position.
-internal fn Mask.of_bitmap(size: Size, take bitmap: List<Block>) -> Mask {
-  require bitmap.size == blocks_for(size)
-  claim result.size == size
-  claim every p in 0..size { result.has(p) == is_set(old bitmap, p) }
+internal fn Mask.of_segments(size: Size, take segments: List<Bitmap>) -> Mask {
+  Mask { size, segments }
+}
 
-  clear_padding(edit bitmap, size)
-  Mask { size, bitmap }
+// Makes the segments on several cores.
+internal inline fn Mask.filled_by(size: Size, segment_at: pure fn(Int) -> Bitmap) -> Mask {
+  Mask { size, segments: parallel.filled_by(segments_for(size), index => segment_at(index)) }
 }
 
 pub fn Mask.empty(size: Size) -> Mask {
   claim result.size == size
-  claim every p: Int { not result.has(p) }
+  tested claim every p: Int { not result.has(p) }
 
-  Mask { size, bitmap: List.filled(blocks_for(size), zeros) }
+  Mask.repeating(size, zeros)
 }
 
 pub fn Mask.full(size: Size) -> Mask {
   claim result.size == size
-  claim every p: Int { result.has(p) == (0 <= p < size) }
+  tested claim every p: Int { result.has(p) == (0 <= p < size) }
 
-  Mask.of_bitmap(size, List.filled(blocks_for(size), ones))
+  Mask.repeating(size, ones)
+}
+
+fn Mask.repeating(size: Size, block: Block) -> Mask {
+  Mask.filled_by(size, index => {
+    length = segment_size(size, index)
+    Bitmap.of_blocks(length, List.filled(blocks_for(length), block))
+  })
 }
 
 // The positions may be in any order, and may repeat.
 pub fn Mask.of(size: Size, positions: [Int]) -> Mask {
   require every position in positions { 0 <= position < size }
   claim result.size == size
-  claim every p: Int { result.has(p) == positions.has(p) }
+  tested claim every p: Int { result.has(p) == positions.has(p) }
 
-  var bitmap = List.filled(blocks_for(size), zeros)
-  for position in positions { put_bit(edit bitmap, position, true) }
-  Mask { size, bitmap }
+  var blocks = List.filled(blocks_for(size), zeros)
+  for position in positions { put_bit(edit blocks, position, true) }
+  Mask.filled_by(size, index => {
+    Bitmap.of_blocks(segment_size(size, index), blocks.chunk_up_to(index, segment_blocks))
+  })
 }
 
 // Returns false for a position that's out of range.
-pub fn Mask.has(self, position: Int) -> Bool { 0 <= position < @size and is_set(@bitmap, position) }
-
-pub simd fn Mask.count(self) -> Size {
-  var tally = no_bits
-  for block in @bitmap { add_set_bits(edit tally, block) }
-  total(tally)
+pub fn Mask.has(self, position: Int) -> Bool {
+  0 <= position < @size and @segments[position / segment_bits].has(position % segment_bits)
 }
 
-// Lists the positions from lowest to highest.
-pub simd fn Mask.positions(self) -> List<Int> {
-  var positions = List<Int>()
-  positions.reserve_exact(@count())
-  for at, block in @bitmap {
-    for index, word in block {
-      var left = word
-      while left != 0 {
-        decreases left
+pub fn Mask.count(self) -> Size { @segments.sum(segment => segment.count) }
 
-        positions.push(at * block_bits + index * 64 + masks.first_set_bit(left))
-        left = masks.clear_first_set_bit(left)
-      }
-    }
-  }
+// Lists the positions from lowest to highest.
+pub fn Mask.positions(self) -> List<Int> {
+  var bounds = List.filled(@segments.size + 1, 0)
+  for index, segment in @segments { bounds[index + 1] = bounds[index] + segment.count }
+
+  var positions = List.filled(@count(), 0)
+  parallel.parts(edit positions, bounds, (index, edit part) => {
+    @segments[index].write_positions(index * segment_bits, edit part)
+  })
 
   positions
 }
 
 // The positions that are in both masks.
-pub simd fn Mask.intersection(self, other: Mask) -> Mask {
+pub fn Mask.intersection(self, other: Mask) -> Mask {
   require other.size == @size
   claim result.size == @size
-  claim every p: Int { result.has(p) == (@has(p) and other.has(p)) }
+  tested claim every p: Int { result.has(p) == (@has(p) and other.has(p)) }
 
-  @merged(other, (a, b) => a & b)
+  @merged(:both, other)
 }
 
 // The positions that are in either mask.
-pub simd fn Mask.union(self, other: Mask) -> Mask {
+pub fn Mask.union(self, other: Mask) -> Mask {
   require other.size == @size
   claim result.size == @size
-  claim every p: Int { result.has(p) == (@has(p) or other.has(p)) }
+  tested claim every p: Int { result.has(p) == (@has(p) or other.has(p)) }
 
-  @merged(other, (a, b) => a | b)
+  @merged(:either, other)
 }
 
 // The positions that are in this mask and not in the other.
-pub simd fn Mask.difference(self, other: Mask) -> Mask {
+pub fn Mask.difference(self, other: Mask) -> Mask {
   require other.size == @size
   claim result.size == @size
-  claim every p: Int { result.has(p) == (@has(p) and not other.has(p)) }
+  tested claim every p: Int { result.has(p) == (@has(p) and not other.has(p)) }
 
-  @merged(other, (a, b) => a & ~b)
+  @merged(:first_only, other)
 }
 
 // The positions below `size` that aren't in this mask.
-pub simd fn Mask.complement(self) -> Mask {
+pub fn Mask.complement(self) -> Mask {
   claim result.size == @size
-  claim every p: Int { result.has(p) == (0 <= p < @size and not @has(p)) }
+  tested claim every p: Int { result.has(p) == (0 <= p < @size and not @has(p)) }
 
-  @merged(self, (a, _) => ~a)
+  @merged(:not_first, self)
 }
 
-inline fn Mask.merged(self, other: Mask, rule: fn(u64, u64) -> u64) -> Mask {
+fn Mask.merged(self, rule: Rule, other: Mask) -> Mask {
   require other.size == @size
 
-  var bitmap = List<Block>()
-  bitmap.reserve_exact(@bitmap.size)
-  for at, block in @bitmap {
-    invariant bitmap.size == at
-    invariant every done in 0..at {
-      every word in 0..block_words {
-        bitmap[done][word] == rule(@bitmap[done][word], other.bitmap[done][word])
-      }
-    }
-
-    bitmap.push(combine(block, other.bitmap[at], rule))
-  }
-
-  Mask.of_bitmap(@size, bitmap)
+  Mask.filled_by(@size, index => @segments[index].merged(rule, other.segments[index]))
 }

@@ -4,9 +4,10 @@
 
 import masks
 import parallel
+import ./bitmap { Bitmap }
 import ./blocks {
-  Block, Tally, combine, total, add_set_bits, block_bits, block_words, is_zero, no_bits,
-  segment_blocks, spread, zeros,
+  Block, Tally, combine, total, add_set_bits, block_bits, block_words, is_zero, no_bits, spread,
+  zeros,
 }
 import ./mask { Mask }
 import ./planes { Digits, Planes, Shape }
@@ -29,7 +30,9 @@ pub fn value_of_rank(segments: [Planes], among: Mask, rank: Size) -> Int {
 
 // The positions of the `count` numbers that rank first, where `count` is from 1 to the mask's
 // count.
-pub fn first_ranked(segments: [Planes], among: Mask, end: End, count: Size) -> List<Block> {
+pub fn first_ranked(segments: [Planes], among: Mask, end: End, count: Size) -> Mask {
+  claim result.size == among.size
+
   var ties = List<Ties>()
   verdict = search(segments, among, :positions, end, count, edit ties)
 
@@ -41,12 +44,15 @@ pub fn first_ranked(segments: [Planes], among: Mask, end: End, count: Size) -> L
     taken
   })
 
-  ties.parallel_each((index, edit part) => {
+  var bitmaps = List.filled(ties.size, Bitmap.of_blocks(0, []))
+  parallel.each_index(ties.size, index => {
+    edit part = ties[index]
     part.narrow(segments[index], verdict.cut)
     part.promote_first(places[index])
+    bitmaps[index] = Bitmap.of_blocks(segments[index].size, part.ahead.take())
   })
 
-  ties.flat_map(part => part.ahead)
+  Mask.of_segments(among.size, bitmaps)
 }
 
 // Whether a search is for the number in some place, or for all the positions up to that place.
@@ -81,7 +87,7 @@ fn search(
 
   highest = next_round(shape.depth())
   ties = parallel.filled_by(segments.size, index => {
-    var part = Ties.of(among.bitmap.chunk_up_to(index, segment_blocks), goal)
+    var part = Ties.of(among.segments[index].blocks, goal)
     part.count_patterns(segments[index], highest)
     part
   })

@@ -2,6 +2,9 @@ import bitplanes { Mask }
 import random
 import ./samples { edge_sizes, positions_where, random_positions }
 
+// The last three are around a segment's end.
+const sizes: List<Int> = edge_sizes.list() + [65_535, 65_536, 65_537]
+
 test "positions may come in any order, and more than once" {
   mask = Mask.of(70, [69, 3, 3, 0])
   expect mask.positions() == [0, 3, 69]
@@ -9,7 +12,7 @@ test "positions may come in any order, and more than once" {
 }
 
 test "a full mask stops at its size" {
-  size = each(edge_sizes)
+  size = each(sizes)
   full = Mask.full(size)
   expect full.positions() == positions_where(size, _ => true)
   expect full.count() == size
@@ -21,7 +24,7 @@ test "a full mask stops at its size" {
 test "masks of different sizes aren't equal" { expect Mask.empty(3) != Mask.empty(4) }
 
 test "masks combine as sets do" {
-  size = each(edge_sizes)
+  size = each(sizes)
   var rng = random.new(1)
   in_a = Set.of(random_positions(edit rng, size, 2))
   in_b = Set.of(random_positions(edit rng, size, each(1, 3, 500)))
