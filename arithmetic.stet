@@ -1,18 +1,23 @@
 import ./blocks {
-  Block, block_words, combine, add_set_bits, no_bits, is_zero, spread, total, zeros,
+  Block, block_words, combine, add_set_bits, no_bits, is_zero, prefetch_blocks, spread, stream_in,
+  stream_out, total, zeros,
 }
-import ./planes { Planes, Shape, int_digits, lookahead }
+import ./planes { Planes, Shape, int_digits }
 
 // Each plane adds its digit's weight once for each chosen position that has the digit.
 pub simd fn sum_among(planes: Planes, chosen: [Block]) -> i128 {
   require chosen.size == planes.stack_count(), planes.shape.digits <= int_digits
 
+  lookahead = planes.lookahead()
   var tallies = [no_bits; 64]
   for at, block in chosen {
     if is_zero(block) { continue }
-    for digit, bits in planes.stack(at) {
-      planes.prefetch(at + lookahead, digit)
-      add_set_bits(edit tallies[digit], combine(bits, block, (a, b) => a & b))
+    stack = planes.stack(at)
+    for digit in 0..stack.size {
+      add_set_bits(
+        edit tallies[digit],
+        combine(stream_in(stack, digit, lookahead), block, (a, b) => a & b),
+      )
     }
   }
 
@@ -24,11 +29,23 @@ pub simd fn sum_among(planes: Planes, chosen: [Block]) -> i128 {
 
 pub type Operation = add | subtract
 
+// An empty list with room for any sum or difference of the two.
+pub fn room_for_sum(left: Planes, right: Planes) -> List<Block> {
+  var blocks = List<Block>()
+  blocks.reserve_exact(left.stack_count() * (max(left.shape.digits, right.shape.digits) + 2))
+  blocks
+}
+
 // Ripples a carry up through each stack. The result may need a sign, and one more digit than the
 // wider side. It starts with neither, and starts again if a stack needs one. That happens at most
 // twice, and usually at the first stack.
-pub simd fn ripple(left: Planes, operation: Operation, right: Planes) -> Planes {
-  require left.size == right.size
+pub simd fn ripple(
+  left: Planes,
+  operation: Operation,
+  right: Planes,
+  take room: List<Block>,
+) -> Planes {
+  require left.size == right.size, room.is_empty()
   claim result.size == left.size
 
   // To subtract, add the flipped bits and a carry of 1. In the padding that's 0 + -1 + 1, so it
@@ -37,8 +54,7 @@ pub simd fn ripple(left: Planes, operation: Operation, right: Planes) -> Planes 
   shared = min(left.shape.digits, right.shape.digits)
   wider = max(left.shape.digits, right.shape.digits)
   stack_count = left.stack_count()
-  var blocks = List<Block>()
-  blocks.reserve_exact(stack_count * (wider + 2))
+  var blocks = room
 
   var has_extra = false, has_sign = false, at = 0
   while at < stack_count {
@@ -50,21 +66,35 @@ pub simd fn ripple(left: Planes, operation: Operation, right: Planes) -> Planes 
     b_sign = right.shape.sign_in(b)
     var carry = [flip; block_words]
     for digit in 0..shared {
-      blocks.push(add_blocks(a[digit], b[digit], flip, edit carry))
+      stream_out(
+        edit blocks,
+        add_blocks(
+          stream_in(a, digit, prefetch_blocks),
+          stream_in(b, digit, prefetch_blocks),
+          flip,
+          edit carry,
+        ),
+      )
     }
 
     for digit in shared..left.shape.digits {
-      blocks.push(add_blocks(a[digit], b_sign, flip, edit carry))
+      stream_out(
+        edit blocks,
+        add_blocks(stream_in(a, digit, prefetch_blocks), b_sign, flip, edit carry),
+      )
     }
 
     for digit in shared..right.shape.digits {
-      blocks.push(add_blocks(a_sign, b[digit], flip, edit carry))
+      stream_out(
+        edit blocks,
+        add_blocks(a_sign, stream_in(b, digit, prefetch_blocks), flip, edit carry),
+      )
     }
 
     extra = add_blocks(a_sign, b_sign, flip, edit carry)
     sign = add_blocks(a_sign, b_sign, flip, edit carry)
-    if has_extra { blocks.push(extra) }
-    if has_sign { blocks.push(sign) }
+    if has_extra { stream_out(edit blocks, extra) }
+    if has_sign { stream_out(edit blocks, sign) }
     at += 1
 
     lacks_extra = not has_extra and not is_zero(combine(extra, sign, (x, y) => x ^ y))

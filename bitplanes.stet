@@ -4,7 +4,7 @@
 pub module
 
 import parallel
-import ./arithmetic { Operation, ripple, sum_among }
+import ./arithmetic { Operation, ripple, room_for_sum, sum_among }
 import ./bitmap { Bitmap }
 import ./blocks { segment_bits, segments_for }
 import ./comparing { compare_with_number, compare_with_planes }
@@ -73,7 +73,7 @@ pub fn Vector.set(edit self, position: Int, value: Int) {
 
 // Adds a number at the end. To store many at once, `Vector.of` is much faster.
 pub fn Vector.push(edit self, value: Int) {
-  if @size % segment_bits == 0 { @segments.push(pack([])) }
+  if @size % segment_bits == 0 { @segments.push(Planes.empty()) }
   @segments[@size / segment_bits].push(value)
   @size += 1
 }
@@ -174,8 +174,14 @@ pub fn Vector.minus(self, other: Vector) -> Vector fails Overflow {
 fn Vector.combined(self, operation: Operation, other: Vector) -> Vector fails Overflow {
   require other.size == @size
 
-  segments = parallel.filled_by(@segments.size, index => {
-    ripple(@segments[index], operation, other.segments[index])
+  // If the cores allocated for themselves, they'd queue for the heap's lock, and get memory that's
+  // still in each other's caches.
+  var rooms =
+    List.filled_by(@segments.size, index => room_for_sum(@segments[index], other.segments[index]))
+  var segments = List.filled(@segments.size, Planes.empty())
+  parallel.each_index(segments.size, index => {
+    segments[index] =
+      ripple(@segments[index], operation, other.segments[index], rooms[index].take())
   })
 
   for index, segment in segments {

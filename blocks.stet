@@ -16,6 +16,7 @@ pub const segment_blocks = 128
 pub const segment_bits = segment_blocks * block_bits
 
 pub type SegmentSize = Int where 0 <= it <= segment_bits
+pub type BlockCount = Int where 0 <= it <= segment_blocks
 
 pub fn segments_for(size: Size) -> Size { size.ceil_div(segment_bits) }
 
@@ -96,3 +97,29 @@ pub inline fn is_zero(block: Block) -> Bool {
 
 // A word whose every bit is `is_on`.
 pub inline fn spread(is_on: Bool) -> u64 { u64.wrap(-Int(is_on)) }
+
+// The processor's own prefetching stops at each page, so the hot loops ask for about this many
+// blocks ahead of the one that they're using.
+pub const prefetch_blocks = 32
+
+pub type Lookahead = Int where 0 <= it <= 1024
+
+// Returns a block, and prefetches a later one. It names a word of that, since naming a whole block
+// would fetch both of its ends.
+pub inline fn stream_in(blocks: [Block], at: Int, lookahead: Lookahead) -> Block {
+  blocks[at].prefetch(lookahead * block_words)
+  blocks[at]
+}
+
+// Appends a block, and prefetches the room for a later one.
+pub inline fn stream_out(edit blocks: List<Block>, block: Block) {
+  blocks.push(block)
+  blocks[blocks.size - 1].prefetch(prefetch_blocks * block_words)
+}
+
+pub inline fn blocks_by(count: BlockCount, block_at: fn(BlockCount) -> Block) -> List<Block> {
+  var blocks = List<Block>()
+  blocks.reserve_exact(count)
+  for at in 0..count { stream_out(edit blocks, block_at(at)) }
+  blocks
+}

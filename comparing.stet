@@ -1,7 +1,7 @@
 // Compares numbers as one would by hand: from the top digit down, the first that differs decides.
 
-import ./blocks { Block, block_words, combine, is_zero, ones, spread, zeros }
-import ./planes { Digits, Planes, int_digits, lookahead }
+import ./blocks { Block, block_words, combine, is_zero, ones, spread, stream_in, blocks_by, zeros }
+import ./planes { Digits, Planes, int_digits }
 
 // The columns say whether a comparison holds if its left side is less, equal or greater.
 pub table Comparison | if_less: Bool | if_equal: Bool | if_greater: Bool {
@@ -27,15 +27,15 @@ pub simd fn compare_with_number(left: Planes, comparison: Comparison, right: Int
     return List.filled(left.stack_count(), if holds { ones } else { zeros })
   }
 
+  lookahead = left.lookahead()
   var right_digits = [u64(0); 64]
   for digit in 0..64 { right_digits[digit] = spread((right >> digit) & 1 == 1) }
 
-  List.filled_by(left.stack_count(), at => {
+  blocks_by(left.stack_count(), at => {
     stack = left.stack(at)
     order = Order.of_signs(left.shape.sign_in(stack), [spread(right < 0); block_words])
       .then_digits(left.shape.digits, digit => {
-        left.prefetch(at + lookahead, digit)
-        (stack[digit], [right_digits[digit]; block_words])
+        (stream_in(stack, digit, lookahead), [right_digits[digit]; block_words])
       })
 
     order.passing(comparison)
@@ -51,15 +51,19 @@ pub simd fn compare_with_planes(
   require left.size == right.size
   claim result.size == left.stack_count()
 
+  (left_lookahead, right_lookahead) = (left.lookahead(), right.lookahead())
+  shared = min(left.shape.digits, right.shape.digits)
   digits = max(left.shape.digits, right.shape.digits)
-  List.filled_by(left.stack_count(), at => {
+  blocks_by(left.stack_count(), at => {
     a = left.stack(at)
     b = right.stack(at)
     order = Order.of_signs(left.shape.sign_in(a), right.shape.sign_in(b))
       .then_digits(digits, digit => {
-        left.prefetch(at + lookahead, digit)
-        right.prefetch(at + lookahead, digit)
-        (left.shape.digit_in(a, digit), right.shape.digit_in(b, digit))
+        if digit < shared {
+          (stream_in(a, digit, left_lookahead), stream_in(b, digit, right_lookahead))
+        } else {
+          (left.shape.digit_in(a, digit), right.shape.digit_in(b, digit))
+        }
       })
 
     order.passing(comparison)

@@ -7,17 +7,14 @@
 
 import masks
 import ./blocks {
-  Block, SegmentSize, segment_bits, block_bits, block_words, blocks_for, combine, is_zero, spread,
-  zeros,
+  Block, BlockCount, Lookahead, SegmentSize, block_bits, blocks_for, combine, is_zero,
+  prefetch_blocks, segment_bits, spread, zeros,
 }
 
 // The number of digits below an Int's sign. A sum that overflows has one more.
 pub const int_digits = 63
 
 pub type Digits = Int where 0 <= it <= int_digits + 1
-
-// How many stacks ahead a loop prefetches.
-pub const lookahead = 3
 
 // Which planes are stored. `digits` doesn't count the sign.
 pub data Shape { digits: Digits, has_sign: Bool }
@@ -59,6 +56,8 @@ pub type Planes {
   pub readonly blocks: List<Block>,
 }
 
+pub fn Planes.empty() -> Planes { Planes { size: 0, shape: Shape.of(0), blocks: [] } }
+
 // The shape may be larger than the numbers need.
 pub fn Planes.of_stacks(size: SegmentSize, shape: Shape, take blocks: List<Block>) -> Planes {
   require blocks.size == blocks_for(size) * shape.depth()
@@ -69,14 +68,14 @@ pub fn Planes.of_stacks(size: SegmentSize, shape: Shape, take blocks: List<Block
   planes
 }
 
-pub inline fn Planes.stack_count(self) -> Size { blocks_for(@size) }
+pub inline fn Planes.stack_count(self) -> BlockCount { blocks_for(@size) }
 
-pub inline fn Planes.stack(self, at: Size) -> [Block] { @blocks.chunk(at, @shape.depth()) }
+pub inline fn Planes.stack(self, at: BlockCount) -> [Block] { @blocks.chunk(at, @shape.depth()) }
 
-// The processor's own prefetching stops at each page, and can't tell which digits a loop skips.
-pub inline fn Planes.prefetch(self, at: Int, digit: Int) {
-  // This names a word, since naming a block would fetch both of its ends.
-  if @blocks.first() is some(first) { first.prefetch((at * @shape.depth() + digit) * block_words) }
+// How far ahead a loop should prefetch, in blocks. It's a whole number of stacks, so a loop that
+// skips some digits doesn't fetch those.
+pub fn Planes.lookahead(self) -> Lookahead {
+  Lookahead(prefetch_blocks.round_up(max(@shape.depth(), 1)))
 }
 
 pub fn Planes.get(self, position: Size) -> Int {

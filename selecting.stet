@@ -6,8 +6,8 @@ import masks
 import parallel
 import ./bitmap { Bitmap }
 import ./blocks {
-  Block, Tally, combine, total, add_set_bits, block_bits, block_words, is_zero, no_bits, spread,
-  zeros,
+  Block, BlockCount, Lookahead, Tally, stream_in, combine, total, add_set_bits, block_bits,
+  block_words, is_zero, no_bits, spread, zeros,
 }
 import ./mask { Mask }
 import ./planes { Digits, Planes, Shape }
@@ -175,12 +175,9 @@ simd fn Ties.count_patterns(edit self, planes: Planes, lowest: Digits) {
   // These aren't an array, since the compiler would then keep their overflow guards.
   var t0 = no_bits, t1 = no_bits, t2 = no_bits, t3 = no_bits
   var t4 = no_bits, t5 = no_bits, t6 = no_bits, t7 = no_bits
-  for index, at in @live {
-    if @live.get(index + 8) is some(later) {
-      for digit in 0..round_digits { planes.prefetch(later, lowest + digit) }
-    }
-
-    digits = digits_from(planes, at, lowest)
+  lookahead = 8 * planes.shape.depth()
+  for at in @live {
+    digits = digits_from(planes, at, lowest, lookahead)
     (low, high) = split(@bitmap[at], digits[2])
     tally_four_ways(low, digits[1], digits[0], edit t0, edit t1, edit t2, edit t3)
     tally_four_ways(high, digits[1], digits[0], edit t4, edit t5, edit t6, edit t7)
@@ -217,7 +214,7 @@ simd fn Ties.narrow(edit self, planes: Planes, cut: Cut) {
 
   for at in @live {
     var tied = @bitmap[at], ahead = zeros
-    digits = digits_from(planes, at, cut.lowest)
+    digits = digits_from(planes, at, cut.lowest, 8 * planes.shape.depth())
     for digit in reverse 0..round_digits {
       wanted = spread((cut.pattern >> digit) & 1 == 1)
       can_be_beaten = spread(((cut.pattern ^ cut.best) >> digit) & 1 == 1)
@@ -238,10 +235,19 @@ simd fn Ties.narrow(edit self, planes: Planes, cut: Cut) {
   if left < @live.size { @drop_empty_blocks() }
 }
 
-inline fn digits_from(planes: Planes, at: Size, lowest: Digits) -> [Block; round_digits] {
+inline fn digits_from(
+  planes: Planes,
+  at: BlockCount,
+  lowest: Digits,
+  lookahead: Lookahead,
+) -> [Block; round_digits] {
   stack = planes.stack(at)
   var digits = [zeros; round_digits]
-  for digit in 0..round_digits { digits[digit] = planes.shape.digit_in(stack, lowest + digit) }
+  for digit in 0..round_digits {
+    index = min(lowest + digit, planes.shape.digits)
+    if index < stack.size { digits[digit] = stream_in(stack, index, lookahead) }
+  }
+
   digits
 }
 
