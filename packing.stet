@@ -89,8 +89,6 @@ inline fn unpack_word(planes: Planes, word: Size) -> [Int; 64] {
     for lane in 0..64 { joined[lane] |= Int(bytes[lane]) <<% lowest }
   }
 
-  // Shifting up and back copies the sign into the digits that have no plane.
-  unused = int_digits - planes.shape.digits
-  for lane in 0..64 { joined[lane] = (joined[lane] <<% unused) >> unused }
+  for lane in 0..64 { joined[lane] = planes.shape.sign_extended(joined[lane]) }
   joined
 }

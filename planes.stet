@@ -48,6 +48,12 @@ pub inline fn Shape.digit_in(self, stack: [Block], digit: Size) -> Block {
 
 pub inline fn Shape.sign_in(self, stack: [Block]) -> Block { @digit_in(stack, @digits) }
 
+// Copies the sign into the digits above it, by shifting up and back.
+pub inline fn Shape.sign_extended(self, bits: Int) -> Int {
+  unused = int_digits - @digits
+  (bits <<% unused) >> unused
+}
+
 // One segment of a vector. The shape is the smallest that holds the numbers, and the bits past the
 // last position are zero, so the same numbers always have the same blocks.
 pub type Planes {
@@ -87,9 +93,7 @@ pub fn Planes.get(self, position: Size) -> Int {
     value |= Int((block[word] >> (position % 64)) & 1) <<% digit
   }
 
-  // Shifting up and back copies the sign into the digits that have no plane.
-  unused = int_digits - @shape.digits
-  (value <<% unused) >> unused
+  @shape.sign_extended(value)
 }
 
 pub fn Planes.set(edit self, position: Size, value: Int) {

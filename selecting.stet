@@ -22,6 +22,9 @@ const pattern_count = 1 << round_digits
 pub fn value_of_rank(segments: [Planes], among: Mask, rank: Size) -> Int {
   var ties = List<Ties>()
   verdict = search(segments, among, :number, :smallest, rank + 1, edit ties)
+  if verdict.cut.lowest == 0 { return verdict.number }
+
+  // Only one position is left, so its other digits are read from there.
   index = ties.find_where(part => part.counts[verdict.cut.pattern] > 0)
     else panic("some position passes every cut")
   ties[index].narrow(segments[index], verdict.cut)
@@ -50,6 +53,7 @@ pub fn first_ranked(segments: [Planes], among: Mask, end: End, count: Size) -> M
     part.narrow(segments[index], verdict.cut)
     part.promote_first(places[index])
     bitmaps[index] = Bitmap.of_blocks(segments[index].size, part.ahead.take())
+    part.release()
   })
 
   Mask.of_segments(among.size, bitmaps)
@@ -63,7 +67,8 @@ type Goal = number | positions
 type Cut { lowest: Digits, pattern: Size, best: Size }
 
 // `tied` positions pass the cut, and the sought one is in `place` among them, counting from 1.
-type Verdict { cut: Cut, tied: Int, place: Int }
+// `number` has the sought number's digits so far, and zeros below them.
+type Verdict { cut: Cut, tied: Int, place: Int, number: Int }
 
 fn Verdict.meets(self, goal: Goal) -> Bool {
   match goal {
@@ -92,7 +97,8 @@ fn search(
     part
   })
 
-  var verdict = judge(ties, highest, best_pattern(shape, highest, end), place)
+  var verdict = judge(ties, highest, best_pattern(shape, highest, end), place, 0)
+  verdict.number = shape.sign_extended(verdict.number)
   while verdict.cut.lowest > 0 and not verdict.meets(goal) {
     decreases verdict.cut.lowest
 
@@ -101,9 +107,10 @@ fn search(
     ties.parallel_each((index, edit part) => {
       part.narrow(segments[index], cut)
       part.count_patterns(segments[index], lowest)
+      if lowest == 0 and goal is :number { part.release() }
     })
 
-    verdict = judge(ties, lowest, best_pattern(shape, lowest, end), verdict.place)
+    verdict = judge(ties, lowest, best_pattern(shape, lowest, end), verdict.place, verdict.number)
   }
 
   verdict
@@ -121,7 +128,7 @@ fn best_pattern(shape: Shape, lowest: Digits, end: End) -> Size {
   }
 }
 
-fn judge(ties: [Ties], lowest: Digits, best: Size, place: Int) -> Verdict {
+fn judge(ties: [Ties], lowest: Digits, best: Size, place: Int, number: Int) -> Verdict {
   claim result.cut.lowest == lowest
 
   var ahead = 0
@@ -129,7 +136,12 @@ fn judge(ties: [Ties], lowest: Digits, best: Size, place: Int) -> Verdict {
     pattern = best ^ step
     tied = ties.sum(part => part.counts[pattern])
     if place <= ahead + tied {
-      return Verdict { cut: Cut { lowest, pattern, best }, tied, place: place - ahead }
+      return Verdict {
+        cut: Cut { lowest, pattern, best },
+        tied,
+        place: place - ahead,
+        number: number | (pattern <<% lowest),
+      }
     }
 
     ahead += tied
@@ -158,6 +170,9 @@ fn Ties.of(bitmap: [Block], goal: Goal) -> Ties {
   ties.drop_empty_blocks()
   ties
 }
+
+// Memory that a core frees for itself is still in its cache when it's next allocated.
+fn Ties.release(edit self) { (@bitmap, @live) = ([], []) }
 
 // This has no branch, since it would be hard to predict.
 simd fn Ties.drop_empty_blocks(edit self) {
