@@ -1,33 +1,40 @@
 // Turns a list of Ints into planes, and back.
 
 import masks
-import ./blocks { Block, block_words, blocks_for, zeros }
+import ./blocks { Block, block_bits, block_words, blocks_for, segment_bits, zeros }
 import ./planes { Planes, Shape, int_digits, significant_bits }
 
+// Reading the numbers takes longer than splitting them, so it tries to do that only once. It
+// guesses their shape from the first stack, and starts again if a later one doesn't fit.
 pub simd fn pack(values: [Int]) -> Planes {
+  require values.size <= segment_bits
   claim result.size == values.size
 
-  shape = shape_of_all(values)
+  pack_as(shape_of_all(values.first_items(block_bits)), values)
+    else pack_as(shape_of_all(values), values)
+    else panic("the shape of all the numbers holds each of them")
+}
+
+// Returns none if a number doesn't fit the shape.
+simd fn pack_as(shape: Shape, values: [Int]) -> Planes? {
+  require values.size <= segment_bits, shape.digits <= int_digits
+
   depth = shape.depth()
   var blocks = List.filled(blocks_for(values.size) * depth, zeros)
-  whole_words = values.size / 64
-  for word in 0..whole_words {
-    pack_word(
-      values.chunk(word, 64),
-      edit blocks.chunk(word / block_words, depth),
-      word % block_words,
-    )
-  }
+  for at in 0..blocks_for(values.size) {
+    numbers = values.chunk_up_to(at, block_bits)
+    edit stack = blocks.chunk(at, depth)
+    whole_words = numbers.size / 64
+    for word in 0..whole_words { pack_word(numbers.chunk(word, 64), edit stack, word) }
 
-  rest = values[whole_words * 64..]
-  if not rest.is_empty() {
-    var padded = [0; 64]
-    padded[..rest.size].copy_from(rest)
-    pack_word(
-      padded,
-      edit blocks.chunk(whole_words / block_words, depth),
-      whole_words % block_words,
-    )
+    rest = numbers[whole_words * 64..]
+    if not rest.is_empty() {
+      var padded = [0; 64]
+      padded[..rest.size].copy_from(rest)
+      pack_word(padded, edit stack, whole_words)
+    }
+
+    if shape.widened(shape_of_all(numbers)) != shape { return none }
   }
 
   Planes.of_stacks(values.size, shape, blocks)
@@ -47,6 +54,9 @@ inline fn shape_of_all(values: [Int]) -> Shape {
 // all of them.
 inline fn pack_word(values: [Int], edit stack: [Block], word: Size) {
   require values.size == 64, stack.size <= 64, word < block_words
+
+  // This fetches the same eight cache lines of the next stack's numbers.
+  for line in 0..8 { values.prefetch(block_bits + line * 8) }
 
   for lowest in 0..stack.size by 8 {
     var bytes = [u8(0); 64]

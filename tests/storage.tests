@@ -36,6 +36,12 @@ test "numbers read back across words and blocks" {
   expect_reads_back(random_values(edit rng, each(edge_sizes), each(1, 9, 64)))
 }
 
+test "a wide or negative number may come after a block that has none" {
+  var values = List.filled(1100, each(0, 3))
+  values[each(511, 512, 1099)] = each(-1, 4, Int.min_value())
+  expect_reads_back(values)
+}
+
 test "vectors are equal when their numbers are" (a: List<i8>, b: List<i8>) {
   expect (Vector.of(a.map(n => Int(n))) == Vector.of(b.map(n => Int(n)))) == (a == b)
 }
