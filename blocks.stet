@@ -67,17 +67,25 @@ pub inline fn combine(a: Block, b: Block, rule: fn(u64, u64) -> u64) -> Block {
   combined
 }
 
-// A count for each word of a block. Adding across a vector is slow, so a loop leaves that until
-// last.
-pub type Tally = [u64; block_words]
+// A count for each 16 bits of a block, with room for a whole segment. Adding across a vector is
+// slow, so a loop leaves that until last. Wider lanes would be counted one at a time with AVX2.
+pub type Tally = [u16; tally_lanes]
 
-pub const no_bits: Tally = [0; block_words]
+const tally_lanes = block_bits / 16
+
+pub const no_bits: Tally = [0; tally_lanes]
 
 pub inline fn add_set_bits(edit tally: Tally, block: Block) {
-  for word in 0..block_words { tally[word] += u64(block[word].count_ones()) }
+  var lanes = no_bits
+  for lane in 0..tally_lanes { lanes[lane] = u16.wrap(block[lane / 4] >> (lane % 4 * 16)) }
+  for lane in 0..tally_lanes { tally[lane] += u16(lanes[lane].count_ones()) }
 }
 
-pub inline fn total(tally: Tally) -> Int { Int(tally.sum()) }
+pub inline fn total(tally: Tally) -> Int {
+  var sum: u32 = 0
+  for lane in 0..tally_lanes { sum += tally[lane] }
+  sum
+}
 
 // A bit is set for each of the block's words that isn't zero.
 pub inline fn nonzero_words(block: Block) -> u8 {

@@ -6,8 +6,8 @@ import masks
 import parallel
 import ./bitmap { Bitmap }
 import ./blocks {
-  Block, BlockCount, Lookahead, Tally, stream_in, combine, total, add_set_bits, block_bits,
-  block_words, is_zero, no_bits, spread, zeros,
+  Block, BlockCount, segment_blocks, Lookahead, Tally, stream_in, combine, total, add_set_bits,
+  block_bits, block_words, is_zero, no_bits, spread, zeros,
 }
 import ./mask { Mask }
 import ./planes { Digits, Planes, Shape }
@@ -187,6 +187,8 @@ simd fn Ties.drop_empty_blocks(edit self) {
 }
 
 simd fn Ties.count_patterns(edit self, planes: Planes, lowest: Digits) {
+  require @live.size <= segment_blocks
+
   // These aren't an array, since the compiler would then keep their overflow guards.
   var t0 = no_bits, t1 = no_bits, t2 = no_bits, t3 = no_bits
   var t4 = no_bits, t5 = no_bits, t6 = no_bits, t7 = no_bits
