@@ -1,5 +1,5 @@
 import ./blocks {
-  Block, block_words, combine, add_set_bits, no_bits, is_zero, prefetch_blocks, spread, stream_in,
+  Block, add_set_bits, block_words, combine, is_zero, no_bits, prefetch_blocks, spread, stream_in,
   stream_out, total, zeros,
 }
 import ./planes { Planes, Shape, int_digits }

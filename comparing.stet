@@ -1,6 +1,6 @@
 // Compares numbers as one would by hand: from the top digit down, the first that differs decides.
 
-import ./blocks { Block, block_words, combine, is_zero, ones, spread, stream_in, blocks_by, zeros }
+import ./blocks { Block, block_words, blocks_by, combine, is_zero, ones, spread, stream_in, zeros }
 import ./planes { Digits, Planes, int_digits }
 
 // The columns say whether a comparison holds if its left side is less, equal or greater.

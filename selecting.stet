@@ -1,13 +1,13 @@
-// Finds a number by its rank without sorting. Each round reads three digits, from the sign down,
-// which split the positions that are still tied eight ways. Counts then say which way the rank
-// lies.
+// Finds a number by its rank without sorting. Each round reads two digits, from the sign down,
+// which split the positions that are still tied four ways. The segments count their own on several
+// cores, and the totals say which way the rank lies.
 
 import masks
 import parallel
 import ./bitmap { Bitmap }
 import ./blocks {
-  Block, BlockCount, segment_blocks, Lookahead, Tally, stream_in, combine, total, add_set_bits,
-  block_bits, block_words, is_zero, no_bits, spread, zeros,
+  Block, BlockCount, add_set_bits, block_bits, block_words, combine, is_zero, no_bits,
+  segment_blocks, spread, stream_in, total, zeros,
 }
 import ./mask { Mask }
 import ./planes { Digits, Planes, Shape }
@@ -15,7 +15,7 @@ import ./planes { Digits, Planes, Shape }
 // Which numbers rank first.
 pub type End = smallest | largest
 
-const round_digits = 3
+const round_digits = 2
 const pattern_count = 1 << round_digits
 
 // The number that would be at index `rank` if the mask's numbers were sorted.
@@ -62,7 +62,7 @@ pub fn first_ranked(segments: [Planes], among: Mask, end: End, count: Size) -> M
 // Whether a search is for the number in some place, or for all the positions up to that place.
 type Goal = number | positions
 
-// What a round found: the sought number has `pattern` in the three digits from `lowest` up. `best`
+// What a round found: the sought number has `pattern` in the two digits from `lowest` up. `best`
 // is the pattern that ranks first there.
 type Cut { lowest: Digits, pattern: Size, best: Size }
 
@@ -92,7 +92,7 @@ fn search(
 
   highest = next_round(shape.depth())
   ties = parallel.filled_by(segments.size, index => {
-    var part = Ties.of(among.segments[index].blocks, goal)
+    var part = Ties.of(among.segments[index], goal)
     part.count_patterns(segments[index], highest)
     part
   })
@@ -160,13 +160,19 @@ type Ties {
   // The positions that rank strictly ahead. A search that doesn't need them leaves this empty.
   ahead: List<Block>,
 
-  // How many of the ties have each pattern in the latest round.
+  // How many ties there are, and how many had each pattern in the latest round.
+  count: Int,
   counts: [Int; pattern_count] = [0; pattern_count],
 }
 
-fn Ties.of(bitmap: [Block], goal: Goal) -> Ties {
-  ahead = List.filled(if goal is :positions { bitmap.size } else { 0 }, zeros)
-  var ties = Ties { bitmap, live: List.filled_by(bitmap.size, at => u8(at)), ahead }
+fn Ties.of(among: Bitmap, goal: Goal) -> Ties {
+  var ties = Ties {
+    bitmap: among.blocks,
+    live: List.filled_by(among.blocks.size, at => u8(at)),
+    ahead: List.filled(if goal is :positions { among.blocks.size } else { 0 }, zeros),
+    count: among.count,
+  }
+
   ties.drop_empty_blocks()
   ties
 }
@@ -174,8 +180,11 @@ fn Ties.of(bitmap: [Block], goal: Goal) -> Ties {
 // Memory that a core frees for itself is still in its cache when it's next allocated.
 fn Ties.release(edit self) { (@bitmap, @live) = ([], []) }
 
-// This has no branch, since it would be hard to predict.
 simd fn Ties.drop_empty_blocks(edit self) {
+  // Looking for them costs a pass, so it waits until many are likely to go.
+  if @count >= @live.size { return }
+
+  // A branch in this loop would be hard to predict.
   var kept = 0
   for index in 0..@live.size {
     at = @live[index]
@@ -190,33 +199,17 @@ simd fn Ties.count_patterns(edit self, planes: Planes, lowest: Digits) {
   require @live.size <= segment_blocks
 
   // These aren't an array, since the compiler would then keep their overflow guards.
-  var t0 = no_bits, t1 = no_bits, t2 = no_bits, t3 = no_bits
-  var t4 = no_bits, t5 = no_bits, t6 = no_bits, t7 = no_bits
-  lookahead = 8 * planes.shape.depth()
+  var with_01 = no_bits, with_10 = no_bits, with_11 = no_bits
   for at in @live {
-    digits = digits_from(planes, at, lowest, lookahead)
-    (low, high) = split(@bitmap[at], digits[2])
-    tally_four_ways(low, digits[1], digits[0], edit t0, edit t1, edit t2, edit t3)
-    tally_four_ways(high, digits[1], digits[0], edit t4, edit t5, edit t6, edit t7)
+    digits = digits_from(planes, at, lowest)
+    (low, high) = split(@bitmap[at], digits[1])
+    add_set_bits(edit with_01, split(low, digits[0]).1)
+    add_set_bits(edit with_10, split(high, digits[0]).0)
+    add_set_bits(edit with_11, split(high, digits[0]).1)
   }
 
-  @counts = [total(t0), total(t1), total(t2), total(t3), total(t4), total(t5), total(t6), total(t7)]
-}
-
-inline fn tally_four_ways(
-  tied: Block,
-  upper: Block,
-  lower: Block,
-  edit t0: Tally,
-  edit t1: Tally,
-  edit t2: Tally,
-  edit t3: Tally,
-) {
-  (low, high) = split(tied, upper)
-  add_set_bits(edit t0, split(low, lower).0)
-  add_set_bits(edit t1, split(low, lower).1)
-  add_set_bits(edit t2, split(high, lower).0)
-  add_set_bits(edit t3, split(high, lower).1)
+  @counts = [0, total(with_01), total(with_10), total(with_11)]
+  @counts[0] = @count - @counts.sum()
 }
 
 // The tied positions whose digit is 0, and those whose digit is 1.
@@ -226,12 +219,12 @@ inline fn split(tied: Block, digit: Block) -> (Block, Block) {
 
 // Keeps the ties that have the cut's pattern.
 simd fn Ties.narrow(edit self, planes: Planes, cut: Cut) {
-  left = @counts[cut.pattern]
-  if left == @counts.sum() { return }
+  if @counts[cut.pattern] == @count { return }
+  @count = @counts[cut.pattern]
 
   for at in @live {
     var tied = @bitmap[at], ahead = zeros
-    digits = digits_from(planes, at, cut.lowest, 8 * planes.shape.depth())
+    digits = digits_from(planes, at, cut.lowest)
     for digit in reverse 0..round_digits {
       wanted = spread((cut.pattern >> digit) & 1 == 1)
       can_be_beaten = spread(((cut.pattern ^ cut.best) >> digit) & 1 == 1)
@@ -248,16 +241,12 @@ simd fn Ties.narrow(edit self, planes: Planes, cut: Cut) {
     }
   }
 
-  // Looking for empty blocks costs a pass, so it waits until many are likely to go.
-  if left < @live.size { @drop_empty_blocks() }
+  @drop_empty_blocks()
 }
 
-inline fn digits_from(
-  planes: Planes,
-  at: BlockCount,
-  lowest: Digits,
-  lookahead: Lookahead,
-) -> [Block; round_digits] {
+// A round uses so little of each stack that it prefetches eight stacks ahead.
+inline fn digits_from(planes: Planes, at: BlockCount, lowest: Digits) -> [Block; round_digits] {
+  lookahead = 8 * planes.shape.depth()
   stack = planes.stack(at)
   var digits = [zeros; round_digits]
   for digit in 0..round_digits {
