@@ -1,7 +1,8 @@
 import parallel
 import ./bitmap { Bitmap, Rule }
 import ./blocks {
-  Block, blocks_for, ones, put_bit, segment_bits, segment_blocks, segment_size, segments_for, zeros,
+  Block, blocks_for, is_set, ones, put_bit, segment_bits, segment_blocks, segment_size,
+  segments_for, zeros,
 }
 
 // A set of positions from 0 up to `size`, which is the size of the vectors that it's used with. It
@@ -23,14 +24,14 @@ internal inline fn Mask.filled_by(size: Size, segment_at: pure fn(Int) -> Bitmap
 
 pub fn Mask.empty(size: Size) -> Mask {
   claim result.size == size
-  tested claim every p: Int { not result.has(p) }
+  claim every p: Int { not result.has(p) }
 
   Mask.repeating(size, zeros)
 }
 
 pub fn Mask.full(size: Size) -> Mask {
   claim result.size == size
-  tested claim every p: Int { result.has(p) == (0 <= p < size) }
+  claim every p: Int { result.has(p) == (0 <= p < size) }
 
   Mask.repeating(size, ones)
 }
@@ -46,10 +47,24 @@ fn Mask.repeating(size: Size, block: Block) -> Mask {
 pub fn Mask.of(size: Size, positions: [Int]) -> Mask {
   require every position in positions { 0 <= position < size }
   claim result.size == size
-  tested claim every p: Int { result.has(p) == positions.has(p) }
+  claim every p: Int { result.has(p) == positions.has(p) }
 
   var blocks = List.filled(blocks_for(size), zeros)
-  for position in positions { put_bit(edit blocks, position, true) }
+  for done, position in positions {
+    invariant every p in 0..size { is_set(blocks, p) == positions[..done].has(p) }
+
+    put_bit(edit blocks, position, true)
+  }
+
+  Mask.of_blocks(size, blocks)
+}
+
+// Cuts one long bitmap into segments.
+fn Mask.of_blocks(size: Size, blocks: [Block]) -> Mask {
+  require blocks.size == blocks_for(size)
+  claim result.size == size
+  claim every p: Int { result.has(p) == (0 <= p < size and is_set(blocks, p)) }
+
   Mask.filled_by(size, index => {
     Bitmap.of_blocks(segment_size(size, index), blocks.chunk_up_to(index, segment_blocks))
   })
@@ -79,7 +94,7 @@ pub fn Mask.positions(self) -> List<Int> {
 pub fn Mask.intersection(self, other: Mask) -> Mask {
   require other.size == @size
   claim result.size == @size
-  tested claim every p: Int { result.has(p) == (@has(p) and other.has(p)) }
+  claim every p: Int { result.has(p) == (@has(p) and other.has(p)) }
 
   @merged(:both, other)
 }
@@ -88,7 +103,7 @@ pub fn Mask.intersection(self, other: Mask) -> Mask {
 pub fn Mask.union(self, other: Mask) -> Mask {
   require other.size == @size
   claim result.size == @size
-  tested claim every p: Int { result.has(p) == (@has(p) or other.has(p)) }
+  claim every p: Int { result.has(p) == (@has(p) or other.has(p)) }
 
   @merged(:either, other)
 }
@@ -97,7 +112,7 @@ pub fn Mask.union(self, other: Mask) -> Mask {
 pub fn Mask.difference(self, other: Mask) -> Mask {
   require other.size == @size
   claim result.size == @size
-  tested claim every p: Int { result.has(p) == (@has(p) and not other.has(p)) }
+  claim every p: Int { result.has(p) == (@has(p) and not other.has(p)) }
 
   @merged(:first_only, other)
 }
@@ -105,7 +120,7 @@ pub fn Mask.difference(self, other: Mask) -> Mask {
 // The positions below `size` that aren't in this mask.
 pub fn Mask.complement(self) -> Mask {
   claim result.size == @size
-  tested claim every p: Int { result.has(p) == (0 <= p < @size and not @has(p)) }
+  claim every p: Int { result.has(p) == (0 <= p < @size and not @has(p)) }
 
   @merged(:not_first, self)
 }
