@@ -17,11 +17,23 @@ data Sample {
   mask: Mask,
 }
 
-fn Sample.new(width: Int) -> Sample {
+fn Sample.random(width: Int) -> Sample {
   var rng = random.new(width)
   half = 1 << (width - 1)
   values = List.filled_by(size, _ => rng.below(2 * half) - half)
   others = List.filled_by(size, _ => rng.below(2 * half) - half)
+  Sample.of(values, others, edit rng)
+}
+
+// Long runs of ties, rising through zero, with a few huge numbers. So the segments have different
+// planes, and a segment's first numbers are a bad guide to the rest.
+fn Sample.uneven() -> Sample {
+  var rng = random.new(1)
+  values = List.filled_by(size, p => if p % 190_000 == 189_999 { p << 40 } else { p / 3000 - 100 })
+  Sample.of(values, values.reversed(), edit rng)
+}
+
+fn Sample.of(values: [Int], others: [Int], edit rng: random.Rng) -> Sample {
   is_chosen = List.filled_by(size, _ => rng.below(2) == 0)
   vector = Vector.of(values)
   other_vector = Vector.of(others)
@@ -123,9 +135,14 @@ fn push_each(values: [Int]) -> Vector {
 fn main() {
   only_checks = Env.args().any(arg => arg == "check")
   for width in [8, 20, 62] {
-    sample = Sample.new(width)
-    sample.check()
-    Console.print("{size} numbers of {width} bits agree with the plain versions")
-    if not only_checks { Console.print(sample.time().text()) }
+    report("numbers of {width} bits", Sample.random(width), only_checks)
   }
+
+  report("uneven numbers", Sample.uneven(), only_checks)
+}
+
+fn report(title: Str, sample: Sample, only_checks: Bool) {
+  sample.check()
+  Console.print("{size} {title} agree with the plain versions")
+  if not only_checks { Console.print(sample.time().text()) }
 }

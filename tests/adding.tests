@@ -58,7 +58,7 @@ test "vectors of different widths add and subtract across blocks" {
   )
 }
 
-test "carries start afresh in each tile of blocks" {
+test "carries start afresh in each stack and segment" {
   var rng = random.new(12)
   expect_adds(random_values(edit rng, 67_000, 3), random_values(edit rng, 67_000, 2))
 }

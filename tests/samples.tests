@@ -2,7 +2,7 @@
 import random
 
 // The sizes on either side of a word's end and a block's end.
-pub const edge_sizes = [0, 1, 63, 64, 65, 1023, 1024, 1025, 2048, 2100]
+pub const edge_sizes = [0, 1, 63, 64, 65, 511, 512, 513, 1023, 1024, 1025, 2048, 2100]
 
 // Each position is chosen with a chance of one in `rarity`.
 pub fn random_positions(edit rng: random.Rng, size: Int, rarity: Int) -> List<Int> {

@@ -2,7 +2,7 @@
 import bitplanes { Comparison, Mask, Overflow, Vector }
 import random
 import ./plain
-import ./samples { positions_where, random_positions, random_values }
+import ./samples { positions_where, random_positions, random_values, values_and_positions }
 
 const segment = 65_536
 
@@ -79,4 +79,22 @@ test "an overflow in a later segment names its position in the vector" {
   values[2 * segment] = Int.max_value()
   vector = Vector.of(values)
   expect vector.plus(vector) fails Overflow { position: segment + 600 }
+}
+
+// The generated numbers lie on both sides of a segment's end, and the mask chooses only from them.
+test "any numbers are summed and ranked across a segment's end" (
+  items: List<(Int, Bool)>,
+  count: u8,
+) {
+  (generated, picks) = values_and_positions(items)
+  start = segment - generated.size / 2
+  values = List.filled(start, 0) + generated
+  among = picks.map(pick => start + pick)
+  vector = Vector.of(values)
+  mask = Mask.of(values.size, among)
+  wanted = Int(count) % (among.size + 1)
+  expect vector.sum(mask) == plain.sum(values, among)
+  expect vector.median(mask) == plain.median(values, among)
+  expect vector.top(wanted, mask).positions() == plain.top(values, wanted, among)
+  expect vector.bottom(wanted, mask).positions() == plain.bottom(values, wanted, among)
 }
