@@ -51,19 +51,28 @@ those rules panics.
 
 ## Speed
 
+Vectors and masks are divided into segments of 65,536 positions, and a call shares its segments among
+the cores. The answers are the same on any number of them, and `STET_CORES=1` keeps a program to one.
+Each segment has just the planes that it needs, so one wide number widens only its own segment, and
+a segment with no negative number stores no sign.
+
 These are rough times from bench/main.stet, for a million random numbers and a mask of half of them,
-on one core of a Xeon with AVX-512. Without AVX-512, sums and selections take up to three times as long.
+on four cores of a Xeon with AVX-512. On one core a call takes up to five times as long. Without
+AVX-512, sums and selections take up to twice as long.
 
-| Call | 8 bits | 20 bits | 62 bits | Plain code on a list of Ints |
+| Call | 8 bits | 20 bits | 62 bits | Plain code on a list of Ints, on one core |
 |-|-:|-:|-:|-:|
-| `compare` | 0.03 ms | 0.07 ms | 0.07 ms | 0.4 ms |
-| `sum` | 0.03 ms | 0.1 ms | 0.4 ms | 1.5 ms |
-| `median`, `top` | 0.07 ms | 0.1 ms | 0.1 ms | 10 to 20 ms, by sorting |
-| `plus` | 0.15 ms | 0.35 ms | 1.2 ms | 1 ms |
-| `Vector.of` | 0.8 ms | 1.2 ms | 3.5 ms | |
+| `compare` | 0.02 ms | 0.02 ms | 0.02 ms | 0.4 ms |
+| `sum` | 0.01 ms | 0.02 ms | 0.07 ms | 1.2 ms |
+| `median` | 0.03 ms | 0.06 ms | 0.07 ms | 10 to 25 ms, by sorting |
+| `top` | 0.04 ms | 0.08 ms | 0.09 ms | 10 to 25 ms, by sorting |
+| `plus` | 0.02 ms | 0.07 ms | 0.3 ms | 1.1 ms |
+| `Vector.of` | 0.14 ms | 0.2 ms | 0.5 ms | |
 
-One wide number widens the whole vector. `get`, `set` and `push` take a step for each plane, so
-they're much slower than a list's.
+`get`, `set` and `push` take a step for each plane, so they're much slower than a list's.
+
+bench/catalog/main.stet scores, filters and ranks a million items of five numbers each. Its vectors
+take about 6 MB, and a query takes about 0.5 ms on four cores, or 1.1 ms on one.
 
 ## What's proved, and what's tested
 
@@ -77,7 +86,7 @@ Only tested:
 - The numbers that are read back, the positions that comparisons and top selections pick, sums,
   medians, addition, subtraction and overflow, the dropping of planes, and a mask's `count` and
   `positions`. The tests compare them with plain arithmetic on lists, on generated inputs, at Int's
-  limits and across word and block boundaries.
-- The optimized vector code, which test/million.sh checks on a million numbers.
+  limits and across word, block and segment boundaries.
+- The optimized vector code on several cores, which test/million.sh checks on a million numbers.
 
 Indexes that aren't proved to be in range are checked at run time.
