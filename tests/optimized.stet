@@ -1,0 +1,198 @@
+// Compares every call with plain arithmetic, in a built program. Only there does the package use
+// vector instructions and several cores. test/optimized.sh runs it.
+import bitplanes { Comparison, Mask, Overflow, Vector }
+import random
+import ./plain
+import ./samples { edge_sizes, positions_where, random_positions, random_values }
+
+const segment = 65_536
+
+// The kinds of list that are tried. A width counts the sign.
+type Kind = signed(Int) | unsigned(Int) | same(Int) | close_together | outliers | uneven
+
+const kinds: List<Kind> = [
+  :signed(1),
+  :signed(4),
+  :signed(20),
+  :signed(63),
+  :signed(64),
+  :unsigned(10),
+  :unsigned(64),
+  :same(0),
+  :same(Int.min_value()),
+  :same(Int.max_value()),
+  :close_together,
+  :outliers,
+  :uneven,
+]
+
+fn Kind.values(self, edit rng: random.Rng, size: Int) -> List<Int> {
+  wide = random_values(edit rng, size, 64)
+  List.filled_by(size, p => match self {
+    :signed(width) => wide[p] >> (64 - width)
+    :unsigned(width) => (wide[p] & Int.max_value()) >> (64 - width)
+    :same(value) => value
+    // Only the lowest digits tell these apart, so no loop can stop early.
+    :close_together => Int.min_value() + rng.below(5)
+    :outliers => if rng.below(size / 3 + 1) == 0 { wide[p] } else { rng.below(4) }
+    :uneven => wide[p] >> [60, 0, 63, 31][p / segment % 4]
+  })
+}
+
+data Disagreement { call: Text }
+
+fn agree(call: Str, is_right: Bool) {
+  if not is_right { fail Disagreement { call } }
+}
+
+// `==` also sees the padding, and any spare plane.
+fn holds_values(vector: Vector, values: [Int]) -> Bool {
+  vector.values() == values
+    and vector == Vector.of(values)
+    and vector.plane_count() == plain.plane_count(values)
+}
+
+fn holds_positions(mask: Mask, positions: [Int]) -> Bool {
+  mask.positions() == positions
+    and mask.count() == positions.size
+    and mask == Mask.of(mask.size, positions)
+}
+
+fn check_storing(vector: Vector, values: [Int]) {
+  agree("of", holds_values(vector, values))
+  for p in -1..=values.size { agree("get", vector.get(p) == values.get(p)) }
+}
+
+// It pushes the last few numbers, overwrites some, and then puts those back.
+fn check_editing(values: [Int], others: [Int], edit rng: random.Rng) {
+  start = max(values.size - 600, 0)
+  var vector = Vector.of(values[..start]), model = copy values
+  for value in values[start..] { vector.push(value) }
+  agree("push", holds_values(vector, values))
+
+  changed = positions_where(values.size, p => p == values.size - 1 or rng.below(values.size) < 20)
+  for p in changed {
+    vector.set(p, others[p])
+    model[p] = others[p]
+  }
+
+  agree("set", holds_values(vector, model))
+  for p in changed { vector.set(p, values[p]) }
+  agree("set back", holds_values(vector, values))
+}
+
+fn check_comparing(vector: Vector, values: [Int], others: [Int]) {
+  other = Vector.of(others)
+  for comparison in Comparison.all {
+    for limit in [values.last() else 0, others.first() else -1, Int.min_value(), Int.max_value()] {
+      passing = positions_where(values.size, p => plain.holds(values[p], comparison, limit))
+      agree("compare {comparison}", holds_positions(vector.compare(comparison, limit), passing))
+    }
+
+    passing = positions_where(values.size, p => plain.holds(values[p], comparison, others[p]))
+    mask = vector.compare_each(comparison, other)
+    agree("compare_each {comparison}", holds_positions(mask, passing))
+  }
+}
+
+// `sign` is 1 to add, and -1 to subtract.
+fn added(left: Vector, sign: Int, right: [Int]) -> Vector {
+  if sign == 1 { left.plus(Vector.of(right)) } else { left.minus(Vector.of(right)) }
+}
+
+fn overflow_of(left: Vector, sign: Int, right: [Int]) -> Int? {
+  _ = added(left, sign, right) catch Overflow { position } { return position }
+  none
+}
+
+fn check_adding(vector: Vector, values: [Int], others: [Int]) {
+  for (call, sign) in [("plus", 1), ("minus", -1)] {
+    exact = List.filled_by(values.size, p => Int.of(i128(values[p]) + i128(others[p]) * sign))
+    agree(
+      "{call}'s overflow",
+      overflow_of(vector, sign, others) == exact.find_where(n => n is none),
+    )
+
+    // Wide numbers nearly always overflow somewhere, so it tries again without the pairs that do.
+    safe = List.filled_by(values.size, p => if exact[p] is none { 0 } else { others[p] })
+    expected = List.filled_by(values.size, p => exact[p] else values[p])
+    agree(call, holds_values(added(vector, sign, safe), expected) catch _ { false })
+  }
+}
+
+fn check_masked(vector: Vector, values: [Int], among: [Int]) {
+  mask = Mask.of(values.size, among)
+  agree("sum", vector.sum(mask) == plain.sum(values, among))
+  agree("median", vector.median(mask) == plain.median(values, among))
+
+  sorted = plain.sorted(values, among)
+  for rank in [-1, 0, among.size / 3, among.size - 1, among.size] {
+    agree("nth_smallest {rank}", vector.nth_smallest(rank, mask) == sorted.get(rank))
+  }
+
+  for count in [1, among.size * 2 / 3] {
+    top = plain.top(values, count, among)
+    agree("top {count}", holds_positions(vector.top(count, mask), top))
+    bottom = plain.bottom(values, count, among)
+    agree("bottom {count}", holds_positions(vector.bottom(count, mask), bottom))
+  }
+}
+
+fn check_masks(size: Int, rarity: Int, edit rng: random.Rng) {
+  in_a = List.filled_by(size, _ => rng.below(2) == 0)
+  in_b = List.filled_by(size, _ => rng.below(rarity) == 0)
+  a = Mask.of(size, positions_where(size, p => in_a[p]))
+  b = Mask.of(size, positions_where(size, p => in_b[p]))
+  for (call, mask, expected) in [
+    ("intersection", a.intersection(b), positions_where(size, p => in_a[p] and in_b[p])),
+    ("union", a.union(b), positions_where(size, p => in_a[p] or in_b[p])),
+    ("difference", a.difference(b), positions_where(size, p => in_a[p] and not in_b[p])),
+    ("complement", b.complement(), positions_where(size, p => not in_b[p])),
+  ] {
+    agree(call, holds_positions(mask, expected))
+  }
+}
+
+fn check_all(values: [Int], others: [Int], edit rng: random.Rng) {
+  vector = Vector.of(values)
+  check_storing(vector, values)
+  check_editing(values, others, edit rng)
+  check_comparing(vector, values, others)
+  check_adding(vector, values, others)
+  for rarity in [1, 7, 700, 50_000] {
+    check_masked(vector, values, random_positions(edit rng, values.size, rarity))
+    check_masks(values.size, rarity, edit rng)
+  }
+}
+
+data Case { size: Int, left: Kind, right: Kind }
+
+// Short lists try every width and every pair of kinds. Long ones try each kind on each side.
+fn cases() -> List<Case> {
+  var all = List.filled_by(64, n => Case { size: 600, left: :signed(n + 1), right: :signed(n + 1) })
+  for index, left in kinds {
+    for size in edge_sizes {
+      for right in kinds { all.push(Case { size, left, right }) }
+    }
+
+    for turn, size in [segment - 1, segment, segment + 1, 4 * segment + 300] {
+      all.push(Case { size, left, right: kinds[(index + turn) % kinds.size] })
+    }
+  }
+
+  all
+}
+
+fn main() -> u8 {
+  var rng = random.new(1)
+  for Case { size, left, right } in cases() {
+    values = left.values(edit rng, size)
+    others = right.values(edit rng, size)
+    check_all(values, others, edit rng) catch e {
+      Log.line("{e.call} is wrong on {size} numbers of the kinds {left} and {right}")
+      return 1
+    }
+  }
+
+  0
+}
