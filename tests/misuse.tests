@@ -1,0 +1,68 @@
+// Sizes that differ by one have the same blocks, so only a `require` stops these calls from giving
+// a wrong answer or writing to the padding.
+import bitplanes { Mask, Vector }
+import sim
+import tasks
+
+fn panics(call: fn(edit Vector) -> Int) -> Bool {
+  sim.allow_panics(2)
+  _ = tasks.isolated(() => {
+    var vector = Vector.of([5, -2, 9])
+    call(edit vector)
+  }) catch _ {
+    return true
+  }
+
+  false
+}
+
+test "a position that's out of range panics" {
+  (position, is_refused) = each((-1, true), (0, false), (2, false), (3, true))
+  expect panics((edit _) => Mask.of(3, [position]).size) == is_refused
+  expect is_refused == panics((edit vector) => {
+    vector.set(position, 1)
+    0
+  })
+}
+
+test "a negative count panics" {
+  count = each(-1, 0)
+  expect panics((edit vector) => vector.top(count, Mask.full(3)).size) == (count < 0)
+  expect panics((edit vector) => vector.bottom(count, Mask.full(3)).size) == (count < 0)
+}
+
+type Call =
+  | compare_each
+  | plus
+  | minus
+  | sum
+  | nth_smallest
+  | median
+  | top
+  | bottom
+  | intersection
+  | union
+  | difference
+
+fn Call.on_size(self, vector: Vector, size: Int) -> Int {
+  other = Vector.of(List.filled(size, 1))
+  mask = Mask.full(size)
+  match self {
+    :compare_each => vector.compare_each(:less, other).size
+    :plus => vector.plus(other).size catch _ { 0 }
+    :minus => vector.minus(other).size catch _ { 0 }
+    :sum => Int(vector.sum(mask))
+    :nth_smallest => vector.nth_smallest(0, mask) else 0
+    :median => vector.median(mask) else 0
+    :top => vector.top(1, mask).size
+    :bottom => vector.bottom(1, mask).size
+    :intersection => vector.all_positions().intersection(mask).size
+    :union => vector.all_positions().union(mask).size
+    :difference => vector.all_positions().difference(mask).size
+  }
+}
+
+test "a vector or a mask of another size panics" {
+  (call, size) = (each(Call.all), each(2, 3, 4))
+  expect panics((edit vector) => call.on_size(vector, size)) == (size != 3)
+}
