@@ -6,7 +6,7 @@ pub module
 import parallel
 import ./arithmetic { Operation, ripple, room_for_sum, sum_among }
 import ./bitmap { Bitmap }
-import ./blocks { segment_bits, segments_for }
+import ./blocks { segment_bits, segment_size, segments_for }
 import ./comparing { compare_with_number, compare_with_planes }
 import ./mask
 import ./packing { pack, unpack }
@@ -20,6 +20,8 @@ pub type Comparison = comparing.Comparison
 // so vectors of the same numbers are equal part by part.
 pub type Vector { pub readonly size: Size, segments: List<Planes> }
   where segments.size == segments_for(size)
+  claim every index, segment in @segments { segment.size == segment_size(@size, index) }
+  claim every segment in @segments { segment.shape.digits <= int_digits }
 
 pub Vector is Equal
 

@@ -9,6 +9,7 @@ import ./planes { Planes, Shape, int_digits, significant_bits }
 pub simd fn pack(values: [Int]) -> Planes {
   require values.size <= segment_bits
   claim result.size == values.size
+  claim result.shape.digits <= int_digits
 
   pack_as(shape_of_all(values.first_items(block_bits)), values)
     else pack_as(shape_of_all(values), values)

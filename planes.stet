@@ -35,6 +35,11 @@ pub inline fn significant_bits(value: Int) -> u64 { u64(value ^ (value >> 63)) }
 
 pub inline fn Shape.holds(self, value: Int) -> Bool { @widened(Shape.of(value)) == self }
 
+// Whether this shape has every plane that the other has.
+pub spec fn Shape.covers(self, other: Shape) -> Bool {
+  @digits >= other.digits and (@has_sign or not other.has_sign)
+}
+
 // The smallest shape that holds all that either of the two does.
 pub inline fn Shape.widened(self, other: Shape) -> Shape {
   Shape { digits: max(@digits, other.digits), has_sign: @has_sign | other.has_sign }
@@ -61,6 +66,7 @@ pub type Planes {
   pub readonly shape: Shape,
   pub readonly blocks: List<Block>,
 }
+  claim @blocks.size == blocks_for(@size) * @shape.depth()
 
 pub fn Planes.empty() -> Planes { Planes { size: 0, shape: Shape.of(0), blocks: [] } }
 
@@ -68,6 +74,7 @@ pub fn Planes.empty() -> Planes { Planes { size: 0, shape: Shape.of(0), blocks: 
 pub fn Planes.of_stacks(size: SegmentSize, shape: Shape, take blocks: List<Block>) -> Planes {
   require blocks.size == blocks_for(size) * shape.depth()
   claim result.size == size
+  claim shape.covers(result.shape)
 
   var planes = Planes { size, shape, blocks }
   planes.trim()
@@ -99,6 +106,7 @@ pub fn Planes.get(self, position: Size) -> Int {
 pub fn Planes.set(edit self, position: Size, value: Int) {
   require position < @size
   claim @size == old @size
+  claim @shape.digits <= max(old @shape.digits, int_digits)
 
   if not @shape.holds(value) { @reshape(@shape.widened(Shape.of(value))) }
 
@@ -125,6 +133,7 @@ inline fn needs_of_word(stack: [Block], shape: Shape, word: Size) -> Needs {
 pub fn Planes.push(edit self, value: Int) {
   require @size < segment_bits
   claim @size == old @size + 1
+  claim @shape.digits <= max(old @shape.digits, int_digits)
 
   if @size % block_bits == 0 { @blocks.grow_by(@shape.depth(), zeros) }
   @size += 1
@@ -135,6 +144,7 @@ pub fn Planes.push(edit self, value: Int) {
 // Drops the planes that only repeat the sign, and the sign if no number is negative.
 simd fn Planes.trim(edit self) {
   claim @size == old @size
+  claim (old @shape).covers(@shape)
 
   var digits = @shape.digits
   while digits > 0 and @first_set(stack => @significant_in(stack, digits - 1)) is none {
