@@ -1,8 +1,11 @@
+part proofs/bitmap
+
 import masks
 import ./blocks {
   Block, SegmentSize, add_set_bits, block_bits, block_words, blocks_for, clear_padding, combine,
-  is_set, no_bits, nonzero_words, total,
+  has_lane, is_set, lane_count, no_bits, nonzero_words, total,
 }
+import ./proofs/counting { count_below, count_continues, count_stays }
 
 // One segment of a mask. The bits past the last position are always zero, so that counts and `==`
 // needn't skip them. It's counted as it's made, while it's still in the nearest cache.
@@ -12,6 +15,17 @@ pub type Bitmap {
   pub readonly count: Size,
 } where blocks.size == blocks_for(size)
   claim every p in @size..@blocks.size * block_bits { not is_set(@blocks, p) }
+  claim @count == set_below(@blocks, @size)
+
+// Like `is_set`, for any position.
+pub spec fn has_position(bitmap: [Block], position: Int) -> Bool {
+  0 <= position < bitmap.size * block_bits
+    and has_lane(bitmap[position / block_bits], position % block_bits)
+}
+
+pub spec fn set_below(bitmap: [Block], end: Int) -> Int {
+  count_below(end, p => has_position(bitmap, p))
+}
 
 // Ignores any bits past the last position.
 pub simd fn Bitmap.of_blocks(size: SegmentSize, take blocks: List<Block>) -> Bitmap {
@@ -21,7 +35,15 @@ pub simd fn Bitmap.of_blocks(size: SegmentSize, take blocks: List<Block>) -> Bit
 
   clear_padding(edit blocks, size)
   var tally = no_bits
-  for block in blocks { add_set_bits(edit tally, block) }
+  for at, block in blocks {
+    invariant tally.sum() == set_below(blocks, at * block_bits)
+
+    proof block_is_counted(blocks, at)
+    add_set_bits(edit tally, block)
+  }
+
+  proof is_set_agrees(blocks)
+  proof count_stays(size, blocks.size * block_bits, p => has_position(blocks, p))
   Bitmap { size, blocks, count: total(tally) }
 }
 
@@ -32,27 +54,83 @@ pub fn Bitmap.has(self, position: Int) -> Bool {
 // Lists the positions from lowest to highest, counting from `start`.
 pub simd fn Bitmap.write_positions(self, start: Size, edit positions: [Int]) {
   require positions.size == @count
+  claim lists_lowest(@blocks, start, positions, positions.size)
 
   var written = 0
   for at, block in @blocks {
-    if written == positions.size { break }
-    each_set_bit(nonzero_words(block), index => {
-      each_set_bit(block[index], bit => {
-        positions[written] = start + at * block_bits + index * 64 + bit
-        written += 1
-      })
-    })
+    invariant written == set_below(@blocks, at * block_bits)
+    invariant lists_lowest(@blocks, start, positions, written)
+
+    if written == positions.size { return }
+    var words = u64(nonzero_words(block))
+    spec var next_word = 0
+    while words != 0 {
+      invariant 0 <= next_word <= block_words
+      invariant every k in 0..64 {
+        has_bit(words, k) == (next_word <= k < block_words and block[k] != 0)
+      }
+
+      invariant written == set_below(@blocks, at * block_bits + next_word * 64)
+      invariant lists_lowest(@blocks, start, positions, written)
+      decreases words
+
+      index = masks.first_set_bit(words)
+      proof skips_words(@blocks, at, next_word, index)
+      written = write_word(@blocks, at, index, start, edit positions, written)
+      words = masks.clear_first_set_bit(words)
+      spec next_word = index + 1
+    }
+
+    proof skips_words(@blocks, at, next_word, block_words)
+  }
+
+  proof counts_every_block(self)
+}
+
+// The first `count` items are the bitmap's lowest positions, in order, counting from `start`.
+pub spec fn lists_lowest(bitmap: [Block], start: Int, positions: [Int], count: Int) -> Bool {
+  0 <= count <= positions.size and every n in 0..count {
+    has_position(bitmap, positions[n] - start) and set_below(bitmap, positions[n] - start) == n
   }
 }
 
-inline fn each_set_bit(word: u64, visit: fn(Int)) {
-  var left = word
+// Adds one word's positions to the `before` that are written, and returns how many there are now.
+inline fn write_word(
+  bitmap: [Block],
+  at: Size,
+  index: Size,
+  start: Size,
+  edit positions: [Int],
+  before: Int,
+) -> Int {
+  require at < bitmap.size, index < block_words
+  spec first = at * block_bits + index * 64
+  proved require before == set_below(bitmap, first), lists_lowest(bitmap, start, positions, before)
+  claim result == set_below(bitmap, first + 64), lists_lowest(bitmap, start, positions, result)
+
+  var left = bitmap[at][index], written = before
+  spec var next = 0
   while left != 0 {
+    invariant 0 <= next <= 64
+    invariant every k in 0..64 {
+      has_bit(left, k) == (k >= next and has_bit(bitmap[at][index], k))
+    }
+
+    invariant written == set_below(bitmap, first + next)
+    invariant lists_lowest(bitmap, start, positions, written)
     decreases left
 
-    visit(masks.first_set_bit(left))
+    bit = masks.first_set_bit(left)
+    proof skips_bits(bitmap, at, index, next, bit)
+    proof bit_is_counted(bitmap, at, index, bit)
+    positions[written] = start + at * block_bits + index * 64 + bit
+    written += 1
     left = masks.clear_first_set_bit(left)
+    spec next = bit + 1
   }
+
+  proof skips_bits(bitmap, at, index, next, 64)
+  written
 }
 
 // Which positions to keep, by whether they're in a first set and a second.

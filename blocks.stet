@@ -1,11 +1,25 @@
 // A bitmap is made of blocks, and every hot loop works on a whole block at once. A block is one
 // cache line, and one AVX-512 register.
 
+part proofs/blocks
+
+import ./proofs/counting { count_below, count_continues }
+
 pub const block_words = 8
 pub const block_bits = 64 * block_words
 
 // Position p of a block is bit p % 64 of word p / 64.
 pub type Block = [u64; block_words]
+
+// A *lane* is a position within a block.
+pub spec fn has_lane(block: Block, lane: Int) -> Bool {
+  0 <= lane < block_bits and has_bit(block[lane / 64], lane % 64)
+}
+
+pub spec fn lane_count(block: Block) -> Int {
+  opaque
+  count_below(block_bits, lane => has_lane(block, lane))
+}
 
 pub const zeros: Block = [0; block_words]
 pub const ones: Block = [u64.max_value(); block_words]
@@ -76,12 +90,26 @@ const tally_lanes = block_bits / 16
 pub const no_bits: Tally = [0; tally_lanes]
 
 pub inline fn add_set_bits(edit tally: Tally, block: Block) {
+  claim tally.sum() == (old tally).sum() + lane_count(block)
+
   var lanes = no_bits
-  for lane in 0..tally_lanes { lanes[lane] = u16.wrap(block[lane / 4] >> (lane % 4 * 16)) }
-  for lane in 0..tally_lanes { tally[lane] += u16(lanes[lane].count_ones()) }
+  for lane in 0..tally_lanes {
+    invariant every done in 0..lane { lanes[done] == piece_of(block, done) }
+
+    lanes[lane] = u16.wrap(block[lane / 4] >> (lane % 4 * 16))
+  }
+
+  for lane in 0..tally_lanes {
+    invariant tally.sum() == (old tally).sum() + count_below(lane * 16, p => has_lane(block, p))
+
+    proof piece_is_counted(block, lane)
+    tally[lane] += u16(lanes[lane].count_ones())
+  }
 }
 
 pub inline fn total(tally: Tally) -> Int {
+  claim result == tally.sum()
+
   var sum: u32 = 0
   for lane in 0..tally_lanes { sum += tally[lane] }
   sum
@@ -89,6 +117,8 @@ pub inline fn total(tally: Tally) -> Int {
 
 // A bit is set for each of the block's words that isn't zero.
 pub inline fn nonzero_words(block: Block) -> u8 {
+  claim every word in 0..block_words { has_bit(result, word) == (block[word] != 0) }
+
   var found: u8 = 0
   for word in 0..block_words {
     found |= if block[word] != 0 { u8(1) << word } else { 0 }

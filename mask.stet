@@ -1,9 +1,12 @@
+part proofs/mask
+
 import parallel
-import ./bitmap { Bitmap, Rule }
+import ./bitmap { Bitmap, Rule, has_agrees, has_position, lists_lowest, set_below }
 import ./blocks {
   Block, blocks_for, is_set, ones, put_bit, segment_bits, segment_blocks, segment_size,
   segments_for, zeros,
 }
+import ./proofs/counting { count_below, count_continues, is_filter }
 
 // A set of positions from 0 up to `size`, which is the size of the vectors that it's used with. It
 // has the same segments as they do.
@@ -75,18 +78,34 @@ pub fn Mask.has(self, position: Int) -> Bool {
   0 <= position < @size and @segments[position / segment_bits].has(position % segment_bits)
 }
 
-pub fn Mask.count(self) -> Size { @segments.sum(segment => segment.count) }
+pub fn Mask.count(self) -> Size {
+  claim result == count_below(@size, p => @has(p))
+
+  proof counts_add_up(self, @segments.size)
+  @segments.sum(segment => segment.count)
+}
 
 // Lists the positions from lowest to highest.
 pub fn Mask.positions(self) -> List<Int> {
+  claim result == range_list(0, @size).filter(p => @has(p))
+
   var bounds = List.filled(@segments.size + 1, 0)
-  for index, segment in @segments { bounds[index + 1] = bounds[index] + segment.count }
+  for index, segment in @segments {
+    invariant every done in 0..=index { bounds[done] == @count_before(done) }
+
+    proof segment_is_counted(self, index, segment.size)
+    bounds[index + 1] = bounds[index] + segment.count
+  }
 
   var positions = List.filled(@count(), 0)
   parallel.parts(edit positions, bounds, (index, edit part) => {
+    invariant every n in 0..bounds[index] { @is_nth(positions[n], n) }
+
     @segments[index].write_positions(index * segment_bits, edit part)
+    proof part_is_listed(self, index, part)
   })
 
+  proof is_filter(positions, @size, p => @has(p))
   positions
 }
 
