@@ -25,6 +25,15 @@ pub type Vector { pub readonly size: Size, segments: List<Planes> }
 
 pub Vector is Equal
 
+// The number at a position, for claims to use. `get` and `values` claim to return it.
+pub spec fn Vector.number(self, position: Int) -> Int {
+  if 0 <= position < @size {
+    @segments[position / segment_bits].number(position % segment_bits)
+  } else {
+    0
+  }
+}
+
 // A sum or a difference of two vectors doesn't fit in an Int. This is the lowest such position.
 pub data Overflow { position: Int }
 
@@ -53,13 +62,20 @@ pub fn Vector.plane_count(self) -> Int {
 
 // Returns none if the position is out of range.
 pub fn Vector.get(self, position: Int) -> Int? {
+  claim (result is not none) == (0 <= position < @size)
+  claim if result is some(value) { value == @number(position) }
+
   if not (0 <= position < @size) { return none }
   @segments[position / segment_bits].get(position % segment_bits)
 }
 
 pub fn Vector.values(self) -> List<Int> {
+  claim result.size == @size, every p in 0..@size { result[p] == @number(p) }
+
   var values = List.filled(@size, 0)
   values.parallel_chunks(segment_bits, (start, edit chunk) => {
+    invariant every p in 0..min(start, @size) { values[p] == @number(p) }
+
     unpack(@segments[start / segment_bits], edit chunk)
   })
 

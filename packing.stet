@@ -1,8 +1,14 @@
 // Turns a list of Ints into planes, and back.
 
+part proofs/packing
+
 import masks
-import ./blocks { Block, block_bits, block_words, blocks_for, segment_bits, zeros }
-import ./planes { Planes, Shape, int_digits, significant_bits }
+import ./blocks { Block, block_bits, block_words, blocks_for, has_lane, segment_bits, zeros }
+import ./planes {
+  Planes, Shape, int_digits, is_stored, low_bits, no_low_bits, sign_restores, significant_bits,
+  spells,
+}
+import ./proofs/digits { has_digit, is_int, upper_is_shift }
 
 // Reading the numbers takes longer than splitting them, so it tries to do that only once. It
 // guesses their shape from the first stack, and starts again if a later one doesn't fit.
@@ -71,9 +77,14 @@ inline fn pack_word(values: [Int], edit stack: [Block], word: Size) {
 
 pub simd fn unpack(planes: Planes, edit values: [Int]) {
   require values.size == planes.size
+  claim every p in 0..values.size { values[p] == planes.number(p) }
 
   whole_words = values.size / 64
-  for word in 0..whole_words { values.chunk(word, 64).copy_from(unpack_word(planes, word)) }
+  for word in 0..whole_words {
+    invariant every p in 0..word * 64 { values[p] == planes.number(p) }
+
+    values.chunk(word, 64).copy_from(unpack_word(planes, word))
+  }
 
   edit rest = values[whole_words * 64..]
   if not rest.is_empty() {
@@ -84,22 +95,52 @@ pub simd fn unpack(planes: Planes, edit values: [Int]) {
 // Joins the digits of 64 numbers up again, a byte at a time.
 inline fn unpack_word(planes: Planes, word: Size) -> [Int; 64] {
   require planes.shape.digits <= int_digits
+  proved require word * 64 < planes.size
+  claim every lane in 0..64 { result[lane] == planes.number(word * 64 + lane) }
 
   stack = planes.stack(word / block_words)
+  spec numbers = numbers_of_word(planes, word)
+  proof word_is_stored(planes, word)
   var joined = [0; 64]
-  for lowest in 0..stack.size by 8 {
+  for byte in 0..(stack.size + 7) / 8 {
+    invariant every lane in 0..64 {
+      joined[lane] == low_bits(numbers[lane], min(byte * 8, stack.size))
+    }
+
+    lowest = byte * 8
+    end = min(lowest + 8, stack.size)
     var bytes = [u8(0); 64]
-    for digit in lowest..min(lowest + 8, stack.size) {
+    for digit in lowest..end {
+      invariant every lane in 0..64 { bytes[lane] == byte_of(numbers[lane], lowest, digit) }
+
       bit = u8(1) << (digit - lowest)
       bits = stack[digit][word % block_words]
       for lane in 0..64 {
+        invariant every k in 0..lane { bytes[k] == byte_of(numbers[k], lowest, digit + 1) }
+        invariant every k in lane..64 { bytes[k] == byte_of(numbers[k], lowest, digit) }
+
+        prove has_bit(bits, lane) == has_digit(numbers[lane], digit)
+        proof next_bit_of_byte(numbers[lane], lowest, digit)
         bytes[lane] |= if (bits >> lane) & 1 == 1 { bit } else { 0 }
       }
     }
 
-    for lane in 0..64 { joined[lane] |= Int(bytes[lane]) <<% lowest }
+    for lane in 0..64 {
+      invariant every k in 0..lane { joined[k] == low_bits(numbers[k], end) }
+      invariant every k in lane..64 { joined[k] == low_bits(numbers[k], lowest) }
+
+      proof next_byte(numbers[lane], lowest, end)
+      joined[lane] |= Int(bytes[lane]) <<% lowest
+    }
   }
 
-  for lane in 0..64 { joined[lane] = planes.shape.sign_extended(joined[lane]) }
+  for lane in 0..64 {
+    invariant every k in 0..lane { joined[k] == numbers[k] }
+    invariant every k in lane..64 { joined[k] == low_bits(numbers[k], stack.size) }
+
+    proof sign_restores(planes.shape, numbers[lane])
+    joined[lane] = planes.shape.sign_extended(joined[lane])
+  }
+
   joined
 }

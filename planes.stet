@@ -5,10 +5,16 @@
 // with the lowest digit first. So a hot loop reads memory in order and keeps its carries in
 // registers, and the bits of one number lie close together.
 
+part proofs/planes
+
 import masks
 import ./blocks {
-  Block, BlockCount, Lookahead, SegmentSize, block_bits, blocks_for, combine, is_zero,
+  Block, BlockCount, Lookahead, SegmentSize, block_bits, blocks_for, combine, has_lane, is_zero,
   prefetch_blocks, segment_bits, spread, zeros,
+}
+import ./proofs/digits {
+  ends_below, has_digit, ints_have_63_digits, is_int, sign_repeats, upper, upper_is_shift,
+  upper_step,
 }
 
 // The number of digits below an Int's sign. A sum that overflows has one more.
@@ -53,6 +59,40 @@ pub inline fn Shape.digit_in(self, stack: [Block], digit: Size) -> Block {
 
 pub inline fn Shape.sign_in(self, stack: [Block]) -> Block { @digit_in(stack, @digits) }
 
+// Like `holds`, for a number of any size.
+pub spec fn Shape.fits(self, number: Int) -> Bool {
+  ends_below(number, @digits) and (@has_sign or number >= 0)
+}
+
+// One lane of `digit_in`.
+pub spec fn Shape.bit_in(self, stack: [Block], digit: Int, lane: Int) -> Bool {
+  index = min(digit, @digits)
+  0 <= index < stack.size and has_lane(stack[index], lane)
+}
+
+// The number that a lane of a stack spells, leaving out its digits below `lowest`.
+pub spec fn Shape.read(self, stack: [Block], lane: Int, lowest: Int) -> Int {
+  decreases @digits - lowest
+
+  bit = Int(@bit_in(stack, lowest, lane))
+  if lowest >= @digits { -bit } else { 2 * @read(stack, lane, lowest + 1) + bit }
+}
+
+pub spec fn Shape.number_in(self, stack: [Block], lane: Int) -> Int {
+  opaque
+  @read(stack, lane, 0)
+}
+
+pub spec fn Shape.stack_of(self, blocks: [Block], at: Int) -> [Block] {
+  opaque
+  start = at * @depth()
+  if 0 <= start and start + @depth() <= blocks.size { blocks[start..start + @depth()] } else { [] }
+}
+
+pub spec fn Shape.number_at(self, blocks: [Block], position: Int) -> Int {
+  @number_in(@stack_of(blocks, position / block_bits), position % block_bits)
+}
+
 // Copies the sign into the digits above it, by shifting up and back.
 pub inline fn Shape.sign_extended(self, bits: Int) -> Int {
   unused = int_digits - @digits
@@ -67,6 +107,8 @@ pub type Planes {
   pub readonly blocks: List<Block>,
 }
   claim @blocks.size == blocks_for(@size) * @shape.depth()
+
+pub spec fn Planes.number(self, position: Int) -> Int { @shape.number_at(@blocks, position) }
 
 pub fn Planes.empty() -> Planes { Planes { size: 0, shape: Shape.of(0), blocks: [] } }
 
@@ -83,7 +125,11 @@ pub fn Planes.of_stacks(size: SegmentSize, shape: Shape, take blocks: List<Block
 
 pub inline fn Planes.stack_count(self) -> BlockCount { blocks_for(@size) }
 
-pub inline fn Planes.stack(self, at: BlockCount) -> [Block] { @blocks.chunk(at, @shape.depth()) }
+pub inline fn Planes.stack(self, at: BlockCount) -> [Block] {
+  claim result == @shape.stack_of(@blocks, at), result.size == @shape.depth()
+
+  @blocks.chunk(at, @shape.depth())
+}
 
 // How far ahead a loop should prefetch, in blocks. It's a whole number of stacks, so a loop that
 // skips some digits doesn't fetch those.
@@ -93,13 +139,20 @@ pub fn Planes.lookahead(self) -> Lookahead {
 
 pub fn Planes.get(self, position: Size) -> Int {
   require position < @size, @shape.digits <= int_digits
+  claim result == @number(position)
 
+  spec number = @number(position)
+  proof is_stored(self, position)
   word = position % block_bits / 64
   var value = 0
   for digit, block in @stack(position / block_bits) {
+    invariant value == low_bits(number, digit)
+
+    proof next_low_bit(number, digit, block[word], position % 64)
     value |= Int((block[word] >> (position % 64)) & 1) <<% digit
   }
 
+  proof sign_restores(@shape, number)
   @shape.sign_extended(value)
 }
 

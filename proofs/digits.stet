@@ -1,0 +1,49 @@
+// The binary digits of a number of any size, in two's complement.
+
+// What's left of a number without its digits below this one. That's `number >> digit`, but halving
+// a step at a time keeps powers of two out of the proofs.
+pub spec fn upper(number: Int, digit: Int) -> Int {
+  claim (result < 0) == (number < 0)
+
+  if digit <= 0 { number } else { upper(number, digit - 1).floor_div(2) }
+}
+
+pub spec fn has_digit(number: Int, digit: Int) -> Bool { upper(number, digit).floor_mod(2) == 1 }
+
+// Whether this digit and all those above it only repeat the sign.
+pub spec fn ends_below(number: Int, digit: Int) -> Bool { -1 <= upper(number, digit) <= 0 }
+
+pub spec fn is_int(number: Int) -> Bool { Int.min_value() <= number <= Int.max_value() }
+
+pub proof fn upper_step(number: Int, digit: Int) {
+  require digit >= 0
+  claim upper(number, digit) == 2 * upper(number, digit + 1) + Int(has_digit(number, digit))
+}
+
+pub proof fn sign_repeats(number: Int, end: Int, digit: Int) {
+  require 0 <= end <= digit, ends_below(number, end)
+  claim ends_below(number, digit), has_digit(number, digit) == (number < 0)
+
+  if end < digit { sign_repeats(number, end, digit - 1) }
+}
+
+pub proof fn upper_is_shift(number: Int, digit: Int) {
+  require is_int(number), 0 <= digit < 64
+  claim upper(number, digit) == number >> digit
+  claim has_digit(number, digit) == ((number >> digit) & 1 == 1)
+
+  if digit > 0 { upper_is_shift(number, digit - 1) }
+}
+
+proof fn upper_is_any_shift(number: Int, digit: Int) {
+  require 0 <= digit
+  claim upper(number, digit) == number >> digit
+
+  if digit > 0 { upper_is_any_shift(number, digit - 1) }
+}
+
+pub proof fn ints_have_63_digits(number: Int) {
+  claim is_int(number) == ends_below(number, 63)
+
+  upper_is_any_shift(number, 63)
+}

@@ -1,0 +1,77 @@
+part of packing
+
+spec fn numbers_of_word(planes: Planes, word: Int) -> List<Int> {
+  opaque
+
+  claim result.size == 64, every lane in 0..64 { result[lane] == planes.number(word * 64 + lane) }
+
+  range_list(0, 64).map(lane => planes.number(word * 64 + lane))
+}
+
+// Whether one word of a stack's first `depth` blocks has the digits of 64 numbers.
+spec fn word_spells(stack: [Block], word: Int, numbers: [Int], depth: Int) -> Bool {
+  0 <= word < block_words
+    and numbers.size == 64
+    and depth <= stack.size
+    and every digit in 0..depth {
+      every lane in 0..64 {
+        has_bit(stack[digit][word], lane) == has_digit(numbers[lane], digit)
+      }
+    }
+}
+
+proof fn word_is_stored(planes: Planes, word: Int) {
+  spec stack = planes.shape.stack_of(planes.blocks, word / block_words)
+  spec numbers = numbers_of_word(planes, word)
+
+  require 0 <= word * 64 < planes.size, planes.shape.digits <= int_digits
+
+  claim word_spells(stack, word % block_words, numbers, stack.size)
+  claim every lane in 0..64 {
+    is_int(numbers[lane]) and planes.shape.fits(numbers[lane]) and low_bits(numbers[lane], 0) == 0
+  } by {
+    is_stored(planes, word * 64 + lane)
+    no_low_bits(numbers[lane])
+  }
+
+  prove every lane in 0..64 {
+    every digit in 0..stack.size {
+      has_bit(stack[digit][word % block_words], lane) == has_digit(numbers[lane], digit)
+    }
+  } by {
+    is_stored(planes, word * 64 + lane)
+    prove (word * 64 + lane) / block_bits == word / block_words
+    prove (word * 64 + lane) % block_bits == word % block_words * 64 + lane
+  }
+}
+
+// An Int's digits from `lowest` up to `end`, which are at most eight.
+spec fn byte_of(number: Int, lowest: Int, end: Int) -> u8 {
+  opaque
+
+  claim if end == lowest { result == 0 }
+
+  if not (is_int(number) and 0 <= lowest < 64 and lowest < end <= lowest + 8) { return 0 }
+  u8.wrap(number >> lowest) & (u8(255) >> (lowest + 8 - end))
+}
+
+proof fn next_bit_of_byte(number: Int, lowest: Int, digit: Int) {
+  require is_int(number), 0 <= lowest <= digit < min(lowest + 8, 64)
+  claim byte_of(number, lowest, digit + 1)
+    == byte_of(number, lowest, digit)
+      | if has_digit(number, digit) { u8(1) << (digit - lowest) } else { 0 }
+
+  upper_is_shift(number, digit)
+  unfold byte_of(number, lowest, digit)
+  unfold byte_of(number, lowest, digit + 1)
+}
+
+proof fn next_byte(number: Int, lowest: Int, end: Int) {
+  require is_int(number), 0 <= lowest < end <= min(lowest + 8, 64)
+  claim low_bits(number, end)
+    == low_bits(number, lowest) | (Int(byte_of(number, lowest, end)) <<% lowest)
+
+  unfold byte_of(number, lowest, end)
+  unfold low_bits(number, lowest)
+  unfold low_bits(number, end)
+}
