@@ -85,12 +85,19 @@ pub fn Vector.values(self) -> List<Int> {
 // Takes a step for each plane. If it adds or drops planes, it also copies the position's segment.
 pub fn Vector.set(edit self, position: Int, value: Int) {
   require 0 <= position < @size
+  claim @size == old @size
+  claim every p in 0..@size {
+    @number(p) == if p == position { value } else { (old self).number(p) }
+  }
 
   @segments[position / segment_bits].set(position % segment_bits, value)
 }
 
 // Adds a number at the end. To store many at once, `Vector.of` is much faster.
 pub fn Vector.push(edit self, value: Int) {
+  claim @size == old @size + 1, @number(old @size) == value
+  claim every p in 0..old @size { @number(p) == (old self).number(p) }
+
   if @size % segment_bits == 0 { @segments.push(Planes.empty()) }
   @segments[@size / segment_bits].push(value)
   @size += 1

@@ -3,6 +3,7 @@
 
 part proofs/blocks
 
+import masks
 import ./proofs/counting { count_below, count_continues }
 
 pub const block_words = 8
@@ -128,9 +129,25 @@ pub inline fn nonzero_words(block: Block) -> u8 {
 }
 
 pub inline fn is_zero(block: Block) -> Bool {
+  claim result == every word in 0..block_words { block[word] == 0 }
+  claim if result {
+    every lane in 0..block_bits { not has_lane(block, lane) }
+  }
+
   var has_bits = false
   for word in 0..block_words { has_bits = has_bits | (block[word] != 0) }
   not has_bits
+}
+
+pub inline fn first_lane(block: Block) -> Int? {
+  claim if result is some(lane) { has_lane(block, lane) }
+  claim every lane in 0..(result else block_bits) { not has_lane(block, lane) }
+
+  for index, word in block {
+    if word != 0 { return index * 64 + masks.first_set_bit(word) }
+  }
+
+  none
 }
 
 // A word whose every bit is `is_on`.

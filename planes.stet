@@ -7,14 +7,13 @@
 
 part proofs/planes
 
-import masks
 import ./blocks {
-  Block, BlockCount, Lookahead, SegmentSize, block_bits, blocks_for, combine, has_lane, is_zero,
-  prefetch_blocks, segment_bits, spread, zeros,
+  Block, BlockCount, Lookahead, SegmentSize, block_bits, blocks_for, combine, first_lane, has_lane,
+  is_zero, prefetch_blocks, segment_bits, spread, zeros,
 }
 import ./proofs/digits {
-  ends_below, has_digit, ints_have_63_digits, is_int, sign_repeats, upper, upper_is_shift,
-  upper_step,
+  ends_below, has_digit, ints_have_63_digits, is_int, is_significant, sign_repeats, upper,
+  upper_is_shift, upper_step,
 }
 
 // The number of digits below an Int's sign. A sum that overflows has one more.
@@ -53,6 +52,8 @@ pub inline fn Shape.widened(self, other: Shape) -> Shape {
 
 // A stack's block for any digit, including those that only repeat the sign.
 pub inline fn Shape.digit_in(self, stack: [Block], digit: Size) -> Block {
+  claim every lane in 0..block_bits { has_lane(result, lane) == @bit_in(stack, digit, lane) }
+
   index = min(digit, @digits)
   if index < stack.size { stack[index] } else { zeros }
 }
@@ -117,6 +118,7 @@ pub fn Planes.of_stacks(size: SegmentSize, shape: Shape, take blocks: List<Block
   require blocks.size == blocks_for(size) * shape.depth()
   claim result.size == size
   claim shape.covers(result.shape)
+  claim every p in 0..result.padded_size() { result.number(p) == shape.number_at(old blocks, p) }
 
   var planes = Planes { size, shape, blocks }
   planes.trim()
@@ -124,6 +126,8 @@ pub fn Planes.of_stacks(size: SegmentSize, shape: Shape, take blocks: List<Block
 }
 
 pub inline fn Planes.stack_count(self) -> BlockCount { blocks_for(@size) }
+
+pub spec fn Planes.padded_size(self) -> Int { @stack_count() * block_bits }
 
 pub inline fn Planes.stack(self, at: BlockCount) -> [Block] {
   claim result == @shape.stack_of(@blocks, at), result.size == @shape.depth()
@@ -160,20 +164,51 @@ pub fn Planes.set(edit self, position: Size, value: Int) {
   require position < @size
   claim @size == old @size
   claim @shape.digits <= max(old @shape.digits, int_digits)
+  claim every p in 0..@padded_size() {
+    @number(p) == if p == position { value } else { (old self).number(p) }
+  }
 
+  proof holding_is_fitting(@shape, value)
+  proof holding_is_fitting(@shape.widened(Shape.of(value)), value)
+  proof wider_fits_all(self, @shape.widened(Shape.of(value)))
   if not @shape.holds(value) { @reshape(@shape.widened(Shape.of(value))) }
 
+  spec unwritten = self
   word = position % block_bits / 64
-  bit = u64(1) << (position % 64)
   edit stack = @blocks.chunk(position / block_bits, @shape.depth())
   before = needs_of_word(stack, @shape, word)
-  for digit, edit block in stack {
-    block[word] = (block[word] & ~bit) | (spread((value >> digit) & 1 == 1) & bit)
-  }
+  write_lane(edit stack, position % block_bits, value)
 
   // A plane can only have become spare if this word has just stopped needing it.
   after = needs_of_word(stack, @shape, word)
+  proof one_stack_changes(
+    @shape,
+    unwritten.blocks,
+    @blocks,
+    blocks_for(@size),
+    position / block_bits,
+  )
+  proof one_lane_changes(unwritten, @blocks, position, value)
   if (before.sign and not after.sign) or (before.top_digit and not after.top_digit) { @trim() }
+}
+
+inline fn write_lane(edit stack: [Block], lane: Size, value: Int) {
+  require lane < block_bits
+  claim writes_lane(old stack, stack, lane, value)
+
+  word = lane / 64
+  bit = u64(1) << (lane % 64)
+  for digit in 0..stack.size {
+    invariant every done in 0..digit {
+      changes_lane((old stack)[done], stack[done], lane, has_digit(value, done))
+    }
+
+    invariant every later in digit..stack.size { stack[later] == (old stack)[later] }
+
+    stack[digit][word] = (stack[digit][word] & ~bit) | (spread((value >> digit) & 1 == 1) & bit)
+    proof upper_is_shift(value, digit)
+    prove changes_lane((old stack)[digit], stack[digit], lane, has_digit(value, digit))
+  }
 }
 
 type Needs { sign: Bool, top_digit: Bool }
@@ -186,9 +221,11 @@ inline fn needs_of_word(stack: [Block], shape: Shape, word: Size) -> Needs {
 pub fn Planes.push(edit self, value: Int) {
   require @size < segment_bits
   claim @size == old @size + 1
+  claim @number(old @size) == value, every p in 0..old @size { @number(p) == (old self).number(p) }
   claim @shape.digits <= max(old @shape.digits, int_digits)
 
   if @size % block_bits == 0 { @blocks.grow_by(@shape.depth(), zeros) }
+  proof stacks_are_kept(@shape, old @blocks, @blocks, blocks_for(@size))
   @size += 1
   @set(@size - 1, value)
   if @size == segment_bits { @blocks.shrink_to_fit() }
@@ -198,13 +235,18 @@ pub fn Planes.push(edit self, value: Int) {
 simd fn Planes.trim(edit self) {
   claim @size == old @size
   claim (old @shape).covers(@shape)
+  claim every p in 0..@padded_size() { @number(p) == (old self).number(p) }
 
+  proof wider_fits_all(self, @shape)
   var digits = @shape.digits
-  while digits > 0 and @first_set(stack => @significant_in(stack, digits - 1)) is none {
+  while digits > 0 and @first_needing(digits - 1) is none {
+    invariant digits <= @shape.digits
+    invariant every p in 0..@padded_size() { ends_below(@number(p), digits) }
+
     digits -= 1
   }
 
-  has_sign = @shape.has_sign and @first_set(stack => @shape.sign_in(stack)) is not none
+  has_sign = @shape.has_sign and @first_negative() is not none
   needed = Shape { digits, has_sign }
   if needed != @shape { @reshape(needed) }
 }
@@ -213,39 +255,98 @@ simd fn Planes.trim(edit self) {
 pub fn Planes.first_widest(self) -> Int {
   require @shape.digits > 0
 
-  @first_set(stack => @significant_in(stack, @shape.digits - 1))
-    else panic("trim keeps only needed planes")
+  @first_needing(@shape.digits - 1) else panic("trim keeps only needed planes")
+}
+
+// The lowest position whose number has a digit that differs from its sign.
+inline fn Planes.first_needing(self, digit: Size) -> Int? {
+  proved require digit < @shape.digits
+  claim if result is some(p) {
+    0 <= p < @padded_size() and is_significant(@number(p), digit)
+  }
+
+  claim every p in 0..(result else @padded_size()) { not is_significant(@number(p), digit) }
+
+  prove every p in 0..@padded_size() {
+    has_lane(@significant_in(@stack(p / block_bits), digit), p % block_bits)
+      == is_significant(@number(p), digit)
+  } by {
+    is_stored(self, p)
+  }
+
+  @first_set(stack => @significant_in(stack, digit))
+}
+
+inline fn Planes.first_negative(self) -> Int? {
+  claim if result is some(p) { 0 <= p < @padded_size() and @number(p) < 0 }
+  claim every p in 0..(result else @padded_size()) { @number(p) >= 0 }
+
+  prove every p in 0..@padded_size() {
+    has_lane(@shape.sign_in(@stack(p / block_bits)), p % block_bits) == (@number(p) < 0)
+  } by {
+    is_stored(self, p)
+  }
+
+  @first_set(stack => @shape.sign_in(stack))
 }
 
 // The positions at which a digit differs from the sign.
 inline fn Planes.significant_in(self, stack: [Block], digit: Size) -> Block {
+  claim every lane in 0..block_bits {
+    has_lane(result, lane)
+      == (has_lane(stack[digit], lane) != @shape.bit_in(stack, @shape.digits, lane))
+  }
+
   combine(stack[digit], @shape.sign_in(stack), (bits, signs) => bits ^ signs)
 }
 
 // The lowest position that's set in a bitmap, which is worked out a stack at a time.
 inline fn Planes.first_set(self, block_of: fn([Block]) -> Block) -> Int? {
+  claim if result is some(p) {
+    0 <= p < @padded_size() and has_lane(block_of(@stack(p / block_bits)), p % block_bits)
+  }
+
+  claim every p in 0..(result else @padded_size()) {
+    not has_lane(block_of(@stack(p / block_bits)), p % block_bits)
+  }
+
   for at in 0..@stack_count() {
+    invariant every p in 0..at * block_bits {
+      not has_lane(block_of(@stack(p / block_bits)), p % block_bits)
+    }
+
     block = block_of(@stack(at))
     if is_zero(block) { continue }
-    for index, word in block {
-      if word != 0 {
-        return at * block_bits + index * 64 + masks.first_set_bit(word)
-      }
-    }
+    if first_lane(block) is some(lane) { return at * block_bits + lane }
   }
 
   none
 }
 
-// The new shape has to hold every number.
 simd fn Planes.reshape(edit self, shape: Shape) {
-  claim @size == old @size
+  proved require every p in 0..@padded_size() { shape.fits(@number(p)) }
+  claim @size == old @size, @shape == shape
+  claim every p in 0..@padded_size() { @number(p) == (old self).number(p) }
 
   var blocks = List<Block>()
   blocks.reserve_exact(@stack_count() * shape.depth())
   for at in 0..@stack_count() {
+    invariant blocks.size == at * shape.depth()
+    invariant every p in 0..at * block_bits { shape.number_at(blocks, p) == @number(p) }
+
+    spec earlier = blocks
     stack = @stack(at)
-    for digit in 0..shape.depth() { blocks.push(@shape.digit_in(stack, digit)) }
+    for digit in 0..shape.depth() {
+      invariant blocks.size == earlier.size + digit and earlier.is_prefix_of(blocks)
+      invariant every done in 0..digit {
+        blocks[earlier.size + done] == @shape.digit_in(stack, done)
+      }
+
+      blocks.push(@shape.digit_in(stack, digit))
+    }
+
+    proof stack_is_added(shape, earlier, blocks, at)
+    proof stack_is_reshaped(self, at, shape, blocks[earlier.size..])
   }
 
   @blocks = blocks

@@ -13,6 +13,10 @@ pub spec fn has_digit(number: Int, digit: Int) -> Bool { upper(number, digit).fl
 // Whether this digit and all those above it only repeat the sign.
 pub spec fn ends_below(number: Int, digit: Int) -> Bool { -1 <= upper(number, digit) <= 0 }
 
+pub spec fn is_significant(number: Int, digit: Int) -> Bool {
+  has_digit(number, digit) != (number < 0)
+}
+
 pub spec fn is_int(number: Int) -> Bool { Int.min_value() <= number <= Int.max_value() }
 
 pub proof fn upper_step(number: Int, digit: Int) {

@@ -72,12 +72,145 @@ pub proof fn is_stored(planes: Planes, position: Int) {
 
   claim stack.size == planes.shape.depth(), spells(stack, position % block_bits, number)
   claim planes.shape.fits(number)
+  claim planes.shape.bit_in(stack, planes.shape.digits, position % block_bits) == (number < 0)
   claim if planes.shape.digits <= int_digits { is_int(number) }
 
   stack_is_whole(planes.shape, planes.blocks, planes.stack_count(), position / block_bits)
   lane_is_spelled(planes.shape, stack, position % block_bits)
   if planes.shape.digits <= int_digits { sign_repeats(number, planes.shape.digits, int_digits) }
   ints_have_63_digits(number)
+}
+
+pub proof fn wider_fits(shape: Shape, wider: Shape, number: Int) {
+  require shape.fits(number), wider.covers(shape)
+  claim wider.fits(number)
+
+  sign_repeats(number, shape.digits, wider.digits)
+}
+
+pub proof fn wider_fits_all(planes: Planes, shape: Shape) {
+  require shape.covers(planes.shape)
+  claim every p in 0..planes.padded_size() { shape.fits(planes.number(p)) } by {
+    is_stored(planes, p)
+    wider_fits(planes.shape, shape, planes.number(p))
+  }
+}
+
+pub proof fn holding_is_fitting(shape: Shape, value: Int) {
+  require is_int(value)
+  claim shape.holds(value) == shape.fits(value)
+
+  digits = Shape.of(value).digits
+  upper_is_shift(value, digits)
+  if digits <= shape.digits {
+    sign_repeats(value, digits, shape.digits)
+  } else {
+    upper_is_shift(value, digits - 1)
+    if shape.fits(value) { sign_repeats(value, shape.digits, digits - 1) }
+  }
+}
+
+// Adding blocks at the end leaves the first `count` stacks alone.
+pub proof fn stacks_are_kept(shape: Shape, before: [Block], after: [Block], count: Int) {
+  require count >= 0, before.size == count * shape.depth(), before.is_prefix_of(after)
+  claim every at in 0..count { shape.stack_of(after, at) == shape.stack_of(before, at) } by {
+    stack_is_whole(shape, before, count, at)
+    stack_is_whole(shape, after, count, at)
+  }
+}
+
+pub proof fn stack_is_added(shape: Shape, before: [Block], after: [Block], at: Int) {
+  require at >= 0, before.size == at * shape.depth(), before.is_prefix_of(after)
+  require after.size == before.size + shape.depth()
+  claim every p in 0..at * block_bits { shape.number_at(after, p) == shape.number_at(before, p) }
+  claim shape.stack_of(after, at) == after[before.size..]
+
+  stacks_are_kept(shape, before, after, at)
+  stack_is_whole(shape, after, at + 1, at)
+}
+
+pub proof fn one_stack_changes(shape: Shape, before: [Block], after: [Block], count: Int, at: Int) {
+  spec start = at * shape.depth()
+
+  require 0 <= at < count, before.size == count * shape.depth(), after.size == before.size
+  require every index in 0..after.size {
+    start <= index < start + shape.depth() or after[index] == before[index]
+  }
+
+  claim 0 <= start, start + shape.depth() <= after.size
+  claim shape.stack_of(before, at) == before[start..start + shape.depth()]
+  claim shape.stack_of(after, at) == after[start..start + shape.depth()]
+  claim every other in 0..count {
+    other == at or shape.stack_of(after, other) == shape.stack_of(before, other)
+  } by {
+    stack_is_whole(shape, before, count, other)
+    stack_is_whole(shape, after, count, other)
+    prove if other < at { other * shape.depth() + shape.depth() <= start }
+    prove if other > at { other * shape.depth() >= start + shape.depth() }
+  }
+
+  stack_is_whole(shape, before, count, at)
+  stack_is_whole(shape, after, count, at)
+}
+
+proof fn stack_is_reshaped(planes: Planes, at: Int, shape: Shape, stack: [Block]) {
+  require 0 <= at < planes.stack_count(), stack.size == shape.depth()
+  require every p in 0..planes.padded_size() { shape.fits(planes.number(p)) }
+  require every digit in 0..stack.size {
+    stack[digit] == planes.shape.digit_in(planes.stack(at), digit)
+  }
+
+  claim every p in at * block_bits..(at + 1) * block_bits {
+    shape.number_in(stack, p % block_bits) == planes.number(p)
+  } by {
+    lane = p % block_bits
+    prove every digit in 0..stack.size {
+      has_lane(stack[digit], lane) == has_digit(planes.number(p), digit)
+    } by {
+      bit_is_digit(planes.shape, planes.stack(at), lane, digit)
+    }
+
+    spelling_is_read(shape, stack, lane, planes.number(p))
+  }
+}
+
+spec fn changes_lane(before: Block, after: Block, lane: Int, is_on: Bool) -> Bool {
+  every other in 0..block_bits {
+    has_lane(after, other) == if other == lane { is_on } else { has_lane(before, other) }
+  }
+}
+
+spec fn writes_lane(before: [Block], after: [Block], lane: Int, number: Int) -> Bool {
+  before.size == after.size and every digit in 0..after.size {
+    changes_lane(before[digit], after[digit], lane, has_digit(number, digit))
+  }
+}
+
+proof fn one_lane_changes(planes: Planes, blocks: [Block], position: Int, value: Int) {
+  spec shape = planes.shape
+  spec at = position / block_bits
+
+  require 0 <= position < planes.size, shape.fits(value)
+  require every other in 0..planes.stack_count() {
+    other == at or shape.stack_of(blocks, other) == shape.stack_of(planes.blocks, other)
+  }
+
+  require writes_lane(
+    shape.stack_of(planes.blocks, at),
+    shape.stack_of(blocks, at),
+    position % block_bits,
+    value,
+  )
+
+  claim every p in 0..planes.padded_size() {
+    shape.number_at(blocks, p) == if p == position { value } else { planes.number(p) }
+  } by {
+    is_stored(planes, p)
+    if p / block_bits == at {
+      number = if p == position { value } else { planes.number(p) }
+      spelling_is_read(shape, shape.stack_of(blocks, at), p % block_bits, number)
+    }
+  }
 }
 
 // An Int with zeros in place of all but its lowest `count` bits.
