@@ -41,10 +41,15 @@ Overflow is Shown {
   fn text(self) -> Text { "the result at position {@position} doesn't fit in an Int" }
 }
 
-pub fn Vector.new() -> Vector { Vector.of([]) }
+pub fn Vector.new() -> Vector {
+  claim result.size == 0
+
+  Vector.of([])
+}
 
 pub fn Vector.of(values: [Int]) -> Vector {
   claim result.size == values.size
+  claim every p in 0..values.size { result.number(p) == values[p] }
 
   segments = parallel.filled_by(segments_for(values.size), index => {
     pack(values.chunk_up_to(index, segment_bits))

@@ -5,10 +5,15 @@ part proofs/packing
 import masks
 import ./blocks { Block, block_bits, block_words, blocks_for, has_lane, segment_bits, zeros }
 import ./planes {
-  Planes, Shape, int_digits, is_stored, low_bits, no_low_bits, sign_restores, significant_bits,
-  spells,
+  Planes, Shape, holding_is_fitting, int_digits, one_stack_changes, spelling_is_read, is_stored,
+  low_bits, no_low_bits, sign_restores, significant_bits, spells,
 }
-import ./proofs/digits { has_digit, is_int, upper_is_shift }
+import ./proofs/digits { has_digit, is_int, sign_repeats, upper_is_shift }
+
+// The number at a position, or 0 in the padding.
+pub spec fn or_zero(values: [Int], position: Int) -> Int {
+  if 0 <= position < values.size { values[position] } else { 0 }
+}
 
 // Reading the numbers takes longer than splitting them, so it tries to do that only once. It
 // guesses their shape from the first stack, and starts again if a later one doesn't fit.
@@ -16,6 +21,7 @@ pub simd fn pack(values: [Int]) -> Planes {
   require values.size <= segment_bits
   claim result.size == values.size
   claim result.shape.digits <= int_digits
+  claim every p in 0..result.padded_size() { result.number(p) == or_zero(values, p) }
 
   pack_as(shape_of_all(values.first_items(block_bits)), values)
     else pack_as(shape_of_all(values), values)
@@ -25,31 +31,66 @@ pub simd fn pack(values: [Int]) -> Planes {
 // Returns none if a number doesn't fit the shape.
 simd fn pack_as(shape: Shape, values: [Int]) -> Planes? {
   require values.size <= segment_bits, shape.digits <= int_digits
+  claim if result is some(planes) {
+    planes.size == values.size
+      and shape.covers(planes.shape)
+      and every p in 0..planes.padded_size() { planes.number(p) == or_zero(values, p) }
+  }
 
   depth = shape.depth()
-  var blocks = List.filled(blocks_for(values.size) * depth, zeros)
-  for at in 0..blocks_for(values.size) {
+  stack_count = blocks_for(values.size)
+  var blocks = List.filled(stack_count * depth, zeros)
+  for at in 0..stack_count {
+    invariant every p in 0..at * block_bits { shape.number_at(blocks, p) == or_zero(values, p) }
+    invariant every index in at * depth..blocks.size { blocks[index] == zeros }
+
+    spec earlier = blocks
     numbers = values.chunk_up_to(at, block_bits)
-    edit stack = blocks.chunk(at, depth)
-    whole_words = numbers.size / 64
-    for word in 0..whole_words { pack_word(numbers.chunk(word, 64), edit stack, word) }
-
-    rest = numbers[whole_words * 64..]
-    if not rest.is_empty() {
-      var padded = [0; 64]
-      padded[..rest.size].copy_from(rest)
-      pack_word(padded, edit stack, whole_words)
-    }
-
+    pack_stack(numbers, edit blocks.chunk(at, depth))
     if shape.widened(shape_of_all(numbers)) != shape { return none }
+    proof one_stack_changes(shape, earlier, blocks, stack_count, at)
+    proof stack_is_packed(shape, shape.stack_of(blocks, at), numbers, shape_of_all(numbers))
   }
 
   Planes.of_stacks(values.size, shape, blocks)
 }
 
+inline fn pack_stack(numbers: [Int], edit stack: [Block]) {
+  require numbers.size <= block_bits, stack.size <= 64
+  proved require every block in stack { block == zeros }
+  claim every word in 0..block_words { is_packed(stack, word, numbers) }
+
+  whole_words = numbers.size / 64
+  for word in 0..whole_words {
+    invariant every done in 0..word { is_packed(stack, done, numbers) }
+    invariant is_blank_from(stack, word)
+
+    pack_word(numbers.chunk(word, 64), edit stack, word)
+  }
+
+  rest = numbers[whole_words * 64..]
+  if not rest.is_empty() {
+    var padded = [0; 64]
+    padded[..rest.size].copy_from(rest)
+    prove every lane in 0..64 { padded[lane] == or_zero(numbers, whole_words * 64 + lane) }
+    pack_word(padded, edit stack, whole_words)
+  }
+
+  proof padding_is_packed(stack, numbers)
+}
+
 inline fn shape_of_all(values: [Int]) -> Shape {
+  claim result.digits <= int_digits, every value in values { result.holds(value) }
+
   var significant: u64 = 0, all_bits = 0
-  for value in values {
+  for done, value in values {
+    invariant significant <= Int.max_value()
+    invariant every earlier in values[..done] {
+      significant_bits(earlier).bit_width() <= significant.bit_width()
+        and (earlier >= 0 or all_bits < 0)
+    }
+
+    proof width_of_either(significant, significant_bits(value))
     significant |= significant_bits(value)
     all_bits |= value
   }
@@ -61,15 +102,25 @@ inline fn shape_of_all(values: [Int]) -> Shape {
 // all of them.
 inline fn pack_word(values: [Int], edit stack: [Block], word: Size) {
   require values.size == 64, stack.size <= 64, word < block_words
+  claim word_spells(stack, word, values, stack.size), keeps_other_words(old stack, stack, word)
 
   // This fetches the same eight cache lines of the next stack's numbers.
   for line in 0..8 { values.prefetch(block_bits + line * 8) }
 
   for lowest in 0..stack.size by 8 {
+    invariant word_spells(stack, word, values, lowest) and keeps_other_words(old stack, stack, word)
+
     var bytes = [u8(0); 64]
     for lane in 0..64 { bytes[lane] = u8.wrap(values[lane] >> lowest) }
     for digit in lowest..min(lowest + 8, stack.size) {
+      invariant word_spells(stack, word, values, digit)
+        and keeps_other_words(old stack, stack, word)
+
       bit = u8(1) << (digit - lowest)
+      prove every lane in 0..64 { (bytes[lane] & bit != 0) == has_digit(values[lane], digit) } by {
+        bit_of_byte(values[lane], lowest, digit)
+      }
+
       stack[digit][word] = masks.bitmask_x64(lane => bytes[lane] & bit != 0)
     }
   }

@@ -75,3 +75,53 @@ proof fn next_byte(number: Int, lowest: Int, end: Int) {
   unfold low_bits(number, lowest)
   unfold low_bits(number, end)
 }
+
+proof fn bit_of_byte(number: Int, lowest: Int, digit: Int) {
+  require is_int(number), 0 <= lowest <= digit < min(lowest + 8, 64)
+  claim (u8.wrap(number >> lowest) & (u8(1) << (digit - lowest)) != 0) == has_digit(number, digit)
+
+  upper_is_shift(number, digit)
+}
+
+proof fn width_of_either(a: u64, b: u64) {
+  claim (a | b).bit_width() == max(a.bit_width(), b.bit_width())
+}
+
+spec fn keeps_other_words(before: [Block], after: [Block], word: Int) -> Bool {
+  before.size == after.size and every digit in 0..after.size {
+    every other in 0..block_words { other == word or after[digit][other] == before[digit][other] }
+  }
+}
+
+spec fn is_blank_from(stack: [Block], first: Int) -> Bool {
+  every block in stack {
+    every word in max(first, 0)..block_words { block[word] == 0 }
+  }
+}
+
+// Whether one word of a stack has the digits of its share of the stack's numbers.
+spec fn is_packed(stack: [Block], word: Int, numbers: [Int]) -> Bool {
+  0 <= word < block_words and every digit in 0..stack.size {
+    every lane in 0..64 {
+      has_bit(stack[digit][word], lane) == has_digit(or_zero(numbers, word * 64 + lane), digit)
+    }
+  }
+}
+
+proof fn padding_is_packed(stack: [Block], numbers: [Int]) {
+  require is_blank_from(stack, numbers.size.ceil_div(64))
+  claim every word in numbers.size.ceil_div(64)..block_words { is_packed(stack, word, numbers) }
+
+  prove every digit in 0..stack.size { not has_digit(0, digit) } by { sign_repeats(0, 0, digit) }
+}
+
+proof fn stack_is_packed(shape: Shape, stack: [Block], numbers: [Int], needed: Shape) {
+  require stack.size == shape.depth(),
+    every word in 0..block_words { is_packed(stack, word, numbers) }
+  require shape.covers(needed), every number in numbers { is_int(number) and needed.holds(number) }
+  claim every lane in 0..block_bits { shape.number_in(stack, lane) == or_zero(numbers, lane) } by {
+    prove is_packed(stack, lane / 64, numbers)
+    holding_is_fitting(shape, or_zero(numbers, lane))
+    spelling_is_read(shape, stack, lane, or_zero(numbers, lane))
+  }
+}
