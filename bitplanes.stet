@@ -114,6 +114,7 @@ pub fn Vector.all_positions(self) -> Mask { Mask.full(@size) }
 // The positions whose number passes the comparison, as in `scores.compare(:greater, 90)`.
 pub fn Vector.compare(self, comparison: Comparison, limit: Int) -> Mask {
   claim result.size == @size
+  claim every p in 0..@size { result.has(p) == comparison.holds(@number(p), limit) }
 
   Mask.filled_by(@size, index => {
     segment = @segments[index]
@@ -125,6 +126,9 @@ pub fn Vector.compare(self, comparison: Comparison, limit: Int) -> Mask {
 pub fn Vector.compare_each(self, comparison: Comparison, other: Vector) -> Mask {
   require other.size == @size
   claim result.size == @size
+  claim every p in 0..@size {
+    result.has(p) == comparison.holds(@number(p), other.number(p))
+  }
 
   Mask.filled_by(@size, index => {
     segment = @segments[index]

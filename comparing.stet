@@ -1,7 +1,16 @@
 // Compares numbers as one would by hand: from the top digit down, the first that differs decides.
 
-import ./blocks { Block, block_words, blocks_by, combine, is_zero, ones, spread, stream_in, zeros }
-import ./planes { Digits, Planes, int_digits }
+part proofs/comparing
+
+import ./blocks {
+  Block, block_bits, block_words, blocks_by, combine, has_lane, is_zero, ones, spread, stream_in,
+  zeros,
+}
+import ./planes {
+  Digits, Planes, holding_is_fitting, int_digits, is_digit_of, is_sign_of, is_stored,
+  stack_is_stored,
+}
+import ./proofs/digits { has_digit, is_int, upper, upper_decides, upper_is_shift, upper_step }
 
 // The columns say whether a comparison holds if its left side is less, equal or greater.
 pub table Comparison | if_less: Bool | if_equal: Bool | if_greater: Bool {
@@ -13,6 +22,33 @@ pub table Comparison | if_less: Bool | if_equal: Bool | if_greater: Bool {
   greater            | false         | false          | true
 }
 
+// What each comparison means. It doesn't read the table, so a slip in that fails the proof.
+pub spec fn Comparison.holds(self, left: Int, right: Int) -> Bool {
+  match self {
+    :less => left < right
+    :at_most => left <= right
+    :equal => left == right
+    :not_equal => left != right
+    :at_least => left >= right
+    :greater => left > right
+  }
+}
+
+// Whether a block has just the lanes where the comparison holds.
+pub spec fn Comparison.picks(self, block: Block, left: [Int], right: [Int]) -> Bool {
+  left.size == block_bits
+    and right.size == block_bits
+    and every lane in 0..block_bits { has_lane(block, lane) == @holds(left[lane], right[lane]) }
+}
+
+pub spec fn in_every_lane(number: Int) -> List<Int> {
+  opaque
+
+  claim result.size == block_bits, every lane in 0..block_bits { result[lane] == number }
+
+  range_list(0, block_bits).map(_ => number)
+}
+
 // Each digit settles about half of the ties, so a run of this many usually settles a whole block,
 // and the digits below it needn't be read.
 const run_digits = 14
@@ -21,8 +57,13 @@ const run_digits = 14
 pub simd fn compare_with_number(left: Planes, comparison: Comparison, right: Int) -> List<Block> {
   require left.shape.digits <= int_digits
   claim result.size == left.stack_count()
+  claim every at, block in result {
+    comparison.picks(block, left.lanes(at), in_every_lane(right))
+  }
 
+  proof holding_is_fitting(left.shape, right)
   if not left.shape.holds(right) {
+    proof misfit_is_beyond(left, right)
     holds = if right < 0 { comparison.if_greater } else { comparison.if_less }
     return List.filled(left.stack_count(), if holds { ones } else { zeros })
   }
@@ -32,9 +73,11 @@ pub simd fn compare_with_number(left: Planes, comparison: Comparison, right: Int
   for digit in 0..64 { right_digits[digit] = spread((right >> digit) & 1 == 1) }
 
   blocks_by(left.stack_count(), at => {
+    proof stack_is_stored(left, at, left.shape.digits)
+    proof limit_is_spread(right)
     stack = left.stack(at)
     order = Order.of_signs(left.shape.sign_in(stack), [spread(right < 0); block_words])
-      .then_digits(left.shape.digits, digit => {
+      .then_digits(left.shape.digits, beside_number(left, right, at), digit => {
         (stream_in(stack, digit, lookahead), [right_digits[digit]; block_words])
       })
 
@@ -50,15 +93,18 @@ pub simd fn compare_with_planes(
 ) -> List<Block> {
   require left.size == right.size
   claim result.size == left.stack_count()
+  claim every at, block in result { comparison.picks(block, left.lanes(at), right.lanes(at)) }
 
   (left_lookahead, right_lookahead) = (left.lookahead(), right.lookahead())
   shared = min(left.shape.digits, right.shape.digits)
   digits = max(left.shape.digits, right.shape.digits)
   blocks_by(left.stack_count(), at => {
+    proof stack_is_stored(left, at, digits)
+    proof stack_is_stored(right, at, digits)
     a = left.stack(at)
     b = right.stack(at)
     order = Order.of_signs(left.shape.sign_in(a), right.shape.sign_in(b))
-      .then_digits(digits, digit => {
+      .then_digits(digits, beside_planes(left, right, at), digit => {
         if digit < shared {
           (stream_in(a, digit, left_lookahead), stream_in(b, digit, right_lookahead))
         } else {
@@ -74,37 +120,92 @@ pub simd fn compare_with_planes(
 type Order { tied: Block, greater: Block }
 
 inline fn Order.of_signs(left: Block, right: Block) -> Order {
+  claim every lane in 0..block_bits {
+    result.sign(lane) == Int(has_lane(right, lane)) - Int(has_lane(left, lane))
+  }
+
   Order { tied: combine(left, right, (a, b) => ~(a ^ b)), greater: right }
 }
 
 // Breaks ties by the digits below the sign, a run at a time. Each run is read upward, as it lies in
 // memory, so within one the last difference decides.
-inline fn Order.then_digits(self, digits: Digits, blocks_of: fn(Size) -> (Block, Block)) -> Order {
-  var tied = @tied, greater = @greater, end = digits
+inline fn Order.then_digits(
+  self,
+  digits: Digits,
+  sides: ProofOnly<Sides>,
+  blocks_of: fn(Size) -> (Block, Block),
+) -> Order {
+  proved require sides.are_ordered(self, digits)
+  proved require every digit in 0..digits {
+    if blocks_of(digit) returns blocks { sides.have_digits(blocks.0, blocks.1, digit) }
+  }
+
+  claim sides.are_ordered(result, 0)
+
+  var order = self, end = digits
   while end > 0 {
+    invariant end <= digits and sides.are_ordered(order, end)
+
     start = max(end - run_digits, 0)
-    var run_tied = ones, run_greater = zeros
+    var run = Order { tied: ones, greater: zeros }
     for digit in start..end {
+      invariant sides.run_gives(run, start, digit)
+
       (left, right) = blocks_of(digit)
-      for word in 0..block_words {
-        run_greater[word] = choose(left[word] ^ right[word], left[word], run_greater[word])
-        run_tied[word] &= ~(left[word] ^ right[word])
-      }
+      proof run_rises(sides, run, left, right, start, digit)
+      run = run.overruled_by(left, right)
     }
 
-    for word in 0..block_words {
-      greater[word] = choose(tied[word], run_greater[word], greater[word])
-      tied[word] &= run_tied[word]
-    }
-
-    if start == 0 or is_zero(tied) { break }
+    proof run_breaks_ties(sides, order, run, start, end)
+    order = order.then(run)
+    proof order_is_final(sides, order, start)
+    if start == 0 or is_zero(order.tied) { break }
     end = start
+  }
+
+  order
+}
+
+// A higher digit decides wherever the two sides differ in it.
+inline fn Order.overruled_by(self, left: Block, right: Block) -> Order {
+  claim every lane in 0..block_bits {
+    result.sign(lane)
+      == if has_lane(left, lane) == has_lane(right, lane) {
+        @sign(lane)
+      } else if has_lane(left, lane) {
+        1
+      } else {
+        -1
+      }
+  }
+
+  var tied = @tied, greater = @greater
+  for word in 0..block_words {
+    greater[word] = choose(left[word] ^ right[word], left[word], greater[word])
+    tied[word] &= ~(left[word] ^ right[word])
+  }
+
+  Order { tied, greater }
+}
+
+// The lower digits decide wherever the two sides are tied.
+inline fn Order.then(self, lower: Order) -> Order {
+  claim every lane in 0..block_bits {
+    result.sign(lane) == if @sign(lane) == 0 { lower.sign(lane) } else { @sign(lane) }
+  }
+
+  var tied = @tied, greater = @greater
+  for word in 0..block_words {
+    greater[word] = choose(tied[word], lower.greater[word], greater[word])
+    tied[word] &= lower.tied[word]
   }
 
   Order { tied, greater }
 }
 
 inline fn Order.passing(self, comparison: Comparison) -> Block {
+  claim every lane in 0..block_bits { has_lane(result, lane) == comparison.holds(@sign(lane), 0) }
+
   if_less = spread(comparison.if_less)
   if_equal = spread(comparison.if_equal)
   if_greater = spread(comparison.if_greater)

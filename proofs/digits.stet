@@ -31,6 +31,15 @@ pub proof fn sign_repeats(number: Int, end: Int, digit: Int) {
   if end < digit { sign_repeats(number, end, digit - 1) }
 }
 
+// Once the upper digits have put two numbers in order, the lower ones can't change that.
+pub proof fn upper_decides(a: Int, b: Int, low: Int, high: Int) {
+  require 0 <= low <= high
+  claim if upper(a, high) < upper(b, high) { upper(a, low) < upper(b, low) }
+  claim if upper(a, high) > upper(b, high) { upper(a, low) > upper(b, low) }
+
+  if low < high { upper_decides(a, b, low, high - 1) }
+}
+
 pub proof fn upper_is_shift(number: Int, digit: Int) {
   require is_int(number), 0 <= digit < 64
   claim upper(number, digit) == number >> digit

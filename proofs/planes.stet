@@ -81,6 +81,84 @@ pub proof fn is_stored(planes: Planes, position: Int) {
   ints_have_63_digits(number)
 }
 
+// The numbers in one stack, by lane.
+pub spec fn Planes.lanes(self, at: Int) -> List<Int> {
+  opaque
+
+  claim result.size == block_bits
+  claim every lane in 0..block_bits { result[lane] == @number(at * block_bits + lane) }
+
+  range_list(0, block_bits).map(lane => @number(at * block_bits + lane))
+}
+
+// Whether a block has one digit of each lane's number.
+pub spec fn is_digit_of(block: Block, numbers: [Int], digit: Int) -> Bool {
+  numbers.size == block_bits
+    and every lane in 0..block_bits { has_lane(block, lane) == has_digit(numbers[lane], digit) }
+}
+
+pub spec fn is_sign_of(block: Block, numbers: [Int]) -> Bool {
+  numbers.size == block_bits
+    and every lane in 0..block_bits { has_lane(block, lane) == (numbers[lane] < 0) }
+}
+
+pub spec fn all_end_below(numbers: [Int], digit: Int) -> Bool {
+  every number in numbers { ends_below(number, digit) }
+}
+
+pub proof fn digit_is_stored(planes: Planes, at: Int, digit: Int) {
+  spec stack = planes.shape.stack_of(planes.blocks, at)
+  spec index = min(digit, planes.shape.digits)
+
+  require 0 <= at < planes.stack_count(), 0 <= digit
+
+  claim is_digit_of(if index < stack.size { stack[index] } else { zeros }, planes.lanes(at), digit)
+
+  prove every lane in 0..block_bits {
+    planes.shape.bit_in(stack, digit, lane) == has_digit(planes.lanes(at)[lane], digit)
+  } by {
+    bit_is_digit(planes.shape, stack, lane, digit)
+  }
+}
+
+// The sign stands for any digit that the shape doesn't have.
+pub proof fn sign_is_stored(planes: Planes, at: Int, digit: Int) {
+  spec stack = planes.shape.stack_of(planes.blocks, at)
+  spec index = planes.shape.digits
+
+  require 0 <= at < planes.stack_count(), index <= digit
+
+  claim is_sign_of(if index < stack.size { stack[index] } else { zeros }, planes.lanes(at))
+  claim all_end_below(planes.lanes(at), digit)
+
+  prove every lane, number in planes.lanes(at) {
+    planes.shape.bit_in(stack, index, lane) == (number < 0) and ends_below(number, digit)
+  } by {
+    is_stored(planes, at * block_bits + lane)
+    sign_repeats(number, index, digit)
+  }
+}
+
+// All that a loop over a stack's digits needs, if it reads up to `top`.
+pub proof fn stack_is_stored(planes: Planes, at: Int, top: Int) {
+  spec stack = planes.shape.stack_of(planes.blocks, at)
+  spec digits = planes.shape.digits
+  spec sign = if digits < stack.size { stack[digits] } else { zeros }
+
+  require 0 <= at < planes.stack_count(), digits <= top
+
+  claim stack.size == planes.shape.depth()
+  claim is_sign_of(sign, planes.lanes(at)), all_end_below(planes.lanes(at), top)
+  claim every digit in 0..=top {
+    is_digit_of(if digit < digits { stack[digit] } else { sign }, planes.lanes(at), digit)
+  } by {
+    digit_is_stored(planes, at, digit)
+  }
+
+  stack_is_whole(planes.shape, planes.blocks, planes.stack_count(), at)
+  sign_is_stored(planes, at, top)
+}
+
 pub proof fn wider_fits(shape: Shape, wider: Shape, number: Int) {
   require shape.fits(number), wider.covers(shape)
   claim wider.fits(number)
