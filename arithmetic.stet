@@ -1,8 +1,14 @@
+part proofs/adding
+
 import ./blocks {
-  Block, add_set_bits, block_words, combine, is_zero, no_bits, prefetch_blocks, spread, stream_in,
-  stream_out, total, zeros,
+  Block, add_set_bits, block_bits, block_words, combine, has_lane, is_zero, no_bits,
+  prefetch_blocks, spread, stream_in, stream_out, total, zeros,
 }
-import ./planes { Planes, Shape, int_digits }
+import ./planes {
+  Planes, Shape, all_end_below, int_digits, is_digit_of, spelling_is_read, stack_is_added,
+  stack_is_stored,
+}
+import ./proofs/digits { ends_below, has_digit, sign_repeats, upper, upper_step }
 
 // Each plane adds its digit's weight once for each chosen position that has the digit.
 pub simd fn sum_among(planes: Planes, chosen: [Block]) -> i128 {
@@ -29,6 +35,18 @@ pub simd fn sum_among(planes: Planes, chosen: [Block]) -> i128 {
 
 pub type Operation = add | subtract
 
+pub spec fn Operation.of(self, left: Int, right: Int) -> Int {
+  match self {
+    :add => left + right
+    :subtract => left - right
+  }
+}
+
+pub spec fn Operation.gives(self, left: Planes, right: Planes, answer: Planes) -> Bool {
+  answer.size == left.size
+    and every p in 0..answer.size { answer.number(p) == @of(left.number(p), right.number(p)) }
+}
+
 // An empty list with room for any sum or difference of the two.
 pub fn room_for_sum(left: Planes, right: Planes) -> List<Block> {
   var blocks = List<Block>()
@@ -46,7 +64,8 @@ pub simd fn ripple(
   take room: List<Block>,
 ) -> Planes {
   require left.size == right.size, room.is_empty()
-  claim result.size == left.size
+  proved require left.shape.digits <= int_digits, right.shape.digits <= int_digits
+  claim operation.gives(left, right, result)
 
   // To subtract, add the flipped bits and a carry of 1. In the padding that's 0 + -1 + 1, so it
   // stays zero.
@@ -58,14 +77,29 @@ pub simd fn ripple(
 
   var has_extra = false, has_sign = false, at = 0
   while at < stack_count {
+    spec shape = Shape { digits: wider + Int(has_extra), has_sign }
+
+    invariant 0 <= at <= stack_count and blocks.size == at * shape.depth()
+    invariant every p in 0..at * block_bits {
+      shape.number_at(blocks, p) == operation.of(left.number(p), right.number(p))
+    }
+
     decreases (3 - Int(has_extra) - Int(has_sign)) * stack_count - at
 
+    spec sum = Sum { left: left.lanes(at), operation, right: right.lanes(at), earlier: blocks }
+    proof stack_is_stored(left, at, wider)
+    proof stack_is_stored(right, at, wider)
+    proof stack_is_stored(left, at, wider + 1)
+    proof stack_is_stored(right, at, wider + 1)
     a = left.stack(at)
     b = right.stack(at)
     a_sign = left.shape.sign_in(a)
     b_sign = right.shape.sign_in(b)
     var carry = [flip; block_words]
     for digit in 0..shared {
+      invariant sum.is_written(blocks, digit) and sum.carries(carry, digit)
+
+      proof adds_digit(sum, a[digit], b[digit], carry, digit)
       stream_out(
         edit blocks,
         add_blocks(
@@ -78,6 +112,9 @@ pub simd fn ripple(
     }
 
     for digit in shared..left.shape.digits {
+      invariant sum.is_written(blocks, digit) and sum.carries(carry, digit)
+
+      proof adds_digit(sum, a[digit], b_sign, carry, digit)
       stream_out(
         edit blocks,
         add_blocks(stream_in(a, digit, prefetch_blocks), b_sign, flip, edit carry),
@@ -85,17 +122,26 @@ pub simd fn ripple(
     }
 
     for digit in shared..right.shape.digits {
+      spec done = max(digit, left.shape.digits)
+
+      invariant sum.is_written(blocks, done) and sum.carries(carry, done)
+
+      proof adds_digit(sum, a_sign, b[digit], carry, digit)
       stream_out(
         edit blocks,
         add_blocks(a_sign, stream_in(b, digit, prefetch_blocks), flip, edit carry),
       )
     }
 
+    proof one_more_digit_is_enough(sum, carry, wider)
+    proof adds_digit(sum, a_sign, b_sign, carry, wider)
     extra = add_blocks(a_sign, b_sign, flip, edit carry)
+    proof adds_digit(sum, a_sign, b_sign, carry, wider + 1)
     sign = add_blocks(a_sign, b_sign, flip, edit carry)
     if has_extra { stream_out(edit blocks, extra) }
     if has_sign { stream_out(edit blocks, sign) }
-    at += 1
+    proof stack_is_added(shape, sum.earlier, blocks, at)
+    proof stack_is_summed(sum, wider, shape, blocks[sum.earlier.size..], extra, sign)
 
     lacks_extra = not has_extra and not is_zero(combine(extra, sign, (x, y) => x ^ y))
     lacks_sign = not has_sign and not is_zero(sign)
@@ -104,6 +150,17 @@ pub simd fn ripple(
       has_sign = has_sign or lacks_sign
       blocks.clear()
       at = 0
+    } else {
+      prove every word in 0..block_words {
+        (has_extra or extra[word] == sign[word]) and (has_sign or sign[word] == 0)
+      }
+
+      prove every lane in 0..block_bits {
+        shape.number_in(shape.stack_of(blocks, at), lane) == sum.answers()[lane]
+      }
+
+      proof answers_extend(left, operation, right, shape, blocks, at, sum.answers())
+      at += 1
     }
   }
 
@@ -111,6 +168,8 @@ pub simd fn ripple(
 }
 
 inline fn add_blocks(a: Block, b: Block, flip: u64, edit carry: Block) -> Block {
+  claim is_full_adder(a, b, flip, old carry, result, carry)
+
   var sum = zeros
   for word in 0..block_words {
     (sum[word], carry[word]) = add_bits(a[word], b[word] ^ flip, carry[word])

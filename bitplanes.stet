@@ -193,6 +193,9 @@ fn Vector.select(self, end: End, count: Int, among: Mask) -> Mask {
 pub fn Vector.plus(self, other: Vector) -> Vector fails Overflow {
   require other.size == @size
   claim if succeeds { result.size == @size }
+  claim if succeeds {
+    every p in 0..@size { result.number(p) == @number(p) + other.number(p) }
+  }
 
   @combined(:add, other)
 }
@@ -201,12 +204,21 @@ pub fn Vector.plus(self, other: Vector) -> Vector fails Overflow {
 pub fn Vector.minus(self, other: Vector) -> Vector fails Overflow {
   require other.size == @size
   claim if succeeds { result.size == @size }
+  claim if succeeds {
+    every p in 0..@size { result.number(p) == @number(p) - other.number(p) }
+  }
 
   @combined(:subtract, other)
 }
 
 fn Vector.combined(self, operation: Operation, other: Vector) -> Vector fails Overflow {
   require other.size == @size
+  claim if succeeds { result.size == @size }
+  claim if succeeds {
+    every p in 0..@size {
+      result.number(p) == operation.of(@number(p), other.number(p))
+    }
+  }
 
   // If the cores allocated for themselves, they'd queue for the heap's lock, and get memory that's
   // still in each other's caches.
@@ -214,6 +226,10 @@ fn Vector.combined(self, operation: Operation, other: Vector) -> Vector fails Ov
     List.filled_by(@segments.size, index => room_for_sum(@segments[index], other.segments[index]))
   var segments = List.filled(@segments.size, Planes.empty())
   parallel.each_index(segments.size, index => {
+    invariant every done in 0..index {
+      operation.gives(@segments[done], other.segments[done], segments[done])
+    }
+
     segments[index] =
       ripple(@segments[index], operation, other.segments[index], rooms[index].take())
   })

@@ -1,0 +1,142 @@
+part of arithmetic
+
+// The sums or differences of one stack's lanes, which are written after the `earlier` blocks.
+spec data Sum { left: List<Int>, operation: Operation, right: List<Int>, earlier: List<Block> }
+  where left.size == block_bits, right.size == block_bits
+
+spec fn Sum.answers(self) -> List<Int> {
+  opaque
+
+  claim result.size == block_bits
+  claim every lane in 0..block_bits { result[lane] == @operation.of(@left[lane], @right[lane]) }
+
+  range_list(0, block_bits).map(lane => @operation.of(@left[lane], @right[lane]))
+}
+
+// The rest of an answer is the sum of the carry and the rest of the two sides. Flipping the bits of
+// n gives -1 - n.
+spec fn Sum.carries_in(self, lane: Int, carry: Block, digit: Int) -> Bool {
+  require 0 <= lane < block_bits
+
+  right = upper(@right[lane], digit)
+  addend = if @operation is :subtract { -1 - right } else { right }
+  upper(@answers()[lane], digit) == upper(@left[lane], digit) + addend + Int(has_lane(carry, lane))
+}
+
+spec fn Sum.carries(self, carry: Block, digit: Int) -> Bool {
+  every lane in 0..block_bits { @carries_in(lane, carry, digit) }
+}
+
+spec fn Sum.is_written(self, blocks: [Block], digits: Int) -> Bool {
+  blocks.size == @earlier.size + digits
+    and @earlier.is_prefix_of(blocks)
+    and every digit in 0..digits {
+      is_digit_of(blocks[@earlier.size + digit], @answers(), digit)
+    }
+}
+
+spec fn is_full_adder(
+  a: Block,
+  b: Block,
+  flip: u64,
+  carry: Block,
+  out: Block,
+  next: Block,
+) -> Bool {
+  every lane in 0..block_bits {
+    Int(has_lane(out, lane)) + 2 * Int(has_lane(next, lane))
+      == Int(has_lane(a, lane))
+        + Int(has_lane(b, lane) != has_bit(flip, lane % 64))
+        + Int(has_lane(carry, lane))
+  }
+}
+
+proof fn adds_digit(sum: Sum, a: Block, b: Block, carry: Block, digit: Int) {
+  require digit >= 0, sum.carries(carry, digit)
+  require is_digit_of(a, sum.left, digit), is_digit_of(b, sum.right, digit)
+  claim every out: Block {
+    every next: Block {
+      if is_full_adder(a, b, spread(sum.operation is :subtract), carry, out, next) {
+        is_digit_of(out, sum.answers(), digit) and sum.carries(next, digit + 1)
+      }
+    }
+  } by {
+    prove every lane in 0..block_bits {
+      has_lane(out, lane) == has_digit(sum.answers()[lane], digit)
+        and sum.carries_in(lane, next, digit + 1)
+    } by {
+      upper_step(sum.left[lane], digit)
+      upper_step(sum.right[lane], digit)
+      upper_step(sum.answers()[lane], digit)
+    }
+  }
+}
+
+proof fn one_more_digit_is_enough(sum: Sum, carry: Block, wider: Int) {
+  require wider >= 0, sum.carries(carry, wider)
+  require all_end_below(sum.left, wider), all_end_below(sum.right, wider)
+  claim all_end_below(sum.answers(), wider + 1)
+
+  prove every lane, answer in sum.answers() { ends_below(answer, wider + 1) } by {
+    prove sum.carries_in(lane, carry, wider)
+    upper_step(answer, wider)
+  }
+}
+
+// The stack spells the answers, unless it has left out a plane that one of them needs.
+proof fn stack_is_summed(
+  sum: Sum,
+  wider: Int,
+  shape: Shape,
+  stack: [Block],
+  extra: Block,
+  sign: Block,
+) {
+  spec answers = sum.answers()
+
+  require 0 <= wider <= shape.digits <= wider + 1, stack.size == shape.depth()
+  require all_end_below(answers, wider + 1)
+  require every digit in 0..wider { is_digit_of(stack[digit], answers, digit) }
+  require is_digit_of(extra, answers, wider), is_digit_of(sign, answers, wider + 1)
+  require shape.digits == wider or stack[wider] == extra
+  require not shape.has_sign or stack[shape.digits] == sign
+
+  claim every lane in 0..block_bits {
+    if (shape.digits > wider or extra[lane / 64] == sign[lane / 64])
+        and (shape.has_sign or sign[lane / 64] == 0) {
+      shape.number_in(stack, lane) == answers[lane]
+    }
+  } by {
+    upper_step(answers[lane], wider)
+    prove has_lane(extra, lane) == has_digit(answers[lane], wider)
+    prove has_lane(sign, lane) == (answers[lane] < 0)
+    spelling_is_read(shape, stack, lane, answers[lane])
+  }
+}
+
+proof fn answers_extend(
+  left: Planes,
+  operation: Operation,
+  right: Planes,
+  shape: Shape,
+  blocks: [Block],
+  at: Int,
+  answers: [Int],
+) {
+  require at >= 0, answers.size == block_bits
+  require every p in 0..at * block_bits {
+    shape.number_at(blocks, p) == operation.of(left.number(p), right.number(p))
+  }
+
+  require every lane in 0..block_bits {
+    shape.number_in(shape.stack_of(blocks, at), lane) == answers[lane]
+  }
+
+  require every lane in 0..block_bits {
+    answers[lane] == operation.of(left.lanes(at)[lane], right.lanes(at)[lane])
+  }
+
+  claim every p in 0..(at + 1) * block_bits {
+    shape.number_at(blocks, p) == operation.of(left.number(p), right.number(p))
+  }
+}
