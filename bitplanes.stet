@@ -10,7 +10,8 @@ import ./blocks { segment_bits, segment_size, segments_for }
 import ./comparing { compare_with_number, compare_with_planes }
 import ./mask
 import ./packing { pack, unpack }
-import ./planes { Planes, int_digits }
+import ./planes { Planes, int_digits, numbers_are_ints }
+import ./proofs/digits { is_int }
 import ./selecting { End, first_ranked, value_of_rank }
 
 pub type Mask = mask.Mask
@@ -197,6 +198,11 @@ pub fn Vector.plus(self, other: Vector) -> Vector fails Overflow {
     every p in 0..@size { result.number(p) == @number(p) + other.number(p) }
   }
 
+  claim if fails Overflow { position } {
+    0 <= position < @size
+      and every p in 0..=position { is_int(@number(p) + other.number(p)) == (p < position) }
+  }
+
   @combined(:add, other)
 }
 
@@ -208,6 +214,11 @@ pub fn Vector.minus(self, other: Vector) -> Vector fails Overflow {
     every p in 0..@size { result.number(p) == @number(p) - other.number(p) }
   }
 
+  claim if fails Overflow { position } {
+    0 <= position < @size
+      and every p in 0..=position { is_int(@number(p) - other.number(p)) == (p < position) }
+  }
+
   @combined(:subtract, other)
 }
 
@@ -217,6 +228,12 @@ fn Vector.combined(self, operation: Operation, other: Vector) -> Vector fails Ov
   claim if succeeds {
     every p in 0..@size {
       result.number(p) == operation.of(@number(p), other.number(p))
+    }
+  }
+
+  claim if fails Overflow { position } {
+    0 <= position < @size and every p in 0..=position {
+      is_int(operation.of(@number(p), other.number(p))) == (p < position)
     }
   }
 
@@ -235,8 +252,13 @@ fn Vector.combined(self, operation: Operation, other: Vector) -> Vector fails Ov
   })
 
   for index, segment in segments {
+    invariant every p in 0..min(index * segment_bits, @size) {
+      is_int(operation.of(@number(p), other.number(p)))
+    }
+
+    proof numbers_are_ints(segment)
     if segment.shape.digits > int_digits {
-      fail Overflow { position: index * segment_bits + segment.first_widest() }
+      fail Overflow { position: index * segment_bits + segment.first_overflow() }
     }
   }
 

@@ -108,6 +108,7 @@ pub type Planes {
   pub readonly blocks: List<Block>,
 }
   claim @blocks.size == blocks_for(@size) * @shape.depth()
+  claim every p in @size..blocks_for(@size) * block_bits { @shape.number_at(@blocks, p) == 0 }
 
 pub spec fn Planes.number(self, position: Int) -> Int { @shape.number_at(@blocks, position) }
 
@@ -116,6 +117,7 @@ pub fn Planes.empty() -> Planes { Planes { size: 0, shape: Shape.of(0), blocks: 
 // The shape may be larger than the numbers need.
 pub fn Planes.of_stacks(size: SegmentSize, shape: Shape, take blocks: List<Block>) -> Planes {
   require blocks.size == blocks_for(size) * shape.depth()
+  proved require every p in size..blocks_for(size) * block_bits { shape.number_at(blocks, p) == 0 }
   claim result.size == size
   claim shape.covers(result.shape)
   claim every p in 0..result.padded_size() { result.number(p) == shape.number_at(old blocks, p) }
@@ -224,8 +226,12 @@ pub fn Planes.push(edit self, value: Int) {
   claim @number(old @size) == value, every p in 0..old @size { @number(p) == (old self).number(p) }
   claim @shape.digits <= max(old @shape.digits, int_digits)
 
-  if @size % block_bits == 0 { @blocks.grow_by(@shape.depth(), zeros) }
-  proof stacks_are_kept(@shape, old @blocks, @blocks, blocks_for(@size))
+  if @size % block_bits == 0 {
+    @blocks.grow_by(@shape.depth(), zeros)
+    proof stack_is_added(@shape, old @blocks, @blocks, blocks_for(@size))
+    proof zeros_spell_zero(@shape, @blocks[old @blocks.size..])
+  }
+
   @size += 1
   @set(@size - 1, value)
   if @size == segment_bits { @blocks.shrink_to_fit() }
@@ -251,11 +257,14 @@ simd fn Planes.trim(edit self) {
   if needed != @shape { @reshape(needed) }
 }
 
-// The lowest position whose number needs the top digit.
-pub fn Planes.first_widest(self) -> Int {
-  require @shape.digits > 0
+// The lowest position whose number doesn't fit in an Int.
+pub fn Planes.first_overflow(self) -> Int {
+  require @shape.digits > int_digits
+  claim 0 <= result < @size, not is_int(@number(result))
+  claim every p in 0..result { is_int(@number(p)) }
 
-  @first_needing(@shape.digits - 1) else panic("trim keeps only needed planes")
+  proof overflow_is_significant(self)
+  @first_needing(int_digits) else panic("trim keeps only needed planes")
 }
 
 // The lowest position whose number has a digit that differs from its sign.

@@ -55,6 +55,17 @@ pub proof fn spelling_is_read(shape: Shape, stack: [Block], lane: Int, number: I
   unfold shape.number_in(stack, lane)
 }
 
+proof fn zeros_spell_zero(shape: Shape, stack: [Block]) {
+  require stack.size == shape.depth(), every block in stack { block == zeros }
+  claim every lane in 0..block_bits { shape.number_in(stack, lane) == 0 } by {
+    prove every digit in 0..=stack.size { ends_below(0, digit) and not has_digit(0, digit) } by {
+      sign_repeats(0, 0, digit)
+    }
+
+    spelling_is_read(shape, stack, lane, 0)
+  }
+}
+
 pub proof fn stack_is_whole(shape: Shape, blocks: [Block], count: Int, at: Int) {
   require 0 <= at < count, count * shape.depth() <= blocks.size
   claim 0 <= at * shape.depth(), at * shape.depth() + shape.depth() <= count * shape.depth()
@@ -79,6 +90,25 @@ pub proof fn is_stored(planes: Planes, position: Int) {
   lane_is_spelled(planes.shape, stack, position % block_bits)
   if planes.shape.digits <= int_digits { sign_repeats(number, planes.shape.digits, int_digits) }
   ints_have_63_digits(number)
+}
+
+pub proof fn numbers_are_ints(planes: Planes) {
+  claim every p in 0..planes.size {
+    planes.shape.digits > int_digits or is_int(planes.number(p))
+  } by {
+    is_stored(planes, p)
+  }
+}
+
+proof fn overflow_is_significant(planes: Planes) {
+  require planes.shape.digits > int_digits
+  claim every p in 0..planes.padded_size() {
+    is_int(planes.number(p)) != is_significant(planes.number(p), int_digits)
+  } by {
+    is_stored(planes, p)
+    ints_have_63_digits(planes.number(p))
+    upper_step(planes.number(p), int_digits)
+  }
 }
 
 // The numbers in one stack, by lane.
@@ -189,7 +219,7 @@ pub proof fn holding_is_fitting(shape: Shape, value: Int) {
 }
 
 // Adding blocks at the end leaves the first `count` stacks alone.
-pub proof fn stacks_are_kept(shape: Shape, before: [Block], after: [Block], count: Int) {
+proof fn stacks_are_kept(shape: Shape, before: [Block], after: [Block], count: Int) {
   require count >= 0, before.size == count * shape.depth(), before.is_prefix_of(after)
   claim every at in 0..count { shape.stack_of(after, at) == shape.stack_of(before, at) } by {
     stack_is_whole(shape, before, count, at)
