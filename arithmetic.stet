@@ -44,6 +44,7 @@ pub spec fn Operation.of(self, left: Int, right: Int) -> Int {
 
 pub spec fn Operation.gives(self, left: Planes, right: Planes, answer: Planes) -> Bool {
   answer.size == left.size
+    and answer.is_trimmed()
     and every p in 0..answer.size { answer.number(p) == @of(left.number(p), right.number(p)) }
 }
 

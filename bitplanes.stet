@@ -3,6 +3,8 @@
 
 pub module
 
+part proofs/bitplanes
+
 import parallel
 import ./arithmetic { Operation, ripple, room_for_sum, sum_among }
 import ./bitmap { Bitmap }
@@ -10,8 +12,9 @@ import ./blocks { segment_bits, segment_size, segments_for }
 import ./comparing { compare_with_number, compare_with_planes }
 import ./mask
 import ./packing { pack, unpack }
-import ./planes { Planes, int_digits, numbers_are_ints }
-import ./proofs/digits { is_int }
+import ./planes { Planes, int_digits, is_stored, numbers_are_ints }
+import ./proofs/digits { digits_give_range, ends_below, is_int, is_significant, sign_repeats }
+import ./proofs/equality { planes_are_equal }
 import ./selecting { End, first_ranked, value_of_rank }
 
 pub type Mask = mask.Mask
@@ -23,8 +26,17 @@ pub type Vector { pub readonly size: Size, segments: List<Planes> }
   where segments.size == segments_for(size)
   claim every index, segment in @segments { segment.size == segment_size(@size, index) }
   claim every segment in @segments { segment.shape.digits <= int_digits }
+  claim every segment in @segments { segment.is_trimmed() }
 
 pub Vector is Equal
+
+// `==` compares the planes, and that's the same as comparing the numbers.
+pub proof fn vectors_are_equal_by_numbers(a: Vector, b: Vector) {
+  spec is_same = a.size == b.size and every p in 0..a.size { a.number(p) == b.number(p) }
+  claim (a == b) == is_same
+
+  if is_same { segments_are_equal(a, b) }
+}
 
 // The number at a position, for claims to use. `get` and `values` claim to return it.
 pub spec fn Vector.number(self, position: Int) -> Int {
@@ -61,9 +73,27 @@ pub fn Vector.of(values: [Int]) -> Vector {
 
 // The fewest bits that hold every number, counting the sign.
 pub fn Vector.plane_count(self) -> Int {
+  claim 1 <= result <= 64, @fits_in(result), not @fits_in(result - 1)
+
   var digits = 0
-  for segment in @segments { digits = max(digits, segment.shape.digits) }
+  spec var widest = 0
+  for index, segment in @segments {
+    invariant 0 <= digits <= int_digits
+    invariant every done in 0..index { @segments[done].shape.digits <= digits }
+    invariant digits == 0 or (0 <= widest < index and @segments[widest].shape.digits == digits)
+
+    spec widest = if segment.shape.digits > digits { index } else { widest }
+    digits = max(digits, segment.shape.digits)
+  }
+
+  proof planes_are_enough(self, digits)
+  proof if digits > 0 { planes_are_needed(self, widest) }
   digits + 1
+}
+
+// Whether every number is in the range of a signed integer of that many bits.
+pub spec fn Vector.fits_in(self, bits: Int) -> Bool {
+  bits >= 1 and every p in 0..@size { -(1 << (bits - 1)) <= @number(p) < 1 << (bits - 1) }
 }
 
 // Returns none if the position is out of range.

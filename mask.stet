@@ -7,6 +7,7 @@ import ./blocks {
   segments_for, zeros,
 }
 import ./proofs/counting { count_below, count_continues, is_filter }
+import ./proofs/equality { bitmaps_are_equal }
 
 // A set of positions from 0 up to `size`, which is the size of the vectors that it's used with. It
 // has the same segments as they do.
@@ -15,6 +16,14 @@ pub type Mask { pub readonly size: Size, internal readonly segments: List<Bitmap
     every index in 0..segments.size { segments[index].size == segment_size(size, index) }
 
 pub Mask is Equal
+
+// `==` compares the bitmaps, and that's the same as comparing the positions.
+pub proof fn masks_are_equal_by_positions(a: Mask, b: Mask) {
+  spec is_same = a.size == b.size and every p in 0..a.size { a.has(p) == b.has(p) }
+  claim (a == b) == is_same
+
+  if is_same { segments_are_equal(a, b) }
+}
 
 internal fn Mask.of_segments(size: Size, take segments: List<Bitmap>) -> Mask {
   Mask { size, segments }

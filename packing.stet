@@ -20,7 +20,7 @@ pub spec fn or_zero(values: [Int], position: Int) -> Int {
 pub simd fn pack(values: [Int]) -> Planes {
   require values.size <= segment_bits
   claim result.size == values.size
-  claim result.shape.digits <= int_digits
+  claim result.shape.digits <= int_digits, result.is_trimmed()
   claim every p in 0..result.padded_size() { result.number(p) == or_zero(values, p) }
 
   pack_as(shape_of_all(values.first_items(block_bits)), values)
@@ -34,6 +34,7 @@ simd fn pack_as(shape: Shape, values: [Int]) -> Planes? {
   claim if result is some(planes) {
     planes.size == values.size
       and shape.covers(planes.shape)
+      and planes.is_trimmed()
       and every p in 0..planes.padded_size() { planes.number(p) == or_zero(values, p) }
   }
 

@@ -7,6 +7,7 @@
 
 part proofs/planes
 
+import masks
 import ./blocks {
   Block, BlockCount, Lookahead, SegmentSize, block_bits, blocks_for, combine, first_lane, has_lane,
   is_zero, prefetch_blocks, segment_bits, spread, zeros,
@@ -100,8 +101,7 @@ pub inline fn Shape.sign_extended(self, bits: Int) -> Int {
   (bits <<% unused) >> unused
 }
 
-// One segment of a vector. The shape is the smallest that holds the numbers, and the bits past the
-// last position are zero, so the same numbers always have the same blocks.
+// One segment of a vector. Its stacks cover its size, and the bits past its last position are zero.
 pub type Planes {
   pub readonly size: SegmentSize,
   pub readonly shape: Shape,
@@ -112,6 +112,20 @@ pub type Planes {
 
 pub spec fn Planes.number(self, position: Int) -> Int { @shape.number_at(@blocks, position) }
 
+// Whether the shape is the smallest that holds the numbers. A helper may see one that isn't, so
+// it's Vector that claims this.
+pub spec fn Planes.is_trimmed(self) -> Bool {
+  (@shape.digits == 0 or @needs_digit(@shape.digits - 1)) and (not @shape.has_sign or @needs_sign())
+}
+
+pub spec fn Planes.needs_digit(self, digit: Int) -> Bool {
+  any p in 0..@size { is_significant(@number(p), digit) }
+}
+
+pub spec fn Planes.needs_sign(self) -> Bool {
+  any p in 0..@size { @number(p) < 0 }
+}
+
 pub fn Planes.empty() -> Planes { Planes { size: 0, shape: Shape.of(0), blocks: [] } }
 
 // The shape may be larger than the numbers need.
@@ -119,7 +133,7 @@ pub fn Planes.of_stacks(size: SegmentSize, shape: Shape, take blocks: List<Block
   require blocks.size == blocks_for(size) * shape.depth()
   proved require every p in size..blocks_for(size) * block_bits { shape.number_at(blocks, p) == 0 }
   claim result.size == size
-  claim shape.covers(result.shape)
+  claim shape.covers(result.shape), result.is_trimmed()
   claim every p in 0..result.padded_size() { result.number(p) == shape.number_at(old blocks, p) }
 
   var planes = Planes { size, shape, blocks }
@@ -166,6 +180,7 @@ pub fn Planes.set(edit self, position: Size, value: Int) {
   require position < @size
   claim @size == old @size
   claim @shape.digits <= max(old @shape.digits, int_digits)
+  claim if (old self).is_trimmed() { @is_trimmed() }
   claim every p in 0..@padded_size() {
     @number(p) == if p == position { value } else { (old self).number(p) }
   }
@@ -191,6 +206,9 @@ pub fn Planes.set(edit self, position: Size, value: Int) {
     position / block_bits,
   )
   proof one_lane_changes(unwritten, @blocks, position, value)
+  proof word_shows_needs(unwritten, position)
+  proof word_shows_needs(self, position)
+  proof top_digit_is_needed(value)
   if (before.sign and not after.sign) or (before.top_digit and not after.top_digit) { @trim() }
 }
 
@@ -225,6 +243,7 @@ pub fn Planes.push(edit self, value: Int) {
   claim @size == old @size + 1
   claim @number(old @size) == value, every p in 0..old @size { @number(p) == (old self).number(p) }
   claim @shape.digits <= max(old @shape.digits, int_digits)
+  claim if (old self).is_trimmed() { @is_trimmed() }
 
   if @size % block_bits == 0 {
     @blocks.grow_by(@shape.depth(), zeros)
@@ -240,7 +259,7 @@ pub fn Planes.push(edit self, value: Int) {
 // Drops the planes that only repeat the sign, and the sign if no number is negative.
 simd fn Planes.trim(edit self) {
   claim @size == old @size
-  claim (old @shape).covers(@shape)
+  claim (old @shape).covers(@shape), @is_trimmed()
   claim every p in 0..@padded_size() { @number(p) == (old self).number(p) }
 
   proof wider_fits_all(self, @shape)
@@ -254,6 +273,7 @@ simd fn Planes.trim(edit self) {
 
   has_sign = @shape.has_sign and @first_negative() is not none
   needed = Shape { digits, has_sign }
+  proof if digits > 0 { sign_repeats(0, 0, digits - 1) }
   if needed != @shape { @reshape(needed) }
 }
 

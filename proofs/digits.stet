@@ -60,3 +60,10 @@ pub proof fn ints_have_63_digits(number: Int) {
 
   upper_is_any_shift(number, 63)
 }
+
+pub proof fn digits_give_range(number: Int, digits: Int) {
+  require 0 <= digits
+  claim ends_below(number, digits) == (-(1 << digits) <= number < 1 << digits)
+
+  upper_is_any_shift(number, digits)
+}

@@ -37,3 +37,18 @@ proof fn part_is_listed(mask: Mask, index: Int, part: [Int]) {
     segment_is_counted(mask, index, position - index * segment_bits)
   }
 }
+
+proof fn segments_are_equal(a: Mask, b: Mask) {
+  require a.size == b.size, every p in 0..a.size { a.has(p) == b.has(p) }
+  claim a.segments == b.segments
+
+  prove every index in 0..a.segments.size { a.segments[index] == b.segments[index] } by {
+    prove every p in 0..a.segments[index].size {
+      a.segments[index].has(p) == b.segments[index].has(p)
+    } by {
+      prove a.has(index * segment_bits + p) == b.has(index * segment_bits + p)
+    }
+
+    bitmaps_are_equal(a.segments[index], b.segments[index])
+  }
+}

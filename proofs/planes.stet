@@ -351,3 +351,45 @@ pub proof fn sign_restores(shape: Shape, number: Int) {
   upper_is_shift(number, shape.digits)
   unfold low_bits(number, shape.depth())
 }
+
+// A word needs a plane if one of its numbers does, and only if one of the segment's does.
+proof fn word_shows_needs(planes: Planes, position: Int) {
+  require 0 <= position < planes.size
+
+  spec shape = planes.shape
+  spec stack = planes.stack(position / block_bits)
+  spec word = position % block_bits / 64
+  spec needs = needs_of_word(stack, shape, word)
+  claim if planes.number(position) < 0 { needs.sign }
+  claim if shape.digits > 0 and is_significant(planes.number(position), shape.digits - 1) {
+    needs.top_digit
+  }
+
+  claim if needs.sign { planes.needs_sign() }
+  claim if needs.top_digit { planes.needs_digit(shape.digits - 1) }
+
+  is_stored(planes, position)
+  signs = if shape.has_sign { stack[shape.digits][word] } else { 0 }
+  if needs.sign {
+    negative = position / 64 * 64 + masks.first_set_bit(signs)
+    is_stored(planes, negative)
+    prove planes.number(negative) < 0
+  }
+
+  if needs.top_digit {
+    widest = position / 64 * 64 + masks.first_set_bit(stack[shape.digits - 1][word] ^ signs)
+    is_stored(planes, widest)
+    sign_repeats(0, 0, shape.digits - 1)
+    prove is_significant(planes.number(widest), shape.digits - 1)
+  }
+}
+
+proof fn top_digit_is_needed(value: Int) {
+  require is_int(value)
+
+  spec digits = Shape.of(value).digits
+  claim digits == 0 or is_significant(value, digits - 1)
+
+  upper_is_shift(value, digits)
+  if digits > 0 { upper_is_shift(value, digits - 1) }
+}

@@ -1,0 +1,43 @@
+part of bitplanes
+
+proof fn planes_are_enough(vector: Vector, digits: Int) {
+  require digits >= 0, every segment in vector.segments { segment.shape.digits <= digits }
+  claim vector.fits_in(digits + 1)
+
+  prove every p in 0..vector.size { -(1 << digits) <= vector.number(p) < 1 << digits } by {
+    segment = vector.segments[p / segment_bits]
+    is_stored(segment, p % segment_bits)
+    sign_repeats(vector.number(p), segment.shape.digits, digits)
+    digits_give_range(vector.number(p), digits)
+  }
+}
+
+proof fn planes_are_needed(vector: Vector, index: Int) {
+  require 0 <= index < vector.segments.size, vector.segments[index].shape.digits > 0
+
+  spec digits = vector.segments[index].shape.digits
+  claim not vector.fits_in(digits)
+
+  segment = vector.segments[index]
+  if vector.fits_in(digits) {
+    prove every p in 0..segment.size { not is_significant(segment.number(p), digits - 1) } by {
+      prove vector.number(index * segment_bits + p) == segment.number(p)
+      digits_give_range(segment.number(p), digits - 1)
+    }
+  }
+}
+
+proof fn segments_are_equal(a: Vector, b: Vector) {
+  require a.size == b.size, every p in 0..a.size { a.number(p) == b.number(p) }
+  claim a.segments == b.segments
+
+  prove every index in 0..a.segments.size { a.segments[index] == b.segments[index] } by {
+    prove every p in 0..a.segments[index].size {
+      a.segments[index].number(p) == b.segments[index].number(p)
+    } by {
+      prove a.number(index * segment_bits + p) == b.number(index * segment_bits + p)
+    }
+
+    planes_are_equal(a.segments[index], b.segments[index])
+  }
+}
