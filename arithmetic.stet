@@ -1,35 +1,65 @@
-part proofs/adding
+part proofs/adding, proofs/summing
 
+import ./bitmap { has_position }
 import ./blocks {
-  Block, add_set_bits, block_bits, block_words, combine, has_lane, is_zero, no_bits,
+  Block, add_set_bits, block_bits, block_words, combine, has_lane, is_zero, lane_count, no_bits,
   prefetch_blocks, spread, stream_in, stream_out, total, zeros,
 }
 import ./planes {
-  Planes, Shape, all_end_below, int_digits, is_digit_of, spelling_is_read, stack_is_added,
-  stack_is_stored,
+  Planes, Shape, all_end_below, int_digits, is_digit_of, wider_fits_all, spelling_is_read,
+  stack_is_added, stack_is_stored,
 }
+import ./proofs/counting { count_below, count_continues, count_stays, sum_below }
 import ./proofs/digits { ends_below, has_digit, sign_repeats, upper, upper_step }
+
+// The sum of the chosen numbers below position `end`.
+pub spec fn chosen_sum(planes: Planes, chosen: [Block], end: Int) -> Int {
+  sum_below(end, p => if has_position(chosen, p) { planes.number(p) } else { 0 })
+}
 
 // Each plane adds its digit's weight once for each chosen position that has the digit.
 pub simd fn sum_among(planes: Planes, chosen: [Block]) -> i128 {
   require chosen.size == planes.stack_count(), planes.shape.digits <= int_digits
+  claim result == chosen_sum(planes, chosen, planes.size)
 
+  digits = planes.shape.digits
   lookahead = planes.lookahead()
   var tallies = [no_bits; 64]
   for at, block in chosen {
+    invariant every d in 0..=digits {
+      tallies[d].sum() == with_digit(planes, chosen, d, at * block_bits)
+    }
+
+    proof skipped_blocks_count_nothing(planes, chosen, at)
     if is_zero(block) { continue }
     stack = planes.stack(at)
     for digit in 0..stack.size {
-      add_set_bits(
-        edit tallies[digit],
-        combine(stream_in(stack, digit, lookahead), block, (a, b) => a & b),
-      )
+      invariant every d in 0..digit {
+        tallies[d].sum() == with_digit(planes, chosen, d, (at + 1) * block_bits)
+      }
+
+      invariant every d in digit..=digits {
+        tallies[d].sum() == with_digit(planes, chosen, d, at * block_bits)
+      }
+
+      bits = combine(stream_in(stack, digit, lookahead), block, (a, b) => a & b)
+      proof digit_is_counted(planes, chosen, at, digit, bits)
+      add_set_bits(edit tallies[digit], bits)
     }
   }
 
   // The sign's weight is negative.
-  var sum: i128 = -total(tallies[planes.shape.digits])
-  for tally in reverse tallies[..planes.shape.digits] { sum = sum * 2 + total(tally) }
+  spec end = planes.padded_size()
+  proof sign_is_weighed(planes, chosen, end)
+  var sum: i128 = -total(tallies[digits])
+  for digit in reverse 0..digits {
+    invariant sum == upper_sum(planes, chosen, digit, end)
+
+    proof digit_is_weighed(planes, chosen, digit, end)
+    sum = sum * 2 + total(tallies[digit])
+  }
+
+  proof padding_adds_nothing(planes, chosen, end)
   sum
 }
 

@@ -6,13 +6,14 @@ pub module
 part proofs/bitplanes
 
 import parallel
-import ./arithmetic { Operation, ripple, room_for_sum, sum_among }
-import ./bitmap { Bitmap }
+import ./arithmetic { Operation, chosen_sum, ripple, room_for_sum, sum_among }
+import ./bitmap { Bitmap, has_agrees, has_position }
 import ./blocks { segment_bits, segment_size, segments_for }
 import ./comparing { compare_with_number, compare_with_planes }
 import ./mask
 import ./packing { pack, unpack }
 import ./planes { Planes, int_digits, is_stored, numbers_are_ints }
+import ./proofs/counting { sum_below, sum_continues }
 import ./proofs/digits { digits_give_range, ends_below, is_int, is_significant, sign_repeats }
 import ./proofs/equality { planes_are_equal }
 import ./selecting { End, first_ranked, value_of_rank }
@@ -170,11 +171,13 @@ pub fn Vector.compare_each(self, comparison: Comparison, other: Vector) -> Mask 
 // Adds up the numbers at the mask's positions. An i128 holds the sum of any vector.
 pub fn Vector.sum(self, among: Mask) -> i128 {
   require among.size == @size
+  claim result == sum_below(@size, p => if among.has(p) { @number(p) } else { 0 })
 
   sums = parallel.filled_by(@segments.size, index => {
     sum_among(@segments[index], among.segments[index].blocks)
   })
 
+  proof sums_add_up(self, among, sums, sums.size)
   sums.sum()
 }
 

@@ -41,3 +41,30 @@ proof fn segments_are_equal(a: Vector, b: Vector) {
     planes_are_equal(a.segments[index], b.segments[index])
   }
 }
+
+proof fn sums_add_up(vector: Vector, among: Mask, sums: [i128], count: Int) {
+  require among.size == vector.size, 0 <= count <= sums.size, sums.size == vector.segments.size
+  require every index, segment in vector.segments {
+    sums[index] == chosen_sum(segment, among.segments[index].blocks, segment.size)
+  }
+
+  claim sums[..count].sum()
+    == sum_below(min(count * segment_bits, vector.size), p => if among.has(p) {
+      vector.number(p)
+    } else {
+      0
+    })
+
+  if count > 0 {
+    sums_add_up(vector, among, sums, count - 1)
+    segment = vector.segments[count - 1]
+    chosen = among.segments[count - 1].blocks
+    has_agrees(among.segments[count - 1])
+    sum_continues(
+      (count - 1) * segment_bits,
+      segment.size,
+      p => if among.has(p) { vector.number(p) } else { 0 },
+      p => if has_position(chosen, p) { segment.number(p) } else { 0 },
+    )
+  }
+}

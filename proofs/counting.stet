@@ -7,6 +7,11 @@ pub spec fn count_below(end: Int, passes: fn(Int) -> Bool) -> Int {
   if end <= 0 { 0 } else { count_below(end - 1, passes) + Int(passes(end - 1)) }
 }
 
+// The sum of a term for each position below `end`.
+pub spec fn sum_below(end: Int, term: fn(Int) -> Int) -> Int {
+  if end <= 0 { 0 } else { sum_below(end - 1, term) + term(end - 1) }
+}
+
 // A count goes on with that of a part, whose own positions start at 0.
 pub proof fn count_continues(start: Int, size: Int, whole: fn(Int) -> Bool, part: fn(Int) -> Bool) {
   require start >= 0, size >= 0, start + size <= Int.max_value()
@@ -16,7 +21,14 @@ pub proof fn count_continues(start: Int, size: Int, whole: fn(Int) -> Bool, part
   if size > 0 { count_continues(start, size - 1, whole, part) }
 }
 
-// A count grows just where some position passes.
+pub proof fn sum_continues(start: Int, size: Int, whole: fn(Int) -> Int, part: fn(Int) -> Int) {
+  require start >= 0, size >= 0, start + size <= Int.max_value()
+  require every p in 0..size { whole(start + p) == part(p) }
+  claim sum_below(start + size, whole) == sum_below(start, whole) + sum_below(size, part)
+
+  if size > 0 { sum_continues(start, size - 1, whole, part) }
+}
+
 pub proof fn count_grows(start: Int, end: Int, passes: fn(Int) -> Bool) {
   require 0 <= start <= end
   claim count_below(start, passes) <= count_below(end, passes)
