@@ -2,21 +2,28 @@
 // which split the positions that are still tied four ways. The segments count their own on several
 // cores, and the totals say which way the rank lies.
 
+part proofs/promoting, proofs/ties
+
 import masks
 import parallel
-import ./bitmap { Bitmap }
+import ./bitmap { Bitmap, bit_is_counted, counts_every_block, has_position, set_below }
 import ./blocks {
-  Block, BlockCount, add_set_bits, block_bits, block_words, combine, is_zero, no_bits,
-  segment_blocks, spread, stream_in, total, zeros,
+  Block, BlockCount, add_set_bits, block_bits, block_words, combine, first_lane, has_lane, is_zero,
+  lane_count, no_bits, ones_of_word, segment_blocks, spread, stream_in, total, zeros,
 }
 import ./mask { Mask }
-import ./planes { Digits, Planes, Shape }
+import ./planes { Digits, Planes, Shape, digit_is_stored, is_digit_of }
+import ./proofs/counting { count_below, count_continues, count_grows, count_stays }
+import ./proofs/digits { has_digit }
+import ./proofs/equality { blocks_are_equal }
 
 // Which numbers rank first.
 pub type End = smallest | largest
 
 const round_digits = 2
 const pattern_count = 1 << round_digits
+
+type Pattern = Int where 0 <= it < pattern_count
 
 // The number that would be at index `rank` if the mask's numbers were sorted.
 pub fn value_of_rank(segments: [Planes], among: Mask, rank: Size) -> Int {
@@ -64,7 +71,7 @@ type Goal = number | positions
 
 // What a round found: the sought number has `pattern` in the two digits from `lowest` up. `best`
 // is the pattern that ranks first there.
-type Cut { lowest: Digits, pattern: Size, best: Size }
+type Cut { lowest: Digits, pattern: Pattern, best: Pattern }
 
 // `tied` positions pass the cut, and the sought one is in `place` among them, counting from 1.
 // `number` has the sought number's digits so far, and zeros below them.
@@ -120,7 +127,7 @@ fn search(
 inline fn next_round(lowest: Int) -> Digits { max(lowest - round_digits, 0) }
 
 // A 1 makes a number larger, except in the sign and the digits that repeat it.
-fn best_pattern(shape: Shape, lowest: Digits, end: End) -> Size {
+fn best_pattern(shape: Shape, lowest: Digits, end: End) -> Pattern {
   below_sign = (1 << min(shape.digits - lowest, round_digits)) - 1
   match end {
     :largest => below_sign
@@ -128,7 +135,7 @@ fn best_pattern(shape: Shape, lowest: Digits, end: End) -> Size {
   }
 }
 
-fn judge(ties: [Ties], lowest: Digits, best: Size, place: Int, number: Int) -> Verdict {
+fn judge(ties: [Ties], lowest: Digits, best: Pattern, place: Int, number: Int) -> Verdict {
   claim result.cut.lowest == lowest
 
   var ahead = 0
@@ -166,11 +173,20 @@ type Ties {
 }
 
 fn Ties.of(among: Bitmap, goal: Goal) -> Ties {
+  claim result.is_sound(), result.bitmap == among.blocks
+  claim goal is :number
+    or (result.ahead.size == among.blocks.size and every block in result.ahead { block == zeros })
+
   var ties = Ties {
     bitmap: among.blocks,
     live: List.filled_by(among.blocks.size, at => u8(at)),
     ahead: List.filled(if goal is :positions { among.blocks.size } else { 0 }, zeros),
     count: among.count,
+  }
+
+  proof counts_every_block(among)
+  prove every at in 0..among.blocks.size { is_listed(ties.live, at) } by {
+    prove ties.live[at] == at
   }
 
   ties.drop_empty_blocks()
@@ -181,71 +197,147 @@ fn Ties.of(among: Bitmap, goal: Goal) -> Ties {
 fn Ties.release(edit self) { (@bitmap, @live) = ([], []) }
 
 simd fn Ties.drop_empty_blocks(edit self) {
+  proved require lists_blocks(@live, @bitmap)
+  claim lists_blocks(@live, @bitmap), self == Ties { ..old self, live: @live }
+
   // Looking for them costs a pass, so it waits until many are likely to go.
   if @count >= @live.size { return }
 
   // A branch in this loop would be hard to predict.
   var kept = 0
   for index in 0..@live.size {
+    invariant 0 <= kept <= index and @live[index..] == (old @live)[index..]
+    invariant @live[..kept] == nonempty(old @live, @bitmap, index)
+
     at = @live[index]
     @live[kept] = at
     kept += Int(not is_zero(@bitmap[at]))
   }
 
+  proof nonempty_is_enough(old @live, @bitmap, @live.size)
   @live.truncate(kept)
 }
 
 simd fn Ties.count_patterns(edit self, planes: Planes, lowest: Digits) {
   require @live.size <= segment_blocks
+  proved require @is_sound(), @bitmap.size == planes.stack_count()
+  claim @is_counted(planes, lowest), self == Ties { ..old self, counts: @counts }
 
   // These aren't an array, since the compiler would then keep their overflow guards.
   var with_01 = no_bits, with_10 = no_bits, with_11 = no_bits
-  for at in @live {
+  for index, at in @live {
+    spec end = block_after(@live, index) * block_bits
+
+    invariant with_01.sum() == with_pattern(@bitmap, planes, lowest, 1, end)
+    invariant with_10.sum() == with_pattern(@bitmap, planes, lowest, 2, end)
+    invariant with_11.sum() == with_pattern(@bitmap, planes, lowest, 3, end)
+
     digits = digits_from(planes, at, lowest)
     (low, high) = split(@bitmap[at], digits[1])
-    add_set_bits(edit with_01, split(low, digits[0]).1)
-    add_set_bits(edit with_10, split(high, digits[0]).0)
-    add_set_bits(edit with_11, split(high, digits[0]).1)
+    (_, is_01) = split(low, digits[0])
+    (is_10, is_11) = split(high, digits[0])
+    proof live_block_is_counted(self, planes, lowest, 1, index, is_01)
+    proof live_block_is_counted(self, planes, lowest, 2, index, is_10)
+    proof live_block_is_counted(self, planes, lowest, 3, index, is_11)
+    add_set_bits(edit with_01, is_01)
+    add_set_bits(edit with_10, is_10)
+    add_set_bits(edit with_11, is_11)
   }
 
+  proof all_are_counted(self, planes, lowest)
+  proof patterns_add_up(@bitmap, planes, lowest, @bitmap.size * block_bits)
   @counts = [0, total(with_01), total(with_10), total(with_11)]
   @counts[0] = @count - @counts.sum()
 }
 
 // The tied positions whose digit is 0, and those whose digit is 1.
 inline fn split(tied: Block, digit: Block) -> (Block, Block) {
+  claim every lane in 0..block_bits {
+    has_lane(result.0, lane) == (has_lane(tied, lane) and not has_lane(digit, lane))
+      and has_lane(result.1, lane) == (has_lane(tied, lane) and has_lane(digit, lane))
+  }
+
   (combine(tied, digit, (a, b) => a & ~b), combine(tied, digit, (a, b) => a & b))
 }
 
 // Keeps the ties that have the cut's pattern.
 simd fn Ties.narrow(edit self, planes: Planes, cut: Cut) {
-  if @counts[cut.pattern] == @count { return }
-  @count = @counts[cut.pattern]
+  proved require @is_sound(), @bitmap.size == planes.stack_count(), @is_counted(planes, cut.lowest)
+  claim @is_sound(), @counts == old @counts, @is_cut_from(old self, planes, cut, @bitmap.size)
 
-  for at in @live {
-    var tied = @bitmap[at], ahead = zeros
-    digits = digits_from(planes, at, cut.lowest)
-    for digit in reverse 0..round_digits {
-      wanted = spread((cut.pattern >> digit) & 1 == 1)
-      can_be_beaten = spread(((cut.pattern ^ cut.best) >> digit) & 1 == 1)
-      for word in 0..block_words {
-        leaving = tied[word] & (digits[digit][word] ^ wanted)
-        ahead[word] |= leaving & can_be_beaten
-        tied[word] ^= leaving
-      }
-    }
-
-    @bitmap[at] = tied
-    if edit @ahead.get(at) is some(block) {
-      for word in 0..block_words { block[word] |= ahead[word] }
-    }
+  if @counts[cut.pattern] == @count {
+    proof all_pass_the_cut(self, planes, cut)
+    return
   }
 
+  @count = @counts[cut.pattern]
+  for index, at in @live {
+    invariant @is_cut_from(old self, planes, cut, block_after(@live, index))
+
+    spec before = self
+    (tied, ahead) = cut_block(@bitmap[at], digits_from(planes, at, cut.lowest), cut)
+    @bitmap[at] = tied
+    if edit @ahead.get(at) is some(block) { block = either(block, ahead) }
+
+    prove @has_cut_block(before, planes, cut, at)
+    proof cut_goes_on(old self, before, self, planes, cut, index)
+  }
+
+  proof cut_is_done(old self, self, planes, cut)
   @drop_empty_blocks()
+}
+
+// The tied positions that have the cut's pattern, and those whose pattern ranks ahead of it.
+inline fn cut_block(block: Block, digits: [Block; round_digits], cut: Cut) -> (Block, Block) {
+  claim every lane in 0..block_bits {
+    has_lane(result.0, lane) == (has_lane(block, lane) and pattern_in(digits, lane) == cut.pattern)
+      and has_lane(result.1, lane)
+        == (has_lane(block, lane) and cut.is_beaten_by(pattern_in(digits, lane)))
+  }
+
+  proof higher_digit_decides(cut)
+  (tied_above, ahead_above) = cut_digit(block, digits[1], cut, 1)
+  (tied, ahead) = cut_digit(tied_above, digits[0], cut, 0)
+  (tied, either(ahead_above, ahead))
+}
+
+// The same, by one digit of the pattern.
+inline fn cut_digit(block: Block, bits: Block, cut: Cut, digit: Size) -> (Block, Block) {
+  require digit < round_digits
+  claim every lane in 0..block_bits {
+    matches = has_lane(bits, lane) == has_bit(u64(cut.pattern), digit)
+    has_lane(result.0, lane) == (has_lane(block, lane) and matches)
+      and has_lane(result.1, lane)
+        == (has_lane(block, lane) and not matches and has_bit(u64(cut.pattern ^ cut.best), digit))
+  }
+
+  wanted = spread((cut.pattern >> digit) & 1 == 1)
+  can_be_beaten = spread(((cut.pattern ^ cut.best) >> digit) & 1 == 1)
+  var tied = block, ahead = zeros
+  for word in 0..block_words {
+    leaving = tied[word] & (bits[word] ^ wanted)
+    ahead[word] = leaving & can_be_beaten
+    tied[word] ^= leaving
+  }
+
+  (tied, ahead)
+}
+
+inline fn either(a: Block, b: Block) -> Block {
+  claim every lane in 0..block_bits {
+    has_lane(result, lane) == (has_lane(a, lane) or has_lane(b, lane))
+  }
+
+  combine(a, b, (x, y) => x | y)
 }
 
 // A round uses so little of each stack that it prefetches eight stacks ahead.
 inline fn digits_from(planes: Planes, at: BlockCount, lowest: Digits) -> [Block; round_digits] {
+  proved require at < planes.stack_count()
+  claim every lane in 0..block_bits {
+    pattern_in(result, lane) == pattern_of(planes.lanes(at)[lane], lowest)
+  }
+
   lookahead = 8 * planes.shape.depth()
   stack = planes.stack(at)
   var digits = [zeros; round_digits]
@@ -254,16 +346,19 @@ inline fn digits_from(planes: Planes, at: BlockCount, lowest: Digits) -> [Block;
     if index < stack.size { digits[digit] = stream_in(stack, index, lookahead) }
   }
 
+  prove is_digit_of(digits[0], planes.lanes(at), lowest) by { digit_is_stored(planes, at, lowest) }
+  prove is_digit_of(digits[1], planes.lanes(at), lowest + 1) by {
+    digit_is_stored(planes, at, lowest + 1)
+  }
+
   digits
 }
 
 fn Ties.first_position(self) -> Int {
+  claim has_position(@bitmap, result)
+
   for at in @live {
-    for index, word in @bitmap[at] {
-      if word != 0 {
-        return at * block_bits + index * 64 + masks.first_set_bit(word)
-      }
-    }
+    if first_lane(@bitmap[at]) is some(lane) { return at * block_bits + lane }
   }
 
   panic("the rank is less than the mask's count, so some position has it")
@@ -271,21 +366,55 @@ fn Ties.first_position(self) -> Int {
 
 // Adds the lowest `count` of the tied positions to those that are ahead.
 simd fn Ties.promote_first(edit self, count: Int) {
+  spec promotion = Promotion { tied: old @bitmap, before: old @ahead, count }
+  proved require @is_sound(), @ahead.size == @bitmap.size, count >= 0
+  claim promotion.reaches(@ahead, @bitmap.size * block_bits)
+
   var places_left = count
-  for at in @live {
-    if places_left == 0 { break }
-    for index, word in @bitmap[at] {
-      taken = lowest_set_bits(word, places_left)
-      @ahead[at][index] |= taken
+  for index, at in @live {
+    spec end = block_after(@live, index) * block_bits
+
+    invariant promotion.reaches(@ahead, end) and places_left == promotion.left_at(end)
+
+    if places_left == 0 {
+      proof places_run_out(promotion, @ahead, block_after(@live, index) * block_bits)
+      return
+    }
+
+    proof promotion_skips_gap(promotion, @live, @ahead, index)
+    for word in 0..block_words {
+      spec first = at * block_bits + word * 64
+
+      invariant promotion.reaches(@ahead, first) and places_left == promotion.left_at(first)
+
+      spec before = @ahead
+      taken = lowest_set_bits(@bitmap[at][word], places_left)
+      @ahead[at][word] |= taken
+      proof word_is_promoted(promotion, before, @ahead, at, word, taken)
       places_left -= taken.count_ones()
     }
   }
+
+  proof promotion_skips_gap(promotion, @live, @ahead, @live.size)
 }
 
 // Keeps at most `count` of a word's set bits.
 inline fn lowest_set_bits(word: u64, count: Int) -> u64 {
-  if word.count_ones() <= count { return word }
+  proved require count >= 0
+  claim keeps_lowest(word, count, result)
+
+  if word.count_ones() <= count {
+    proof keeps_every_bit(word, count)
+    return word
+  }
+
   var higher = word
-  for _ in 0..count { higher = masks.clear_first_set_bit(higher) }
+  for cleared in 0..count {
+    invariant drops_lowest(word, cleared, higher)
+
+    proof drops_one_more(word, cleared, higher)
+    higher = masks.clear_first_set_bit(higher)
+  }
+
   word ^ higher
 }

@@ -10,7 +10,7 @@ proof fn words_are_equal(a: u64, b: u64) {
   claim a == b
 }
 
-proof fn blocks_are_equal(a: Block, b: Block) {
+pub proof fn blocks_are_equal(a: Block, b: Block) {
   require every lane in 0..block_bits { has_lane(a, lane) == has_lane(b, lane) }
   claim a == b
 
