@@ -12,8 +12,8 @@ import ./blocks { segment_bits, segment_size, segments_for }
 import ./comparing { compare_with_number, compare_with_planes }
 import ./mask
 import ./packing { pack, unpack }
-import ./planes { Planes, int_digits, is_stored, numbers_are_ints }
-import ./proofs/counting { sum_below, sum_continues }
+import ./planes { Planes, int_digits, is_stored, number_of, numbers_are_ints }
+import ./proofs/counting { count_below, sum_below, sum_continues }
 import ./proofs/digits { digits_give_range, ends_below, is_int, is_significant, sign_repeats }
 import ./proofs/equality { planes_are_equal }
 import ./selecting { End, first_ranked, value_of_rank }
@@ -40,13 +40,7 @@ pub proof fn vectors_are_equal_by_numbers(a: Vector, b: Vector) {
 }
 
 // The number at a position, for claims to use. `get` and `values` claim to return it.
-pub spec fn Vector.number(self, position: Int) -> Int {
-  if 0 <= position < @size {
-    @segments[position / segment_bits].number(position % segment_bits)
-  } else {
-    0
-  }
-}
+pub spec fn Vector.number(self, position: Int) -> Int { number_of(@segments, position) }
 
 // A sum or a difference of two vectors doesn't fit in an Int. This is the lowest such position.
 pub data Overflow { position: Int }
@@ -181,10 +175,19 @@ pub fn Vector.sum(self, among: Mask) -> i128 {
   sums.sum()
 }
 
+// Whether sorting the mask's numbers would put this value at index `rank`.
+pub spec fn Vector.has_rank(self, value: Int, rank: Int, among: Mask) -> Bool {
+  smaller = count_below(among.size, p => among.has(p) and @number(p) < value)
+  no_larger = count_below(among.size, p => among.has(p) and @number(p) <= value)
+  smaller <= rank < no_larger
+}
+
 // The number that would be at index `rank` if the mask's numbers were sorted, so rank 0 is their
 // minimum. Returns none if there's no such index.
 pub fn Vector.nth_smallest(self, rank: Int, among: Mask) -> Int? {
   require among.size == @size
+  claim (result is not none) == (0 <= rank < among.count())
+  claim if result is some(value) { @has_rank(value, rank, among) }
 
   if not (0 <= rank < among.count()) { return none }
   value_of_rank(@segments, among, rank)
@@ -194,6 +197,8 @@ pub fn Vector.nth_smallest(self, rank: Int, among: Mask) -> Int? {
 // mask is empty.
 pub fn Vector.median(self, among: Mask) -> Int? {
   require among.size == @size
+  claim (result is not none) == (among.count() > 0)
+  claim if result is some(value) { @has_rank(value, (among.count() - 1) / 2, among) }
 
   @nth_smallest((among.count() - 1).floor_div(2), among)
 }

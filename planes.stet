@@ -112,6 +112,12 @@ pub type Planes {
 
 pub spec fn Planes.number(self, position: Int) -> Int { @shape.number_at(@blocks, position) }
 
+// The number at a position of a whole vector.
+pub spec fn number_of(segments: [Planes], position: Int) -> Int {
+  if not (0 <= position < segments.size * segment_bits) { return 0 }
+  segments[position / segment_bits].number(position % segment_bits)
+}
+
 // Whether the shape is the smallest that holds the numbers. A helper may see one that isn't, so
 // it's Vector that claims this.
 pub spec fn Planes.is_trimmed(self) -> Bool {

@@ -2,23 +2,39 @@
 // which split the positions that are still tied four ways. The segments count their own on several
 // cores, and the totals say which way the rank lies.
 
-part proofs/promoting, proofs/ties
+part proofs/promoting, proofs/rounds, proofs/spans, proofs/ties
 
 import masks
 import parallel
-import ./bitmap { Bitmap, bit_is_counted, counts_every_block, has_position, set_below }
+import ./bitmap { Bitmap, bit_is_counted, counts_every_block, has_agrees, has_position, set_below }
 import ./blocks {
   Block, BlockCount, add_set_bits, block_bits, block_words, combine, first_lane, has_lane, is_zero,
-  lane_count, no_bits, ones_of_word, segment_blocks, spread, stream_in, total, zeros,
+  lane_count, no_bits, ones_of_word, segment_bits, segment_blocks, spread, stream_in, total, zeros,
 }
 import ./mask { Mask }
-import ./planes { Digits, Planes, Shape, digit_is_stored, is_digit_of }
+import ./planes {
+  Digits, Planes, Shape, digit_is_stored, int_digits, is_digit_of, number_of, wider_fits_all,
+}
 import ./proofs/counting { count_below, count_continues, count_grows, count_stays }
-import ./proofs/digits { has_digit }
+import ./proofs/digits { has_digit, is_int, upper, upper_decides, upper_step }
 import ./proofs/equality { blocks_are_equal }
 
 // Which numbers rank first.
 pub type End = smallest | largest
+
+pub spec fn End.prefers(self, a: Int, b: Int) -> Bool {
+  match self {
+    :smallest => a < b
+    :largest => a > b
+  }
+}
+
+// Whether these are the segments of a vector of the mask's size.
+pub spec fn go_together(segments: [Planes], among: Mask) -> Bool {
+  segments.size == among.segments.size and every index, segment in segments {
+    segment.size == among.segments[index].size and segment.shape.digits <= int_digits
+  }
+}
 
 const round_digits = 2
 const pattern_count = 1 << round_digits
@@ -27,37 +43,54 @@ type Pattern = Int where 0 <= it < pattern_count
 
 // The number that would be at index `rank` if the mask's numbers were sorted.
 pub fn value_of_rank(segments: [Planes], among: Mask, rank: Size) -> Int {
+  proved require go_together(segments, among)
+  claim count_below(among.size, p => among.has(p) and number_of(segments, p) < result) <= rank
+  claim count_below(among.size, p => among.has(p) and number_of(segments, p) <= result) > rank
+
   var ties = List<Ties>()
   verdict = search(segments, among, :number, :smallest, rank + 1, edit ties)
-  if verdict.cut.lowest == 0 { return verdict.number }
+  if verdict.cut.lowest == 0 {
+    proof last_round_ranks(verdict.kept(), verdict.number, among.size)
+    return verdict.number
+  }
 
   // Only one position is left, so its other digits are read from there.
   index = ties.find_where(part => part.counts[verdict.cut.pattern] > 0)
     else panic("some position passes every cut")
-  ties[index].narrow(segments[index], verdict.cut)
-  segments[index].get(ties[index].first_position())
+  ties[index].follow(segments, index, verdict)
+  position = ties[index].first_position()
+  proof position_agrees(verdict.kept(), index, position)
+  value = segments[index].get(position)
+  proof one_tie_ranks(verdict.kept(), index * segment_bits + position, value, among.size)
+  value
 }
 
 // The positions of the `count` numbers that rank first, where `count` is from 1 to the mask's
 // count.
 pub fn first_ranked(segments: [Planes], among: Mask, end: End, count: Size) -> Mask {
+  proved require go_together(segments, among), count >= 1
   claim result.size == among.size
 
   var ties = List<Ties>()
   verdict = search(segments, among, :positions, end, count, edit ties)
 
   // The places that are left go to the lowest of the tied positions.
-  var places_left = verdict.place
-  places = ties.map(part => {
-    taken = min(places_left, part.counts[verdict.cut.pattern])
-    places_left -= taken
-    taken
-  })
+  var places = List.filled(ties.size, 0), places_left = verdict.place
+  for index, part in ties {
+    invariant places_left == verdict.left_for(index)
+    invariant every done in 0..index {
+      places[done] == verdict.left_for(done) - verdict.left_for(done + 1) and places[done] >= 0
+    }
+
+    prove verdict.round.is_counted_in(index, part)
+    places[index] = min(places_left, part.counts[verdict.cut.pattern])
+    places_left -= places[index]
+  }
 
   var bitmaps = List.filled(ties.size, Bitmap.of_blocks(0, []))
   parallel.each_index(ties.size, index => {
     edit part = ties[index]
-    part.narrow(segments[index], verdict.cut)
+    part.follow(segments, index, verdict)
     part.promote_first(places[index])
     bitmaps[index] = Bitmap.of_blocks(segments[index].size, part.ahead.take())
     part.release()
@@ -75,7 +108,7 @@ type Cut { lowest: Digits, pattern: Pattern, best: Pattern }
 
 // `tied` positions pass the cut, and the sought one is in `place` among them, counting from 1.
 // `number` has the sought number's digits so far, and zeros below them.
-type Verdict { cut: Cut, tied: Int, place: Int, number: Int }
+type Verdict { cut: Cut, tied: Int, place: Int, number: Int, round: ProofOnly<Round> }
 
 fn Verdict.meets(self, goal: Goal) -> Bool {
   match goal {
@@ -94,33 +127,93 @@ fn search(
   place: Int,
   edit ties: List<Ties>,
 ) -> Verdict {
+  proved require go_together(segments, among), place >= 1
+  claim result.round.is_of(segments, among, goal, end), result.round.is_counted(ties)
+  claim result.finds(place), result.has_number()
+  claim result.cut.lowest == 0 or result.meets(goal)
+
   var shape = Shape.of(0)
-  for segment in segments { shape = shape.widened(segment.shape) }
+  for index, segment in segments {
+    invariant shape.digits <= int_digits
+    invariant every done in 0..index { shape.covers(segments[done].shape) }
+
+    shape = shape.widened(segment.shape)
+  }
 
   highest = next_round(shape.depth())
-  ties = parallel.filled_by(segments.size, index => {
-    var part = Ties.of(among.segments[index], goal)
-    part.count_patterns(segments[index], highest)
-    part
-  })
-
-  var verdict = judge(ties, highest, best_pattern(shape, highest, end), place, 0)
+  first: ProofOnly<Round> = proof_only(Round { segments, among, goal, end, span: Span.of(shape) })
+  proof all_start_tied(first, shape)
+  proof first_round_is_ranked(shape, end)
+  ties = count_first_round(segments, among, goal, highest, first)
+  var verdict = judge(ties, highest, best_pattern(shape, highest, end), place, 0, first)
+  proof first_digits_are_read(shape, verdict.cut.pattern)
   verdict.number = shape.sign_extended(verdict.number)
   while verdict.cut.lowest > 0 and not verdict.meets(goal) {
+    invariant verdict.round.is_of(segments, among, goal, end) and verdict.round.is_counted(ties)
+    invariant verdict.finds(place) and verdict.has_number() and verdict.cut.lowest <= highest
     decreases verdict.cut.lowest
 
-    cut = verdict.cut
-    lowest = next_round(cut.lowest)
-    ties.parallel_each((index, edit part) => {
-      part.narrow(segments[index], cut)
-      part.count_patterns(segments[index], lowest)
-      if lowest == 0 and goal is :number { part.release() }
-    })
-
-    verdict = judge(ties, lowest, best_pattern(shape, lowest, end), verdict.place, verdict.number)
+    spec last = verdict
+    lowest = next_round(verdict.cut.lowest)
+    round: ProofOnly<Round> = proof_only(verdict.kept().next())
+    proof next_round_is_ranked(shape, end, verdict.kept().span)
+    proof next_round_has_same_ahead(verdict.kept(), among.size)
+    count_next_round(segments, goal, verdict, edit ties)
+    verdict =
+      judge(ties, lowest, best_pattern(shape, lowest, end), verdict.place, verdict.number, round)
+    proof next_digits_are_read(last.number, last.kept().span, verdict.cut.pattern)
   }
 
   verdict
+}
+
+fn count_first_round(
+  segments: [Planes],
+  among: Mask,
+  goal: Goal,
+  lowest: Digits,
+  round: ProofOnly<Round>,
+) -> List<Ties> {
+  proved require round.is_of(segments, among, goal, round.end), round.span.lowest == lowest
+  proved require round.ties_all(), round.span.is_narrow()
+  claim round.is_counted(result)
+
+  parallel.filled_by(segments.size, index => {
+    var part = Ties.of(among.segments[index], goal)
+    part.count_patterns(segments[index], lowest)
+    proof first_part_is_tracked(round, index, part)
+    proof part_is_counted(round, index, part)
+    part
+  })
+}
+
+fn count_next_round(segments: [Planes], goal: Goal, verdict: Verdict, edit ties: [Ties]) {
+  spec round = verdict.kept().next()
+  proved require verdict.round.is_of(segments, verdict.round.among, goal, verdict.round.end)
+  proved require verdict.round.is_counted(ties), verdict.is_fair(), verdict.cut.lowest > 0
+  claim round.is_counted(ties)
+
+  lowest = next_round(verdict.cut.lowest)
+  ties.parallel_each((index, edit part) => {
+    invariant every done in 0..index { round.is_counted_in(done, ties[done]) }
+
+    part.follow(segments, index, verdict)
+    part.count_patterns(segments[index], lowest)
+    proof next_round_has_same_ties(verdict.kept(), index, part)
+    proof part_is_counted(round, index, part)
+    if lowest == 0 and goal is :number { part.release() }
+  })
+}
+
+// Makes a verdict's cut in one segment.
+inline fn Ties.follow(edit self, segments: [Planes], index: Int, verdict: Verdict) {
+  proved require verdict.is_fair(), verdict.round.is_tracked_by(index, self)
+  proved require identical(segments, verdict.round.segments),
+    @is_counted(segments[index], verdict.cut.lowest)
+  claim verdict.kept().is_tracked_by(index, self)
+
+  @narrow(segments[index], verdict.cut)
+  proof cut_is_tracked(verdict.round, verdict.cut, index, old self, self)
 }
 
 // The last round may read some digits again, which is harmless since the ties all agree on those.
@@ -135,19 +228,38 @@ fn best_pattern(shape: Shape, lowest: Digits, end: End) -> Pattern {
   }
 }
 
-fn judge(ties: [Ties], lowest: Digits, best: Pattern, place: Int, number: Int) -> Verdict {
-  claim result.cut.lowest == lowest
+fn judge(
+  ties: [Ties],
+  lowest: Digits,
+  best: Pattern,
+  place: Int,
+  number: Int,
+  round: ProofOnly<Round>,
+) -> Verdict {
+  proved require round.is_counted(ties), round.span.lowest == lowest, place >= 1
+  proved require round.span.is_ranked_by(best, round.end)
+  claim identical(result.round, round), result.cut.lowest == lowest
+  claim result.finds(place + round.ahead_below(round.among.size))
+  claim result.number == number | (result.cut.pattern <<% lowest)
 
+  spec size = round.among.size
   var ahead = 0
   for step in 0..pattern_count {
+    invariant ahead == round.in_first_steps(best, step, size) and ahead < place
+
     pattern = best ^ step
+    proof step_is_xor(step, best)
+    proof counts_add_up(round, ties, pattern, ties.size)
     tied = ties.sum(part => part.counts[pattern])
     if place <= ahead + tied {
+      proof ties_have_numbers(round.narrowed(pattern), size)
+      proof earlier_steps_are_ahead(round, best, step, size)
       return Verdict {
         cut: Cut { lowest, pattern, best },
         tied,
         place: place - ahead,
         number: number | (pattern <<% lowest),
+        round,
       }
     }
 
