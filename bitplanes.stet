@@ -13,7 +13,7 @@ import ./comparing { compare_with_number, compare_with_planes }
 import ./mask
 import ./packing { pack, unpack }
 import ./planes { Planes, int_digits, is_stored, number_of, numbers_are_ints }
-import ./proofs/counting { count_below, sum_below, sum_continues }
+import ./proofs/counting { count_below, count_stays, sum_below, sum_continues }
 import ./proofs/digits { digits_give_range, ends_below, is_int, is_significant, sign_repeats }
 import ./proofs/equality { planes_are_equal }
 import ./selecting { End, first_ranked, value_of_rank }
@@ -208,6 +208,8 @@ pub fn Vector.median(self, among: Mask) -> Int? {
 pub fn Vector.top(self, count: Int, among: Mask) -> Mask {
   require count >= 0, among.size == @size
   claim result.size == @size
+  claim result.count() == min(count, among.count())
+  claim End.largest.ranks_first(@segments, among, result)
 
   @select(:largest, count, among)
 }
@@ -216,14 +218,23 @@ pub fn Vector.top(self, count: Int, among: Mask) -> Mask {
 pub fn Vector.bottom(self, count: Int, among: Mask) -> Mask {
   require count >= 0, among.size == @size
   claim result.size == @size
+  claim result.count() == min(count, among.count())
+  claim End.smallest.ranks_first(@segments, among, result)
 
   @select(:smallest, count, among)
 }
 
 fn Vector.select(self, end: End, count: Int, among: Mask) -> Mask {
   require count >= 0, among.size == @size
+  claim result.size == @size, end.ranks_first(@segments, among, result)
+  claim count_below(@size, p => result.has(p)) == min(count, count_below(@size, p => among.has(p)))
 
-  if count == 0 { return Mask.empty(@size) }
+  if count == 0 {
+    nobody = Mask.empty(@size)
+    proof count_stays(0, @size, p => nobody.has(p))
+    return nobody
+  }
+
   if count >= among.count() { return among }
   first_ranked(@segments, among, end, count)
 }

@@ -2,11 +2,13 @@
 // which split the positions that are still tied four ways. The segments count their own on several
 // cores, and the totals say which way the rank lies.
 
-part proofs/promoting, proofs/rounds, proofs/spans, proofs/ties
+part proofs/picking, proofs/promoting, proofs/rounds, proofs/spans, proofs/ties
 
 import masks
 import parallel
-import ./bitmap { Bitmap, bit_is_counted, counts_every_block, has_agrees, has_position, set_below }
+import ./bitmap {
+  Bitmap, bit_is_counted, counts_every_block, has_agrees, has_position, is_set_agrees, set_below,
+}
 import ./blocks {
   Block, BlockCount, add_set_bits, block_bits, block_words, combine, first_lane, has_lane, is_zero,
   lane_count, no_bits, ones_of_word, segment_bits, segment_blocks, spread, stream_in, total, zeros,
@@ -27,6 +29,22 @@ pub spec fn End.prefers(self, a: Int, b: Int) -> Bool {
     :smallest => a < b
     :largest => a > b
   }
+}
+
+// Whether every chosen position is in the mask, and beats each one of the mask's that's left out.
+pub spec fn End.ranks_first(self, segments: [Planes], among: Mask, chosen: Mask) -> Bool {
+  every winner in 0..among.size {
+    if chosen.has(winner) {
+      among.has(winner) and every loser in 0..among.size {
+        if among.has(loser) and not chosen.has(loser) { @beats(segments, winner, loser) }
+      }
+    }
+  }
+}
+
+pub spec fn End.beats(self, segments: [Planes], winner: Int, loser: Int) -> Bool {
+  (a, b) = (number_of(segments, winner), number_of(segments, loser))
+  @prefers(a, b) or (a == b and winner < loser)
 }
 
 // Whether these are the segments of a vector of the mask's size.
@@ -70,6 +88,8 @@ pub fn value_of_rank(segments: [Planes], among: Mask, rank: Size) -> Int {
 pub fn first_ranked(segments: [Planes], among: Mask, end: End, count: Size) -> Mask {
   proved require go_together(segments, among), count >= 1
   claim result.size == among.size
+  claim count_below(among.size, p => result.has(p)) == count
+  claim end.ranks_first(segments, among, result)
 
   var ties = List<Ties>()
   verdict = search(segments, among, :positions, end, count, edit ties)
@@ -89,14 +109,33 @@ pub fn first_ranked(segments: [Planes], among: Mask, end: End, count: Size) -> M
 
   var bitmaps = List.filled(ties.size, Bitmap.of_blocks(0, []))
   parallel.each_index(ties.size, index => {
-    edit part = ties[index]
-    part.follow(segments, index, verdict)
-    part.promote_first(places[index])
-    bitmaps[index] = Bitmap.of_blocks(segments[index].size, part.ahead.take())
-    part.release()
+    invariant every done in 0..index { verdict.is_picked_by(done, bitmaps[done]) }
+
+    bitmaps[index] = ties[index].pick(segments, index, verdict, places[index])
   })
 
-  Mask.of_segments(among.size, bitmaps)
+  chosen = Mask.of_segments(among.size, bitmaps)
+  proof mask_is_picked(verdict, chosen)
+  proof picks_are_counted(verdict, chosen, among.size)
+  proof picks_rank_first(verdict, chosen)
+  chosen
+}
+
+// A segment's share of a selection: all that are ahead, and the lowest `places` of its ties.
+fn Ties.pick(edit self, segments: [Planes], index: Int, verdict: Verdict, places: Int) -> Bitmap {
+  proved require verdict.is_fair(), verdict.round.goal is :positions
+  proved require identical(segments, verdict.round.segments),
+    verdict.round.is_counted_in(index, self)
+  proved require places == verdict.left_for(index) - verdict.left_for(index + 1), places >= 0
+  claim verdict.is_picked_by(index, result)
+
+  @follow(segments, index, verdict)
+  proof places_are_shared(verdict, index, self)
+  @promote_first(places)
+  proof is_set_agrees(@ahead)
+  bitmap = Bitmap.of_blocks(segments[index].size, @ahead.take())
+  @release()
+  bitmap
 }
 
 // Whether a search is for the number in some place, or for all the positions up to that place.

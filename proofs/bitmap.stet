@@ -1,6 +1,6 @@
 part of bitmap
 
-proof fn is_set_agrees(bitmap: [Block]) {
+pub proof fn is_set_agrees(bitmap: [Block]) {
   require bitmap.size <= 128
   claim every p in 0..bitmap.size * block_bits { is_set(bitmap, p) == has_position(bitmap, p) }
 }
