@@ -5,7 +5,7 @@ import ./blocks {
   Block, SegmentSize, add_set_bits, block_bits, block_words, blocks_for, clear_padding, combine,
   has_lane, is_set, lane_count, no_bits, nonzero_words, total,
 }
-import ./proofs/counting { count_below, count_continues, count_stays }
+import ./proofs/counting { count_below, count_continues, count_grows, count_stays }
 
 // One segment of a mask. The bits past the last position are always zero, so that counts and `==`
 // needn't skip them. It's counted as it's made, while it's still in the nearest cache.
@@ -56,6 +56,7 @@ pub simd fn Bitmap.write_positions(self, start: Size, edit positions: [Int]) {
   require positions.size == @count
   claim lists_lowest(@blocks, start, positions, positions.size)
 
+  proof counts_every_block(self)
   var written = 0
   for at, block in @blocks {
     invariant written == set_below(@blocks, at * block_bits)
@@ -83,8 +84,6 @@ pub simd fn Bitmap.write_positions(self, start: Size, edit positions: [Int]) {
 
     proof skips_words(@blocks, at, next_word, block_words)
   }
-
-  proof counts_every_block(self)
 }
 
 // The first `count` items are the bitmap's lowest positions, in order, counting from `start`.
@@ -106,6 +105,7 @@ inline fn write_word(
   require at < bitmap.size, index < block_words
   spec first = at * block_bits + index * 64
   proved require before == set_below(bitmap, first), lists_lowest(bitmap, start, positions, before)
+  proved require positions.size == set_below(bitmap, bitmap.size * block_bits)
   claim result == set_below(bitmap, first + 64), lists_lowest(bitmap, start, positions, result)
 
   var left = bitmap[at][index], written = before
@@ -123,6 +123,7 @@ inline fn write_word(
     bit = masks.first_set_bit(left)
     proof skips_bits(bitmap, at, index, next, bit)
     proof bit_is_counted(bitmap, at, index, bit)
+    proof count_grows(first + bit + 1, bitmap.size * block_bits, p => has_position(bitmap, p))
     positions[written] = start + at * block_bits + index * 64 + bit
     written += 1
     left = masks.clear_first_set_bit(left)

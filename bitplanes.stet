@@ -3,12 +3,16 @@
 
 pub module
 
+// A claim says nothing about a call that panics or never ends, so these rule out both.
+must not panic
+must terminate
+
 part proofs/bitplanes
 
 import parallel
 import ./arithmetic { Operation, chosen_sum, ripple, room_for_sum, sum_among }
 import ./bitmap { Bitmap, has_agrees, has_position }
-import ./blocks { segment_bits, segment_size, segments_for }
+import ./blocks { Block, segment_bits, segment_size, segments_for }
 import ./comparing { compare_with_number, compare_with_planes }
 import ./mask
 import ./packing { pack, unpack }
@@ -126,6 +130,7 @@ pub fn Vector.set(edit self, position: Int, value: Int) {
 
 // Adds a number at the end. To store many at once, `Vector.of` is much faster.
 pub fn Vector.push(edit self, value: Int) {
+  require @size < 1 << 56  // That's the largest Size.
   claim @size == old @size + 1, @number(old @size) == value
   claim every p in 0..old @size { @number(p) == (old self).number(p) }
 
@@ -142,10 +147,12 @@ pub fn Vector.compare(self, comparison: Comparison, limit: Int) -> Mask {
   claim result.size == @size
   claim every p in 0..@size { result.has(p) == comparison.holds(@number(p), limit) }
 
-  Mask.filled_by(@size, index => {
+  bitmaps = parallel.filled_by(@segments.size, index => {
     segment = @segments[index]
     Bitmap.of_blocks(segment.size, compare_with_number(segment, comparison, limit))
   })
+
+  Mask.of_segments(@size, bitmaps)
 }
 
 // Like `compare`, but each number's limit is the other vector's number at the same position.
@@ -156,10 +163,12 @@ pub fn Vector.compare_each(self, comparison: Comparison, other: Vector) -> Mask 
     result.has(p) == comparison.holds(@number(p), other.number(p))
   }
 
-  Mask.filled_by(@size, index => {
+  bitmaps = parallel.filled_by(@segments.size, index => {
     segment = @segments[index]
     Bitmap.of_blocks(segment.size, compare_with_planes(segment, comparison, other.segments[index]))
   })
+
+  Mask.of_segments(@size, bitmaps)
 }
 
 // Adds up the numbers at the mask's positions. An i128 holds the sum of any vector.
@@ -172,7 +181,17 @@ pub fn Vector.sum(self, among: Mask) -> i128 {
   })
 
   proof sums_add_up(self, among, sums, sums.size)
-  sums.sum()
+  var total: i128 = 0
+  for index, sum in sums {
+    spec limit = (index * segment_bits) << 63
+
+    invariant total == sums[..index].sum() and -limit <= total <= limit
+
+    proof sum_is_bounded(@segments[index], among.segments[index].blocks, @segments[index].size)
+    total += sum
+  }
+
+  total
 }
 
 // Whether sorting the mask's numbers would put this value at index `rank`.

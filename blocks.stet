@@ -91,6 +91,7 @@ const tally_lanes = block_bits / 16
 pub const no_bits: Tally = [0; tally_lanes]
 
 pub inline fn add_set_bits(edit tally: Tally, block: Block) {
+  proved require tally.sum() <= segment_bits - block_bits
   claim tally.sum() == (old tally).sum() + lane_count(block)
 
   var lanes = no_bits
@@ -101,6 +102,7 @@ pub inline fn add_set_bits(edit tally: Tally, block: Block) {
   }
 
   for lane in 0..tally_lanes {
+    invariant every later in lane..tally_lanes { tally[later] <= (old tally).sum() }
     invariant tally.sum() == (old tally).sum() + count_below(lane * 16, p => has_lane(block, p))
 
     proof piece_is_counted(block, lane)
@@ -162,6 +164,8 @@ pub type Lookahead = Int where 0 <= it <= 1024
 // Returns a block, and prefetches a later one. It names a word of that, since naming a whole block
 // would fetch both of its ends.
 pub inline fn stream_in(blocks: [Block], at: Int, lookahead: Lookahead) -> Block {
+  require 0 <= at < blocks.size
+
   blocks[at].prefetch(lookahead * block_words)
   blocks[at]
 }

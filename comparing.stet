@@ -35,7 +35,7 @@ pub spec fn Comparison.holds(self, left: Int, right: Int) -> Bool {
 }
 
 // Whether a block has just the lanes where the comparison holds.
-pub spec fn Comparison.picks(self, block: Block, left: [Int], right: [Int]) -> Bool {
+internal spec fn Comparison.picks(self, block: Block, left: [Int], right: [Int]) -> Bool {
   left.size == block_bits
     and right.size == block_bits
     and every lane in 0..block_bits { has_lane(block, lane) == @holds(left[lane], right[lane]) }

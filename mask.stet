@@ -12,8 +12,8 @@ import ./proofs/equality { bitmaps_are_equal }
 // A set of positions from 0 up to `size`, which is the size of the vectors that it's used with. It
 // has the same segments as they do.
 pub type Mask { pub readonly size: Size, internal readonly segments: List<Bitmap> }
-  where segments.size == segments_for(size),
-    every index in 0..segments.size { segments[index].size == segment_size(size, index) }
+  where segments.size == segments_for(size)
+  claim every index, segment in @segments { segment.size == segment_size(@size, index) }
 
 pub Mask is Equal
 
@@ -26,11 +26,14 @@ pub proof fn masks_are_equal_by_positions(a: Mask, b: Mask) {
 }
 
 internal fn Mask.of_segments(size: Size, take segments: List<Bitmap>) -> Mask {
+  require segments.size == segments_for(size)
+  proved require every index, segment in segments { segment.size == segment_size(size, index) }
+
   Mask { size, segments }
 }
 
 // Makes the segments on several cores.
-internal inline fn Mask.filled_by(size: Size, segment_at: pure fn(Int) -> Bitmap) -> Mask {
+inline fn Mask.filled_by(size: Size, segment_at: pure fn(Int) -> Bitmap) -> Mask {
   Mask { size, segments: parallel.filled_by(segments_for(size), index => segment_at(index)) }
 }
 
@@ -84,6 +87,8 @@ fn Mask.of_blocks(size: Size, blocks: [Block]) -> Mask {
 
 // Returns false for a position that's out of range.
 pub fn Mask.has(self, position: Int) -> Bool {
+  claim if result { 0 <= position < @size }
+
   0 <= position < @size and @segments[position / segment_bits].has(position % segment_bits)
 }
 
@@ -156,5 +161,9 @@ pub fn Mask.complement(self) -> Mask {
 fn Mask.merged(self, rule: Rule, other: Mask) -> Mask {
   require other.size == @size
 
-  Mask.filled_by(@size, index => @segments[index].merged(rule, other.segments[index]))
+  segments = parallel.filled_by(
+    @segments.size,
+    index => @segments[index].merged(rule, other.segments[index]),
+  )
+  Mask.of_segments(@size, segments)
 }

@@ -31,6 +31,7 @@ pub simd fn pack(values: [Int]) -> Planes {
 // Returns none if a number doesn't fit the shape.
 simd fn pack_as(shape: Shape, values: [Int]) -> Planes? {
   require values.size <= segment_bits, shape.digits <= int_digits
+  claim if every value in values { shape.holds(value) } { result is not none }
   claim if result is some(planes) {
     planes.size == values.size
       and shape.covers(planes.shape)
@@ -82,10 +83,17 @@ inline fn pack_stack(numbers: [Int], edit stack: [Block]) {
 
 inline fn shape_of_all(values: [Int]) -> Shape {
   claim result.digits <= int_digits, every value in values { result.holds(value) }
+  claim result.digits == 0 or any value in values { Shape.of(value).digits == result.digits }
+  claim not result.has_sign or any value in values { value < 0 }
 
   var significant: u64 = 0, all_bits = 0
   for done, value in values {
     invariant significant <= Int.max_value()
+    invariant all_bits >= 0 or any p in 0..done { values[p] < 0 }
+    invariant significant == 0 or any p in 0..done {
+      significant_bits(values[p]).bit_width() == significant.bit_width()
+    }
+
     invariant every earlier in values[..done] {
       significant_bits(earlier).bit_width() <= significant.bit_width()
         and (earlier >= 0 or all_bits < 0)
@@ -128,7 +136,7 @@ inline fn pack_word(values: [Int], edit stack: [Block], word: Size) {
 }
 
 pub simd fn unpack(planes: Planes, edit values: [Int]) {
-  require values.size == planes.size
+  require values.size == planes.size, planes.shape.digits <= int_digits
   claim every p in 0..values.size { values[p] == planes.number(p) }
 
   whole_words = values.size / 64

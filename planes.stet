@@ -97,6 +97,8 @@ pub spec fn Shape.number_at(self, blocks: [Block], position: Int) -> Int {
 
 // Copies the sign into the digits above it, by shifting up and back.
 pub inline fn Shape.sign_extended(self, bits: Int) -> Int {
+  require @digits <= int_digits
+
   unused = int_digits - @digits
   (bits <<% unused) >> unused
 }
@@ -152,8 +154,10 @@ pub inline fn Planes.stack_count(self) -> BlockCount { blocks_for(@size) }
 pub spec fn Planes.padded_size(self) -> Int { @stack_count() * block_bits }
 
 pub inline fn Planes.stack(self, at: BlockCount) -> [Block] {
+  proved require at < @stack_count()
   claim result == @shape.stack_of(@blocks, at), result.size == @shape.depth()
 
+  proof stack_is_whole(@shape, @blocks, @stack_count(), at)
   @blocks.chunk(at, @shape.depth())
 }
 
@@ -184,8 +188,9 @@ pub fn Planes.get(self, position: Size) -> Int {
 
 pub fn Planes.set(edit self, position: Size, value: Int) {
   require position < @size
+  proved require @shape.digits <= int_digits
   claim @size == old @size
-  claim @shape.digits <= max(old @shape.digits, int_digits)
+  claim @shape.digits <= int_digits
   claim if (old self).is_trimmed() { @is_trimmed() }
   claim every p in 0..@padded_size() {
     @number(p) == if p == position { value } else { (old self).number(p) }
@@ -219,7 +224,7 @@ pub fn Planes.set(edit self, position: Size, value: Int) {
 }
 
 inline fn write_lane(edit stack: [Block], lane: Size, value: Int) {
-  require lane < block_bits
+  require lane < block_bits, stack.size <= 64
   claim writes_lane(old stack, stack, lane, value)
 
   word = lane / 64
@@ -246,9 +251,10 @@ inline fn needs_of_word(stack: [Block], shape: Shape, word: Size) -> Needs {
 
 pub fn Planes.push(edit self, value: Int) {
   require @size < segment_bits
+  proved require @shape.digits <= int_digits
   claim @size == old @size + 1
   claim @number(old @size) == value, every p in 0..old @size { @number(p) == (old self).number(p) }
-  claim @shape.digits <= max(old @shape.digits, int_digits)
+  claim @shape.digits <= int_digits
   claim if (old self).is_trimmed() { @is_trimmed() }
 
   if @size % block_bits == 0 {
@@ -286,6 +292,7 @@ simd fn Planes.trim(edit self) {
 // The lowest position whose number doesn't fit in an Int.
 pub fn Planes.first_overflow(self) -> Int {
   require @shape.digits > int_digits
+  proved require @is_trimmed()
   claim 0 <= result < @size, not is_int(@number(result))
   claim every p in 0..result { is_int(@number(p)) }
 

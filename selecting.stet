@@ -61,7 +61,7 @@ type Pattern = Int where 0 <= it < pattern_count
 
 // The number that would be at index `rank` if the mask's numbers were sorted.
 pub fn value_of_rank(segments: [Planes], among: Mask, rank: Size) -> Int {
-  proved require go_together(segments, among)
+  proved require go_together(segments, among), rank < count_below(among.size, p => among.has(p))
   claim count_below(among.size, p => among.has(p) and number_of(segments, p) < result) <= rank
   claim count_below(among.size, p => among.has(p) and number_of(segments, p) <= result) > rank
 
@@ -73,6 +73,7 @@ pub fn value_of_rank(segments: [Planes], among: Mask, rank: Size) -> Int {
   }
 
   // Only one position is left, so its other digits are read from there.
+  proof counts_add_up(verdict.round, ties, verdict.cut.pattern, ties.size)
   index = ties.find_where(part => part.counts[verdict.cut.pattern] > 0)
     else panic("some position passes every cut")
   ties[index].follow(segments, index, verdict)
@@ -86,7 +87,8 @@ pub fn value_of_rank(segments: [Planes], among: Mask, rank: Size) -> Int {
 // The positions of the `count` numbers that rank first, where `count` is from 1 to the mask's
 // count.
 pub fn first_ranked(segments: [Planes], among: Mask, end: End, count: Size) -> Mask {
-  proved require go_together(segments, among), count >= 1
+  proved require go_together(segments, among)
+  proved require 1 <= count <= count_below(among.size, p => among.has(p))
   claim result.size == among.size
   claim count_below(among.size, p => result.has(p)) == count
   claim end.ranks_first(segments, among, result)
@@ -166,7 +168,8 @@ fn search(
   place: Int,
   edit ties: List<Ties>,
 ) -> Verdict {
-  proved require go_together(segments, among), place >= 1
+  proved require go_together(segments, among)
+  proved require 1 <= place <= count_below(among.size, p => among.has(p))
   claim result.round.is_of(segments, among, goal, end), result.round.is_counted(ties)
   claim result.finds(place), result.has_number()
   claim result.cut.lowest == 0 or result.meets(goal)
@@ -182,6 +185,7 @@ fn search(
   highest = next_round(shape.depth())
   first: ProofOnly<Round> = proof_only(Round { segments, among, goal, end, span: Span.of(shape) })
   proof all_start_tied(first, shape)
+  proof all_are_tied(first, among, among.size)
   proof first_round_is_ranked(shape, end)
   ties = count_first_round(segments, among, goal, highest, first)
   var verdict = judge(ties, highest, best_pattern(shape, highest, end), place, 0, first)
@@ -196,7 +200,7 @@ fn search(
     lowest = next_round(verdict.cut.lowest)
     round: ProofOnly<Round> = proof_only(verdict.kept().next())
     proof next_round_is_ranked(shape, end, verdict.kept().span)
-    proof next_round_has_same_ahead(verdict.kept(), among.size)
+    proof next_round_has_same_counts(verdict.kept(), among.size)
     count_next_round(segments, goal, verdict, edit ties)
     verdict =
       judge(ties, lowest, best_pattern(shape, lowest, end), verdict.place, verdict.number, round)
@@ -219,6 +223,7 @@ fn count_first_round(
 
   parallel.filled_by(segments.size, index => {
     var part = Ties.of(among.segments[index], goal)
+    proof live_list_is_short(part.live, part.bitmap)
     part.count_patterns(segments[index], lowest)
     proof first_part_is_tracked(round, index, part)
     proof part_is_counted(round, index, part)
@@ -237,6 +242,7 @@ fn count_next_round(segments: [Planes], goal: Goal, verdict: Verdict, edit ties:
     invariant every done in 0..index { round.is_counted_in(done, ties[done]) }
 
     part.follow(segments, index, verdict)
+    proof live_list_is_short(part.live, part.bitmap)
     part.count_patterns(segments[index], lowest)
     proof next_round_has_same_ties(verdict.kept(), index, part)
     proof part_is_counted(round, index, part)
@@ -249,7 +255,7 @@ inline fn Ties.follow(edit self, segments: [Planes], index: Int, verdict: Verdic
   proved require verdict.is_fair(), verdict.round.is_tracked_by(index, self)
   proved require identical(segments, verdict.round.segments),
     @is_counted(segments[index], verdict.cut.lowest)
-  claim verdict.kept().is_tracked_by(index, self)
+  claim verdict.kept().is_tracked_by(index, self), @count == (old @counts)[verdict.cut.pattern]
 
   @narrow(segments[index], verdict.cut)
   proof cut_is_tracked(verdict.round, verdict.cut, index, old self, self)
@@ -260,6 +266,8 @@ inline fn next_round(lowest: Int) -> Digits { max(lowest - round_digits, 0) }
 
 // A 1 makes a number larger, except in the sign and the digits that repeat it.
 fn best_pattern(shape: Shape, lowest: Digits, end: End) -> Pattern {
+  require lowest <= shape.digits
+
   below_sign = (1 << min(shape.digits - lowest, round_digits)) - 1
   match end {
     :largest => below_sign
@@ -275,7 +283,8 @@ fn judge(
   number: Int,
   round: ProofOnly<Round>,
 ) -> Verdict {
-  proved require round.is_counted(ties), round.span.lowest == lowest, place >= 1
+  proved require round.is_counted(ties), round.span.lowest == lowest, lowest < 64
+  proved require 1 <= place <= round.tied_below(round.among.size)
   proved require round.span.is_ranked_by(best, round.end)
   claim identical(result.round, round), result.cut.lowest == lowest
   claim result.finds(place + round.ahead_below(round.among.size))
@@ -288,8 +297,14 @@ fn judge(
 
     pattern = best ^ step
     proof step_is_xor(step, best)
-    proof counts_add_up(round, ties, pattern, ties.size)
-    tied = ties.sum(part => part.counts[pattern])
+    var tied = 0
+    for index, part in ties {
+      invariant tied == round.narrowed(pattern).tied_before(index)
+
+      prove round.has_counts(index, part.counts)
+      tied += part.counts[pattern]
+    }
+
     if place <= ahead + tied {
       proof ties_have_numbers(round.narrowed(pattern), size)
       proof earlier_steps_are_ahead(round, best, step, size)
@@ -305,6 +320,7 @@ fn judge(
     ahead += tied
   }
 
+  proof all_steps_have_all_ties(round, best, size)
   panic("the place is at most the number of ties")
 }
 
@@ -414,7 +430,8 @@ inline fn split(tied: Block, digit: Block) -> (Block, Block) {
 // Keeps the ties that have the cut's pattern.
 simd fn Ties.narrow(edit self, planes: Planes, cut: Cut) {
   proved require @is_sound(), @bitmap.size == planes.stack_count(), @is_counted(planes, cut.lowest)
-  claim @is_sound(), @counts == old @counts, @is_cut_from(old self, planes, cut, @bitmap.size)
+  claim @is_sound(), @count == (old @counts)[cut.pattern]
+  claim @is_cut_from(old self, planes, cut, @bitmap.size)
 
   if @counts[cut.pattern] == @count {
     proof all_pass_the_cut(self, planes, cut)
@@ -506,12 +523,18 @@ inline fn digits_from(planes: Planes, at: BlockCount, lowest: Digits) -> [Block;
 }
 
 fn Ties.first_position(self) -> Int {
+  proved require @is_sound(), @count > 0
   claim has_position(@bitmap, result)
 
-  for at in @live {
+  for index, at in @live {
+    invariant every p in 0..block_after(@live, index) * block_bits { not has_position(@bitmap, p) }
+
+    proof gap_is_empty(@live, @bitmap, index)
     if first_lane(@bitmap[at]) is some(lane) { return at * block_bits + lane }
   }
 
+  proof gap_is_empty(@live, @bitmap, @live.size)
+  proof count_stays(0, @bitmap.size * block_bits, p => has_position(@bitmap, p))
   panic("the rank is less than the mask's count, so some position has it")
 }
 

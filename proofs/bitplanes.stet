@@ -68,3 +68,11 @@ proof fn sums_add_up(vector: Vector, among: Mask, sums: [i128], count: Int) {
     )
   }
 }
+
+proof fn sum_is_bounded(planes: Planes, chosen: [Block], end: Int) {
+  require planes.shape.digits <= int_digits, 0 <= end <= planes.size
+  claim -(end << 63) <= chosen_sum(planes, chosen, end) <= end << 63
+
+  numbers_are_ints(planes)
+  if end > 0 { sum_is_bounded(planes, chosen, end - 1) }
+}

@@ -7,7 +7,9 @@ spec fn Verdict.picks(self, position: Int) -> Bool {
 }
 
 spec fn Verdict.is_picked_by(self, index: Int, bitmap: Bitmap) -> Bool {
-  every p in 0..bitmap.size { bitmap.has(p) == @picks(index * segment_bits + p) }
+  @round.has_segment(index)
+    and bitmap.size == @round.segments[index].size
+    and every p in 0..bitmap.size { bitmap.has(p) == @picks(index * segment_bits + p) }
 }
 
 // A tie gets one of its segment's places just if it gets one of the whole search's.

@@ -199,6 +199,13 @@ proof fn all_start_tied(round: Round, shape: Shape) {
   count_stays(0, round.among.size, p => round.is_ahead(p))
 }
 
+proof fn all_are_tied(round: Round, among: Mask, end: Int) {
+  require round.is_valid(), round.ties_all(), identical(round.among, among), end <= among.size
+  claim round.tied_below(end) == count_below(end, p => among.has(p))
+
+  if end > 0 { all_are_tied(round, among, end - 1) }
+}
+
 proof fn first_part_is_tracked(round: Round, index: Int, part: Ties) {
   require round.has_segment(index), round.ties_all(), part.is_sound()
   require part.bitmap == round.among.segments[index].blocks
@@ -219,12 +226,13 @@ proof fn next_round_has_same_ties(round: Round, index: Int, part: Ties) {
   }
 }
 
-proof fn next_round_has_same_ahead(round: Round, end: Int) {
+proof fn next_round_has_same_counts(round: Round, end: Int) {
   require round.span.lowest > 0
   claim round.next().ahead_below(end) == round.ahead_below(end)
+  claim round.next().tied_below(end) == round.tied_below(end)
 
   if end > 0 {
-    next_round_has_same_ahead(round, end - 1)
+    next_round_has_same_counts(round, end - 1)
     next_span_is_the_same(round.span, number_of(round.segments, end - 1), round.end)
   }
 }
@@ -275,6 +283,14 @@ proof fn first_steps_grow(round: Round, best: Int, steps: Int, p: Int) {
     step_is_xor(steps - 1, best)
     step_is_xor(pattern_of(number, round.span.lowest), best)
   }
+}
+
+proof fn all_steps_have_all_ties(round: Round, best: Int, end: Int) {
+  require round.span.is_narrow(), 0 <= best < pattern_count, end >= 0
+  claim round.in_first_steps(best, pattern_count, end) == round.tied_below(end)
+
+  first_steps_grow(round, best, pattern_count, max(end - 1, 0))
+  if end > 0 { all_steps_have_all_ties(round, best, end - 1) }
 }
 
 proof fn earlier_steps_are_ahead(round: Round, best: Int, step: Int, end: Int) {

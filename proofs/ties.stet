@@ -26,6 +26,15 @@ spec fn Ties.is_sound(self) -> Bool {
   lists_blocks(@live, @bitmap) and @count == set_below(@bitmap, @bitmap.size * block_bits)
 }
 
+proof fn live_list_is_short(live: [u8], bitmap: [Block]) {
+  require lists_blocks(live, bitmap)
+  claim live.size <= bitmap.size
+
+  prove every index in 0..live.size { live[index] >= index }
+
+  if live.size > 0 { prove live[live.size - 1] < bitmap.size }
+}
+
 // Where a loop has got to in the bitmap, once it has visited `count` live blocks.
 spec fn block_after(live: [u8], count: Int) -> Int {
   if 0 < count <= live.size { live[count - 1] + 1 } else { 0 }
