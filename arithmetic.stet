@@ -6,11 +6,11 @@ import ./blocks {
   prefetch_blocks, spread, stream_in, stream_out, total, zeros,
 }
 import ./planes {
-  Planes, Shape, all_end_below, int_digits, is_digit_of, wider_fits_all, spelling_is_read,
-  stack_is_added, stack_is_stored,
+  Planes, Shape, all_end_below, int_digits, is_digit_of, spelling_is_read, stack_is_added,
+  stack_is_stored, wider_fits_all,
 }
 import ./proofs/counting { count_below, count_continues, count_stays, sum_below }
-import ./proofs/digits { ends_below, has_digit, sign_repeats, upper, upper_step }
+import ./proofs/digits { has_digit, upper, upper_step }
 
 // The sum of the chosen numbers below position `end`.
 pub spec fn chosen_sum(planes: Planes, chosen: [Block], end: Int) -> Int {
@@ -36,10 +36,6 @@ pub simd fn sum_among(planes: Planes, chosen: [Block]) -> i128 {
     for digit in 0..stack.size {
       invariant every d in 0..digit {
         tallies[d].sum() == with_digit(planes, chosen, d, (at + 1) * block_bits)
-      }
-
-      invariant every d in digit..=digits {
-        tallies[d].sum() == with_digit(planes, chosen, d, at * block_bits)
       }
 
       bits = combine(stream_in(stack, digit, lookahead), block, (a, b) => a & b)
@@ -111,6 +107,8 @@ pub simd fn ripple(
     spec shape = Shape { digits: wider + Int(has_extra), has_sign }
 
     invariant 0 <= at <= stack_count and blocks.size == at * shape.depth()
+
+    // The stacks that are written spell the answers, in the shape that's being tried.
     invariant every p in 0..at * block_bits {
       shape.number_at(blocks, p) == operation.of(left.number(p), right.number(p))
     }
@@ -184,10 +182,6 @@ pub simd fn ripple(
     } else {
       prove every word in 0..block_words {
         (has_extra or extra[word] == sign[word]) and (has_sign or sign[word] == 0)
-      }
-
-      prove every lane in 0..block_bits {
-        shape.number_in(shape.stack_of(blocks, at), lane) == sum.answers()[lane]
       }
 
       proof answers_extend(left, operation, right, shape, blocks, at, sum.answers())

@@ -5,7 +5,7 @@ import ./blocks {
   Block, SegmentSize, add_set_bits, block_bits, block_words, blocks_for, clear_padding, combine,
   has_lane, is_set, lane_count, no_bits, nonzero_words, total,
 }
-import ./proofs/counting { count_below, count_continues, count_grows, count_stays }
+import ./proofs/counting { count_below, count_continues, count_stays }
 
 // One segment of a mask. The bits past the last position are always zero, so that counts and `==`
 // needn't skip them. It's counted as it's made, while it's still in the nearest cache.
@@ -42,7 +42,6 @@ pub simd fn Bitmap.of_blocks(size: SegmentSize, take blocks: List<Block>) -> Bit
     add_set_bits(edit tally, block)
   }
 
-  proof is_set_agrees(blocks)
   proof count_stays(size, blocks.size * block_bits, p => has_position(blocks, p))
   Bitmap { size, blocks, count: total(tally) }
 }
@@ -60,19 +59,16 @@ pub simd fn Bitmap.write_positions(self, start: Size, edit positions: [Int]) {
   var written = 0
   for at, block in @blocks {
     invariant written == set_below(@blocks, at * block_bits)
-    invariant lists_lowest(@blocks, start, positions, written)
 
     if written == positions.size { return }
     var words = u64(nonzero_words(block))
     spec var next_word = 0
     while words != 0 {
-      invariant 0 <= next_word <= block_words
       invariant every k in 0..64 {
         has_bit(words, k) == (next_word <= k < block_words and block[k] != 0)
       }
 
       invariant written == set_below(@blocks, at * block_bits + next_word * 64)
-      invariant lists_lowest(@blocks, start, positions, written)
       decreases words
 
       index = masks.first_set_bit(words)
@@ -111,19 +107,16 @@ inline fn write_word(
   var left = bitmap[at][index], written = before
   spec var next = 0
   while left != 0 {
-    invariant 0 <= next <= 64
     invariant every k in 0..64 {
       has_bit(left, k) == (k >= next and has_bit(bitmap[at][index], k))
     }
 
     invariant written == set_below(bitmap, first + next)
-    invariant lists_lowest(bitmap, start, positions, written)
     decreases left
 
     bit = masks.first_set_bit(left)
     proof skips_bits(bitmap, at, index, next, bit)
     proof bit_is_counted(bitmap, at, index, bit)
-    proof count_grows(first + bit + 1, bitmap.size * block_bits, p => has_position(bitmap, p))
     positions[written] = start + at * block_bits + index * 64 + bit
     written += 1
     left = masks.clear_first_set_bit(left)

@@ -11,14 +11,14 @@ part proofs/bitplanes
 
 import parallel
 import ./arithmetic { Operation, chosen_sum, ripple, room_for_sum, sum_among }
-import ./bitmap { Bitmap, has_agrees, has_position }
+import ./bitmap { Bitmap, has_position }
 import ./blocks { Block, segment_bits, segment_size, segments_for }
 import ./comparing { compare_with_number, compare_with_planes }
 import ./mask
 import ./packing { pack, unpack }
 import ./planes { Planes, int_digits, is_stored, number_of, numbers_are_ints }
 import ./proofs/counting { count_below, count_stays, sum_below, sum_continues }
-import ./proofs/digits { digits_give_range, ends_below, is_int, is_significant, sign_repeats }
+import ./proofs/digits { digits_give_range, is_int, is_significant, sign_repeats }
 import ./proofs/equality { planes_are_equal }
 import ./selecting { End, first_ranked, value_of_rank }
 
@@ -77,8 +77,6 @@ pub fn Vector.plane_count(self) -> Int {
   var digits = 0
   spec var widest = 0
   for index, segment in @segments {
-    invariant 0 <= digits <= int_digits
-    invariant every done in 0..index { @segments[done].shape.digits <= digits }
     invariant digits == 0 or (0 <= widest < index and @segments[widest].shape.digits == digits)
 
     spec widest = if segment.shape.digits > digits { index } else { widest }
@@ -109,8 +107,6 @@ pub fn Vector.values(self) -> List<Int> {
 
   var values = List.filled(@size, 0)
   values.parallel_chunks(segment_bits, (start, edit chunk) => {
-    invariant every p in 0..min(start, @size) { values[p] == @number(p) }
-
     unpack(@segments[start / segment_bits], edit chunk)
   })
 
@@ -140,7 +136,11 @@ pub fn Vector.push(edit self, value: Int) {
 }
 
 // A mask for the calls below to use when no position is to be left out.
-pub fn Vector.all_positions(self) -> Mask { Mask.full(@size) }
+pub fn Vector.all_positions(self) -> Mask {
+  claim result.size == @size, every p in 0..@size { result.has(p) }
+
+  Mask.full(@size)
+}
 
 // The positions whose number passes the comparison, as in `scores.compare(:greater, 90)`.
 pub fn Vector.compare(self, comparison: Comparison, limit: Int) -> Mask {

@@ -95,14 +95,9 @@ pub inline fn add_set_bits(edit tally: Tally, block: Block) {
   claim tally.sum() == (old tally).sum() + lane_count(block)
 
   var lanes = no_bits
-  for lane in 0..tally_lanes {
-    invariant every done in 0..lane { lanes[done] == piece_of(block, done) }
-
-    lanes[lane] = u16.wrap(block[lane / 4] >> (lane % 4 * 16))
-  }
+  for lane in 0..tally_lanes { lanes[lane] = u16.wrap(block[lane / 4] >> (lane % 4 * 16)) }
 
   for lane in 0..tally_lanes {
-    invariant every later in lane..tally_lanes { tally[later] <= (old tally).sum() }
     invariant tally.sum() == (old tally).sum() + count_below(lane * 16, p => has_lane(block, p))
 
     proof piece_is_counted(block, lane)

@@ -10,7 +10,7 @@ import ./planes {
   Digits, Planes, holding_is_fitting, int_digits, is_digit_of, is_sign_of, is_stored,
   stack_is_stored,
 }
-import ./proofs/digits { has_digit, is_int, upper, upper_decides, upper_is_shift, upper_step }
+import ./proofs/digits { is_int, upper, upper_decides, upper_is_shift }
 
 // The columns say whether a comparison holds if its left side is less, equal or greater.
 pub table Comparison | if_less: Bool | if_equal: Bool | if_greater: Bool {

@@ -1,12 +1,12 @@
 part proofs/mask
 
 import parallel
-import ./bitmap { Bitmap, Rule, has_agrees, has_position, lists_lowest, set_below }
+import ./bitmap { Bitmap, Rule, lists_lowest, set_below }
 import ./blocks {
   Block, blocks_for, is_set, ones, put_bit, segment_bits, segment_blocks, segment_size,
   segments_for, zeros,
 }
-import ./proofs/counting { count_below, count_continues, is_filter }
+import ./proofs/counting { count_below, is_filter }
 import ./proofs/equality { bitmaps_are_equal }
 
 // A set of positions from 0 up to `size`, which is the size of the vectors that it's used with. It
@@ -116,6 +116,8 @@ pub fn Mask.positions(self) -> List<Int> {
     invariant every n in 0..bounds[index] { @is_nth(positions[n], n) }
 
     @segments[index].write_positions(index * segment_bits, edit part)
+
+    // A segment's nth position comes n places after all those of the earlier segments.
     proof part_is_listed(self, index, part)
   })
 

@@ -3,10 +3,10 @@
 part proofs/packing
 
 import masks
-import ./blocks { Block, block_bits, block_words, blocks_for, has_lane, segment_bits, zeros }
+import ./blocks { Block, block_bits, block_words, blocks_for, segment_bits, zeros }
 import ./planes {
-  Planes, Shape, holding_is_fitting, int_digits, one_stack_changes, spelling_is_read, is_stored,
-  low_bits, no_low_bits, sign_restores, significant_bits, spells,
+  Planes, Shape, holding_is_fitting, int_digits, is_stored, low_bits, sign_restores,
+  significant_bits, spelling_is_read,
 }
 import ./proofs/digits { has_digit, is_int, sign_repeats, upper_is_shift }
 
@@ -46,11 +46,9 @@ simd fn pack_as(shape: Shape, values: [Int]) -> Planes? {
     invariant every p in 0..at * block_bits { shape.number_at(blocks, p) == or_zero(values, p) }
     invariant every index in at * depth..blocks.size { blocks[index] == zeros }
 
-    spec earlier = blocks
     numbers = values.chunk_up_to(at, block_bits)
     pack_stack(numbers, edit blocks.chunk(at, depth))
     if shape.widened(shape_of_all(numbers)) != shape { return none }
-    proof one_stack_changes(shape, earlier, blocks, stack_count, at)
     proof stack_is_packed(shape, shape.stack_of(blocks, at), numbers, shape_of_all(numbers))
   }
 
@@ -74,7 +72,6 @@ inline fn pack_stack(numbers: [Int], edit stack: [Block]) {
   if not rest.is_empty() {
     var padded = [0; 64]
     padded[..rest.size].copy_from(rest)
-    prove every lane in 0..64 { padded[lane] == or_zero(numbers, whole_words * 64 + lane) }
     pack_word(padded, edit stack, whole_words)
   }
 
@@ -89,10 +86,6 @@ inline fn shape_of_all(values: [Int]) -> Shape {
   var significant: u64 = 0, all_bits = 0
   for done, value in values {
     invariant significant <= Int.max_value()
-    invariant all_bits >= 0 or any p in 0..done { values[p] < 0 }
-    invariant significant == 0 or any p in 0..done {
-      significant_bits(values[p]).bit_width() == significant.bit_width()
-    }
 
     invariant every earlier in values[..done] {
       significant_bits(earlier).bit_width() <= significant.bit_width()
@@ -117,8 +110,6 @@ inline fn pack_word(values: [Int], edit stack: [Block], word: Size) {
   for line in 0..8 { values.prefetch(block_bits + line * 8) }
 
   for lowest in 0..stack.size by 8 {
-    invariant word_spells(stack, word, values, lowest) and keeps_other_words(old stack, stack, word)
-
     var bytes = [u8(0); 64]
     for lane in 0..64 { bytes[lane] = u8.wrap(values[lane] >> lowest) }
     for digit in lowest..min(lowest + 8, stack.size) {
@@ -140,11 +131,7 @@ pub simd fn unpack(planes: Planes, edit values: [Int]) {
   claim every p in 0..values.size { values[p] == planes.number(p) }
 
   whole_words = values.size / 64
-  for word in 0..whole_words {
-    invariant every p in 0..word * 64 { values[p] == planes.number(p) }
-
-    values.chunk(word, 64).copy_from(unpack_word(planes, word))
-  }
+  for word in 0..whole_words { values.chunk(word, 64).copy_from(unpack_word(planes, word)) }
 
   edit rest = values[whole_words * 64..]
   if not rest.is_empty() {
@@ -177,7 +164,6 @@ inline fn unpack_word(planes: Planes, word: Size) -> [Int; 64] {
       bits = stack[digit][word % block_words]
       for lane in 0..64 {
         invariant every k in 0..lane { bytes[k] == byte_of(numbers[k], lowest, digit + 1) }
-        invariant every k in lane..64 { bytes[k] == byte_of(numbers[k], lowest, digit) }
 
         prove has_bit(bits, lane) == has_digit(numbers[lane], digit)
         proof next_bit_of_byte(numbers[lane], lowest, digit)
@@ -186,18 +172,12 @@ inline fn unpack_word(planes: Planes, word: Size) -> [Int; 64] {
     }
 
     for lane in 0..64 {
-      invariant every k in 0..lane { joined[k] == low_bits(numbers[k], end) }
-      invariant every k in lane..64 { joined[k] == low_bits(numbers[k], lowest) }
-
       proof next_byte(numbers[lane], lowest, end)
       joined[lane] |= Int(bytes[lane]) <<% lowest
     }
   }
 
   for lane in 0..64 {
-    invariant every k in 0..lane { joined[k] == numbers[k] }
-    invariant every k in lane..64 { joined[k] == low_bits(numbers[k], stack.size) }
-
     proof sign_restores(planes.shape, numbers[lane])
     joined[lane] = planes.shape.sign_extended(joined[lane])
   }

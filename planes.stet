@@ -14,7 +14,7 @@ import ./blocks {
 }
 import ./proofs/digits {
   ends_below, has_digit, ints_have_63_digits, is_int, is_significant, sign_repeats, upper,
-  upper_is_shift, upper_step,
+  upper_is_shift,
 }
 
 // The number of digits below an Int's sign. A sum that overflows has one more.
@@ -157,7 +157,6 @@ pub inline fn Planes.stack(self, at: BlockCount) -> [Block] {
   proved require at < @stack_count()
   claim result == @shape.stack_of(@blocks, at), result.size == @shape.depth()
 
-  proof stack_is_whole(@shape, @blocks, @stack_count(), at)
   @blocks.chunk(at, @shape.depth())
 }
 
@@ -219,7 +218,6 @@ pub fn Planes.set(edit self, position: Size, value: Int) {
   proof one_lane_changes(unwritten, @blocks, position, value)
   proof word_shows_needs(unwritten, position)
   proof word_shows_needs(self, position)
-  proof top_digit_is_needed(value)
   if (before.sign and not after.sign) or (before.top_digit and not after.top_digit) { @trim() }
 }
 
@@ -230,12 +228,6 @@ inline fn write_lane(edit stack: [Block], lane: Size, value: Int) {
   word = lane / 64
   bit = u64(1) << (lane % 64)
   for digit in 0..stack.size {
-    invariant every done in 0..digit {
-      changes_lane((old stack)[done], stack[done], lane, has_digit(value, done))
-    }
-
-    invariant every later in digit..stack.size { stack[later] == (old stack)[later] }
-
     stack[digit][word] = (stack[digit][word] & ~bit) | (spread((value >> digit) & 1 == 1) & bit)
     proof upper_is_shift(value, digit)
     prove changes_lane((old stack)[digit], stack[digit], lane, has_digit(value, digit))
@@ -277,7 +269,6 @@ simd fn Planes.trim(edit self) {
   proof wider_fits_all(self, @shape)
   var digits = @shape.digits
   while digits > 0 and @first_needing(digits - 1) is none {
-    invariant digits <= @shape.digits
     invariant every p in 0..@padded_size() { ends_below(@number(p), digits) }
 
     digits -= 1
@@ -353,10 +344,6 @@ inline fn Planes.first_set(self, block_of: fn([Block]) -> Block) -> Int? {
   }
 
   for at in 0..@stack_count() {
-    invariant every p in 0..at * block_bits {
-      not has_lane(block_of(@stack(p / block_bits)), p % block_bits)
-    }
-
     block = block_of(@stack(at))
     if is_zero(block) { continue }
     if first_lane(block) is some(lane) { return at * block_bits + lane }
@@ -373,19 +360,11 @@ simd fn Planes.reshape(edit self, shape: Shape) {
   var blocks = List<Block>()
   blocks.reserve_exact(@stack_count() * shape.depth())
   for at in 0..@stack_count() {
-    invariant blocks.size == at * shape.depth()
     invariant every p in 0..at * block_bits { shape.number_at(blocks, p) == @number(p) }
 
     spec earlier = blocks
     stack = @stack(at)
-    for digit in 0..shape.depth() {
-      invariant blocks.size == earlier.size + digit and earlier.is_prefix_of(blocks)
-      invariant every done in 0..digit {
-        blocks[earlier.size + done] == @shape.digit_in(stack, done)
-      }
-
-      blocks.push(@shape.digit_in(stack, digit))
-    }
+    for digit in 0..shape.depth() { blocks.push(@shape.digit_in(stack, digit)) }
 
     proof stack_is_added(shape, earlier, blocks, at)
     proof stack_is_reshaped(self, at, shape, blocks[earlier.size..])

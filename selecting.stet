@@ -6,9 +6,7 @@ part proofs/picking, proofs/promoting, proofs/rounds, proofs/spans, proofs/ties
 
 import masks
 import parallel
-import ./bitmap {
-  Bitmap, bit_is_counted, counts_every_block, has_agrees, has_position, is_set_agrees, set_below,
-}
+import ./bitmap { Bitmap, bit_is_counted, has_position, set_below }
 import ./blocks {
   Block, BlockCount, add_set_bits, block_bits, block_words, combine, first_lane, has_lane, is_zero,
   lane_count, no_bits, ones_of_word, segment_bits, segment_blocks, spread, stream_in, total, zeros,
@@ -19,7 +17,6 @@ import ./planes {
 }
 import ./proofs/counting { count_below, count_continues, count_grows, count_stays }
 import ./proofs/digits { has_digit, is_int, upper, upper_decides, upper_step }
-import ./proofs/equality { blocks_are_equal }
 
 // Which numbers rank first.
 pub type End = smallest | largest
@@ -104,7 +101,6 @@ pub fn first_ranked(segments: [Planes], among: Mask, end: End, count: Size) -> M
       places[done] == verdict.left_for(done) - verdict.left_for(done + 1) and places[done] >= 0
     }
 
-    prove verdict.round.is_counted_in(index, part)
     places[index] = min(places_left, part.counts[verdict.cut.pattern])
     places_left -= places[index]
   }
@@ -117,7 +113,6 @@ pub fn first_ranked(segments: [Planes], among: Mask, end: End, count: Size) -> M
   })
 
   chosen = Mask.of_segments(among.size, bitmaps)
-  proof mask_is_picked(verdict, chosen)
   proof picks_are_counted(verdict, chosen, among.size)
   proof picks_rank_first(verdict, chosen)
   chosen
@@ -134,7 +129,6 @@ fn Ties.pick(edit self, segments: [Planes], index: Int, verdict: Verdict, places
   @follow(segments, index, verdict)
   proof places_are_shared(verdict, index, self)
   @promote_first(places)
-  proof is_set_agrees(@ahead)
   bitmap = Bitmap.of_blocks(segments[index].size, @ahead.take())
   @release()
   bitmap
@@ -175,9 +169,8 @@ fn search(
   claim result.cut.lowest == 0 or result.meets(goal)
 
   var shape = Shape.of(0)
-  for index, segment in segments {
+  for segment in segments {
     invariant shape.digits <= int_digits
-    invariant every done in 0..index { shape.covers(segments[done].shape) }
 
     shape = shape.widened(segment.shape)
   }
@@ -186,7 +179,6 @@ fn search(
   first: ProofOnly<Round> = proof_only(Round { segments, among, goal, end, span: Span.of(shape) })
   proof all_start_tied(first, shape)
   proof all_are_tied(first, among, among.size)
-  proof first_round_is_ranked(shape, end)
   ties = count_first_round(segments, among, goal, highest, first)
   var verdict = judge(ties, highest, best_pattern(shape, highest, end), place, 0, first)
   proof first_digits_are_read(shape, verdict.cut.pattern)
@@ -351,11 +343,6 @@ fn Ties.of(among: Bitmap, goal: Goal) -> Ties {
     count: among.count,
   }
 
-  proof counts_every_block(among)
-  prove every at in 0..among.blocks.size { is_listed(ties.live, at) } by {
-    prove ties.live[at] == at
-  }
-
   ties.drop_empty_blocks()
   ties
 }
@@ -442,13 +429,9 @@ simd fn Ties.narrow(edit self, planes: Planes, cut: Cut) {
   for index, at in @live {
     invariant @is_cut_from(old self, planes, cut, block_after(@live, index))
 
-    spec before = self
     (tied, ahead) = cut_block(@bitmap[at], digits_from(planes, at, cut.lowest), cut)
     @bitmap[at] = tied
     if edit @ahead.get(at) is some(block) { block = either(block, ahead) }
-
-    prove @has_cut_block(before, planes, cut, at)
-    proof cut_goes_on(old self, before, self, planes, cut, index)
   }
 
   proof cut_is_done(old self, self, planes, cut)
@@ -526,15 +509,10 @@ fn Ties.first_position(self) -> Int {
   proved require @is_sound(), @count > 0
   claim has_position(@bitmap, result)
 
-  for index, at in @live {
-    invariant every p in 0..block_after(@live, index) * block_bits { not has_position(@bitmap, p) }
-
-    proof gap_is_empty(@live, @bitmap, index)
+  for at in @live {
     if first_lane(@bitmap[at]) is some(lane) { return at * block_bits + lane }
   }
 
-  proof gap_is_empty(@live, @bitmap, @live.size)
-  proof count_stays(0, @bitmap.size * block_bits, p => has_position(@bitmap, p))
   panic("the rank is less than the mask's count, so some position has it")
 }
 
@@ -550,10 +528,7 @@ simd fn Ties.promote_first(edit self, count: Int) {
 
     invariant promotion.reaches(@ahead, end) and places_left == promotion.left_at(end)
 
-    if places_left == 0 {
-      proof places_run_out(promotion, @ahead, block_after(@live, index) * block_bits)
-      return
-    }
+    if places_left == 0 { return }
 
     proof promotion_skips_gap(promotion, @live, @ahead, index)
     for word in 0..block_words {
@@ -568,8 +543,6 @@ simd fn Ties.promote_first(edit self, count: Int) {
       places_left -= taken.count_ones()
     }
   }
-
-  proof promotion_skips_gap(promotion, @live, @ahead, @live.size)
 }
 
 // Keeps at most `count` of a word's set bits.

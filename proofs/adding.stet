@@ -76,11 +76,6 @@ proof fn one_more_digit_is_enough(sum: Sum, carry: Block, wider: Int) {
   require wider >= 0, sum.carries(carry, wider)
   require all_end_below(sum.left, wider), all_end_below(sum.right, wider)
   claim all_end_below(sum.answers(), wider + 1)
-
-  prove every lane, answer in sum.answers() { ends_below(answer, wider + 1) } by {
-    prove sum.carries_in(lane, carry, wider)
-    upper_step(answer, wider)
-  }
 }
 
 // The stack spells the answers, unless it has left out a plane that one of them needs.

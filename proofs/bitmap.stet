@@ -1,24 +1,7 @@
 part of bitmap
 
-pub proof fn is_set_agrees(bitmap: [Block]) {
-  require bitmap.size <= 128
-  claim every p in 0..bitmap.size * block_bits { is_set(bitmap, p) == has_position(bitmap, p) }
-}
-
-pub proof fn has_agrees(bitmap: Bitmap) {
-  claim every p in 0..bitmap.size { bitmap.has(p) == has_position(bitmap.blocks, p) }
-  claim every p in bitmap.size..bitmap.blocks.size * block_bits {
-    not has_position(bitmap.blocks, p)
-  }
-
-  is_set_agrees(bitmap.blocks)
-}
-
-pub proof fn counts_every_block(bitmap: Bitmap) {
+proof fn counts_every_block(bitmap: Bitmap) {
   claim bitmap.count == set_below(bitmap.blocks, bitmap.blocks.size * block_bits)
-
-  has_agrees(bitmap)
-  count_stays(bitmap.size, bitmap.blocks.size * block_bits, p => has_position(bitmap.blocks, p))
 }
 
 proof fn block_is_counted(bitmap: [Block], at: Int) {
@@ -33,7 +16,6 @@ proof fn block_is_counted(bitmap: [Block], at: Int) {
     p => has_position(bitmap, p),
     lane => has_lane(block, lane),
   )
-  unfold lane_count(block)
 }
 
 pub proof fn bit_is_counted(bitmap: [Block], at: Int, word: Int, bit: Int) {
@@ -54,10 +36,7 @@ proof fn skips_bits(bitmap: [Block], at: Int, word: Int, from: Int, to: Int) {
 
   claim set_below(bitmap, first + from) == set_below(bitmap, first + to)
 
-  if from < to {
-    skips_bits(bitmap, at, word, from, to - 1)
-    bit_is_counted(bitmap, at, word, to - 1)
-  }
+  if from < to { skips_bits(bitmap, at, word, from, to - 1) }
 }
 
 proof fn skips_words(bitmap: [Block], at: Int, from: Int, to: Int) {

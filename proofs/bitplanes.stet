@@ -59,7 +59,6 @@ proof fn sums_add_up(vector: Vector, among: Mask, sums: [i128], count: Int) {
     sums_add_up(vector, among, sums, count - 1)
     segment = vector.segments[count - 1]
     chosen = among.segments[count - 1].blocks
-    has_agrees(among.segments[count - 1])
     sum_continues(
       (count - 1) * segment_bits,
       segment.size,

@@ -51,8 +51,6 @@ proof fn run_rises(sides: Sides, run: Order, left: Block, right: Block, start: I
   prove every lane in 0..block_bits {
     sides.sign(lane, digit + 1) != 0 or higher.sign(lane) == sides.sign(lane, start)
   } by {
-    upper_step(sides.left[lane], digit)
-    upper_step(sides.right[lane], digit)
     upper_decides(sides.left[lane], sides.right[lane], start, digit)
   }
 }

@@ -55,8 +55,6 @@ pub proof fn is_filter(list: [Int], end: Int, passes: fn(Int) -> Bool) {
     if passes(end - 1) {
       listed = list[count_below(end - 1, passes)]
       if listed < end - 1 { count_grows(listed + 1, end - 1, passes) }
-      if listed >= end { count_grows(end, listed, passes) }
-      prove listed == end - 1
     }
   }
 }

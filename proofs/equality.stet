@@ -1,8 +1,8 @@
 // There's only one way to store a segment, which is what lets `==` compare blocks.
 
-import ../bitmap { Bitmap, has_agrees, has_position }
+import ../bitmap { Bitmap, has_position }
 import ../blocks { Block, block_bits, block_words, has_lane }
-import ../planes { Planes, is_stored, stack_is_stored, stack_is_whole }
+import ../planes { Planes, is_stored, stack_is_stored }
 import ./digits { is_significant, sign_repeats }
 
 proof fn words_are_equal(a: u64, b: u64) {
@@ -10,25 +10,17 @@ proof fn words_are_equal(a: u64, b: u64) {
   claim a == b
 }
 
-pub proof fn blocks_are_equal(a: Block, b: Block) {
+proof fn blocks_are_equal(a: Block, b: Block) {
   require every lane in 0..block_bits { has_lane(a, lane) == has_lane(b, lane) }
   claim a == b
 
-  prove every word in 0..block_words { a[word] == b[word] } by {
-    prove every bit in 0..64 { has_bit(a[word], bit) == has_bit(b[word], bit) } by {
-      prove has_lane(a, word * 64 + bit) == has_lane(b, word * 64 + bit)
-    }
-
-    words_are_equal(a[word], b[word])
-  }
+  prove every word in 0..block_words { a[word] == b[word] } by { words_are_equal(a[word], b[word]) }
 }
 
 pub proof fn bitmaps_are_equal(a: Bitmap, b: Bitmap) {
   require a.size == b.size, every p in 0..a.size { a.has(p) == b.has(p) }
   claim a == b
 
-  has_agrees(a)
-  has_agrees(b)
   prove every at in 0..a.blocks.size { a.blocks[at] == b.blocks[at] } by {
     prove every lane in 0..block_bits {
       has_lane(a.blocks[at], lane) == has_lane(b.blocks[at], lane)
@@ -39,8 +31,6 @@ pub proof fn bitmaps_are_equal(a: Bitmap, b: Bitmap) {
 
     blocks_are_equal(a.blocks[at], b.blocks[at])
   }
-
-  prove a.blocks == b.blocks
 }
 
 spec fn have_same_numbers(a: Planes, b: Planes) -> Bool {
@@ -71,8 +61,6 @@ proof fn stacks_are_equal(a: Planes, b: Planes, count: Int) {
   if count > 0 {
     at = count - 1
     stacks_are_equal(a, b, at)
-    stack_is_whole(a.shape, a.blocks, a.stack_count(), at)
-    stack_is_whole(a.shape, b.blocks, a.stack_count(), at)
     stack_is_equal(a, b, at)
   }
 }
@@ -87,7 +75,6 @@ proof fn stack_is_equal(a: Planes, b: Planes, at: Int) {
 
   stack_is_stored(a, at, a.shape.digits)
   stack_is_stored(b, at, a.shape.digits)
-  prove a.lanes(at) == b.lanes(at)
   prove every digit in 0..a_stack.size { a_stack[digit] == b_stack[digit] } by {
     blocks_are_equal(a_stack[digit], b_stack[digit])
   }

@@ -13,10 +13,6 @@ proof fn segment_is_counted(mask: Mask, index: Int, end: Int) {
   require 0 <= index < mask.segments.size, 0 <= end <= mask.segments[index].size
   claim count_below(index * segment_bits + end, p => mask.has(p))
     == mask.count_before(index) + set_below(mask.segments[index].blocks, end)
-
-  blocks = mask.segments[index].blocks
-  has_agrees(mask.segments[index])
-  count_continues(index * segment_bits, end, p => mask.has(p), p => has_position(blocks, p))
 }
 
 proof fn counts_add_up(mask: Mask, end: Int) {
@@ -33,7 +29,6 @@ proof fn part_is_listed(mask: Mask, index: Int, part: [Int]) {
   require 0 <= index < mask.segments.size
   require lists_lowest(mask.segments[index].blocks, index * segment_bits, part, part.size)
   claim every n, position in part { mask.is_nth(position, mask.count_before(index) + n) } by {
-    has_agrees(mask.segments[index])
     segment_is_counted(mask, index, position - index * segment_bits)
   }
 }

@@ -31,7 +31,6 @@ proof fn word_is_stored(planes: Planes, word: Int) {
     is_int(numbers[lane]) and planes.shape.fits(numbers[lane]) and low_bits(numbers[lane], 0) == 0
   } by {
     is_stored(planes, word * 64 + lane)
-    no_low_bits(numbers[lane])
   }
 
   prove every lane in 0..64 {
@@ -40,8 +39,6 @@ proof fn word_is_stored(planes: Planes, word: Int) {
     }
   } by {
     is_stored(planes, word * 64 + lane)
-    prove (word * 64 + lane) / block_bits == word / block_words
-    prove (word * 64 + lane) % block_bits == word % block_words * 64 + lane
   }
 }
 
@@ -70,10 +67,6 @@ proof fn next_byte(number: Int, lowest: Int, end: Int) {
   require is_int(number), 0 <= lowest < end <= min(lowest + 8, 64)
   claim low_bits(number, end)
     == low_bits(number, lowest) | (Int(byte_of(number, lowest, end)) <<% lowest)
-
-  unfold byte_of(number, lowest, end)
-  unfold low_bits(number, lowest)
-  unfold low_bits(number, end)
 }
 
 proof fn bit_of_byte(number: Int, lowest: Int, digit: Int) {
@@ -120,7 +113,6 @@ proof fn stack_is_packed(shape: Shape, stack: [Block], numbers: [Int], needed: S
     every word in 0..block_words { is_packed(stack, word, numbers) }
   require shape.covers(needed), every number in numbers { is_int(number) and needed.holds(number) }
   claim every lane in 0..block_bits { shape.number_in(stack, lane) == or_zero(numbers, lane) } by {
-    prove is_packed(stack, lane / 64, numbers)
     holding_is_fitting(shape, or_zero(numbers, lane))
     spelling_is_read(shape, stack, lane, or_zero(numbers, lane))
   }

@@ -25,7 +25,6 @@ proof fn places_are_shared(verdict: Verdict, index: Int, part: Ties) {
       == (has_position(part.ahead, p) or (has_position(tied, p) and set_below(tied, p) < places))
   } by {
     size = kept.segments[index].size
-    position_agrees(kept, index, p)
     ties_are_counted(kept, index, p, q => has_position(tied, q))
     ties_are_counted(kept, index, size, q => has_position(tied, q))
     count_grows(p + 1, size, q => has_position(tied, q))
@@ -34,12 +33,6 @@ proof fn places_are_shared(verdict: Verdict, index: Int, part: Ties) {
 
 spec fn Verdict.gives(self, chosen: Mask) -> Bool {
   chosen.size == @round.among.size and every p in 0..chosen.size { chosen.has(p) == @picks(p) }
-}
-
-proof fn mask_is_picked(verdict: Verdict, chosen: Mask) {
-  require chosen.size == verdict.round.among.size
-  require every index, bitmap in chosen.segments { verdict.is_picked_by(index, bitmap) }
-  claim verdict.gives(chosen)
 }
 
 proof fn picks_are_counted(verdict: Verdict, chosen: Mask, end: Int) {

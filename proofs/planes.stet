@@ -7,12 +7,11 @@ proof fn reads_upper(shape: Shape, stack: [Block], lane: Int, digit: Int) {
   if digit > 0 { reads_upper(shape, stack, lane, digit - 1) }
 }
 
-pub proof fn bit_is_digit(shape: Shape, stack: [Block], lane: Int, digit: Int) {
+proof fn bit_is_digit(shape: Shape, stack: [Block], lane: Int, digit: Int) {
   require 0 <= digit
   claim shape.bit_in(stack, digit, lane) == has_digit(shape.number_in(stack, lane), digit)
 
   reads_upper(shape, stack, lane, digit)
-  unfold shape.number_in(stack, lane)
 }
 
 // Whether a lane of a stack has a number's digits.
@@ -20,7 +19,7 @@ pub spec fn spells(stack: [Block], lane: Int, number: Int) -> Bool {
   every digit in 0..stack.size { has_lane(stack[digit], lane) == has_digit(number, digit) }
 }
 
-pub proof fn lane_is_spelled(shape: Shape, stack: [Block], lane: Int) {
+proof fn lane_is_spelled(shape: Shape, stack: [Block], lane: Int) {
   spec number = shape.number_in(stack, lane)
 
   require stack.size == shape.depth()
@@ -29,7 +28,6 @@ pub proof fn lane_is_spelled(shape: Shape, stack: [Block], lane: Int) {
   claim shape.bit_in(stack, shape.digits, lane) == (number < 0)
 
   reads_upper(shape, stack, lane, shape.digits)
-  unfold shape.number_in(stack, lane)
   prove every digit in 0..stack.size {
     has_lane(stack[digit], lane) == has_digit(number, digit)
   } by {
@@ -44,7 +42,6 @@ proof fn reads_spelled(shape: Shape, stack: [Block], lane: Int, number: Int, dig
   claim shape.read(stack, lane, digit) == upper(number, digit)
 
   if digit < shape.digits { reads_spelled(shape, stack, lane, number, digit + 1) }
-  upper_step(number, digit)
 }
 
 pub proof fn spelling_is_read(shape: Shape, stack: [Block], lane: Int, number: Int) {
@@ -52,27 +49,15 @@ pub proof fn spelling_is_read(shape: Shape, stack: [Block], lane: Int, number: I
   claim shape.number_in(stack, lane) == number
 
   reads_spelled(shape, stack, lane, number, 0)
-  unfold shape.number_in(stack, lane)
 }
 
 proof fn zeros_spell_zero(shape: Shape, stack: [Block]) {
   require stack.size == shape.depth(), every block in stack { block == zeros }
   claim every lane in 0..block_bits { shape.number_in(stack, lane) == 0 } by {
-    prove every digit in 0..=stack.size { ends_below(0, digit) and not has_digit(0, digit) } by {
-      sign_repeats(0, 0, digit)
-    }
+    prove every digit in 0..=stack.size { ends_below(0, digit) and not has_digit(0, digit) }
 
     spelling_is_read(shape, stack, lane, 0)
   }
-}
-
-pub proof fn stack_is_whole(shape: Shape, blocks: [Block], count: Int, at: Int) {
-  require 0 <= at < count, count * shape.depth() <= blocks.size
-  claim 0 <= at * shape.depth(), at * shape.depth() + shape.depth() <= count * shape.depth()
-  claim shape.stack_of(blocks, at) == blocks[at * shape.depth()..at * shape.depth() + shape.depth()]
-  claim shape.stack_of(blocks, at).size == shape.depth()
-
-  unfold shape.stack_of(blocks, at)
 }
 
 pub proof fn is_stored(planes: Planes, position: Int) {
@@ -86,7 +71,6 @@ pub proof fn is_stored(planes: Planes, position: Int) {
   claim planes.shape.bit_in(stack, planes.shape.digits, position % block_bits) == (number < 0)
   claim if planes.shape.digits <= int_digits { is_int(number) }
 
-  stack_is_whole(planes.shape, planes.blocks, planes.stack_count(), position / block_bits)
   lane_is_spelled(planes.shape, stack, position % block_bits)
   if planes.shape.digits <= int_digits { sign_repeats(number, planes.shape.digits, int_digits) }
   ints_have_63_digits(number)
@@ -107,7 +91,6 @@ proof fn overflow_is_significant(planes: Planes) {
   } by {
     is_stored(planes, p)
     ints_have_63_digits(planes.number(p))
-    upper_step(planes.number(p), int_digits)
   }
 }
 
@@ -152,7 +135,7 @@ pub proof fn digit_is_stored(planes: Planes, at: Int, digit: Int) {
 }
 
 // The sign stands for any digit that the shape doesn't have.
-pub proof fn sign_is_stored(planes: Planes, at: Int, digit: Int) {
+proof fn sign_is_stored(planes: Planes, at: Int, digit: Int) {
   spec stack = planes.shape.stack_of(planes.blocks, at)
   spec index = planes.shape.digits
 
@@ -185,22 +168,13 @@ pub proof fn stack_is_stored(planes: Planes, at: Int, top: Int) {
     digit_is_stored(planes, at, digit)
   }
 
-  stack_is_whole(planes.shape, planes.blocks, planes.stack_count(), at)
   sign_is_stored(planes, at, top)
-}
-
-pub proof fn wider_fits(shape: Shape, wider: Shape, number: Int) {
-  require shape.fits(number), wider.covers(shape)
-  claim wider.fits(number)
-
-  sign_repeats(number, shape.digits, wider.digits)
 }
 
 pub proof fn wider_fits_all(planes: Planes, shape: Shape) {
   require shape.covers(planes.shape)
   claim every p in 0..planes.padded_size() { shape.fits(planes.number(p)) } by {
     is_stored(planes, p)
-    wider_fits(planes.shape, shape, planes.number(p))
   }
 }
 
@@ -218,26 +192,14 @@ pub proof fn holding_is_fitting(shape: Shape, value: Int) {
   }
 }
 
-// Adding blocks at the end leaves the first `count` stacks alone.
-proof fn stacks_are_kept(shape: Shape, before: [Block], after: [Block], count: Int) {
-  require count >= 0, before.size == count * shape.depth(), before.is_prefix_of(after)
-  claim every at in 0..count { shape.stack_of(after, at) == shape.stack_of(before, at) } by {
-    stack_is_whole(shape, before, count, at)
-    stack_is_whole(shape, after, count, at)
-  }
-}
-
 pub proof fn stack_is_added(shape: Shape, before: [Block], after: [Block], at: Int) {
   require at >= 0, before.size == at * shape.depth(), before.is_prefix_of(after)
   require after.size == before.size + shape.depth()
   claim every p in 0..at * block_bits { shape.number_at(after, p) == shape.number_at(before, p) }
   claim shape.stack_of(after, at) == after[before.size..]
-
-  stacks_are_kept(shape, before, after, at)
-  stack_is_whole(shape, after, at + 1, at)
 }
 
-pub proof fn one_stack_changes(shape: Shape, before: [Block], after: [Block], count: Int, at: Int) {
+proof fn one_stack_changes(shape: Shape, before: [Block], after: [Block], count: Int, at: Int) {
   spec start = at * shape.depth()
 
   require 0 <= at < count, before.size == count * shape.depth(), after.size == before.size
@@ -250,15 +212,7 @@ pub proof fn one_stack_changes(shape: Shape, before: [Block], after: [Block], co
   claim shape.stack_of(after, at) == after[start..start + shape.depth()]
   claim every other in 0..count {
     other == at or shape.stack_of(after, other) == shape.stack_of(before, other)
-  } by {
-    stack_is_whole(shape, before, count, other)
-    stack_is_whole(shape, after, count, other)
-    prove if other < at { other * shape.depth() + shape.depth() <= start }
-    prove if other > at { other * shape.depth() >= start + shape.depth() }
   }
-
-  stack_is_whole(shape, before, count, at)
-  stack_is_whole(shape, after, count, at)
 }
 
 proof fn stack_is_reshaped(planes: Planes, at: Int, shape: Shape, stack: [Block]) {
@@ -327,11 +281,6 @@ pub spec fn low_bits(number: Int, count: Int) -> Int {
   if is_int(number) and 0 <= count < 64 { number & ~(-1 <<% count) } else { number }
 }
 
-pub proof fn no_low_bits(number: Int) {
-  require is_int(number)
-  claim low_bits(number, 0) == 0
-}
-
 proof fn next_low_bit(number: Int, digit: Int, word: u64, bit: Int) {
   require is_int(number),
     0 <= digit < 64,
@@ -340,8 +289,6 @@ proof fn next_low_bit(number: Int, digit: Int, word: u64, bit: Int) {
   claim low_bits(number, digit + 1) == low_bits(number, digit) | (Int((word >> bit) & 1) <<% digit)
 
   upper_is_shift(number, digit)
-  unfold low_bits(number, digit)
-  unfold low_bits(number, digit + 1)
 }
 
 pub proof fn sign_restores(shape: Shape, number: Int) {
@@ -373,23 +320,11 @@ proof fn word_shows_needs(planes: Planes, position: Int) {
   if needs.sign {
     negative = position / 64 * 64 + masks.first_set_bit(signs)
     is_stored(planes, negative)
-    prove planes.number(negative) < 0
   }
 
   if needs.top_digit {
     widest = position / 64 * 64 + masks.first_set_bit(stack[shape.digits - 1][word] ^ signs)
     is_stored(planes, widest)
-    sign_repeats(0, 0, shape.digits - 1)
     prove is_significant(planes.number(widest), shape.digits - 1)
   }
-}
-
-proof fn top_digit_is_needed(value: Int) {
-  require is_int(value)
-
-  spec digits = Shape.of(value).digits
-  claim digits == 0 or is_significant(value, digits - 1)
-
-  upper_is_shift(value, digits)
-  if digits > 0 { upper_is_shift(value, digits - 1) }
 }

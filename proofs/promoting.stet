@@ -15,21 +15,11 @@ spec fn drops_lowest(word: u64, count: Int, kept: u64) -> Bool {
   }
 }
 
-proof fn ones_grow(word: u64, low: Int, high: Int) {
-  require 0 <= low < high
-  claim ones_below(word, low) + Int(has_bit(word, low)) <= ones_below(word, high)
-
-  count_grows(low + 1, high, k => has_bit(word, k))
-}
-
 proof fn keeps_every_bit(word: u64, count: Int) {
   require word.count_ones() <= count
   claim keeps_lowest(word, count, word)
 
   ones_of_word(word)
-  prove every k in 0..64 { not has_bit(word, k) or ones_below(word, k) < count } by {
-    ones_grow(word, k, 64)
-  }
 }
 
 proof fn few_are_dropped(word: u64, count: Int, kept: u64, end: Int) {
@@ -46,7 +36,7 @@ proof fn drops_one_more(word: u64, count: Int, kept: u64) {
 
   first = masks.first_set_bit(kept)
   few_are_dropped(word, count, kept, first)
-  prove every k in first + 1..64 { ones_below(word, k) > count } by { ones_grow(word, first, k) }
+  prove every k in first + 1..64 { ones_below(word, k) > count }
 }
 
 // The job of adding the lowest `count` tied positions to those that were ahead `before`.
@@ -65,16 +55,6 @@ spec fn Promotion.takes(self, position: Int) -> Bool {
 
 spec fn Promotion.left_at(self, end: Int) -> Int { max(@count - set_below(@tied, end), 0) }
 
-proof fn places_run_out(promotion: Promotion, ahead: [Block], end: Int) {
-  require end >= 0, promotion.reaches(ahead, end), promotion.left_at(end) == 0
-  claim promotion.reaches(ahead, ahead.size * block_bits)
-
-  tied = promotion.tied
-  prove every later in end..ahead.size * block_bits { not promotion.takes(later) } by {
-    count_grows(end, later, p => has_position(tied, p))
-  }
-}
-
 proof fn promotion_skips_gap(promotion: Promotion, live: [u8], ahead: [Block], index: Int) {
   spec tied = promotion.tied
   spec from = block_after(live, index) * block_bits
@@ -85,7 +65,6 @@ proof fn promotion_skips_gap(promotion: Promotion, live: [u8], ahead: [Block], i
   claim promotion.reaches(ahead, to), promotion.left_at(to) == promotion.left_at(from)
 
   gap_is_empty(live, tied, index)
-  count_stays(from, to, p => has_position(tied, p))
 }
 
 proof fn word_is_counted(bitmap: [Block], at: Int, word: Int, end: Int) {
@@ -96,10 +75,7 @@ proof fn word_is_counted(bitmap: [Block], at: Int, word: Int, end: Int) {
   claim set_below(bitmap, first + end)
     == set_below(bitmap, first) + ones_below(bitmap[at][word], end)
 
-  if end > 0 {
-    word_is_counted(bitmap, at, word, end - 1)
-    bit_is_counted(bitmap, at, word, end - 1)
-  }
+  if end > 0 { word_is_counted(bitmap, at, word, end - 1) }
 }
 
 proof fn kept_are_counted(word: u64, count: Int, kept: u64, end: Int) {
@@ -143,9 +119,5 @@ proof fn word_is_promoted(
     bit_is_counted(tied, at, word, p - first)
     bit_is_counted(before, at, word, p - first)
     bit_is_counted(after, at, word, p - first)
-  }
-
-  prove every p in 0..after.size * block_bits {
-    first <= p < first + 64 or has_position(after, p) == has_position(before, p)
   }
 }

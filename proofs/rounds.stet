@@ -120,8 +120,6 @@ proof fn position_agrees(round: Round, index: Int, p: Int) {
   claim number_of(round.segments, position) == round.segments[index].number(p)
   claim round.is_tied(position) == round.is_tied_in(index, p)
   claim round.is_ahead(position) == round.is_ahead_in(index, p)
-
-  has_agrees(round.among.segments[index])
 }
 
 proof fn ties_are_counted(round: Round, index: Int, end: Int, is_tied: fn(Int) -> Bool) {
@@ -130,10 +128,7 @@ proof fn ties_are_counted(round: Round, index: Int, end: Int, is_tied: fn(Int) -
   claim round.tied_below(index * segment_bits + end)
     == round.tied_before(index) + count_below(end, is_tied)
 
-  if end > 0 {
-    ties_are_counted(round, index, end - 1, is_tied)
-    position_agrees(round, index, end - 1)
-  }
+  if end > 0 { ties_are_counted(round, index, end - 1, is_tied) }
 }
 
 proof fn pattern_is_counted(round: Round, index: Int, part: Ties, pattern: Int) {
@@ -145,11 +140,8 @@ proof fn pattern_is_counted(round: Round, index: Int, part: Ties, pattern: Int) 
   claim part.counts[pattern] == kept.tied_before(index + 1) - kept.tied_before(index)
 
   (bitmap, planes, lowest) = (part.bitmap, round.segments[index], round.span.lowest)
-  has_agrees(round.among.segments[index])
   prove every p in 0..planes.padded_size() {
     has_pattern(bitmap, planes, lowest, pattern, p) == kept.is_tied_in(index, p)
-  } by {
-    pattern_narrows(round.span, pattern, planes.number(p))
   }
 
   ties_are_counted(kept, index, planes.size, p => has_pattern(bitmap, planes, lowest, pattern, p))
@@ -177,10 +169,7 @@ proof fn counts_add_up(round: Round, ties: [Ties], pattern: Int, end: Int) {
   require round.is_counted(ties), 0 <= pattern < pattern_count, 0 <= end <= ties.size
   claim ties[..end].sum(part => part.counts[pattern]) == round.narrowed(pattern).tied_before(end)
 
-  if end > 0 {
-    counts_add_up(round, ties, pattern, end - 1)
-    prove round.has_counts(end - 1, ties[end - 1].counts)
-  }
+  if end > 0 { counts_add_up(round, ties, pattern, end - 1) }
 }
 
 proof fn all_start_tied(round: Round, shape: Shape) {
@@ -193,7 +182,6 @@ proof fn all_start_tied(round: Round, shape: Shape) {
   } by {
     wider_fits_all(segment, shape)
     upper_step(segment.number(p), round.span.lowest)
-    upper_step(segment.number(p), round.span.lowest + 1)
   }
 
   count_stays(0, round.among.size, p => round.is_ahead(p))
@@ -221,8 +209,6 @@ proof fn next_round_has_same_ties(round: Round, index: Int, part: Ties) {
   prove every p in 0..part.bitmap.size * block_bits {
     round.next().is_tied_in(index, p) == round.is_tied_in(index, p)
       and round.next().is_ahead_in(index, p) == round.is_ahead_in(index, p)
-  } by {
-    next_span_is_the_same(round.span, round.segments[index].number(p), round.end)
   }
 }
 
@@ -251,9 +237,6 @@ proof fn cut_is_tracked(round: Round, cut: Cut, index: Int, before: Ties, after:
       and (round.goal is :number or has_position(after.ahead, p) == kept.is_ahead_in(index, p))
   } by {
     prove after.has_cut_block(before, planes, cut, p / block_bits)
-    prove planes.lanes(p / block_bits)[p % block_bits] == planes.number(p)
-    prove has_position(before.bitmap, p) == round.is_tied_in(index, p)
-    prove round.goal is :number or has_position(before.ahead, p) == round.is_ahead_in(index, p)
     pattern_narrows(round.span, cut.pattern, planes.number(p))
     earlier_pattern_is_ahead(round.span, cut.pattern, cut.best, round.end, planes.number(p))
     step_is_xor(cut.pattern, cut.best)
@@ -280,7 +263,6 @@ proof fn first_steps_grow(round: Round, best: Int, steps: Int, p: Int) {
   if steps > 0 {
     first_steps_grow(round, best, steps - 1, p)
     pattern_narrows(round.span, step_of(steps - 1, best), number)
-    step_is_xor(steps - 1, best)
     step_is_xor(pattern_of(number, round.span.lowest), best)
   }
 }
@@ -318,8 +300,6 @@ proof fn earlier_steps_are_ahead(round: Round, best: Int, step: Int, end: Int) {
 proof fn ties_have_numbers(round: Round, end: Int) {
   require round.tied_below(end) > 0
   claim round.span.low <= round.span.high
-
-  if round.span.low > round.span.high { count_stays(0, end, p => round.is_tied(p)) }
 }
 
 // Once every digit is read, the ties all have the same number.

@@ -49,8 +49,6 @@ proof fn step_is_xor(pattern: Int, best: Int) {
   require 0 <= pattern < pattern_count, 0 <= best < pattern_count
   claim step_of(pattern, best) == pattern ^ best, step_of(pattern, best) == best ^ pattern
   claim step_of(step_of(pattern, best), best) == pattern
-
-  cases pattern, best
 }
 
 // Whether `judge` comes to its values in the order of their rank.
@@ -65,41 +63,20 @@ spec fn is_in_step(a: Int, b: Int, best: Int, end: End) -> Bool {
     == (step_of(a.floor_mod(pattern_count), best) < step_of(b.floor_mod(pattern_count), best))
 }
 
-proof fn first_round_is_ranked(shape: Shape, end: End) {
-  spec span = Span.of(shape)
-
-  require shape.digits <= int_digits
-
-  claim span.is_ranked_by(best_pattern(shape, span.lowest, end), end)
-
-  cases end, shape.has_sign, shape.digits == 0, shape.digits == 1
-}
-
 proof fn next_round_is_ranked(shape: Shape, end: End, span: Span) {
   require span.low == span.high, 0 < span.lowest <= shape.depth() - round_digits
   claim span.next().is_ranked_by(best_pattern(shape, span.next().lowest, end), end)
-
-  prove best_pattern(shape, span.next().lowest, end) == if end is :largest { 3 } else { 0 }
-
-  cases end, span.lowest == 1
 }
 
 proof fn next_span_is_the_same(span: Span, number: Int, end: End) {
   require span.lowest > 0
   claim span.next().has(number) == span.has(number)
   claim span.next().is_behind(number, end) == span.is_behind(number, end)
-
-  upper_step(number, span.lowest - 1)
-  if span.lowest > 1 { upper_step(number, span.lowest - 2) }
 }
 
 proof fn pattern_is_remainder(number: Int, lowest: Int) {
   require lowest >= 0
   claim pattern_of(number, lowest) == upper(number, lowest).floor_mod(pattern_count)
-
-  upper_step(number, lowest)
-  upper_step(number, lowest + 1)
-  unfold pattern_of(number, lowest)
 }
 
 proof fn pattern_narrows(span: Span, pattern: Int, number: Int) {
@@ -121,9 +98,6 @@ proof fn earlier_pattern_is_ahead(span: Span, pattern: Int, best: Int, end: End,
 
   pattern_is_remainder(number, span.lowest)
   prove kept.low.floor_mod(pattern_count) == pattern
-  if span.has(number) {
-    prove is_in_step(upper(number, span.lowest), kept.low, best, end)
-  }
 }
 
 // Whether an Int is the span's lowest number.
@@ -140,8 +114,6 @@ proof fn first_digits_are_read(shape: Shape, pattern: Int) {
   require shape.digits <= int_digits, 0 <= pattern < pattern_count, kept.low == kept.high
 
   claim kept.starts_at(shape.sign_extended(pattern <<% kept.lowest))
-
-  cases pattern, shape.has_sign
 }
 
 proof fn next_digits_are_read(number: Int, span: Span, pattern: Int) {
@@ -152,12 +124,7 @@ proof fn next_digits_are_read(number: Int, span: Span, pattern: Int) {
 
   claim kept.starts_at(number | (pattern <<% kept.lowest))
 
-  if span.lowest == 1 {
-    prove kept.low == 2 * span.low + pattern % 2 and pattern / 2 == span.low.floor_mod(2)
-  } else {
-    prove kept.low == 4 * span.low + pattern
-    two_digits_are_added(number, kept.lowest, pattern)
-  }
+  if span.lowest > 1 { two_digits_are_added(number, kept.lowest, pattern) }
 }
 
 proof fn two_digits_are_added(number: Int, lowest: Int, pattern: Int) {

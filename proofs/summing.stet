@@ -44,15 +44,6 @@ proof fn skipped_blocks_count_nothing(planes: Planes, chosen: [Block], at: Int) 
     }
   } by {
     stack_is_stored(planes, at, planes.shape.digits)
-    prove every lane in 0..block_bits {
-      not (has_lane(chosen[at], lane) and has_digit(planes.lanes(at)[lane], digit))
-    }
-
-    prove every p in at * block_bits..(at + 1) * block_bits {
-      not is_counted(planes, chosen, digit, p)
-    } by {
-      prove planes.number(p) == planes.lanes(at)[p % block_bits]
-    }
 
     count_stays(at * block_bits, (at + 1) * block_bits, p => is_counted(planes, chosen, digit, p))
   }
@@ -74,10 +65,7 @@ proof fn digit_is_weighed(planes: Planes, chosen: [Block], digit: Int, end: Int)
   claim upper_sum(planes, chosen, digit, end)
     == 2 * upper_sum(planes, chosen, digit + 1, end) + with_digit(planes, chosen, digit, end)
 
-  if end > 0 {
-    digit_is_weighed(planes, chosen, digit, end - 1)
-    upper_step(planes.number(end - 1), digit)
-  }
+  if end > 0 { digit_is_weighed(planes, chosen, digit, end - 1) }
 }
 
 proof fn padding_adds_nothing(planes: Planes, chosen: [Block], end: Int) {

@@ -31,8 +31,6 @@ proof fn live_list_is_short(live: [u8], bitmap: [Block]) {
   claim live.size <= bitmap.size
 
   prove every index in 0..live.size { live[index] >= index }
-
-  if live.size > 0 { prove live[live.size - 1] < bitmap.size }
 }
 
 // Where a loop has got to in the bitmap, once it has visited `count` live blocks.
@@ -54,8 +52,6 @@ proof fn gap_is_empty(live: [u8], bitmap: [Block], count: Int) {
   claim 0 <= from <= to <= bitmap.size
   claim every at in from..to { is_empty(bitmap[at]) }
   claim every p in from * block_bits..to * block_bits { not has_position(bitmap, p) }
-
-  prove every at in from..to { not is_listed(live, at) }
 }
 
 // Those of the first `count` live blocks that aren't empty.
@@ -98,8 +94,6 @@ proof fn higher_digit_decides(cut: Cut) {
     digit = Int((pattern >= 2) != has_bit(u64(cut.pattern), 1))
     cut.is_beaten_by(pattern)
       == (pattern != cut.pattern and has_bit(u64(cut.pattern ^ cut.best), digit))
-  } by {
-    cases pattern, cut.pattern, cut.best
   }
 }
 
@@ -139,7 +133,6 @@ proof fn live_block_is_counted(
     == with_pattern(ties.bitmap, planes, lowest, pattern, from) + lane_count(found)
 
   bitmap = ties.bitmap
-  gap_is_empty(ties.live, bitmap, index)
   count_stays(from, at * block_bits, p => has_pattern(bitmap, planes, lowest, pattern, p))
   count_continues(
     at * block_bits,
@@ -147,7 +140,6 @@ proof fn live_block_is_counted(
     p => has_pattern(bitmap, planes, lowest, pattern, p),
     lane => has_lane(found, lane),
   )
-  unfold lane_count(found)
 }
 
 proof fn patterns_add_up(bitmap: [Block], planes: Planes, lowest: Int, end: Int) {
@@ -172,7 +164,6 @@ proof fn all_are_counted(ties: Ties, planes: Planes, lowest: Int) {
       == with_pattern(bitmap, planes, lowest, pattern, end)
   } by {
     gap_is_empty(ties.live, bitmap, ties.live.size)
-    count_stays(from, end, p => has_pattern(bitmap, planes, lowest, pattern, p))
   }
 }
 
@@ -228,41 +219,12 @@ proof fn all_pass_the_cut(ties: Ties, planes: Planes, cut: Cut) {
 
   bitmap = ties.bitmap
   all_have_the_pattern(bitmap, planes, cut.lowest, cut.pattern, bitmap.size * block_bits)
-  prove every at in 0..bitmap.size {
-    every lane in 0..block_bits {
-      not has_lane(bitmap[at], lane)
-        or pattern_of(planes.lanes(at)[lane], cut.lowest) == cut.pattern
-    }
-  } by {
-    prove has_position(bitmap, at * block_bits + lane)
-  }
 }
 
 proof fn cut_skips_gap(first: Ties, now: Ties, planes: Planes, cut: Cut, index: Int) {
   require lists_blocks(first.live, first.bitmap), 0 <= index <= first.live.size
   require now.is_cut_from(first, planes, cut, block_after(first.live, index))
   claim now.is_cut_from(first, planes, cut, next_block(first.live, first.bitmap, index))
-
-  gap_is_empty(first.live, first.bitmap, index)
-}
-
-proof fn cut_goes_on(first: Ties, before: Ties, now: Ties, planes: Planes, cut: Cut, index: Int) {
-  require lists_blocks(first.live, first.bitmap), 0 <= index < first.live.size
-
-  spec at = Int(first.live[index])
-
-  require before.is_cut_from(first, planes, cut, block_after(first.live, index))
-  require now.has_cut_block(before, planes, cut, at)
-  require every other, block in now.bitmap { other == at or block == before.bitmap[other] }
-  require every other, block in now.ahead { other == at or block == before.ahead[other] }
-
-  claim now.is_cut_from(first, planes, cut, at + 1)
-
-  cut_skips_gap(first, before, planes, cut, index)
-  prove now.has_cut_block(first, planes, cut, at)
-  prove every other in 0..at { now.has_cut_block(first, planes, cut, other) } by {
-    prove before.has_cut_block(first, planes, cut, other)
-  }
 }
 
 proof fn cut_is_done(first: Ties, now: Ties, planes: Planes, cut: Cut) {
@@ -273,21 +235,8 @@ proof fn cut_is_done(first: Ties, now: Ties, planes: Planes, cut: Cut) {
 
   (before, after, lowest, pattern) = (first.bitmap, now.bitmap, cut.lowest, cut.pattern)
   cut_skips_gap(first, now, planes, cut, first.live.size)
-  prove every at, block in after { is_empty(block) or not is_empty(before[at]) } by {
-    prove now.has_cut_block(first, planes, cut, at)
-    blocks_are_equal(block, zeros)
-  }
 
   prove every p in 0..after.size * block_bits {
     has_position(after, p) == has_pattern(before, planes, lowest, pattern, p)
-  } by {
-    prove now.has_cut_block(first, planes, cut, p / block_bits)
   }
-
-  count_continues(
-    0,
-    after.size * block_bits,
-    p => has_position(after, p),
-    p => has_pattern(before, planes, lowest, pattern, p),
-  )
 }
