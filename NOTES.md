@@ -16,3 +16,5 @@
 6. A top selection has as many positions as I asked for, or all that my mask has if that's fewer. None
    that's left out beats one that's chosen, and a tie goes to the lower position.
 7. A vector never keeps a plane that only repeats the sign.
+8. Two vectors, or two masks, are equal just if they hold the same, however they were made.
+9. A call that keeps README.md's rules on sizes, counts and positions never panics.

@@ -76,17 +76,37 @@ take about 6 MB, and a query takes about 0.5 ms on four cores, or 1.1 ms on one.
 
 ## What's proved, and what's tested
 
-Proved, for every call that returns:
+Proved, for vectors and masks of any size, and any Ints:
+- `get` and `values` return the numbers that were stored. `set` and `push` store their number, and
+  leave the others alone.
+- Each of the six comparisons picks exactly the positions where it's true, against a limit or
+  another vector.
 - Making a mask, and taking an intersection, a union, a difference or a complement, gives exactly the
-  right positions, as `has` reports them. No mask has a bit set past its end.
-- A comparison, a top selection, and a sum or difference of vectors have the size of the vector
-  that they came from.
+  right positions, and none past the end. `count` and `positions` agree with `has`.
+- `sum` is the exact sum of the mask's numbers. `median` and `nth_smallest` return the number of that
+  rank among them, and none only if there isn't one.
+- `top` and `bottom` pick as many of the mask's positions as you asked for, or all of them if it has
+  fewer. None that's left out beats one that's picked, and a tie goes to the lower position.
+- `plus` and `minus` give the ordinary answer at every position. They fail only if one doesn't fit in
+  an Int, and then name the lowest such position.
+- A vector keeps no plane that only repeats the sign, in any segment, and `plane_count` is the fewest
+  bits that hold its numbers. Its planes number at most 64, cover its size, and are zero past its end.
+- Two vectors are `==` just if they have the same numbers, and two masks just if they have the same
+  size and positions.
+- Every call ends, and none panics unless it breaks one of the rules under Calls, or pushes past 2^56
+  numbers.
+
+Where the proofs stop:
+- They say nothing about time or memory, and a call can still run out of memory.
+- They're about the source code. They take on trust the claims of Stet's standard library, that a
+  parallel loop gives a plain loop's result, and that the compiler's vector code is right.
 
 Only tested:
-- The numbers that are read back, the positions that comparisons and top selections pick, sums,
-  medians, addition, subtraction and overflow, the dropping of planes, and a mask's `count` and
-  `positions`. The tests compare them with plain arithmetic on lists, on generated inputs, at Int's
-  limits and across word, block and segment boundaries.
-- The optimized vector code on several cores, which test/million.sh checks on a million numbers.
+- The optimized code, with and without AVX-512, on one core and on four. test/optimized.sh compares its
+  answers with plain arithmetic on lists: numbers of every width up to 64 bits, edits, overflow, and
+  dense and sparse masks, at sizes around the ends of words, blocks and segments. test/million.sh
+  checks the main calls on a million numbers.
+- The wording of `Overflow`'s message.
 
-Indexes that aren't proved to be in range are checked at run time.
+The rules under Calls are checked at run time, unless the compiler proves that your call keeps them.
+tests/misuse.tests tests that breaking each one panics.

@@ -1,5 +1,5 @@
 #!/bin/sh
-# Checks the optimized vector code on a million numbers, with and without AVX-512. The other tests
+# Checks the optimized vector code on a million numbers, with and without AVX-512. The .tests files
 # run that code a lane at a time, and on one core.
 set -e
 
