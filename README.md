@@ -100,6 +100,8 @@ Where the proofs stop:
 - They say nothing about time or memory, and a call can still run out of memory.
 - They're about the source code. They take on trust the claims of Stet's standard library, that a
   parallel loop gives a plain loop's result, and that the compiler's vector code is right.
+- The proof that nothing panics is made in this package, by proved.stet. A program that says
+  `must not panic` can't rely on it.
 
 Only tested:
 - The optimized code, with and without AVX-512, on one core and on four. test/optimized.sh compares its
@@ -110,3 +112,6 @@ Only tested:
 
 The rules under Calls are checked at run time, unless the compiler proves that your call keeps them.
 tests/misuse.tests tests that breaking each one panics.
+
+Your program's first `stet prove` checks some of the package's claims again, which can take about a
+minute. Later runs reuse that.

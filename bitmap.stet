@@ -3,7 +3,7 @@ part proofs/bitmap
 import masks
 import ./blocks {
   Block, SegmentSize, add_set_bits, block_bits, block_words, blocks_for, clear_padding, combine,
-  has_lane, is_set, lane_count, no_bits, nonzero_words, total,
+  has_lane, is_set, lane_count, no_bits, nonzero_words, segment_blocks, total,
 }
 import ./proofs/counting { count_below, count_continues, count_stays }
 

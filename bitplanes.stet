@@ -3,10 +3,6 @@
 
 pub module
 
-// A claim says nothing about a call that panics or never ends, so these rule out both.
-must not panic
-must terminate
-
 part proofs/bitplanes
 
 import parallel

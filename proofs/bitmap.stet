@@ -5,7 +5,7 @@ proof fn counts_every_block(bitmap: Bitmap) {
 }
 
 proof fn block_is_counted(bitmap: [Block], at: Int) {
-  require 0 <= at < bitmap.size
+  require 0 <= at < bitmap.size <= segment_blocks
   claim set_below(bitmap, (at + 1) * block_bits)
     == set_below(bitmap, at * block_bits) + lane_count(bitmap[at])
 

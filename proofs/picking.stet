@@ -38,7 +38,7 @@ spec fn Verdict.gives(self, chosen: Mask) -> Bool {
 proof fn picks_are_counted(verdict: Verdict, chosen: Mask, end: Int) {
   spec kept = verdict.kept()
 
-  require verdict.gives(chosen), verdict.place >= 0, end <= chosen.size
+  require verdict.gives(chosen), verdict.place >= 0, 0 <= end <= chosen.size
 
   claim count_below(end, p => chosen.has(p))
     == kept.ahead_below(end) + min(kept.tied_below(end), verdict.place)

@@ -1,0 +1,21 @@
+#!/bin/sh
+# A program that imports the package proves some of its claims again, without proofs/found/, and a
+# lemma that passes here can fail there. This tries a program that makes every call. Run it from the
+# package's folder.
+set -e
+
+package=$PWD
+folder=$(mktemp -d)
+trap 'rm -rf "$folder"' EXIT
+
+stet new "$folder/user" tool empty
+cd "$folder/user"
+stet add "$package" local/bitplanes
+rm -f src/main.tests
+for name in optimized plain samples; do
+  sed 's#^import bitplanes#import local/bitplanes#' "$package/tests/$name.stet" > "src/$name.stet"
+done
+
+mv src/optimized.stet src/main.stet
+stet prove
+stet prove deps
