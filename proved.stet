@@ -5,4 +5,66 @@
 must not panic
 must terminate
 
-import ./bitplanes
+import ./bitplanes { Comparison, Mask, Vector }
+
+// Those lines excuse any call that breaks a `require`, however much it asks for. So the functions
+// below make every call knowing only README.md's rules, and a stricter `require` fails here.
+
+pub fn make_vectors(values: [Int]) {
+  _ = Vector.new()
+  _ = Vector.of(values)
+}
+
+pub fn read_vector(vector: Vector, position: Int, comparison: Comparison, limit: Int) {
+  _ = vector.get(position)
+  _ = vector.values()
+  _ = vector.plane_count()
+  _ = vector.all_positions()
+  _ = vector.compare(comparison, limit)
+}
+
+pub fn edit_vector(edit vector: Vector, position: Int, value: Int) {
+  if 0 <= position < vector.size { vector.set(position, value) }
+  if vector.size < 1 << 56 { vector.push(value) }
+}
+
+pub fn pair_vectors(a: Vector, comparison: Comparison, b: Vector) {
+  require a.size == b.size
+
+  _ = a.compare_each(comparison, b)
+  _ = a.plus(b) catch _ {}
+  _ = a.minus(b) catch _ {}
+}
+
+pub fn query_among(vector: Vector, among: Mask, rank: Int, count: Int) {
+  require among.size == vector.size, count >= 0
+
+  _ = vector.sum(among)
+  _ = vector.median(among)
+  _ = vector.nth_smallest(rank, among)
+  _ = vector.top(count, among)
+  _ = vector.bottom(count, among)
+}
+
+pub fn make_masks(size: Int, positions: [Int]) {
+  require 0 <= size <= 1 << 56, every position in positions { 0 <= position < size }
+
+  _ = Mask.empty(size)
+  _ = Mask.full(size)
+  _ = Mask.of(size, positions)
+}
+
+pub fn read_mask(mask: Mask, position: Int) {
+  _ = mask.has(position)
+  _ = mask.count()
+  _ = mask.positions()
+  _ = mask.complement()
+}
+
+pub fn pair_masks(a: Mask, b: Mask) {
+  require a.size == b.size
+
+  _ = a.intersection(b)
+  _ = a.union(b)
+  _ = a.difference(b)
+}
