@@ -17,5 +17,15 @@ for name in optimized plain samples; do
 done
 
 mv src/optimized.stet src/main.stet
+cat > src/calls.stet <<'END'
+import local/bitplanes { Vector }
+
+pub fn total(vector: Vector) -> i128 {
+  claim never panics
+
+  vector.sum(vector.all_positions())
+}
+END
+
 stet prove
 stet prove deps
