@@ -9,13 +9,18 @@ import ./bitplanes { Comparison, Mask, Vector }
 
 // Those lines excuse any call that breaks a `require`, however much it asks for. So the functions
 // below make every call knowing only README.md's rules, and a stricter `require` fails here.
+// They say `never panics` too, since that's proved differently, and it's what an importer can use.
 
 pub fn make_vectors(values: [Int]) {
+  claim never panics
+
   _ = Vector.new()
   _ = Vector.of(values)
 }
 
 pub fn read_vector(vector: Vector, position: Int, comparison: Comparison, limit: Int) {
+  claim never panics
+
   _ = vector.get(position)
   _ = vector.values()
   _ = vector.plane_count()
@@ -24,12 +29,15 @@ pub fn read_vector(vector: Vector, position: Int, comparison: Comparison, limit:
 }
 
 pub fn edit_vector(edit vector: Vector, position: Int, value: Int) {
+  claim never panics
+
   if 0 <= position < vector.size { vector.set(position, value) }
   if vector.size < 1 << 56 { vector.push(value) }
 }
 
 pub fn pair_vectors(a: Vector, comparison: Comparison, b: Vector) {
   require a.size == b.size
+  claim never panics
 
   _ = a.compare_each(comparison, b)
   _ = a.plus(b) catch _ {}
@@ -38,6 +46,7 @@ pub fn pair_vectors(a: Vector, comparison: Comparison, b: Vector) {
 
 pub fn query_among(vector: Vector, among: Mask, rank: Int, count: Int) {
   require among.size == vector.size, count >= 0
+  claim never panics
 
   _ = vector.sum(among)
   _ = vector.median(among)
@@ -48,6 +57,7 @@ pub fn query_among(vector: Vector, among: Mask, rank: Int, count: Int) {
 
 pub fn make_masks(size: Int, positions: [Int]) {
   require 0 <= size <= 1 << 56, every position in positions { 0 <= position < size }
+  claim never panics
 
   _ = Mask.empty(size)
   _ = Mask.full(size)
@@ -55,6 +65,8 @@ pub fn make_masks(size: Int, positions: [Int]) {
 }
 
 pub fn read_mask(mask: Mask, position: Int) {
+  claim never panics
+
   _ = mask.has(position)
   _ = mask.count()
   _ = mask.positions()
@@ -63,6 +75,7 @@ pub fn read_mask(mask: Mask, position: Int) {
 
 pub fn pair_masks(a: Mask, b: Mask) {
   require a.size == b.size
+  claim never panics
 
   _ = a.intersection(b)
   _ = a.union(b)

@@ -1,7 +1,7 @@
 #!/bin/sh
 # A program that imports the package proves some of its claims again, without proofs/found/, and a
-# lemma that passes here can fail there. This tries a program that makes every call. Run it from the
-# package's folder.
+# lemma that passes here can fail there. This tries a program that makes every call, and claims that
+# none panics. Run it from the package's folder.
 set -e
 
 package=$PWD
@@ -17,15 +17,7 @@ for name in optimized plain samples; do
 done
 
 mv src/optimized.stet src/main.stet
-cat > src/calls.stet <<'END'
-import local/bitplanes { Vector }
-
-pub fn total(vector: Vector) -> i128 {
-  claim never panics
-
-  vector.sum(vector.all_positions())
-}
-END
-
+sed -e '/^must /d' -e 's#^import ./bitplanes#import local/bitplanes#' "$package/proved.stet" \
+  > src/calls.stet
 stet prove
 stet prove deps
