@@ -6,11 +6,11 @@ import ./blocks {
   prefetch_blocks, spread, stream_in, stream_out, total, zeros,
 }
 import ./planes {
-  Planes, Shape, all_end_below, int_digits, is_digit_of, spelling_is_read, stack_is_added,
-  stack_is_stored, wider_fits_all,
+  Planes, Shape, all_end_below, int_digits, is_digit_of, is_stored, spelling_is_read,
+  stack_is_added, stack_is_stored, wider_fits_all,
 }
 import ./proofs/counting { count_below, count_continues, count_stays, sum_below }
-import ./proofs/digits { has_digit, upper, upper_step }
+import ./proofs/digits { has_digit, upper, upper_is_shift, upper_step }
 
 // The sum of the chosen numbers below position `end`.
 pub spec fn chosen_sum(planes: Planes, chosen: [Block], end: Int) -> Int {
@@ -52,6 +52,7 @@ pub simd fn sum_among(planes: Planes, chosen: [Block]) -> i128 {
     invariant sum == upper_sum(planes, chosen, digit, end)
 
     proof digit_is_weighed(planes, chosen, digit, end)
+    proof upper_sum_is_bounded(planes, chosen, digit + 1, end)
     sum = sum * 2 + total(tallies[digit])
   }
 

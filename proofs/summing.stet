@@ -68,6 +68,18 @@ proof fn digit_is_weighed(planes: Planes, chosen: [Block], digit: Int, end: Int)
   if end > 0 { digit_is_weighed(planes, chosen, digit, end - 1) }
 }
 
+// Each term is an Int, so a segment's sum is far from overflowing an i128.
+proof fn upper_sum_is_bounded(planes: Planes, chosen: [Block], lowest: Int, end: Int) {
+  require 0 <= lowest <= planes.shape.digits <= int_digits, 0 <= end <= planes.padded_size()
+  claim -(end << 63) <= upper_sum(planes, chosen, lowest, end) <= end << 63
+
+  if end > 0 {
+    upper_sum_is_bounded(planes, chosen, lowest, end - 1)
+    is_stored(planes, end - 1)
+    upper_is_shift(planes.number(end - 1), lowest)
+  }
+}
+
 proof fn padding_adds_nothing(planes: Planes, chosen: [Block], end: Int) {
   require end <= planes.padded_size()
   claim upper_sum(planes, chosen, 0, end) == chosen_sum(planes, chosen, min(end, planes.size))
