@@ -325,6 +325,8 @@ inline fn Planes.first_negative(self) -> Int? {
 
 // The positions at which a digit differs from the sign.
 inline fn Planes.significant_in(self, stack: [Block], digit: Size) -> Block {
+  require digit < stack.size
+  claim never panics
   claim every lane in 0..block_bits {
     has_lane(result, lane)
       == (has_lane(stack[digit], lane) != @shape.bit_in(stack, @shape.digits, lane))
