@@ -45,9 +45,9 @@ demo/main.stet is a longer example.
 | `size`, `has(position)`, `count()`, `positions()` | Reads it. Positions are listed from the lowest. |
 | `intersection(other)`, `union(other)`, `difference(other)`, `complement()` | Makes a new mask. |
 
-Both types have `==`. Vectors and masks that are used together must have the same size, a `count`
-can't be negative, and a position for `set` or `Mask.of` must be in range. A call that breaks one of
-those rules panics.
+Both types have `==`. Vectors and masks that are used together must have the same size, a size must
+be from 0 to 2^56, a `count` can't be negative, and a position for `set` or `Mask.of` must be in
+range. A call that breaks one of those rules panics.
 
 ## Speed
 
@@ -93,8 +93,7 @@ Proved, for vectors and masks of any size, and any Ints:
   bits that hold its numbers. Its planes number at most 64, cover its size, and are zero past its end.
 - Two vectors are `==` just if they have the same numbers, and two masks just if they have the same
   size and positions.
-- Every call ends, and none panics unless it breaks one of the rules under Calls, or pushes past 2^56
-  numbers.
+- Every call ends, and none panics unless it breaks one of the rules under Calls.
 
 Where the proofs stop:
 - They say nothing about time or memory, and a call can still run out of memory.

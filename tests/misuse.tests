@@ -31,6 +31,13 @@ test "a negative count panics" {
   expect panics((edit vector) => vector.bottom(count, Mask.full(3)).size) == (count < 0)
 }
 
+test "a negative size for a mask panics" {
+  size = each(-1, 0)
+  expect panics((edit _) => Mask.empty(size).size) == (size < 0)
+  expect panics((edit _) => Mask.full(size).size) == (size < 0)
+  expect panics((edit _) => Mask.of(size, []).size) == (size < 0)
+}
+
 type Call =
   | compare_each
   | plus
