@@ -1,6 +1,7 @@
 // Compares every call with plain arithmetic, in a built program. Only there does the package use
 // vector instructions and several cores. test/optimized.sh runs it.
 import bitplanes { Comparison, Mask, Overflow, Vector }
+import parallel
 import random
 import ./plain
 import ./samples { edge_sizes, positions_where, random_positions, random_values }
@@ -165,6 +166,20 @@ fn check_all(values: [Int], others: [Int], edit rng: random.Rng) {
   }
 }
 
+// Many callers read one vector at the same time, and each edits its own copy of it.
+fn callers_agree() -> Bool {
+  rising = Vector.of(List.filled_by(4 * segment + 300, p => p - 7))
+  all = rising.all_positions()
+  verdicts = parallel.filled_by(200, caller => {
+    position = caller * 1000
+    var own = copy rising
+    own.set(position, 1 << 50)
+    own.top(1, all).positions() == [position] and rising.nth_smallest(position, all) == position - 7
+  })
+
+  not verdicts.has(false)
+}
+
 data Case { size: Int, left: Kind, right: Kind }
 
 // Short lists try every width and every pair of kinds. Long ones try each kind on each side.
@@ -192,6 +207,11 @@ fn main() -> u8 {
       Log.line("{e.call} is wrong on {size} numbers of the kinds {left} and {right}")
       return 1
     }
+  }
+
+  if not callers_agree() {
+    Log.line("an answer is wrong when callers run at the same time")
+    return 1
   }
 
   0
