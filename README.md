@@ -69,7 +69,10 @@ AVX-512, sums and selections take up to twice as long.
 | `plus` | 0.02 ms | 0.07 ms | 0.3 ms | 1.1 ms |
 | `Vector.of` | 0.14 ms | 0.2 ms | 0.5 ms | |
 
-`get`, `set` and `push` take a step for each plane, so they're much slower than a list's.
+`get`, `set` and `push` take a step for each plane, so they're much slower than a list's. An edit
+that adds or drops a plane also copies its segment, which takes up to about 0.015 ms, or as long as
+hundreds of other edits. A result of `plus` or `minus` may keep room for two planes that it doesn't
+use.
 
 bench/catalog/main.stet scores, filters and ranks a million items of five numbers each. Its vectors
 take about 6 MB, and a query takes about 0.5 ms on four cores, or 1.1 ms on one.
@@ -89,8 +92,9 @@ Proved, for vectors and masks of any size, and any Ints:
   fewer. None that's left out beats one that's picked, and a tie goes to the lower position.
 - `plus` and `minus` give the ordinary answer at every position. They fail only if one doesn't fit in
   an Int, and then name the lowest such position.
-- A vector keeps no plane that only repeats the sign, in any segment, and `plane_count` is the fewest
-  bits that hold its numbers. Its planes number at most 64, cover its size, and are zero past its end.
+- In every segment, the planes end at the highest digit that differs from the sign. A lower one is
+  kept even if it's the same as the sign's. `plane_count` is the fewest bits that hold the vector's
+  numbers. Its planes number at most 64, cover its size, and are zero past its end.
 - Two vectors are `==` just if they have the same numbers, and two masks just if they have the same
   size and positions.
 - Every call ends, and none panics unless it breaks one of the rules under Calls.
@@ -99,14 +103,15 @@ Where the proofs stop:
 - They say nothing about time or memory, and a call can still run out of memory.
 - They're about the source code. They take on trust the claims of Stet's standard library, that a
   parallel loop gives a plain loop's result, and that the compiler's vector code is right.
-- The proof that nothing panics is made in this package, by proved.stet. A program that says
-  `must not panic` can't rely on it.
+- To rely on the proof that nothing panics, write `claim never panics` on your function that makes
+  the calls, as proved.stet does. Under `must not panic`, your release rejects most of the calls,
+  since Stet doesn't use this package's claims there.
 
 Only tested:
 - The optimized code, with and without AVX-512, on one core and on four. test/optimized.sh compares its
   answers with plain arithmetic on lists: numbers of every width up to 64 bits, edits, overflow, and
-  dense and sparse masks, at sizes around the ends of words, blocks and segments. test/million.sh
-  checks the main calls on a million numbers.
+  dense and sparse masks, at sizes around the ends of words, blocks and segments. It also has
+  several callers share a vector at once. test/million.sh checks the main calls on a million numbers.
 - The wording of `Overflow`'s message.
 
 The rules under Calls are checked at run time, unless the compiler proves that your call keeps them.
