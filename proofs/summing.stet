@@ -75,7 +75,7 @@ proof fn upper_sum_is_bounded(planes: Planes, chosen: [Block], lowest: Int, end:
 
   if end > 0 {
     upper_sum_is_bounded(planes, chosen, lowest, end - 1)
-    is_stored(planes, end - 1)
+    is_stored(planes, end - 1)  // With at most 63 digits, the number is an Int.
     upper_is_shift(planes.number(end - 1), lowest)
   }
 }
