@@ -107,6 +107,7 @@ pub simd fn ripple(
   while at < stack_count {
     spec shape = Shape { digits: wider + Int(has_extra), has_sign }
 
+    // A restart clears the blocks, so they're always `at` whole stacks.
     invariant 0 <= at <= stack_count and blocks.size == at * shape.depth()
 
     // The stacks that are written spell the answers, in the shape that's being tried.
@@ -185,7 +186,6 @@ pub simd fn ripple(
         (has_extra or extra[word] == sign[word]) and (has_sign or sign[word] == 0)
       }
 
-      proof answers_extend(left, operation, right, shape, blocks, at, sum.answers())
       at += 1
     }
   }

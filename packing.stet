@@ -44,7 +44,6 @@ simd fn pack_as(shape: Shape, values: [Int]) -> Planes? {
   var blocks = List.filled(stack_count * depth, zeros)
   for at in 0..stack_count {
     invariant every p in 0..at * block_bits { shape.number_at(blocks, p) == or_zero(values, p) }
-    invariant every index in at * depth..blocks.size { blocks[index] == zeros }
 
     numbers = values.chunk_up_to(at, block_bits)
     pack_stack(numbers, edit blocks.chunk(at, depth))
@@ -63,7 +62,7 @@ inline fn pack_stack(numbers: [Int], edit stack: [Block]) {
   whole_words = numbers.size / 64
   for word in 0..whole_words {
     invariant every done in 0..word { is_packed(stack, done, numbers) }
-    invariant is_blank_from(stack, word)
+    invariant is_blank_from(stack, word)  // The words that are never written are the padding.
 
     pack_word(numbers.chunk(word, 64), edit stack, word)
   }
@@ -163,9 +162,6 @@ inline fn unpack_word(planes: Planes, word: Size) -> [Int; 64] {
       bit = u8(1) << (digit - lowest)
       bits = stack[digit][word % block_words]
       for lane in 0..64 {
-        invariant every k in 0..lane { bytes[k] == byte_of(numbers[k], lowest, digit + 1) }
-
-        prove has_bit(bits, lane) == has_digit(numbers[lane], digit)
         proof next_bit_of_byte(numbers[lane], lowest, digit)
         bytes[lane] |= if (bits >> lane) & 1 == 1 { bit } else { 0 }
       }

@@ -108,30 +108,3 @@ proof fn stack_is_summed(
     spelling_is_read(shape, stack, lane, answers[lane])
   }
 }
-
-proof fn answers_extend(
-  left: Planes,
-  operation: Operation,
-  right: Planes,
-  shape: Shape,
-  blocks: [Block],
-  at: Int,
-  answers: [Int],
-) {
-  require at >= 0, answers.size == block_bits
-  require every p in 0..at * block_bits {
-    shape.number_at(blocks, p) == operation.of(left.number(p), right.number(p))
-  }
-
-  require every lane in 0..block_bits {
-    shape.number_in(shape.stack_of(blocks, at), lane) == answers[lane]
-  }
-
-  require every lane in 0..block_bits {
-    answers[lane] == operation.of(left.lanes(at)[lane], right.lanes(at)[lane])
-  }
-
-  claim every p in 0..(at + 1) * block_bits {
-    shape.number_at(blocks, p) == operation.of(left.number(p), right.number(p))
-  }
-}

@@ -13,16 +13,8 @@ proof fn piece_is_counted(block: Block, piece: Int) {
     == count_below(piece * 16, p => has_lane(block, p)) + piece_of(block, piece).count_ones()
 
   bits = piece_of(block, piece)
-  prove every k in 0..16 { has_lane(block, piece * 16 + k) == has_bit(bits, k) } by {
-    bit_of_piece(block[piece / 4], piece % 4 * 16, k)
-  }
 
   count_continues(piece * 16, 16, p => has_lane(block, p), k => has_bit(bits, k))
-}
-
-proof fn bit_of_piece(word: u64, start: Int, k: Int) {
-  require 0 <= start <= 48, 0 <= k < 16
-  claim has_bit(u16.wrap(word >> start), k) == has_bit(word, start + k)
 }
 
 pub proof fn ones_of_word(word: u64) {

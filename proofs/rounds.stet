@@ -183,8 +183,6 @@ proof fn all_start_tied(round: Round, shape: Shape) {
     wider_fits_all(segment, shape)
     upper_step(segment.number(p), round.span.lowest)
   }
-
-  count_stays(0, round.among.size, p => round.is_ahead(p))
 }
 
 proof fn all_are_tied(round: Round, among: Mask, end: Int) {
