@@ -1,14 +1,7 @@
 # Notes
 
 ## Open questions
-- **May a number be wider than an Int?** SPEC.md says that planes are added when a result needs
-  them, and gives no widest number. Numbers go in and come out as Ints, so a vector grows to 64
-  planes. A sum or difference of two vectors that needs a 65th fails with `Overflow`.
-- **What is the median of an even number of values?** We return the lower of the two in the middle,
-  so that it's an integer and one of the values. `nth_smallest` gives the other.
-- **Should a sum give back the memory of planes that it didn't need?** Today a result of `plus` or
-  `minus` may keep room for two, which is 250 KB for a million numbers. Giving it back made those
-  calls about 70% slower on the catalog load, so we kept the speed.
+None.
 
 ## Rules that must always hold
 1. I read back exactly the numbers that I stored, and changing one leaves the others alone.
@@ -20,4 +13,9 @@
    that's left out beats one that's chosen, and a tie goes to the lower position.
 7. A vector never keeps a top plane that only repeats the sign.
 8. Two vectors, or two masks, are equal just if they hold the same, however they were made.
-9. A call that keeps README.md's rules on sizes, counts and positions never panics.
+9. A call that keeps README.md's rules on sizes, counts, positions, divisors and bounds never panics.
+10. A score is the exact total, divided and rounded down once, whatever the order of its terms. It
+    never wraps around, and fails only if a final number doesn't fit in an Int.
+11. Bounds move a number only if it's outside them, and then to the nearer one.
+12. A choice has the first vector's number at my mask's positions, and the second's everywhere else.
+13. Every result is an ordinary vector, which works in every other call, and its inputs are left alone.
