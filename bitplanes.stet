@@ -9,6 +9,7 @@ import parallel
 import ./arithmetic { Operation, chosen_sum, ripple, room_for_sum, sum_among }
 import ./bitmap { Bitmap, has_position }
 import ./blocks { Block, segment_bits, segment_size, segments_for }
+import ./choosing { choose_planes }
 import ./comparing { compare_with_number, compare_with_planes }
 import ./mask
 import ./packing { pack, unpack }
@@ -327,4 +328,15 @@ fn Vector.combined(self, operation: Operation, other: Vector) -> Vector fails Ov
   }
 
   Vector { size: @size, segments }
+}
+
+// The first vector's numbers at the mask's positions, and the second's elsewhere.
+pub fn Vector.choose(mask: Mask, first: Vector, second: Vector) -> Vector {
+  require first.size == mask.size, second.size == mask.size
+
+  segments = parallel.filled_by(mask.segments.size, index => {
+    choose_planes(mask.segments[index].blocks, first.segments[index], second.segments[index])
+  })
+
+  Vector { size: mask.size, segments }
 }

@@ -82,6 +82,10 @@ pub inline fn combine(a: Block, b: Block, rule: fn(u64, u64) -> u64) -> Block {
   combined
 }
 
+pub inline fn choose(which: u64, if_set: u64, if_clear: u64) -> u64 {
+  (which & if_set) | (~which & if_clear)
+}
+
 // A count for each 16 bits of a block, with room for a whole segment. Adding across a vector is
 // slow, so a loop leaves that until last. Wider lanes would be counted one at a time with AVX2.
 pub type Tally = [u16; tally_lanes]

@@ -3,8 +3,8 @@
 part proofs/comparing
 
 import ./blocks {
-  Block, block_bits, block_words, blocks_by, combine, has_lane, is_zero, ones, spread, stream_in,
-  zeros,
+  Block, block_bits, block_words, blocks_by, choose, combine, has_lane, is_zero, ones, spread,
+  stream_in, zeros,
 }
 import ./planes {
   Digits, Planes, holding_is_fitting, int_digits, is_digit_of, is_sign_of, is_stored,
@@ -214,8 +214,4 @@ inline fn Order.passing(self, comparison: Comparison) -> Block {
     @greater,
     (tied, greater) => choose(tied, if_equal, choose(greater, if_greater, if_less)),
   )
-}
-
-inline fn choose(which: u64, if_set: u64, if_clear: u64) -> u64 {
-  (which & if_set) | (~which & if_clear)
 }

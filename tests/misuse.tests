@@ -42,6 +42,9 @@ type Call =
   | compare_each
   | plus
   | minus
+  | choose_first
+  | choose_second
+  | choose_mask
   | sum
   | nth_smallest
   | median
@@ -58,6 +61,9 @@ fn Call.on_size(self, vector: Vector, size: Int) -> Int {
     :compare_each => vector.compare_each(:less, other).size
     :plus => vector.plus(other).size catch _ { 0 }
     :minus => vector.minus(other).size catch _ { 0 }
+    :choose_first => Vector.choose(vector.all_positions(), other, vector).size
+    :choose_second => Vector.choose(vector.all_positions(), vector, other).size
+    :choose_mask => Vector.choose(mask, vector, vector).size
     :sum => Int(vector.sum(mask))
     :nth_smallest => vector.nth_smallest(0, mask) else 0
     :median => vector.median(mask) else 0

@@ -121,6 +121,11 @@ fn check_adding(vector: Vector, values: [Int], others: [Int]) {
   }
 }
 
+fn check_choosing(vector: Vector, values: [Int], others: [Int], among: [Int]) {
+  chosen = Vector.choose(Mask.of(values.size, among), vector, Vector.of(others))
+  agree("choose", holds_values(chosen, plain.choose(among, values, others)))
+}
+
 fn check_masked(vector: Vector, values: [Int], among: [Int]) {
   mask = Mask.of(values.size, among)
   agree("sum", vector.sum(mask) == plain.sum(values, among))
@@ -161,6 +166,7 @@ fn check_all(values: [Int], others: [Int], edit rng: random.Rng) {
   check_comparing(vector, values, others)
   check_adding(vector, values, others)
   for rarity in [1, 7, 700, 50_000] {
+    check_choosing(vector, values, others, random_positions(edit rng, values.size, rarity))
     check_masked(vector, values, random_positions(edit rng, values.size, rarity))
     check_masks(values.size, rarity, edit rng)
   }

@@ -22,6 +22,12 @@ pub fn holds(left: Int, comparison: Comparison, right: Int) -> Bool {
   }
 }
 
+pub fn choose(among: [Int], first: [Int], second: [Int]) -> List<Int> {
+  var chosen = copy second
+  for position in among { chosen[position] = first[position] }
+  chosen
+}
+
 pub fn sum(values: [Int], among: [Int]) -> i128 {
   var total: i128 = 0
   for position in among { total += values[position] }

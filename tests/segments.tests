@@ -52,6 +52,15 @@ test "segments of different widths are summed and ranked together" {
   }
 }
 
+test "segments of different widths are chosen between" {
+  var rng = random.new(16)
+  first = uneven_values(edit rng, [1, 12, 5])
+  second = uneven_values(edit rng, [4, 3, 40])
+  among = random_positions(edit rng, first.size, 2)
+  expect Vector.choose(Mask.of(first.size, among), Vector.of(first), Vector.of(second))
+    == Vector.of(plain.choose(among, first, second))
+}
+
 test "ties go to lower positions across segments" {
   vector = Vector.of(List.filled(2 * segment + 5, 9))
   count = each(segment - 1, segment, segment + 1, 2 * segment + 1)
