@@ -9,7 +9,7 @@ import parallel
 import ./arithmetic { Operation, chosen_sum, ripple, room_for_sum, sum_among }
 import ./bitmap { Bitmap, has_position }
 import ./blocks { Block, segment_bits, segment_size, segments_for }
-import ./choosing { choose_planes }
+import ./choosing { choose_planes, clamp_planes }
 import ./comparing { compare_with_number, compare_with_planes }
 import ./mask
 import ./packing { pack, unpack }
@@ -339,4 +339,14 @@ pub fn Vector.choose(mask: Mask, first: Vector, second: Vector) -> Vector {
   })
 
   Vector { size: mask.size, segments }
+}
+
+// Raises the numbers below `lowest` to it, and lowers those above `highest` to that.
+pub fn Vector.clamp(self, lowest: Int, highest: Int) -> Vector {
+  require lowest <= highest
+
+  segments =
+    parallel.filled_by(@segments.size, index => { clamp_planes(@segments[index], lowest, highest) })
+
+  Vector { size: @size, segments }
 }

@@ -154,6 +154,11 @@ pub inline fn first_lane(block: Block) -> Int? {
 // A word whose every bit is `is_on`.
 pub inline fn spread(is_on: Bool) -> u64 { u64.wrap(-Int(is_on)) }
 
+// One digit of a number, for every lane. The sign stands for the digits above it.
+pub inline fn digit_in_every_lane(number: Int, digit: Size) -> Block {
+  [spread((number >> min(digit, 63)) & 1 == 1); block_words]
+}
+
 // The processor's own prefetching stops at each page, so the hot loops ask for about this many
 // blocks ahead of the one that they're using.
 pub const prefetch_blocks = 32

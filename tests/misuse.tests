@@ -38,6 +38,12 @@ test "a negative size for a mask panics" {
   expect panics((edit _) => Mask.of(size, []).size) == (size < 0)
 }
 
+test "a lowest bound above the highest panics" {
+  highest = each(4, 5, 6)
+  expect panics((edit vector) => vector.clamp(5, highest).size) == (highest < 5)
+  expect panics((edit _) => Vector.new().clamp(5, highest).size) == (highest < 5)
+}
+
 type Call =
   | compare_each
   | plus

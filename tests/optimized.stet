@@ -121,6 +121,16 @@ fn check_adding(vector: Vector, values: [Int], others: [Int]) {
   }
 }
 
+fn check_clamping(vector: Vector, values: [Int], others: [Int]) {
+  limits = [values.last() else 0, others.first() else -1, Int.min_value(), Int.max_value()].sorted()
+  for index, lowest in limits {
+    for highest in limits[index..] {
+      expected = plain.clamp(values, lowest, highest)
+      agree("clamp {lowest} to {highest}", holds_values(vector.clamp(lowest, highest), expected))
+    }
+  }
+}
+
 fn check_choosing(vector: Vector, values: [Int], others: [Int], among: [Int]) {
   chosen = Vector.choose(Mask.of(values.size, among), vector, Vector.of(others))
   agree("choose", holds_values(chosen, plain.choose(among, values, others)))
@@ -165,6 +175,7 @@ fn check_all(values: [Int], others: [Int], edit rng: random.Rng) {
   check_editing(values, others, edit rng)
   check_comparing(vector, values, others)
   check_adding(vector, values, others)
+  check_clamping(vector, values, others)
   for rarity in [1, 7, 700, 50_000] {
     check_choosing(vector, values, others, random_positions(edit rng, values.size, rarity))
     check_masked(vector, values, random_positions(edit rng, values.size, rarity))

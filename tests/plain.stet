@@ -28,6 +28,16 @@ pub fn choose(among: [Int], first: [Int], second: [Int]) -> List<Int> {
   chosen
 }
 
+pub fn clamp(values: [Int], lowest: Int, highest: Int) -> List<Int> {
+  values.map(value => if value < lowest {
+    lowest
+  } else if value > highest {
+    highest
+  } else {
+    value
+  })
+}
+
 pub fn sum(values: [Int], among: [Int]) -> i128 {
   var total: i128 = 0
   for position in among { total += values[position] }

@@ -61,6 +61,13 @@ test "segments of different widths are chosen between" {
     == Vector.of(plain.choose(among, first, second))
 }
 
+test "segments of different widths get the same bounds" {
+  var rng = random.new(17)
+  values = uneven_values(edit rng, [1, 12, 5])
+  (lowest, highest) = each((-100, 9), (3, 5000))
+  expect Vector.of(values).clamp(lowest, highest) == Vector.of(plain.clamp(values, lowest, highest))
+}
+
 test "ties go to lower positions across segments" {
   vector = Vector.of(List.filled(2 * segment + 5, 9))
   count = each(segment - 1, segment, segment + 1, 2 * segment + 1)
