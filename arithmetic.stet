@@ -193,7 +193,7 @@ pub simd fn ripple(
   Planes.of_stacks(left.size, Shape { digits: wider + Int(has_extra), has_sign }, blocks)
 }
 
-inline fn add_blocks(a: Block, b: Block, flip: u64, edit carry: Block) -> Block {
+pub inline fn add_blocks(a: Block, b: Block, flip: u64, edit carry: Block) -> Block {
   claim is_full_adder(a, b, flip, old carry, result, carry)
 
   var sum = zeros

@@ -17,14 +17,16 @@ import ./planes { Planes, int_digits, is_stored, number_of, numbers_are_ints }
 import ./proofs/counting { count_below, count_stays, sum_below, sum_continues }
 import ./proofs/digits { digits_give_range, is_int, is_significant, sign_repeats }
 import ./proofs/equality { planes_are_equal }
+import ./scoring { score_segment }
 import ./selecting { End, first_ranked, value_of_rank }
 
 pub type Mask = mask.Mask
 pub type Comparison = comparing.Comparison
+pub type Term = scoring.Term
 
 // A list of Ints. Every segment but the last is full, and each has just the planes that it needs,
 // so vectors of the same numbers are equal part by part.
-pub type Vector { pub readonly size: Size, segments: List<Planes> }
+pub type Vector { pub readonly size: Size, internal readonly segments: List<Planes> }
   where segments.size == segments_for(size)
   claim every index, segment in @segments { segment.size == segment_size(@size, index) }
   claim every segment in @segments { segment.shape.digits <= int_digits }
@@ -43,7 +45,8 @@ pub proof fn vectors_are_equal_by_numbers(a: Vector, b: Vector) {
 // The number at a position, for claims to use. `get` and `values` claim to return it.
 pub spec fn Vector.number(self, position: Int) -> Int { number_of(@segments, position) }
 
-// A sum or a difference of two vectors doesn't fit in an Int. This is the lowest such position.
+// A sum or a difference of two vectors, or a score, doesn't fit in an Int. This is the lowest such
+// position.
 pub data Overflow { position: Int }
 
 Overflow is Shown {
@@ -349,4 +352,15 @@ pub fn Vector.clamp(self, lowest: Int, highest: Int) -> Vector {
     parallel.filled_by(@segments.size, index => { clamp_planes(@segments[index], lowest, highest) })
 
   Vector { size: @size, segments }
+}
+
+// Adds up the terms and the constant exactly, at each position. Only the final numbers have to fit
+// in an Int.
+pub fn Vector.score(size: Size, terms: [Term], constant: Int = 0) -> Vector fails Overflow {
+  require every term in terms { term.has_size(size) }
+
+  segments =
+    parallel.filled_by(segments_for(size), index => { score_segment(size, terms, constant, index) })
+
+  Vector { size, segments }
 }

@@ -1,6 +1,6 @@
 // Sizes that differ by one have the same blocks, so only a `require` stops these calls from giving
 // a wrong answer or writing to the padding.
-import bitplanes { Mask, Vector }
+import bitplanes { Mask, Term, Vector }
 import sim
 import tasks
 
@@ -38,6 +38,11 @@ test "a negative size for a mask panics" {
   expect panics((edit _) => Mask.of(size, []).size) == (size < 0)
 }
 
+test "a size that's out of range for a score panics" {
+  size = each(-1, 0, (1 << 56) + 1)
+  expect panics((edit _) => Vector.score(size, []).size catch _ { 0 }) == (size != 0)
+}
+
 test "a lowest bound above the highest panics" {
   highest = each(4, 5, 6)
   expect panics((edit vector) => vector.clamp(5, highest).size) == (highest < 5)
@@ -51,6 +56,10 @@ type Call =
   | choose_first
   | choose_second
   | choose_mask
+  | weighted
+  | weighted_among_vector
+  | weighted_among_mask
+  | bonus
   | sum
   | nth_smallest
   | median
@@ -59,6 +68,10 @@ type Call =
   | intersection
   | union
   | difference
+
+fn size_of_score(terms: [Term]) -> Int {
+  Vector.score(3, terms).size catch _ { 0 }
+}
 
 fn Call.on_size(self, vector: Vector, size: Int) -> Int {
   other = Vector.of(List.filled(size, 1))
@@ -70,6 +83,10 @@ fn Call.on_size(self, vector: Vector, size: Int) -> Int {
     :choose_first => Vector.choose(vector.all_positions(), other, vector).size
     :choose_second => Vector.choose(vector.all_positions(), vector, other).size
     :choose_mask => Vector.choose(mask, vector, vector).size
+    :weighted => size_of_score([:weighted(vector, 1), :weighted(other, 0)])
+    :weighted_among_vector => size_of_score([:weighted_among(other, 1, vector.all_positions())])
+    :weighted_among_mask => size_of_score([:weighted_among(vector, 1, mask)])
+    :bonus => size_of_score([:bonus(mask, 1)])
     :sum => Int(vector.sum(mask))
     :nth_smallest => vector.nth_smallest(0, mask) else 0
     :median => vector.median(mask) else 0

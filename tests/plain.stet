@@ -1,4 +1,5 @@
 // What each call should return, worked out a number at a time. It calls none of the package.
+import big { Integer }
 import bitplanes { Comparison }
 
 pub fn plane_count(values: [Int]) -> Int {
@@ -59,4 +60,32 @@ pub fn top(values: [Int], count: Int, among: [Int]) -> List<Int> {
 
 pub fn bottom(values: [Int], count: Int, among: [Int]) -> List<Int> {
   among.sorted_by(position => (values[position], position)).first_items(count).sorted()
+}
+
+// A term of a score, with a list of positions in place of a mask.
+pub type Term =
+  | weighted(List<Int>, Int)
+  | weighted_among(List<Int>, Int, List<Int>)
+  | bonus(List<Int>, Int)
+
+// A score is none if it doesn't fit in an Int.
+pub fn scores(size: Int, terms: [Term], constant: Int) -> List<Int?> {
+  var totals = List.filled(size, Integer.from_int(constant))
+  for term in terms {
+    match term {
+      :weighted(values, weight) => for p, value in values {
+        add_product(edit totals[p], value, weight)
+      }
+      :weighted_among(values, weight, among) => for p in among {
+        add_product(edit totals[p], values[p], weight)
+      }
+      :bonus(among, bonus) => for p in among { add_product(edit totals[p], 1, bonus) }
+    }
+  }
+
+  totals.map(total => total.to_int())
+}
+
+fn add_product(edit total: Integer, a: Int, b: Int) {
+  total = total.add(Integer.from_int(a).mul_int(b))
 }
