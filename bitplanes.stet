@@ -354,13 +354,15 @@ pub fn Vector.clamp(self, lowest: Int, highest: Int) -> Vector {
   Vector { size: @size, segments }
 }
 
-// Adds up the terms and the constant exactly, at each position. Only the final numbers have to fit
-// in an Int.
-pub fn Vector.score(size: Size, terms: [Term], constant: Int = 0) -> Vector fails Overflow {
-  require every term in terms { term.has_size(size) }
+// Adds up the terms and the constant exactly at each position, and then divides once, rounding
+// toward minus infinity. Only the final numbers have to fit in an Int.
+pub fn Vector.score(size: Size, terms: [Term], constant: Int = 0, divisor: Int = 1) -> Vector
+    fails Overflow {
+  require divisor >= 1, every term in terms { term.has_size(size) }
 
-  segments =
-    parallel.filled_by(segments_for(size), index => { score_segment(size, terms, constant, index) })
+  segments = parallel.filled_by(segments_for(size), index => {
+    score_segment(size, terms, constant, divisor, index)
+  })
 
   Vector { size, segments }
 }

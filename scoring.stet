@@ -7,7 +7,7 @@ import ./blocks {
 }
 import ./mask { Mask }
 import ./planes { Planes, Shape, int_digits }
-import ./wide { add_multiple }
+import ./wide { add_multiple, divide, remainder_digits }
 
 // One part of a score. It borrows its vector and its mask.
 pub type Term =
@@ -57,17 +57,23 @@ inline fn Term.add_to(self, edit totals: [Block], index: Size, at: BlockCount) {
   }
 }
 
-pub simd fn score_segment(size: Size, terms: [Term], constant: Int, index: Size) -> Planes
-    fails Overflow {
-  require index < segments_for(size)
+pub simd fn score_segment(
+  size: Size,
+  terms: [Term],
+  constant: Int,
+  divisor: Int,
+  index: Size,
+) -> Planes fails Overflow {
+  require index < segments_for(size), divisor >= 1
 
   length = segment_size(size, index)
   var in_range = List.filled(blocks_for(length), ones)
   clear_padding(edit in_range, length)
 
-  digits = total_digits(terms, constant, index)
+  digits = max(total_digits(terms, constant, index) - Shape.of(divisor).digits + 1, 0)
+  lowest = remainder_digits(divisor)
   shape = Shape { digits: min(digits, int_digits), has_sign: true }
-  var totals = List.filled(digits + 1, zeros), blocks = List<Block>()
+  var totals = List.filled(lowest + digits + 1, zeros), blocks = List<Block>()
   blocks.reserve_exact(in_range.size * shape.depth())
   for at, lanes in in_range {
     // The padding has to stay zero, so it doesn't get the constant.
@@ -76,12 +82,14 @@ pub simd fn score_segment(size: Size, terms: [Term], constant: Int, index: Size)
     }
 
     for term in terms { term.add_to(edit totals, index, at) }
+    divide(edit totals, divisor)
 
-    if first_too_wide(totals) is some(lane) {
+    scores = totals[lowest..]
+    if first_too_wide(scores) is some(lane) {
       fail Overflow { position: index * segment_bits + at * block_bits + lane }
     }
 
-    for digit in 0..shape.depth() { stream_out(edit blocks, totals[digit]) }
+    for digit in 0..shape.depth() { stream_out(edit blocks, scores[digit]) }
   }
 
   Planes.of_stacks(length, shape, blocks)

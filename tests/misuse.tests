@@ -43,6 +43,11 @@ test "a size that's out of range for a score panics" {
   expect panics((edit _) => Vector.score(size, []).size catch _ { 0 }) == (size != 0)
 }
 
+test "a divisor below 1 panics" {
+  (size, divisor) = (each(0, 3), each(Int.min_value(), -1, 0, 1))
+  expect panics((edit _) => Vector.score(size, [], 0, divisor).size catch _ { 0 }) == (divisor < 1)
+}
+
 test "a lowest bound above the highest panics" {
   highest = each(4, 5, 6)
   expect panics((edit vector) => vector.clamp(5, highest).size) == (highest < 5)

@@ -69,7 +69,7 @@ pub type Term =
   | bonus(List<Int>, Int)
 
 // A score is none if it doesn't fit in an Int.
-pub fn scores(size: Int, terms: [Term], constant: Int) -> List<Int?> {
+pub fn scores(size: Int, terms: [Term], constant: Int, divisor: Int) -> List<Int?> {
   var totals = List.filled(size, Integer.from_int(constant))
   for term in terms {
     match term {
@@ -83,7 +83,10 @@ pub fn scores(size: Int, terms: [Term], constant: Int) -> List<Int?> {
     }
   }
 
-  totals.map(total => total.to_int())
+  totals.map(total => {
+    division = total.div_rem_floor(Integer.from_int(divisor)) else panic("a divisor isn't zero")
+    division.quotient.to_int()
+  })
 }
 
 fn add_product(edit total: Integer, a: Int, b: Int) {

@@ -17,7 +17,7 @@ fn mask_of(size: Int, term: plain.Term) -> Mask {
 }
 
 // Whether it has the same numbers, or else overflows at the first that doesn't fit.
-pub fn score_agrees(size: Int, plain_terms: [plain.Term], constant: Int) -> Bool {
+pub fn score_agrees(size: Int, plain_terms: [plain.Term], constant: Int, divisor: Int = 1) -> Bool {
   vectors = plain_terms.map(term => vector_of(term))
   masks = plain_terms.map(term => mask_of(size, term))
   var terms = List<Term>()
@@ -29,8 +29,8 @@ pub fn score_agrees(size: Int, plain_terms: [plain.Term], constant: Int) -> Bool
     })
   }
 
-  exact = plain.scores(size, plain_terms, constant)
-  score = Vector.score(size, terms, constant) catch Overflow { position } {
+  exact = plain.scores(size, plain_terms, constant, divisor)
+  score = Vector.score(size, terms, constant, divisor) catch Overflow { position } {
     return exact.find_where(n => n is none) == position
   }
 

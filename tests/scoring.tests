@@ -8,6 +8,71 @@ import ./vectors { expect_holds }
 const largest = Int.max_value()
 const smallest = Int.min_value()
 
+test "a score is weighted, given a bonus, scaled down and capped" {
+  relevance = Vector.of([900, 400, 0, 650])
+  rating = Vector.of([3, 5, 0, 4])
+  price = Vector.of([20_000, 5000, 150, 0])
+  five_stars = rating.compare(:equal, 5)
+  terms: List<Term> = [
+    :weighted(relevance, 70),
+    :weighted(rating, 3000),
+    :weighted(price, -1),
+    :bonus(five_stars, 5000),
+  ]
+
+  score = Vector.score(4, terms, divisor: 100)
+  expect_holds(score, [520, 430, -2, 575])
+  expect score.plane_count() == 11 and score.top(1, score.all_positions()).positions() == [3]
+
+  capped = score.clamp(0, 500)
+  expect_holds(capped, [500, 430, 0, 500])
+  expect capped.plane_count() == 10 and capped.top(1, capped.all_positions()).positions() == [0]
+}
+
+test "the total is divided once, rounding toward minus infinity" {
+  vector = Vector.of([-7, -5, -1, 0, 5, 7])
+  term: Term = :weighted(vector, 1)
+  expect_holds(Vector.score(6, [term], divisor: 2), [-4, -3, -1, 0, 2, 3])
+  expect_holds(Vector.score(6, [term], constant: 1, divisor: 2), [-3, -2, 0, 0, 3, 4])
+  expect Vector.score(6, [term, term], divisor: 2) == vector
+}
+
+test "a score may have no terms, or no positions" {
+  score = Vector.score(3, [], constant: -7, divisor: 2)
+  expect_holds(score, [-4, -4, -4])
+  expect score.plane_count() == 3 and score.sum(score.all_positions()) == -12
+
+  raised = score.clamp(1, 9)
+  expect_holds(raised, [1, 1, 1])
+  expect raised.sum(raised.all_positions()) == 3
+  expect Vector.score(0, [], constant: -7, divisor: 2) == Vector.new()
+}
+
+test "a total that's wider than an Int may be divided until it fits" {
+  vector = Vector.of([largest, smallest, 5])
+  expect Vector.score(3, [:weighted(vector, largest)], divisor: largest) == vector
+}
+
+test "one more in the total is enough to overflow, at either end" {
+  divisor = each(1, 2, 3, 1 << 62, largest)
+  (high, low) = (Vector.of([largest]), Vector.of([smallest]))
+  expect Vector.score(1, [:weighted(high, divisor)], divisor - 1, divisor) == high
+  expect Vector.score(
+    1,
+    [:weighted(high, divisor)],
+    constant: divisor,
+    divisor: divisor,
+  ) fails Overflow { position: 0 }
+  expect Vector.score(1, [:weighted(low, divisor)], 0, divisor) == low
+  expect Vector.score(1, [:weighted(low, divisor)], -1, divisor) fails Overflow { position: 0 }
+}
+
+test "every small total takes every small divisor" {
+  for divisor in 1..=34 {
+    for total in -70..=70 { expect score_agrees(1, [], total, divisor) }
+  }
+}
+
 test "products that are wider than an Int may cancel out" {
   vector = Vector.of([largest, smallest, 5])
   score = Vector.score(3, [:weighted(vector, largest), :weighted(vector, -largest)], constant: 3)
@@ -44,9 +109,9 @@ test "every small number takes every small weight" {
   }
 }
 
-test "numbers, weights and the constant may be at the ends of Int's range" {
+test "numbers, weights, the constant and the divisor may be at the ends of Int's range" {
   ends = [smallest, smallest + 1, -1, 0, 1, largest - 1, largest]
-  expect score_agrees(1, [:weighted([each(ends)], each(ends))], each(ends))
+  expect score_agrees(1, [:weighted([each(ends)], each(ends))], each(ends), each(1, 2, largest))
 }
 
 // These are the largest totals for their planes, so they'd be the first to wrap around.
@@ -82,10 +147,13 @@ fn AnyTerm.plain(self) -> plain.Term {
 test "any terms give the exact score, in either order" (
   any_terms: List<AnyTerm>,
   constant: Number,
+  scale: Number,
 ) {
   terms = any_terms.map(term => term.plain())
-  expect score_agrees(3, terms, constant.value())
-  expect score_agrees(3, terms.reversed(), constant.value())
+  for divisor in [1, max(scale.value() & largest, 2)] {
+    expect score_agrees(3, terms, constant.value(), divisor)
+    expect score_agrees(3, terms.reversed(), constant.value(), divisor)
+  }
 }
 
 test "terms of each kind are added across blocks, and the constant stops at the end" {
@@ -97,5 +165,5 @@ test "terms of each kind are added across blocks, and the constant stops at the 
     :bonus(random_positions(edit rng, size, 5), -77),
   ]
 
-  expect score_agrees(size, terms, each(-5, largest - 1000))
+  expect score_agrees(size, terms, each(-5, largest - 1000), each(1, 100))
 }
