@@ -11,6 +11,11 @@ stet build bench/main.stet -o "$folder/widest"
 stet build bench/main.stet --no-avx512 -o "$folder/narrower"
 "$folder/narrower" check
 
+stet build bench/score/main.stet -o "$folder/widest"
+"$folder/widest" check
+stet build bench/score/main.stet --no-avx512 -o "$folder/narrower"
+"$folder/narrower" check
+
 # This is the digest of the answers that the package gave before it had segments.
 stet build bench/catalog/main.stet -o "$folder/catalog"
 for cores in 1 4; do

@@ -5,6 +5,7 @@ import parallel
 import random
 import ./plain
 import ./samples { edge_sizes, positions_where, random_positions, random_values }
+import ./scores { score_agrees }
 
 const segment = 65_536
 
@@ -121,6 +122,28 @@ fn check_adding(vector: Vector, values: [Int], others: [Int]) {
   }
 }
 
+fn random_number(edit rng: random.Rng, width: Int) -> Int { random_values(edit rng, 1, width)[0] }
+
+// The weights have a random width. The first divisor often leaves an overflow, and the second
+// seldom.
+fn check_scoring(values: [Int], others: [Int], edit rng: random.Rng) {
+  width = rng.below(64) + 1
+  terms: List<plain.Term> = [
+    :weighted(values, random_number(edit rng, width)),
+    :weighted_among(
+      others,
+      random_number(edit rng, width),
+      random_positions(edit rng, values.size, 3),
+    ),
+    :bonus(random_positions(edit rng, values.size, 2), random_number(edit rng, width)),
+  ]
+
+  constant = random_number(edit rng, width)
+  for divisor in [rng.below(4) + 1, (Int.max_value() - rng.below(1 << 62)) >> max(62 - width, 0)] {
+    agree("score over {divisor}", score_agrees(values.size, terms, constant, divisor))
+  }
+}
+
 fn check_clamping(vector: Vector, values: [Int], others: [Int]) {
   limits = [values.last() else 0, others.first() else -1, Int.min_value(), Int.max_value()].sorted()
   for index, lowest in limits {
@@ -176,6 +199,7 @@ fn check_all(values: [Int], others: [Int], edit rng: random.Rng) {
   check_comparing(vector, values, others)
   check_adding(vector, values, others)
   check_clamping(vector, values, others)
+  check_scoring(values, others, edit rng)
   for rarity in [1, 7, 700, 50_000] {
     check_choosing(vector, values, others, random_positions(edit rng, values.size, rarity))
     check_masked(vector, values, random_positions(edit rng, values.size, rarity))
@@ -191,7 +215,13 @@ fn callers_agree() -> Bool {
     position = caller * 1000
     var own = copy rising
     own.set(position, 1 << 50)
-    own.top(1, all).positions() == [position] and rising.nth_smallest(position, all) == position - 7
+    change = Vector.score(own.size, [:weighted(own, 3), :weighted(rising, -3)]) catch _ {
+      return false
+    }
+
+    change.clamp(0, 1).sum(all) == 1
+      and own.top(1, all).positions() == [position]
+      and rising.nth_smallest(position, all) == position - 7
   })
 
   not verdicts.has(false)

@@ -3,6 +3,7 @@ import bitplanes { Comparison, Mask, Overflow, Vector }
 import random
 import ./plain
 import ./samples { positions_where, random_positions, random_values, values_and_positions }
+import ./scores { score_agrees }
 
 const segment = 65_536
 
@@ -66,6 +67,19 @@ test "segments of different widths get the same bounds" {
   values = uneven_values(edit rng, [1, 12, 5])
   (lowest, highest) = each((-100, 9), (3, 5000))
   expect Vector.of(values).clamp(lowest, highest) == Vector.of(plain.clamp(values, lowest, highest))
+}
+
+test "segments of different widths are scored" {
+  var rng = random.new(20)
+  left = uneven_values(edit rng, [1, 12, 5])
+  right = uneven_values(edit rng, [4, 3, 40])
+  terms: List<plain.Term> = [
+    :weighted(left, -3),
+    :weighted_among(right, 70, random_positions(edit rng, left.size, 2)),
+    :bonus(random_positions(edit rng, left.size, 9), 11),
+  ]
+
+  expect score_agrees(left.size, terms, 5, 7)
 }
 
 test "ties go to lower positions across segments" {
