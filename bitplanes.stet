@@ -9,7 +9,7 @@ import parallel
 import ./arithmetic { Operation, chosen_sum, ripple, room_for_sum, sum_among }
 import ./bitmap { Bitmap, has_position }
 import ./blocks { Block, segment_bits, segment_size, segments_for }
-import ./choosing { choose_planes, clamp_planes }
+import ./choosing { bounded, choose_planes, clamp_planes }
 import ./comparing { compare_with_number, compare_with_planes }
 import ./mask
 import ./packing { pack, unpack }
@@ -336,6 +336,10 @@ fn Vector.combined(self, operation: Operation, other: Vector) -> Vector fails Ov
 // The first vector's numbers at the mask's positions, and the second's elsewhere.
 pub fn Vector.choose(mask: Mask, first: Vector, second: Vector) -> Vector {
   require first.size == mask.size, second.size == mask.size
+  claim result.size == mask.size
+  claim every p in 0..mask.size {
+    result.number(p) == if mask.has(p) { first.number(p) } else { second.number(p) }
+  }
 
   segments = parallel.filled_by(mask.segments.size, index => {
     choose_planes(mask.segments[index].blocks, first.segments[index], second.segments[index])
@@ -347,6 +351,9 @@ pub fn Vector.choose(mask: Mask, first: Vector, second: Vector) -> Vector {
 // Raises the numbers below `lowest` to it, and lowers those above `highest` to that.
 pub fn Vector.clamp(self, lowest: Int, highest: Int) -> Vector {
   require lowest <= highest
+  claim result.size == @size
+  claim every p in 0..@size { result.number(p) == bounded(@number(p), lowest, highest) }
+  claim every p in 0..@size { lowest <= result.number(p) <= highest }
 
   segments =
     parallel.filled_by(@segments.size, index => { clamp_planes(@segments[index], lowest, highest) })

@@ -5,6 +5,7 @@ part proofs/blocks
 
 import masks
 import ./proofs/counting { count_below, count_continues }
+import ./proofs/digits { digit_of_int, has_digit }
 
 pub const block_words = 8
 pub const block_bits = 64 * block_words
@@ -158,6 +159,9 @@ pub inline fn spread(is_on: Bool) -> u64 { u64.wrap(-Int(is_on)) }
 
 // One digit of a number, for every lane. The sign stands for the digits above it.
 pub inline fn digit_in_every_lane(number: Int, digit: Size) -> Block {
+  claim every lane in 0..block_bits { has_lane(result, lane) == has_digit(number, digit) }
+
+  proof digit_of_int(number, digit)
   [spread((number >> min(digit, 63)) & 1 == 1); block_words]
 }
 

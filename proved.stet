@@ -44,6 +44,20 @@ pub fn pair_vectors(a: Vector, comparison: Comparison, b: Vector) {
   _ = a.minus(b) catch _ {}
 }
 
+pub fn clamp_vector(vector: Vector, lowest: Int, highest: Int) {
+  require lowest <= highest
+  claim never panics
+
+  _ = vector.clamp(lowest, highest)
+}
+
+pub fn choose_by_mask(mask: Mask, a: Vector, b: Vector) {
+  require a.size == b.size, mask.size == a.size
+  claim never panics
+
+  _ = Vector.choose(mask, a, b)
+}
+
 pub fn query_among(vector: Vector, among: Mask, rank: Int, count: Int) {
   require among.size == vector.size, count >= 0
   claim never panics

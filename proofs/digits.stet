@@ -61,6 +61,15 @@ pub proof fn ints_have_63_digits(number: Int) {
   upper_is_any_shift(number, 63)
 }
 
+pub proof fn digit_of_int(number: Int, digit: Int) {
+  require is_int(number), 0 <= digit
+  claim has_digit(number, digit) == ((number >> min(digit, 63)) & 1 == 1)
+
+  upper_is_shift(number, min(digit, 63))
+  ints_have_63_digits(number)
+  if digit > 63 { sign_repeats(number, 63, digit) }
+}
+
 pub proof fn digits_give_range(number: Int, digits: Int) {
   require 0 <= digits
   claim ends_below(number, digits) == (-(1 << digits) <= number < 1 << digits)

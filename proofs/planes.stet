@@ -199,6 +199,35 @@ pub proof fn stack_is_added(shape: Shape, before: [Block], after: [Block], at: I
   claim shape.stack_of(after, at) == after[before.size..]
 }
 
+// Whether the blocks are the earlier ones, and then the lowest digits of a stack's numbers.
+pub spec fn has_appended(earlier: [Block], blocks: [Block], numbers: [Int], digits: Int) -> Bool {
+  blocks.size == earlier.size + digits
+    and earlier.is_prefix_of(blocks)
+    and every digit in 0..digits { is_digit_of(blocks[earlier.size + digit], numbers, digit) }
+}
+
+pub proof fn stack_is_appended(
+  shape: Shape,
+  earlier: [Block],
+  blocks: [Block],
+  at: Int,
+  numbers: [Int],
+) {
+  require at >= 0, earlier.size == at * shape.depth(), numbers.size == block_bits
+  require has_appended(earlier, blocks, numbers, shape.depth())
+  require every lane in 0..block_bits { shape.fits(numbers[lane]) }
+  claim every p in 0..at * block_bits { shape.number_at(blocks, p) == shape.number_at(earlier, p) }
+  claim every p in at * block_bits..(at + 1) * block_bits {
+    shape.number_at(blocks, p) == numbers[p - at * block_bits]
+  }
+
+  stack_is_added(shape, earlier, blocks, at)
+  stack = blocks[earlier.size..]
+  prove every lane in 0..block_bits { shape.number_in(stack, lane) == numbers[lane] } by {
+    spelling_is_read(shape, stack, lane, numbers[lane])
+  }
+}
+
 proof fn one_stack_changes(shape: Shape, before: [Block], after: [Block], count: Int, at: Int) {
   spec start = at * shape.depth()
 
