@@ -17,7 +17,7 @@ import ./planes { Planes, int_digits, is_stored, number_of, numbers_are_ints }
 import ./proofs/counting { count_below, count_stays, sum_below, sum_continues }
 import ./proofs/digits { digits_give_range, is_int, is_significant, sign_repeats }
 import ./proofs/equality { planes_are_equal }
-import ./scoring { score_segment }
+import ./scoring { exact_score, score_segment }
 import ./selecting { End, first_ranked, value_of_rank }
 
 pub type Mask = mask.Mask
@@ -366,10 +366,41 @@ pub fn Vector.clamp(self, lowest: Int, highest: Int) -> Vector {
 pub fn Vector.score(size: Size, terms: [Term], constant: Int = 0, divisor: Int = 1) -> Vector
     fails Overflow {
   require divisor >= 1, every term in terms { term.has_size(size) }
+  claim if succeeds { result.size == size }
+  claim if succeeds {
+    every p in 0..size { result.number(p) == exact_score(terms, constant, divisor, p) }
+  }
 
-  segments = parallel.filled_by(segments_for(size), index => {
+  claim if fails Overflow { position } {
+    0 <= position < size and every p in 0..=position {
+      is_int(exact_score(terms, constant, divisor, p)) == (p < position)
+    }
+  }
+
+  results = parallel.filled_by(segments_for(size), index => {
     score_segment(size, terms, constant, divisor, index)
   })
+
+  var segments = List<Planes>()
+  for index, scored in take results {
+    invariant segments.size == index
+    invariant every done, segment in segments {
+      segment.size == segment_size(size, done)
+        and segment.is_trimmed()
+        and segment.shape.digits <= int_digits
+    }
+
+    invariant every p in 0..min(index * segment_bits, size) {
+      number_of(segments, p) == exact_score(terms, constant, divisor, p)
+        and is_int(exact_score(terms, constant, divisor, p))
+    }
+
+    prove scored.is_right(size, terms, constant, divisor, index)
+    match take scored {
+      :segment(planes) => segments.push(planes)
+      :overflow(position) => fail Overflow { position }
+    }
+  }
 
   Vector { size, segments }
 }

@@ -83,7 +83,11 @@ pub inline fn combine(a: Block, b: Block, rule: fn(u64, u64) -> u64) -> Block {
   combined
 }
 
-pub inline fn inverted(block: Block) -> Block { combine(block, ones, (a, b) => a ^ b) }
+pub inline fn inverted(block: Block) -> Block {
+  claim every lane in 0..block_bits { has_lane(result, lane) != has_lane(block, lane) }
+
+  combine(block, ones, (a, b) => a ^ b)
+}
 
 pub inline fn choose(which: u64, if_set: u64, if_clear: u64) -> u64 {
   (which & if_set) | (~which & if_clear)

@@ -5,7 +5,7 @@
 must not panic
 must terminate
 
-import ./bitplanes { Comparison, Mask, Vector }
+import ./bitplanes { Comparison, Mask, Term, Vector }
 
 // Those lines excuse any call that breaks a `require`, however much it asks for. So the functions
 // below make every call knowing only README.md's rules, and a stricter `require` fails here.
@@ -56,6 +56,34 @@ pub fn choose_by_mask(mask: Mask, a: Vector, b: Vector) {
   claim never panics
 
   _ = Vector.choose(mask, a, b)
+}
+
+pub fn score_any_terms(size: Int, terms: [Term], constant: Int, divisor: Int) {
+  require 0 <= size <= 1 << 56, divisor >= 1
+  require every term in terms {
+    match term {
+      :weighted(vector, _) => vector.size == size
+      :weighted_among(vector, _, mask) => vector.size == size and mask.size == size
+      :bonus(mask, _) => mask.size == size
+    }
+  }
+
+  claim never panics
+
+  _ = Vector.score(size, terms, constant, divisor) catch _ {}
+}
+
+// It puts the terms together as it runs, and uses the result.
+pub fn score_and_clamp(a: Vector, b: Vector, weights: [Int], bonus: Int) {
+  require a.size == b.size
+  claim never panics
+
+  best = b.compare(:equal, 5)
+  var terms: List<Term> = [:bonus(best, bonus), :weighted_among(b, -1, best)]
+  for weight in weights { terms.push(:weighted(a, weight)) }
+
+  score = Vector.score(a.size, terms) catch _ { return }
+  _ = Vector.choose(best, score.clamp(0, 500), score).top(10, best)
 }
 
 pub fn query_among(vector: Vector, among: Mask, rank: Int, count: Int) {

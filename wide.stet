@@ -2,15 +2,50 @@
 // their low digits, and a carry out of its top is dropped. Those digits are still exact, so it only
 // has to be deep enough for the final numbers.
 
-import ./arithmetic { add_blocks }
-import ./blocks { Block, block_words, combine, digit_in_every_lane, inverted, spread }
-import ./planes { Shape }
+part proofs/dividing, proofs/wide
+
+import ./arithmetic { add_blocks, is_full_adder }
+import ./blocks {
+  Block, block_bits, block_words, has_lane, combine, digit_in_every_lane, inverted, spread,
+}
+import ./planes { Shape, all_end_below, bit_is_digit, holding_is_fitting, is_digit_of }
+import ./proofs/digits {
+  digits_give_range, ends_below, has_digit, is_int, upper, upper_of_upper, upper_step,
+}
+
+// A number of any size for each lane.
+pub spec data Numbers { lanes: List<Int> } where lanes.size == block_bits
+
+// Whether a stack has their lowest digits.
+pub spec fn Numbers.are_in(self, stack: [Block]) -> Bool {
+  every digit in 0..stack.size { is_digit_of(stack[digit], @lanes, digit) }
+}
 
 // Adds a number to each lane's total, or subtracts it in the lanes of `negated`.
-inline fn add_digits(edit totals: [Block], negated: Block, block_of: fn(Size) -> Block) {
+inline fn add_digits(
+  edit totals: [Block],
+  negated: Block,
+  addition: ProofOnly<Addition>,
+  block_of: fn(Size) -> Block,
+) {
+  proved require addition.before.are_in(totals), addition.is_right(negated)
+  proved require every digit in 0..totals.size {
+    if block_of(digit) returns block { is_digit_of(block, addition.addends.lanes, digit) }
+  }
+
+  claim addition.after.are_in(totals)
+
   var carry = negated
   for digit in 0..totals.size {
-    bits = combine(block_of(digit), negated, (a, b) => a ^ b)
+    invariant addition.carries(negated, carry, digit)
+    invariant every done in 0..digit { is_digit_of(totals[done], addition.after.lanes, done) }
+    invariant every later in digit..totals.size {
+      is_digit_of(totals[later], addition.before.lanes, later)
+    }
+
+    block = block_of(digit)
+    bits = combine(block, negated, (a, b) => a ^ b)
+    proof carries_on(addition, negated, totals[digit], block, bits, carry, digit)
     totals[digit] = add_blocks(totals[digit], bits, 0, edit carry)
   }
 }
@@ -23,18 +58,42 @@ pub inline fn add_multiple(
   stack: [Block],
   among: Block,
   weight: Int,
+  addition: ProofOnly<Addition>,
 ) {
+  proved require addition.before.are_in(totals), addition.is_multiple(shape, stack, among, weight)
+  claim addition.after.are_in(totals)
+
   var rest = weight
   for shift in 0..totals.size {
-    if rest == 0 { break }
-    starts_run = rest.floor_mod(4) == 3
-    if rest.floor_mod(2) == 1 {
-      add_digits(edit totals[shift..], [spread(starts_run); block_words], digit => {
-        combine(shape.digit_in(stack, digit), among, (a, b) => a & b)
-      })
+    // The digits below `shift` are final, and those above lack only the rest of the weight.
+    invariant addition.after.are_in(totals[..shift])
+    invariant addition.lacking(shift, rest).are_in(totals[shift..])
+
+    if rest == 0 {
+      proof halves_are_joined(addition.after, addition.lacking(shift, 0), totals, shift)
+      return
     }
 
-    rest = rest.floor_div(2) + Int(starts_run)
+    starts_run = rest.floor_mod(4) == 3
+    next = rest.floor_div(2) + Int(starts_run)
+    spec before = totals
+    if rest.floor_mod(2) == 1 {
+      negated = [spread(starts_run); block_words]
+      proof addends_are_masked(addition, shape, stack, among, weight, totals.size)
+      proof step_is_right(addition, shift, rest, next, negated)
+      add_digits(
+        edit totals[shift..],
+        negated,
+        proof_only(addition.step(shift, rest, next)),
+        digit => {
+          combine(shape.digit_in(stack, digit), among, (a, b) => a & b)
+        },
+      )
+    }
+
+    prove before[..shift] == totals[..shift]
+    proof digit_is_final(addition, totals, shift, next)
+    rest = next
   }
 }
 
@@ -50,18 +109,40 @@ pub inline fn remainder_digits(divisor: Int) -> Size {
 //
 // Each step subtracts the divisor without testing whether it fits. Where it didn't, the remainder
 // is left negative, and the next step makes up for that by adding instead.
-pub inline fn divide(edit totals: [Block], divisor: Int) {
+pub inline fn divide(edit totals: [Block], divisor: Int, dividends: ProofOnly<Numbers>) {
   require divisor >= 1, totals.size > remainder_digits(divisor)
+
+  spec quotients = dividends.over(divisor)
+  proved require dividends.are_in(totals)
+  proved require all_end_below(quotients.lanes, totals.size - 1 - remainder_digits(divisor))
+  claim quotients.are_in(totals[remainder_digits(divisor)..])
 
   if divisor == 1 { return }
   top = remainder_digits(divisor)
   var fitted = inverted(totals[totals.size - 1])
+  spec division = Division { dividends, divisor, top }
+  proof remainders_fit(divisor)
+  proof division_starts(division, totals, fitted)
   for shift in reverse 0..totals.size - 1 - top {
+    invariant division.has_reached(shift, totals, fitted)
+
+    spec before = totals
+    spec was_fitted = fitted
+    proof step_starts(division, shift, totals, fitted)
     edit remainders = totals[shift..shift + top + 1]
-    add_digits(edit remainders, fitted, digit => digit_in_every_lane(divisor, digit))
+    add_digits(
+      edit remainders,
+      fitted,
+      proof_only(division.step(shift, fitted)),
+      digit => digit_in_every_lane(divisor, digit),
+    )
+    spec added = remainders
 
     // The next step doesn't read this sign, so the quotient's digit takes its place.
     fitted = inverted(remainders[top])
     remainders[top] = fitted
+    proof step_ends(division, shift, before, was_fitted, added, totals, fitted)
   }
+
+  proof division_ends(division, totals, fitted)
 }

@@ -35,7 +35,7 @@ spec fn Sum.is_written(self, blocks: [Block], digits: Int) -> Bool {
     }
 }
 
-spec fn is_full_adder(
+pub spec fn is_full_adder(
   a: Block,
   b: Block,
   flip: u64,

@@ -24,6 +24,13 @@ pub proof fn upper_step(number: Int, digit: Int) {
   claim upper(number, digit) == 2 * upper(number, digit + 1) + Int(has_digit(number, digit))
 }
 
+pub proof fn upper_of_upper(number: Int, first: Int, second: Int) {
+  require first >= 0, second >= 0
+  claim upper(upper(number, first), second) == upper(number, first + second)
+
+  if second > 0 { upper_of_upper(number, first, second - 1) }
+}
+
 pub proof fn sign_repeats(number: Int, end: Int, digit: Int) {
   require 0 <= end <= digit, ends_below(number, end)
   claim ends_below(number, digit), has_digit(number, digit) == (number < 0)

@@ -7,7 +7,7 @@ proof fn reads_upper(shape: Shape, stack: [Block], lane: Int, digit: Int) {
   if digit > 0 { reads_upper(shape, stack, lane, digit - 1) }
 }
 
-proof fn bit_is_digit(shape: Shape, stack: [Block], lane: Int, digit: Int) {
+pub proof fn bit_is_digit(shape: Shape, stack: [Block], lane: Int, digit: Int) {
   require 0 <= digit
   claim shape.bit_in(stack, digit, lane) == has_digit(shape.number_in(stack, lane), digit)
 

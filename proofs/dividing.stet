@@ -1,0 +1,244 @@
+part of wide
+
+pub spec fn Numbers.over(self, divisor: Int) -> Numbers {
+  opaque
+
+  require divisor >= 1
+  claim every lane in 0..block_bits { result.lanes[lane] == @lanes[lane].floor_div(divisor) }
+
+  Numbers { lanes: range_list(0, block_bits).map(lane => @lanes[lane].floor_div(divisor)) }
+}
+
+// What's left when a number is divided without its digits below `shift`.
+spec fn remainder_at(number: Int, divisor: Int, shift: Int) -> Int {
+  opaque
+
+  require divisor >= 1
+
+  upper(number, shift) - divisor * upper(number.floor_div(divisor), shift)
+}
+
+proof fn remainder_step(number: Int, divisor: Int, shift: Int) {
+  require divisor >= 1, shift >= 0
+  claim remainder_at(number, divisor, shift)
+    == 2 * remainder_at(number, divisor, shift + 1)
+      + Int(has_digit(number, shift))
+      - if has_digit(number.floor_div(divisor), shift) { divisor } else { 0 }
+
+  upper_step(number, shift)
+  upper_step(number.floor_div(divisor), shift)
+  unfold remainder_at(number, divisor, shift)
+  unfold remainder_at(number, divisor, shift + 1)
+}
+
+proof fn remainder_is_small(number: Int, divisor: Int, shift: Int) {
+  require divisor >= 1, shift >= 0
+  claim 0 <= remainder_at(number, divisor, shift) < divisor
+
+  if shift > 0 {
+    remainder_is_small(number, divisor, shift - 1)
+    remainder_step(number, divisor, shift - 1)
+  } else {
+    unfold remainder_at(number, divisor, 0)
+  }
+}
+
+proof fn remainders_fit(divisor: Int) {
+  require is_int(divisor), divisor >= 1
+  claim divisor <= 1 << remainder_digits(divisor)
+
+  holding_is_fitting(Shape.of(divisor - 1), divisor - 1)
+  digits_give_range(divisor - 1, remainder_digits(divisor))
+}
+
+// `top` is the place of a remainder's sign.
+spec data Division { dividends: Numbers, divisor: Int, top: Int } where divisor >= 1, top >= 0
+
+// Where the divisor didn't fit, it has been taken from the remainder anyway.
+spec fn Division.kept(self, lane: Int, shift: Int, has_fitted: Bool) -> Int {
+  require 0 <= lane < block_bits
+
+  remainder_at(@dividends.lanes[lane], @divisor, shift) - if has_fitted { 0 } else { @divisor }
+}
+
+spec fn Division.quotient(self, lane: Int) -> Int {
+  require 0 <= lane < block_bits
+
+  @dividends.lanes[lane].floor_div(@divisor)
+}
+
+spec fn Division.remainders(self, shift: Int, fitted: Block) -> Numbers {
+  opaque
+
+  claim every lane in 0..block_bits {
+    result.lanes[lane] == @kept(lane, shift, has_lane(fitted, lane))
+  }
+
+  Numbers {
+    lanes: range_list(0, block_bits).map(lane => @kept(lane, shift, has_lane(fitted, lane))),
+  }
+}
+
+// From the bottom, the stack has the dividends' digits that are still to be brought down, the
+// remainders, and the quotients' digits that are done.
+spec fn Division.has_reached(self, shift: Int, totals: [Block], fitted: Block) -> Bool {
+  0 <= shift < totals.size - @top
+    and every digit in 0..shift { is_digit_of(totals[digit], @dividends.lanes, digit) }
+    and every digit in shift..shift + @top {
+      is_digit_of(totals[digit], @remainders(shift, fitted).lanes, digit - shift)
+    }
+    and every digit in shift + @top..totals.size {
+      is_digit_of(totals[digit], @dividends.over(@divisor).lanes, digit - @top)
+    }
+}
+
+// The step that brings down one digit.
+spec fn Division.step(self, shift: Int, fitted: Block) -> Addition {
+  opaque
+
+  claim every lane in 0..block_bits {
+    result.before.lanes[lane]
+      == 2 * @kept(lane, shift + 1, has_lane(fitted, lane))
+        + Int(has_digit(@dividends.lanes[lane], shift))
+  }
+
+  claim every lane in 0..block_bits { result.addends.lanes[lane] == @divisor }
+  claim every lane in 0..block_bits {
+    result.after.lanes[lane] == @kept(lane, shift, has_digit(@quotient(lane), shift))
+  }
+
+  lanes = range_list(0, block_bits)
+  Addition {
+    before: Numbers {
+      lanes: lanes.map(
+        lane => 2 * @kept(lane, shift + 1, has_lane(fitted, lane))
+          + Int(has_digit(@dividends.lanes[lane], shift))
+      ),
+    },
+    addends: Numbers { lanes: lanes.map(_ => @divisor) },
+    after: Numbers {
+      lanes: lanes.map(lane => @kept(lane, shift, has_digit(@quotient(lane), shift))),
+    },
+  }
+}
+
+proof fn sign_of_kept(division: Division, lane: Int, shift: Int, has_fitted: Bool) {
+  require 0 <= lane < block_bits, shift >= 0, division.divisor <= 1 << division.top
+  claim has_digit(division.kept(lane, shift, has_fitted), division.top) != has_fitted
+
+  remainder_is_small(division.dividends.lanes[lane], division.divisor, shift)
+  digits_give_range(division.kept(lane, shift, has_fitted), division.top)
+}
+
+proof fn division_starts(division: Division, totals: [Block], fitted: Block) {
+  spec shift = totals.size - 1 - division.top
+  spec quotients = division.dividends.over(division.divisor)
+
+  require shift >= 0, division.divisor <= 1 << division.top
+  require division.dividends.are_in(totals), all_end_below(quotients.lanes, shift)
+  require every lane in 0..block_bits {
+    has_lane(fitted, lane) != has_lane(totals[totals.size - 1], lane)
+  }
+
+  claim division.has_reached(shift, totals, fitted)
+
+  remainders = division.remainders(shift, fitted)
+  prove is_digit_of(totals[totals.size - 1], division.dividends.lanes, totals.size - 1)
+  prove every lane in 0..block_bits {
+    remainders.lanes[lane] == upper(division.dividends.lanes[lane], shift)
+      and has_lane(totals[totals.size - 1], lane) == has_digit(quotients.lanes[lane], shift)
+  } by {
+    number = division.dividends.lanes[lane]
+    is_positive = quotients.lanes[lane] >= 0
+    prove ends_below(quotients.lanes[lane], shift)
+    unfold remainder_at(number, division.divisor, shift)
+    prove division.kept(lane, shift, is_positive) == upper(number, shift)
+    sign_of_kept(division, lane, shift, is_positive)
+    upper_of_upper(number, shift, division.top)
+    prove has_lane(fitted, lane) == is_positive
+  }
+
+  prove every digit in shift..shift + division.top {
+    is_digit_of(totals[digit], remainders.lanes, digit - shift)
+  } by {
+    digit_moves(division.dividends, remainders, shift, digit - shift)
+  }
+}
+
+proof fn step_starts(division: Division, shift: Int, totals: [Block], fitted: Block) {
+  spec step = division.step(shift, fitted)
+
+  require shift >= 0, division.has_reached(shift + 1, totals, fitted)
+
+  claim step.is_right(fitted), step.before.are_in(totals[shift..shift + division.top + 1])
+
+  remainders = division.remainders(shift + 1, fitted)
+  prove every lane in 0..block_bits {
+    step.after.lanes[lane]
+      == step.before.lanes[lane]
+        + if has_lane(fitted, lane) { -division.divisor } else { division.divisor }
+  } by {
+    remainder_step(division.dividends.lanes[lane], division.divisor, shift)
+  }
+
+  prove every lane in 0..block_bits {
+    remainders.lanes[lane] == upper(step.before.lanes[lane], 1)
+      and has_digit(step.before.lanes[lane], 0) == has_digit(division.dividends.lanes[lane], shift)
+  } by {
+    upper_step(step.before.lanes[lane], 0)
+  }
+
+  prove is_digit_of(totals[shift], step.before.lanes, 0)
+  prove every digit in 1..division.top + 1 {
+    is_digit_of(totals[shift + digit], step.before.lanes, digit)
+  } by {
+    prove is_digit_of(totals[shift + digit], remainders.lanes, digit - 1)
+    digit_moves(step.before, remainders, 1, digit - 1)
+  }
+}
+
+proof fn step_ends(
+  division: Division,
+  shift: Int,
+  before: [Block],
+  was_fitted: Block,
+  added: [Block],
+  totals: [Block],
+  fitted: Block,
+) {
+  spec step = division.step(shift, was_fitted)
+  spec top = division.top
+
+  require shift >= 0,
+    division.divisor <= 1 << top,
+    division.has_reached(shift + 1, before, was_fitted)
+  require added.size == top + 1, step.after.are_in(added), totals.size == before.size
+  require every lane in 0..block_bits { has_lane(fitted, lane) != has_lane(added[top], lane) }
+  require every digit in 0..totals.size {
+    totals[digit]
+      == if digit == shift + top {
+        fitted
+      } else if shift <= digit < shift + top {
+        added[digit - shift]
+      } else {
+        before[digit]
+      }
+  }
+
+  claim division.has_reached(shift, totals, fitted)
+
+  prove is_digit_of(added[top], step.after.lanes, top)
+  prove every lane in 0..block_bits {
+    has_lane(fitted, lane) == has_digit(division.quotient(lane), shift)
+  } by {
+    sign_of_kept(division, lane, shift, has_digit(division.quotient(lane), shift))
+  }
+
+  prove division.remainders(shift, fitted).lanes == step.after.lanes
+  prove is_digit_of(fitted, division.dividends.over(division.divisor).lanes, shift)
+}
+
+proof fn division_ends(division: Division, totals: [Block], fitted: Block) {
+  require division.has_reached(0, totals, fitted)
+  claim division.dividends.over(division.divisor).are_in(totals[division.top..])
+}
