@@ -57,6 +57,17 @@ pub spec fn exact_score(terms: [Term], constant: Int, divisor: Int, position: In
   (terms.sum(term => term.value_at(position)) + constant).floor_div(divisor)
 }
 
+pub proof fn order_of_terms_is_ignored(
+  a: [Term],
+  b: [Term],
+  constant: Int,
+  divisor: Int,
+  position: Int,
+) {
+  require is_permutation(a, b), divisor >= 1
+  claim exact_score(a, constant, divisor, position) == exact_score(b, constant, divisor, position)
+}
+
 // In this segment, what the term adds is no further from zero than 2 to this power.
 fn Term.digits(self, size: Size, index: Size) -> Size {
   require @has_size(size), index < segments_for(size)
