@@ -356,8 +356,7 @@ pub fn Vector.clamp(self, lowest: Int, highest: Int) -> Vector {
   claim every p in 0..@size { lowest <= result.number(p) <= highest }
 
   segments =
-    parallel.filled_by(@segments.size, index => { clamp_planes(@segments[index], lowest, highest) })
-
+    parallel.filled_by(@segments.size, index => clamp_planes(@segments[index], lowest, highest))
   Vector { size: @size, segments }
 }
 
@@ -384,12 +383,6 @@ pub fn Vector.score(size: Size, terms: [Term], constant: Int = 0, divisor: Int =
   var segments = List<Planes>()
   for index, scored in take results {
     invariant segments.size == index
-    invariant every done, segment in segments {
-      segment.size == segment_size(size, done)
-        and segment.is_trimmed()
-        and segment.shape.digits <= int_digits
-    }
-
     invariant every p in 0..min(index * segment_bits, size) {
       number_of(segments, p) == exact_score(terms, constant, divisor, p)
         and is_int(exact_score(terms, constant, divisor, p))

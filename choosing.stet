@@ -4,15 +4,15 @@ part proofs/choosing
 
 import ./bitmap { has_position }
 import ./blocks {
-  block_bits, has_lane, is_set, Block, block_words, choose, clear_padding, digit_in_every_lane,
-  stream_out, zeros,
+  Block, block_bits, block_words, choose, clear_padding, digit_in_every_lane, has_lane, stream_out,
+  zeros,
 }
-import ./comparing { Comparison, compare_with_number, in_every_lane }
+import ./comparing { Comparison, compare_with_number }
 import ./planes {
-  Planes, Shape, int_digits, digit_is_stored, holding_is_fitting, is_digit_of, is_stored,
-  stack_is_appended, has_appended, wider_fits_all,
+  Planes, Shape, digit_is_stored, has_appended, holding_is_fitting, int_digits, is_digit_of,
+  is_stored, stack_is_appended, wider_fits_all,
 }
-import ./proofs/digits { digits_give_range, has_digit, is_int }
+import ./proofs/digits { digits_give_range, is_int }
 
 pub spec fn chosen_number(chosen: [Block], first: Planes, second: Planes, position: Int) -> Int {
   if has_position(chosen, position) { first.number(position) } else { second.number(position) }
@@ -29,7 +29,6 @@ pub simd fn choose_planes(chosen: [Block], first: Planes, second: Planes) -> Pla
   var blocks = List<Block>()
   blocks.reserve_exact(chosen.size * shape.depth())
   for at, which in chosen {
-    invariant blocks.size == at * shape.depth()
     invariant every p in 0..at * block_bits {
       shape.number_at(blocks, p) == chosen_number(chosen, first, second, p)
     }
@@ -39,8 +38,6 @@ pub simd fn choose_planes(chosen: [Block], first: Planes, second: Planes) -> Pla
     a = first.stack(at)
     b = second.stack(at)
     for digit in 0..shape.depth() {
-      invariant has_appended(earlier, blocks, numbers, digit)
-
       block = blend(which, first.shape.digit_in(a, digit), second.shape.digit_in(b, digit))
       proof digit_is_stored(first, at, digit)
       proof digit_is_stored(second, at, digit)

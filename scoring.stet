@@ -4,19 +4,15 @@ part proofs/scoring
 
 import ./bitplanes { Vector }
 import ./blocks {
-  Block, BlockCount, block_words, has_lane, is_set, block_bits, blocks_for, clear_padding, combine,
-  digit_in_every_lane, first_lane, is_zero, ones, segment_bits, segment_size, segments_for,
-  stream_out, zeros,
+  Block, BlockCount, block_bits, block_words, blocks_for, clear_padding, combine,
+  digit_in_every_lane, first_lane, has_lane, is_set, is_zero, ones, segment_bits, segment_size,
+  segments_for, stream_out, zeros,
 }
 import ./mask { Mask }
 import ./planes {
-  Planes, Shape, all_end_below, has_appended, holding_is_fitting, int_digits, is_digit_of,
-  is_stored, spelling_is_read, stack_is_appended,
+  Planes, Shape, all_end_below, has_appended, int_digits, is_digit_of, is_stored, stack_is_appended,
 }
-import ./proofs/digits {
-  digits_give_range, ends_below, has_digit, ints_have_63_digits, is_int, is_significant,
-  sign_repeats, upper_step,
-}
+import ./proofs/digits { digits_give_range, ends_below, ints_have_63_digits, is_int, sign_repeats }
 import ./wide { Addition, Numbers, add_multiple, divide, remainder_digits }
 
 // One part of a score. It borrows its vector and its mask.
@@ -89,13 +85,9 @@ fn score_digits(size: Size, terms: [Term], constant: Int, divisor: Int, index: S
   }
 
   var widest = Shape.of(constant).digits
-  for done, term in terms {
-    invariant Shape.of(constant).digits <= widest <= 2 * int_digits
-    invariant every earlier in terms[..done] { earlier.digits(size, index) <= widest }
+  for term in terms { widest = max(widest, term.digits(size, index)) }
 
-    widest = max(widest, term.digits(size, index))
-  }
-
+  // The constant counts as one more term. Dividing drops a digit for each of the divisor's but one.
   total_digits = widest + Shape.of(terms.size + 1).digits
   digits = max(total_digits - Shape.of(divisor).digits + 1, 0)
   prove every p in index * segment_bits..index * segment_bits + segment_size(size, index) {
@@ -135,21 +127,12 @@ inline fn Term.add_to(
       planes = vector.segments[index]
       chosen = among.segments[index].blocks[at]
       proof vector_has_lanes(vector, index, at)
-      proof mask_has_lanes(among, index, at)
       add_multiple(edit totals, planes.shape, planes.stack(at), chosen, weight, addition)
     }
     :bonus(among, bonus) => {
       chosen = among.segments[index].blocks[at]
       proof mask_has_lanes(among, index, at)
-      proof ones_spell_one()
-      add_multiple(
-        edit totals,
-        Shape { digits: 1, has_sign: false },
-        [ones],
-        chosen,
-        bonus,
-        addition,
-      )
+      add_multiple(edit totals, Shape.of(1), [ones], chosen, bonus, addition)
     }
   }
 }
@@ -173,10 +156,6 @@ inline fn add_up(
   claim totals_from(first, size, terms, constant).are_in(totals)
 
   for digit in 0..totals.size {
-    invariant every done in 0..digit {
-      is_digit_of(totals[done], totals_from(first, size, terms[..0], constant).lanes, done)
-    }
-
     block = combine(digit_in_every_lane(constant, digit), in_range, (a, b) => a & b)
     proof sign_repeats(0, 0, digit)
     prove is_digit_of(block, totals_from(first, size, terms[..0], constant).lanes, digit)
@@ -187,7 +166,6 @@ inline fn add_up(
     invariant totals_from(first, size, terms[..done], constant).are_in(totals)
 
     spec addition = addition_of(first, size, terms, constant, done)
-    proof term_is_added(first, size, terms, constant, done)
     term.add_to(edit totals, size, index, at, proof_only(addition))
   }
 }

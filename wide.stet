@@ -6,12 +6,10 @@ part proofs/dividing, proofs/wide
 
 import ./arithmetic { add_blocks, is_full_adder }
 import ./blocks {
-  Block, block_bits, block_words, has_lane, combine, digit_in_every_lane, inverted, spread,
+  Block, block_bits, block_words, combine, digit_in_every_lane, has_lane, inverted, spread,
 }
-import ./planes { Shape, all_end_below, bit_is_digit, holding_is_fitting, is_digit_of }
-import ./proofs/digits {
-  digits_give_range, ends_below, has_digit, is_int, upper, upper_of_upper, upper_step,
-}
+import ./planes { Shape, all_end_below, bit_is_digit, is_digit_of }
+import ./proofs/digits { digits_give_range, has_digit, upper, upper_of_upper, upper_step }
 
 // A number of any size for each lane.
 pub spec data Numbers { lanes: List<Int> } where lanes.size == block_bits
@@ -37,11 +35,8 @@ inline fn add_digits(
 
   var carry = negated
   for digit in 0..totals.size {
+    // The rest of an answer is the sum of the carry and the rest of the two sides.
     invariant addition.carries(negated, carry, digit)
-    invariant every done in 0..digit { is_digit_of(totals[done], addition.after.lanes, done) }
-    invariant every later in digit..totals.size {
-      is_digit_of(totals[later], addition.before.lanes, later)
-    }
 
     block = block_of(digit)
     bits = combine(block, negated, (a, b) => a ^ b)
@@ -76,22 +71,16 @@ pub inline fn add_multiple(
 
     starts_run = rest.floor_mod(4) == 3
     next = rest.floor_div(2) + Int(starts_run)
-    spec before = totals
     if rest.floor_mod(2) == 1 {
       negated = [spread(starts_run); block_words]
       proof addends_are_masked(addition, shape, stack, among, weight, totals.size)
       proof step_is_right(addition, shift, rest, next, negated)
-      add_digits(
-        edit totals[shift..],
-        negated,
-        proof_only(addition.step(shift, rest, next)),
-        digit => {
-          combine(shape.digit_in(stack, digit), among, (a, b) => a & b)
-        },
-      )
+      spec step = addition.step(shift, rest, next)
+      add_digits(edit totals[shift..], negated, proof_only(step), digit => {
+        combine(shape.digit_in(stack, digit), among, (a, b) => a & b)
+      })
     }
 
-    prove before[..shift] == totals[..shift]
     proof digit_is_final(addition, totals, shift, next)
     rest = next
   }
@@ -121,21 +110,20 @@ pub inline fn divide(edit totals: [Block], divisor: Int, dividends: ProofOnly<Nu
   top = remainder_digits(divisor)
   var fitted = inverted(totals[totals.size - 1])
   spec division = Division { dividends, divisor, top }
-  proof remainders_fit(divisor)
   proof division_starts(division, totals, fitted)
   for shift in reverse 0..totals.size - 1 - top {
+    // The remainders slide down the stack, between the dividends' digits and the quotients'.
     invariant division.has_reached(shift, totals, fitted)
 
     spec before = totals
     spec was_fitted = fitted
+    spec step = division.step(shift, fitted)
     proof step_starts(division, shift, totals, fitted)
     edit remainders = totals[shift..shift + top + 1]
-    add_digits(
-      edit remainders,
-      fitted,
-      proof_only(division.step(shift, fitted)),
-      digit => digit_in_every_lane(divisor, digit),
-    )
+    add_digits(edit remainders, fitted, proof_only(step), digit => {
+      digit_in_every_lane(divisor, digit)
+    })
+
     spec added = remainders
 
     // The next step doesn't read this sign, so the quotient's digit takes its place.
@@ -143,6 +131,4 @@ pub inline fn divide(edit totals: [Block], divisor: Int, dividends: ProofOnly<Nu
     remainders[top] = fitted
     proof step_ends(division, shift, before, was_fitted, added, totals, fitted)
   }
-
-  proof division_ends(division, totals, fitted)
 }

@@ -34,14 +34,11 @@ proof fn between_fits(shape: Shape, low: Int, number: Int, high: Int) {
   claim shape.fits(number), shape.fits(0)
 
   digits_give_range(low, shape.digits)
-  digits_give_range(number, shape.digits)
-  digits_give_range(high, shape.digits)
-  digits_give_range(0, shape.digits)
 }
 
 proof fn largest_of_digits(digits: Int) {
   require 0 <= digits <= int_digits
-  claim Int.max_value() >> (int_digits - digits) == (1 << digits) - 1 by { cases digits }
+  claim Int.max_value() >> (int_digits - digits) == (1 << digits) - 1
 }
 
 proof fn clamped_lanes_fit(planes: Planes, lowest: Int, highest: Int, at: Int) {
@@ -56,7 +53,6 @@ proof fn clamped_lanes_fit(planes: Planes, lowest: Int, highest: Int, at: Int) {
   low = bounded(if planes.shape.has_sign { -1 - largest } else { 0 }, lowest, highest)
   high = bounded(largest, lowest, highest)
   holding_is_fitting(shape, low)
-  holding_is_fitting(shape, high)
   prove shape.fits(low) and shape.fits(high)
   prove every lane in 0..block_bits {
     shape.fits(clamped_lanes(planes, lowest, highest, at)[lane])

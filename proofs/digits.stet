@@ -73,7 +73,6 @@ pub proof fn digit_of_int(number: Int, digit: Int) {
   claim has_digit(number, digit) == ((number >> min(digit, 63)) & 1 == 1)
 
   upper_is_shift(number, min(digit, 63))
-  ints_have_63_digits(number)
   if digit > 63 { sign_repeats(number, 63, digit) }
 }
 

@@ -24,31 +24,13 @@ proof fn remainder_step(number: Int, divisor: Int, shift: Int) {
     == 2 * remainder_at(number, divisor, shift + 1)
       + Int(has_digit(number, shift))
       - if has_digit(number.floor_div(divisor), shift) { divisor } else { 0 }
-
-  upper_step(number, shift)
-  upper_step(number.floor_div(divisor), shift)
-  unfold remainder_at(number, divisor, shift)
-  unfold remainder_at(number, divisor, shift + 1)
 }
 
 proof fn remainder_is_small(number: Int, divisor: Int, shift: Int) {
   require divisor >= 1, shift >= 0
   claim 0 <= remainder_at(number, divisor, shift) < divisor
 
-  if shift > 0 {
-    remainder_is_small(number, divisor, shift - 1)
-    remainder_step(number, divisor, shift - 1)
-  } else {
-    unfold remainder_at(number, divisor, 0)
-  }
-}
-
-proof fn remainders_fit(divisor: Int) {
-  require is_int(divisor), divisor >= 1
-  claim divisor <= 1 << remainder_digits(divisor)
-
-  holding_is_fitting(Shape.of(divisor - 1), divisor - 1)
-  digits_give_range(divisor - 1, remainder_digits(divisor))
+  if shift > 0 { remainder_is_small(number, divisor, shift - 1) }
 }
 
 // `top` is the place of a remainder's sign.
@@ -150,12 +132,9 @@ proof fn division_starts(division: Division, totals: [Block], fitted: Block) {
   } by {
     number = division.dividends.lanes[lane]
     is_positive = quotients.lanes[lane] >= 0
-    prove ends_below(quotients.lanes[lane], shift)
     unfold remainder_at(number, division.divisor, shift)
-    prove division.kept(lane, shift, is_positive) == upper(number, shift)
     sign_of_kept(division, lane, shift, is_positive)
     upper_of_upper(number, shift, division.top)
-    prove has_lane(fitted, lane) == is_positive
   }
 
   prove every digit in shift..shift + division.top {
@@ -181,18 +160,9 @@ proof fn step_starts(division: Division, shift: Int, totals: [Block], fitted: Bl
     remainder_step(division.dividends.lanes[lane], division.divisor, shift)
   }
 
-  prove every lane in 0..block_bits {
-    remainders.lanes[lane] == upper(step.before.lanes[lane], 1)
-      and has_digit(step.before.lanes[lane], 0) == has_digit(division.dividends.lanes[lane], shift)
-  } by {
-    upper_step(step.before.lanes[lane], 0)
-  }
-
-  prove is_digit_of(totals[shift], step.before.lanes, 0)
   prove every digit in 1..division.top + 1 {
     is_digit_of(totals[shift + digit], step.before.lanes, digit)
   } by {
-    prove is_digit_of(totals[shift + digit], remainders.lanes, digit - 1)
     digit_moves(step.before, remainders, 1, digit - 1)
   }
 }
@@ -233,12 +203,4 @@ proof fn step_ends(
   } by {
     sign_of_kept(division, lane, shift, has_digit(division.quotient(lane), shift))
   }
-
-  prove division.remainders(shift, fitted).lanes == step.after.lanes
-  prove is_digit_of(fitted, division.dividends.over(division.divisor).lanes, shift)
-}
-
-proof fn division_ends(division: Division, totals: [Block], fitted: Block) {
-  require division.has_reached(0, totals, fitted)
-  claim division.dividends.over(division.divisor).are_in(totals[division.top..])
 }

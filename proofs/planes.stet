@@ -221,7 +221,6 @@ pub proof fn stack_is_appended(
     shape.number_at(blocks, p) == numbers[p - at * block_bits]
   }
 
-  stack_is_added(shape, earlier, blocks, at)
   stack = blocks[earlier.size..]
   prove every lane in 0..block_bits { shape.number_in(stack, lane) == numbers[lane] } by {
     spelling_is_read(shape, stack, lane, numbers[lane])

@@ -21,10 +21,6 @@ spec fn Term.addend(self, position: Int) -> Int {
   }
 }
 
-proof fn value_is_product(term: Term, position: Int) {
-  claim term.value_at(position) == term.weight() * term.addend(position)
-}
-
 // The padding doesn't get the constant.
 spec fn padded_total(size: Int, terms: [Term], constant: Int, position: Int) -> Int {
   terms.sum(term => term.value_at(position)) + if position < size { constant } else { 0 }
@@ -74,27 +70,6 @@ spec fn Term.is_added_by(self, addition: Addition, first: Int) -> Bool {
   }
 }
 
-proof fn total_grows(size: Int, terms: [Term], constant: Int, position: Int, done: Int) {
-  require 0 <= done < terms.size
-  claim padded_total(size, terms[..done + 1], constant, position)
-    == padded_total(size, terms[..done], constant, position) + terms[done].value_at(position)
-}
-
-proof fn term_is_added(first: Int, size: Int, terms: [Term], constant: Int, done: Int) {
-  require 0 <= done < terms.size
-
-  spec addition = addition_of(first, size, terms, constant, done)
-  claim terms[done].is_added_by(addition, first)
-
-  prove every lane in 0..block_bits {
-    addition.after.lanes[lane]
-      == addition.before.lanes[lane] + terms[done].weight() * addition.addends.lanes[lane]
-  } by {
-    total_grows(size, terms, constant, first + lane, done)
-    value_is_product(terms[done], first + lane)
-  }
-}
-
 proof fn vector_has_lanes(vector: Vector, index: Int, at: Int) {
   require 0 <= index < vector.segments.size, 0 <= at < vector.segments[index].stack_count()
 
@@ -110,30 +85,12 @@ proof fn mask_has_lanes(mask: Mask, index: Int, at: Int) {
   claim every lane in 0..block_bits {
     is_among(mask, first_position(index, at) + lane)
       == has_lane(mask.segments[index].blocks[at], lane)
-  } by {
-    prove is_set(mask.segments[index].blocks, at * block_bits + lane)
-      == has_lane(mask.segments[index].blocks[at], lane)
-  }
-}
-
-proof fn ones_spell_one() {
-  spec shape = Shape { digits: 1, has_sign: false }
-  claim every lane in 0..block_bits { shape.number_in([ones], lane) == 1 } by {
-    spelling_is_read(shape, [ones], lane, 1)
   }
 }
 
 proof fn int_is_bounded(number: Int) {
   require is_int(number)
   claim -(1 << Shape.of(number).digits) <= number < 1 << Shape.of(number).digits
-
-  holding_is_fitting(Shape.of(number), number)
-  digits_give_range(number, Shape.of(number).digits)
-}
-
-proof fn power_grows(low: Int, high: Int) {
-  require 0 <= low <= high
-  claim 1 <= 1 << low <= 1 << high
 }
 
 proof fn product_is_bounded(a: Int, a_limit: Int, b: Int, b_limit: Int) {
@@ -148,7 +105,6 @@ proof fn term_is_bounded(term: Term, size: Size, index: Size, position: Int, wid
 
   weight_digits = Shape.of(term.weight()).digits
   digits = term.digits(size, index) - weight_digits
-  power_grows(0, digits)
   prove -(1 << digits) <= term.addend(position) <= 1 << digits by {
     match term {
       :weighted(vector, _) | :weighted_among(vector, _, _) => {
@@ -159,11 +115,8 @@ proof fn term_is_bounded(term: Term, size: Size, index: Size, position: Int, wid
     }
   }
 
-  int_is_bounded(term.weight())
-  value_is_product(term, position)
   product_is_bounded(term.weight(), 1 << weight_digits, term.addend(position), 1 << digits)
   shift_of_sum(weight_digits, digits)
-  power_grows(weight_digits + digits, widest)
 }
 
 proof fn sum_is_bounded(terms: [Term], position: Int, limit: Int) {
@@ -196,15 +149,7 @@ proof fn total_is_bounded(
 
   sum_is_bounded(terms, position, 1 << widest)
   int_is_bounded(constant)
-  power_grows(Shape.of(constant).digits, widest)
-  int_is_bounded(terms.size + 1)
   shift_of_sum(widest, count_digits)
-  mul_monotonic(terms.size + 1, 1 << count_digits, 1 << widest)
-}
-
-proof fn quotient_is_between(total: Int, divisor: Int, limit: Int) {
-  require divisor >= 1, -(divisor * limit) <= total < divisor * limit
-  claim -limit <= total.floor_div(divisor) < limit
 }
 
 proof fn quotient_is_bounded(total: Int, total_digits: Int, divisor: Int, digits: Int) {
@@ -216,12 +161,7 @@ proof fn quotient_is_bounded(total: Int, total_digits: Int, divisor: Int, digits
   claim ends_below(total.floor_div(divisor), digits)
 
   dropped = Shape.of(divisor).digits - 1
-  prove dropped >= 0 and 1 << dropped <= divisor
-  power_grows(0, digits)
-  power_grows(total_digits, dropped + digits)
-  shift_of_sum(dropped, digits)
   mul_monotonic(1 << dropped, divisor, 1 << digits)
-  quotient_is_between(total, divisor, 1 << digits)
   digits_give_range(total.floor_div(divisor), digits)
 }
 
@@ -230,12 +170,7 @@ proof fn padding_adds_nothing(size: Size, terms: [Term], position: Int) {
   require size <= position < blocks_for(size) * block_bits
   claim terms.sum(term => term.value_at(position)) == 0
 
-  prove every term in terms { term.value_at(position) == 0 } by {
-    prove term.addend(position) == 0
-    value_is_product(term, position)
-  }
-
-  sum_is_bounded(terms, position, 0)
+  prove every term in terms { term.value_at(position) == 0 }
 }
 
 proof fn scores_are_quotients(
@@ -284,11 +219,6 @@ proof fn digit_shows_width(numbers: Numbers, stack: [Block], digit: Int, differs
   claim every lane in 0..block_bits {
     ends_below(numbers.lanes[lane], digit)
       == (ends_below(numbers.lanes[lane], digit + 1) and not has_lane(differs, lane))
-  } by {
-    prove is_digit_of(stack[digit], numbers.lanes, digit)
-    prove is_digit_of(stack[stack.size - 1], numbers.lanes, stack.size - 1)
-    prove has_lane(differs, lane) == is_significant(numbers.lanes[lane], digit)
-    upper_step(numbers.lanes[lane], digit)
   }
 }
 
@@ -298,6 +228,5 @@ proof fn narrow_numbers_are_ints(numbers: Numbers, digits: Int) {
     is_int(numbers.lanes[lane]) == ends_below(numbers.lanes[lane], min(int_digits, digits))
   } by {
     ints_have_63_digits(numbers.lanes[lane])
-    if digits < int_digits { sign_repeats(numbers.lanes[lane], digits, int_digits) }
   }
 }

@@ -51,8 +51,6 @@ proof fn carries_on(
     } by {
       prove has_lane(flipped, lane) == (has_lane(addend, lane) != has_lane(negated, lane))
       upper_step(addition.before.lanes[lane], digit)
-      upper_step(addition.addends.lanes[lane], digit)
-      upper_step(addition.after.lanes[lane], digit)
     }
   }
 }
@@ -140,7 +138,6 @@ proof fn halves_are_joined(whole: Numbers, higher: Numbers, stack: [Block], shif
   claim whole.are_in(stack)
 
   prove every digit in shift..stack.size { is_digit_of(stack[digit], whole.lanes, digit) } by {
-    prove is_digit_of(stack[shift..][digit - shift], higher.lanes, digit - shift)
     digit_moves(whole, higher, shift, digit - shift)
   }
 }
@@ -171,13 +168,7 @@ proof fn digit_is_final(addition: Addition, totals: [Block], shift: Int, next: I
       and has_digit(even.lanes[lane], 0) == has_digit(addition.after.lanes[lane], shift)
   } by {
     upper_step(addition.after.lanes[lane], shift)
-    upper_step(even.lanes[lane], 0)
-    prove even.lanes[lane]
-      == 2 * halved.lanes[lane] + Int(has_digit(addition.after.lanes[lane], shift))
   }
 
-  prove is_digit_of(totals[shift..][0], even.lanes, 0)
-  prove is_digit_of(totals[shift], addition.after.lanes, shift)
   lower_half_is_dropped(even, halved, totals[shift..], 1)
-  prove totals[shift..][1..] == totals[shift + 1..]
 }
