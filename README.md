@@ -20,7 +20,32 @@ fn main() {
 }
 ```
 
-demo/main.stet is a longer example.
+A weighted score takes one call, and can then be capped, everywhere or just at a mask's positions:
+
+```stet
+import local/bitplanes { Term, Vector }
+
+fn main() {
+  relevance = Vector.of([900, 400, 0, 650])
+  rating = Vector.of([3, 5, 0, 4])
+  price = Vector.of([20_000, 5000, 150, 0])
+  five_stars = rating.compare(:equal, 5)
+  terms: List<Term> = [
+    :weighted(relevance, 70),
+    :weighted(rating, 3000),
+    :weighted(price, -1),
+    :bonus(five_stars, 5000),
+  ]
+
+  score = Vector.score(4, terms, divisor: 100)  // 520, 430, -2, 575
+  capped = score.clamp(0, 500)                  // 500, 430, 0, 500
+
+  on_sale = price.compare(:less, 1000)
+  Console.print("{Vector.choose(on_sale, capped, score).values()}")  // [520, 430, 0, 500]
+}
+```
+
+demo/main.stet is a longer example of filtering and ranking.
 
 ## Calls
 
@@ -38,6 +63,19 @@ demo/main.stet is a longer example.
 | `nth_smallest(rank, mask)` | The number of that rank, where 0 is the minimum. None if there isn't one. |
 | `top(count, mask)`, `bottom(count, mask)` | The mask of the `count` largest or smallest, or all of `mask` if it has fewer. Ties go to lower positions. |
 | `plus(other)`, `minus(other)` | A new vector. Fails with `Overflow { position }`, the lowest one, if a result doesn't fit in an Int. |
+| `Vector.score(size, terms, constant: 0, divisor: 1)` | A new vector. It adds up the terms and the constant exactly, and divides once, rounding toward minus infinity. Products and subtotals may be any size. It fails as `plus` does if a final number doesn't fit in an Int. The constant and the divisor may be left out. |
+| `clamp(lowest, highest)` | A new vector, in which numbers below `lowest` become `lowest`, and those above `highest` become `highest`. |
+| `Vector.choose(mask, first, second)` | A new vector, with `first`'s numbers at the mask's positions, and `second`'s elsewhere. |
+
+| Term | What it adds to a score |
+|-|-|
+| `:weighted(vector, weight)` | The weight times the vector's number, at each position. |
+| `:weighted_among(vector, weight, mask)` | The same, at the mask's positions alone. |
+| `:bonus(mask, bonus)` | The bonus, at the mask's positions. |
+
+A term borrows its vector and its mask, so nothing is copied. If you push terms onto a list, first
+give each mask a name that lasts until the call. `term.has_size(size)` says whether a term suits a
+score of that size.
 
 | Mask | What it does |
 |-|-|
@@ -45,8 +83,9 @@ demo/main.stet is a longer example.
 | `size`, `has(position)`, `count()`, `positions()` | Reads it. Positions are listed from the lowest. |
 | `intersection(other)`, `union(other)`, `difference(other)`, `complement()` | Makes a new mask. |
 
-Both types have `==`. Vectors and masks that are used together must have the same size, a size must
-be from 0 to 2^56, a `count` can't be negative, and a position for `set` or `Mask.of` must be in
+Vectors and masks have `==`. Those that are used together must have the same size, and those in a
+score must have its size. A size must be from 0 to 2^56, a `count` can't be negative, a divisor must
+be at least 1, `lowest` can't be above `highest`, and a position for `set` or `Mask.of` must be in
 range. A call that breaks one of those rules panics.
 
 ## Speed
@@ -77,6 +116,19 @@ use.
 bench/catalog/main.stet scores, filters and ranks a million items of five numbers each. Its vectors
 take about 6 MB, and a query takes about 0.5 ms on four cores, or 1.1 ms on one.
 
+bench/score/main.stet times the score above with its bounds, on a million items with relevance up to
+1,000, ratings up to 5 and prices up to 500,000. Doing it by hand means reading each vector out to a
+list, looping over those, and building a new vector.
+
+| | Four cores | One core | Four, without AVX-512 | One, without AVX-512 |
+|-|-:|-:|-:|-:|
+| `Vector.score` and `clamp` | 0.3 ms | 0.8 ms | 0.4 ms | 1.2 ms |
+| By hand | 3.2 ms | 3.6 ms | 3.5 ms | 4.6 ms |
+
+A score's time grows with the width of its totals, and with the ones in its weights and the digits
+in its divisor. A million 64-bit numbers with the worst 63-bit weight, divided by that again, take
+about 4 ms on four cores. On a million 20-bit numbers, `clamp` and `choose` take about 0.05 ms.
+
 ## What's proved, and what's tested
 
 Proved, for vectors and masks of any size, and any Ints:
@@ -92,9 +144,14 @@ Proved, for vectors and masks of any size, and any Ints:
   fewer. None that's left out beats one that's picked, and a tie goes to the lower position.
 - `plus` and `minus` give the ordinary answer at every position. They fail only if one doesn't fit in
   an Int, and then name the lowest such position.
-- In every segment, the planes end at the highest digit that differs from the sign. A lower one is
-  kept even if it's the same as the sign's. `plane_count` is the fewest bits that hold the vector's
-  numbers. Its planes number at most 64, cover its size, and are zero past its end.
+- `Vector.score` gives the exact total, divided and rounded down once, at every position, whatever
+  the number and order of its terms. It fails only if a final number doesn't fit in an Int, and then
+  names the lowest such position.
+- `clamp` and `Vector.choose` give exactly the numbers described, at every position.
+- In every segment of every vector, whichever call made it, the planes end at the highest digit that
+  differs from the sign. A lower one is kept even if it's the same as the sign's. `plane_count` is
+  the fewest bits that hold the vector's numbers. Its planes number at most 64, cover its size, and
+  are zero past its end.
 - Two vectors are `==` just if they have the same numbers, and two masks just if they have the same
   size and positions.
 - Every call ends, and none panics unless it breaks one of the rules under Calls.
@@ -109,13 +166,14 @@ Where the proofs stop:
 
 Only tested:
 - The optimized code, with and without AVX-512, on one core and on four. test/optimized.sh compares its
-  answers with plain arithmetic on lists: numbers of every width up to 64 bits, edits, overflow, and
-  dense and sparse masks, at sizes around the ends of words, blocks and segments. It also has
+  answers with plain arithmetic on lists: numbers of every width up to 64 bits, edits, scores, overflow,
+  and dense and sparse masks, at sizes around the ends of words, blocks and segments. It also has
   several callers share a vector at once. test/million.sh checks the main calls on a million numbers.
+- That a score's constant is 0, and its divisor 1, if you leave them out.
 - The wording of `Overflow`'s message.
 
 The rules under Calls are checked at run time, unless the compiler proves that your call keeps them.
 tests/misuse.tests tests that breaking each one panics.
 
-Your program's first `stet prove` checks some of the package's claims again, which can take about a
-minute. Later runs reuse that.
+Your program's first `stet prove` checks some of the package's claims again, which can take a minute
+or two. Later runs reuse that.
