@@ -1,7 +1,16 @@
 # Notes
 
 ## Open questions
-None.
+- **Who gets the last places of a smallest-first list, when the count cuts through equal numbers?**
+  The ticket "List the results in order" reads the ranking from its other end, which would give them
+  to the higher positions. Rule 6 and SPEC.md give a tie to the lower position, and the ticket doesn't
+  name that rule, so we kept it: the list has the positions that `bottom` picks, in the ticket's
+  order. So [5, 5, 5] with a count of 2 gives [1, 0], where the ticket's words give [2, 1]. Every
+  other list is just as the ticket says.
+
+  The cost is that a shorter list isn't always the start of a longer one, since a count of 3 gives
+  [2, 1, 0]. Either of two changes would end that, and both are the owner's to make: list equal numbers
+  from the lower position in both directions, or exempt smallest-first lists from rule 6.
 
 ## Rules that must always hold
 1. I read back exactly the numbers that I stored, and changing one leaves the others alone.
@@ -10,7 +19,8 @@ None.
 4. A sum or a median is exact, and is of the positions in my mask alone.
 5. Adding or subtracting vectors gives the ordinary answer at every position, and never wraps around.
 6. A top selection has as many positions as I asked for, or all that my mask has if that's fewer. None
-   that's left out beats one that's chosen, and a tie goes to the lower position.
+   that's left out beats one that's chosen, and a tie goes to the lower position. That goes for
+   the largest or the smallest, as a mask or as a list.
 7. A vector never keeps a top plane that only repeats the sign.
 8. Two vectors, or two masks, are equal just if they hold the same, however they were made.
 9. A call that keeps README.md's rules on sizes, counts, positions, divisors and bounds never panics.
@@ -19,3 +29,6 @@ None.
 11. Bounds move a number only if it's outside them, and then to the nearer one.
 12. A choice has the first vector's number at my mask's positions, and the second's everywhere else.
 13. Every result is an ordinary vector, which works in every other call, and its inputs are left alone.
+14. A list is in order of its numbers, in the direction that I asked for. Equal numbers are in order of
+    position if it's largest first, and in the opposite order if it's smallest first.
+15. A list has only positions of my mask, and none of them twice.
