@@ -258,6 +258,35 @@ fn Vector.select(self, end: End, count: Int, among: Mask) -> Mask {
   first_ranked(@segments, among, end, count)
 }
 
+// The ranking goes from the largest number down, with equal numbers in order of position. Smallest
+// first reads it from its other end.
+pub type Order = largest_first | smallest_first
+
+// Lists in order the positions that `top` picks, or `bottom` if it's smallest first. So in either
+// order, a tie for the last places goes to the lower positions.
+pub fn Vector.ranked(self, order: Order, count: Int, among: Mask) -> List<Int> {
+  require count >= 0, among.size == @size
+
+  match order {
+    :largest_first => @ranking(@top(count, among))
+    :smallest_first => @ranking(@bottom(count, among)).reversed()
+  }
+}
+
+type Entry { position: Int, number: Int }
+
+fn Vector.ranking(self, chosen: Mask) -> List<Int> {
+  require chosen.size == @size
+
+  var entries = chosen.positions().map(position => {
+    Entry { position, number: @get(position) else panic("a mask's positions are in range") }
+  })
+
+  // The sort is stable, so ties stay in order of position. `-number` could overflow.
+  entries.sort_by_int(entry => -1 - entry.number)
+  entries.map(entry => entry.position)
+}
+
 // Adds the two vectors' numbers at each position.
 pub fn Vector.plus(self, other: Vector) -> Vector fails Overflow {
   require other.size == @size

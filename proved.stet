@@ -5,7 +5,7 @@
 must not panic
 must terminate
 
-import ./bitplanes { Comparison, Mask, Term, Vector }
+import ./bitplanes { Comparison, Mask, Order, Term, Vector }
 
 // Those lines excuse any call that breaks a `require`, however much it asks for. So the functions
 // below make every call knowing only README.md's rules, and a stricter `require` fails here.
@@ -95,6 +95,14 @@ pub fn query_among(vector: Vector, among: Mask, rank: Int, count: Int) {
   _ = vector.nth_smallest(rank, among)
   _ = vector.top(count, among)
   _ = vector.bottom(count, among)
+}
+
+// It also uses the list, to look up each position's item.
+pub fn list_in_order(vector: Vector, order: Order, count: Int, among: Mask, items: [Int]) {
+  require among.size == vector.size, count >= 0, items.size == vector.size
+  claim never panics
+
+  for position in vector.ranked(order, count, among) { _ = items[position] }
 }
 
 pub fn make_masks(size: Int, positions: [Int]) {

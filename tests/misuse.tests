@@ -1,6 +1,6 @@
 // Sizes that differ by one have the same blocks, so only a `require` stops these calls from giving
 // a wrong answer or writing to the padding.
-import bitplanes { Mask, Term, Vector }
+import bitplanes { Mask, Order, Term, Vector }
 import sim
 import tasks
 
@@ -29,6 +29,17 @@ test "a negative count panics" {
   count = each(-1, 0)
   expect panics((edit vector) => vector.top(count, Mask.full(3)).size) == (count < 0)
   expect panics((edit vector) => vector.bottom(count, Mask.full(3)).size) == (count < 0)
+}
+
+test "a negative count for a list panics, even with an empty mask" {
+  (order, count) = (each(Order.all), each(Int.min_value(), -1, 0))
+  mask = each(Mask.full(3), Mask.empty(3))
+  expect panics((edit vector) => vector.ranked(order, count, mask).size) == (count < 0)
+}
+
+test "a mask of another size for a list panics, even at a count of 0" {
+  (order, count, size) = (each(Order.all), each(0, 1, 5), each(2, 3, 4))
+  expect panics((edit vector) => vector.ranked(order, count, Mask.full(size)).size) == (size != 3)
 }
 
 test "a negative size for a mask panics" {

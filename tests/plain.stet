@@ -1,6 +1,6 @@
 // What each call should return, worked out a number at a time. It calls none of the package.
 import big { Integer }
-import bitplanes { Comparison }
+import bitplanes { Comparison, Order }
 
 pub fn plane_count(values: [Int]) -> Int {
   var width = 1, limit: i128 = 1
@@ -60,6 +60,16 @@ pub fn top(values: [Int], count: Int, among: [Int]) -> List<Int> {
 
 pub fn bottom(values: [Int], count: Int, among: [Int]) -> List<Int> {
   among.sorted_by(position => (values[position], position)).first_items(count).sorted()
+}
+
+pub fn ranked(values: [Int], order: Order, count: Int, among: [Int]) -> List<Int> {
+  ranking = among.sorted_by(position => (-i128(values[position]), position))
+  if order is :largest_first { return copy ranking.first_items(count) }
+
+  // A tie for the last places goes to the lower positions, by rule 6 of NOTES.md.
+  var has_place = List.filled(values.size, false)
+  for position in bottom(values, count, among) { has_place[position] = true }
+  ranking.reversed().filter(position => has_place[position])
 }
 
 // A term of a score, with a list of positions in place of a mask.

@@ -1,5 +1,5 @@
 // Vectors that are long enough to have several segments, which needn't have the same planes.
-import bitplanes { Comparison, Mask, Overflow, Vector }
+import bitplanes { Comparison, Mask, Order, Overflow, Vector }
 import random
 import ./plain
 import ./samples { positions_where, random_positions, random_values, values_and_positions }
@@ -51,6 +51,28 @@ test "segments of different widths are summed and ranked together" {
     expect vector.top(count, mask) == Mask.of(values.size, plain.top(values, count, among))
     expect vector.bottom(count, mask) == Mask.of(values.size, plain.bottom(values, count, among))
   }
+}
+
+test "segments of different widths are listed in order together" {
+  var rng = random.new(21)
+  values = uneven_values(edit rng, each([1, 12, 5], [4, 3, 64]))
+  among = random_positions(edit rng, values.size, 100)
+  vector = Vector.of(values)
+  mask = Mask.of(values.size, among)
+  for order in Order.all {
+    for count in [10, among.size / 2, among.size] {
+      expect vector.ranked(order, count, mask) == plain.ranked(values, order, count, among)
+    }
+  }
+}
+
+test "edited numbers are listed in order across a segment's end" {
+  var vector = Vector.of(List.filled_by(70_000, p => p))
+  vector.set(5, 100_000)
+  vector.set(65_536, -1)
+  mask = Mask.of(70_000, positions_where(65_538, _ => true))
+  expect vector.ranked(:largest_first, 3, mask) == [5, 65_537, 65_535]
+  expect vector.ranked(:smallest_first, 3, mask) == [65_536, 0, 1]
 }
 
 test "segments of different widths are chosen between" {

@@ -1,0 +1,102 @@
+import bitplanes { Mask, Order, Vector }
+import random
+import ./plain
+import ./samples { edge_sizes, random_positions, random_values, values_and_positions }
+
+fn ranked(values: [Int], order: Order, count: Int) -> List<Int> {
+  Vector.of(values).ranked(order, count, Mask.full(values.size))
+}
+
+test "largest first lists equal numbers in order of position" {
+  expect ranked([70, -5, 92, 70, 41], :largest_first, 3) == [2, 0, 3]
+  expect ranked([70, -5, 92, 70, 41], :largest_first, 10) == [2, 0, 3, 4, 1]
+}
+
+test "smallest first lists the cheapest of the mask" {
+  prices = Vector.of([20_000, 5000, 150, 0])
+  expect prices.ranked(:smallest_first, 3, prices.all_positions()) == [3, 2, 1]
+  expect prices.ranked(:smallest_first, 2, Mask.of(4, [0, 1, 2])) == [2, 1]
+}
+
+test "scores that reach a bound are listed as ties" {
+  scores = Vector.of([520, 430, -2, 575])
+  all = scores.all_positions()
+  expect scores.ranked(:largest_first, 3, all) == [3, 0, 1]
+  expect scores.clamp(0, 500).ranked(:largest_first, 3, all) == [0, 3, 1]
+}
+
+test "the numbers and the count may be at the ends of an Int" {
+  values = [0, Int.max_value(), Int.min_value(), -1]
+  expect ranked(values, :largest_first, Int.max_value()) == [1, 0, 3, 2]
+  expect ranked(values, :smallest_first, Int.max_value()) == [2, 3, 0, 1]
+}
+
+test "a count of 0, an empty mask or an empty vector gives an empty list" {
+  order = each(Order.all)
+  expect ranked([3, 1, 2], order, 0).is_empty()
+  expect Vector.of([3, 1, 2]).ranked(order, 5, Mask.empty(3)).is_empty()
+  expect ranked([], order, 5).is_empty()
+}
+
+test "smallest first lists equal numbers from the higher position" {
+  expect ranked([70, -5, 92, 70, 41], :smallest_first, 4) == [1, 4, 3, 0]
+  expect ranked([5, 5, 5], :smallest_first, 3) == [2, 1, 0]
+}
+
+// This is rule 6 of NOTES.md, whose open question is about the smallest-first lists here.
+test "a tie for the last places goes to the lower positions, in either order" {
+  expect ranked([5, 5, 5], :largest_first, 2) == [0, 1]
+  expect ranked([5, 5, 5], :smallest_first, 2) == [1, 0]
+  expect ranked([70, -5, 92, 70, 41], :smallest_first, 3) == [1, 4, 0]
+}
+
+// This uses neither the plain version nor `bottom`.
+test "smallest first is the ranking from its other end, unless the count cuts through a tie" (
+  items: List<i8>,
+) {
+  values = items.map(n => Int(n) / 16)
+  backward = ranked(values, :largest_first, values.size).reversed()
+  for count in 1..=values.size {
+    if count < values.size and values[backward[count - 1]] == values[backward[count]] { continue }
+    expect ranked(values, :smallest_first, count) == backward[..count]
+  }
+}
+
+test "paging by taking each page out of the mask shows every item once, in order" (
+  items: List<i8>,
+) {
+  order = each(Order.all)
+  values = items.map(n => Int(n) / 32)
+  vector = Vector.of(values)
+  var left = vector.all_positions(), shown = List<Int>()
+  for _ in 0..values.size.ceil_div(3) {
+    page = vector.ranked(order, 3, left)
+    left = left.difference(Mask.of(vector.size, page))
+    shown.extend(page)
+  }
+
+  expect shown.sorted() == vector.all_positions().positions()
+  expect shown.map(p => if order is :smallest_first { values[p] } else { -values[p] }).is_sorted()
+}
+
+fn expect_lists(values: [Int], among: [Int], counts: [Int]) {
+  vector = Vector.of(values)
+  mask = Mask.of(values.size, among)
+  for order in Order.all {
+    for count in counts {
+      expect vector.ranked(order, count, mask) == plain.ranked(values, order, count, among)
+    }
+  }
+}
+
+test "every count of any numbers is listed" (items: List<(Int, Bool)>) {
+  (values, among) = values_and_positions(items)
+  expect_lists(values, among, List.filled_by(among.size + 2, n => n))
+}
+
+test "lists are right across blocks, with many ties and with few" {
+  var rng = random.new(22)
+  values = random_values(edit rng, each(edge_sizes), each(1, 4, 64))
+  among = random_positions(edit rng, values.size, each(1, 30))
+  expect_lists(values, among, [1, among.size / 3, among.size])
+}
