@@ -87,6 +87,7 @@ Disagreement is Shown {
 
 fn Sample.check(self) {
   greater = @vector.compare_each(:greater, @other_vector)
+  ranking = @plain_ranking(-1)
   verdicts = [
     ("values", @vector.values() == @values),
     ("compare", @vector.compare(:greater, 7).positions() == true_positions(@plain_compare())),
@@ -96,6 +97,8 @@ fn Sample.check(self) {
     ("minus", @vector.minus(@other_vector).values() == @plain_minus()),
     ("median", @vector.median(@mask) == @plain_median()),
     ("top", @vector.top(top_count, @mask).positions() == @plain_top()),
+    ("ranked", @vector.ranked(:largest_first, top_count, @mask) == ranking[..top_count]),
+    ("ranked in full", @vector.ranked(:smallest_first, size, @mask) == ranking.reversed()),
   ]
 
   for (call, agrees) in verdicts {
@@ -118,6 +121,10 @@ fn Sample.time(self) -> timing.Report {
     bench.time("  median by sorting", inputs, s => s.plain_median())
     bench.time("top", inputs, s => s.vector.top(top_count, s.mask))
     bench.time("  top by sorting", inputs, s => s.plain_top())
+    bench.time("top 10", inputs, s => s.vector.top(10, s.mask))
+    bench.time("ranked", inputs, s => s.vector.ranked(:largest_first, top_count, s.mask))
+    bench.time("ranked 10", inputs, s => s.vector.ranked(:largest_first, 10, s.mask))
+    bench.time("ranked in full", inputs, s => s.vector.ranked(:largest_first, size, s.mask))
     bench.time("of", inputs, s => Vector.of(s.values))
     bench.time("push each", inputs, s => push_each(s.values))
     bench.time("values", inputs, s => s.vector.values())

@@ -1,6 +1,6 @@
 // Compares every call with plain arithmetic, in a built program. Only there does the package use
 // vector instructions and several cores. test/optimized.sh runs it.
-import bitplanes { Comparison, Mask, Overflow, Vector }
+import bitplanes { Comparison, Mask, Order, Overflow, Vector }
 import parallel
 import random
 import ./plain
@@ -177,6 +177,16 @@ fn check_masked(vector: Vector, values: [Int], among: [Int]) {
   }
 }
 
+fn check_listing(vector: Vector, values: [Int], among: [Int]) {
+  mask = Mask.of(values.size, among)
+  for order in Order.all {
+    for count in [10, among.size * 2 / 3, Int.max_value()] {
+      expected = plain.ranked(values, order, count, among)
+      agree("ranked {order} {count}", vector.ranked(order, count, mask) == expected)
+    }
+  }
+}
+
 fn check_masks(size: Int, rarity: Int, edit rng: random.Rng) {
   in_a = List.filled_by(size, _ => rng.below(2) == 0)
   in_b = List.filled_by(size, _ => rng.below(rarity) == 0)
@@ -203,6 +213,7 @@ fn check_all(values: [Int], others: [Int], edit rng: random.Rng) {
   for rarity in [1, 7, 700, 50_000] {
     check_choosing(vector, values, others, random_positions(edit rng, values.size, rarity))
     check_masked(vector, values, random_positions(edit rng, values.size, rarity))
+    check_listing(vector, values, random_positions(edit rng, values.size, rarity))
     check_masks(values.size, rarity, edit rng)
   }
 }
@@ -221,6 +232,8 @@ fn callers_agree() -> Bool {
 
     change.clamp(0, 1).sum(all) == 1
       and own.top(1, all).positions() == [position]
+      and own.ranked(:largest_first, 2, all) == [position, own.size - 1]
+      and rising.ranked(:smallest_first, 3, all) == [0, 1, 2]
       and rising.nth_smallest(position, all) == position - 7
   })
 
