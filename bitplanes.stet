@@ -262,10 +262,39 @@ fn Vector.select(self, end: End, count: Int, among: Mask) -> Mask {
 // first reads it from its other end.
 pub type Order = largest_first | smallest_first
 
+// Whether one position comes before another in a list that has both.
+pub spec fn Vector.lists_before(self, order: Order, earlier: Int, later: Int) -> Bool {
+  match order {
+    :largest_first => End.largest.beats(@segments, earlier, later)
+    :smallest_first => End.largest.beats(@segments, later, earlier)
+  }
+}
+
 // Lists in order the positions that `top` picks, or `bottom` if it's smallest first. So in either
 // order, a tie for the last places goes to the lower positions.
 pub fn Vector.ranked(self, order: Order, count: Int, among: Mask) -> List<Int> {
   require count >= 0, among.size == @size
+  spec end = if order is :largest_first { End.largest } else { End.smallest }
+  claim result.size == min(count, among.count())
+  claim every position in result { 0 <= position < @size and among.has(position) }
+  claim every j in 0..result.size {
+    every i in 0..j { @lists_before(order, result[i], result[j]) }
+  }
+
+  claim every winner in result {
+    every loser in 0..@size {
+      if among.has(loser) and not result.has(loser) { end.beats(@segments, winner, loser) }
+    }
+  }
+
+  // Whatever the rule for ties, a page never shows an item twice, or a worse one above a better.
+  claim every j in 0..result.size {
+    every i in 0..j {
+      (above, below) = (@number(result[i]), @number(result[j]))
+      result[i] != result[j]
+        and if order is :largest_first { above >= below } else { above <= below }
+    }
+  }
 
   match order {
     :largest_first => @ranking(@top(count, among))
@@ -275,8 +304,18 @@ pub fn Vector.ranked(self, order: Order, count: Int, among: Mask) -> List<Int> {
 
 type Entry { position: Int, number: Int }
 
+// All of the mask's positions, largest first.
 fn Vector.ranking(self, chosen: Mask) -> List<Int> {
   require chosen.size == @size
+  claim result.size == chosen.count()
+  claim every position in result { chosen.has(position) }
+  claim every p in 0..@size {
+    if chosen.has(p) { result.has(p) }
+  }
+
+  claim every j in 0..result.size {
+    every i in 0..j { End.largest.beats(@segments, result[i], result[j]) }
+  }
 
   var entries = chosen.positions().map(position => {
     Entry { position, number: @get(position) else panic("a mask's positions are in range") }
