@@ -317,6 +317,15 @@ proof fn next_low_bit(number: Int, digit: Int, word: u64, bit: Int) {
   claim low_bits(number, digit + 1) == low_bits(number, digit) | (Int((word >> bit) & 1) <<% digit)
 
   upper_is_shift(number, digit)
+  mask_grows(number, digit)  // Without this, an importer's search runs out.
+}
+
+proof fn mask_grows(number: Int, digit: Int) {
+  require is_int(number), 0 <= digit < 64
+
+  spec grown = (number & ~(-1 <<% digit)) | (((number >> digit) & 1) <<% digit)
+  claim if digit < 63 { grown == number & ~(-1 <<% (digit + 1)) } by bits
+  claim if digit == 63 { grown == number } by bits
 }
 
 pub proof fn sign_restores(shape: Shape, number: Int) {
@@ -325,6 +334,18 @@ pub proof fn sign_restores(shape: Shape, number: Int) {
 
   upper_is_shift(number, shape.digits)
   unfold low_bits(number, shape.depth())
+  shifts_restore(number, shape.digits)  // Without this, an importer's search runs out.
+}
+
+proof fn shifts_restore(number: Int, digits: Int) {
+  require is_int(number), 0 <= digits <= 63, -1 <= number >> digits <= 0
+
+  spec unused = 63 - digits
+  spec without_sign = number & ~(-1 <<% digits)
+  claim if number >= 0 { (without_sign <<% unused) >> unused == number } by bits
+  claim if digits < 63 {
+    ((number & ~(-1 <<% (digits + 1))) <<% unused) >> unused == number
+  } by bits
 }
 
 // A word needs a plane if one of its numbers does, and only if one of the segment's does.
