@@ -8,7 +8,18 @@ trap 'rm -r "$folder"' EXIT
 
 stet build tests/optimized.stet -o "$folder/widest"
 stet build tests/optimized.stet --no-avx512 -o "$folder/narrower"
+
+# A run spends most of its time in the plain arithmetic, on one core, so the four go side by side.
+runs=
 for cores in 1 4; do
-  STET_CORES=$cores "$folder/widest"
-  STET_CORES=$cores "$folder/narrower"
+  for build in widest narrower; do
+    STET_CORES=$cores "$folder/$build" &
+    runs="$runs $!"
+  done
 done
+
+status=0
+for run in $runs; do
+  wait "$run" || status=1
+done
+exit $status
