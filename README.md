@@ -45,6 +45,21 @@ fn main() {
 }
 ```
 
+For a page of results, `ranked` lists the best positions in order:
+
+```stet
+import local/bitplanes { Vector }
+
+fn main() {
+  scores = Vector.of([70, -5, 92, 70, 41])
+  prices = Vector.of([20_000, 5000, 150, 0, 900])
+  passed = scores.compare(:greater, 0)
+
+  Console.print("{scores.ranked(:largest_first, 3, passed)}")    // [2, 0, 3]
+  Console.print("{prices.ranked(:smallest_first, 10, passed)}")  // [3, 2, 4, 0]
+}
+```
+
 demo/main.stet is a longer example of filtering and ranking.
 
 ## Calls
@@ -62,10 +77,17 @@ demo/main.stet is a longer example of filtering and ranking.
 | `median(mask)` | The middle number, or the lower of the two in the middle. None if the mask is empty. |
 | `nth_smallest(rank, mask)` | The number of that rank, where 0 is the minimum. None if there isn't one. |
 | `top(count, mask)`, `bottom(count, mask)` | The mask of the `count` largest or smallest, or all of `mask` if it has fewer. Ties go to lower positions. |
+| `ranked(order, count, mask)` | A list of the positions that `top` or `bottom` picks, in order of their numbers. The `Order` is `:largest_first` or `:smallest_first`. |
 | `plus(other)`, `minus(other)` | A new vector. Fails with `Overflow { position }`, the lowest one, if a result doesn't fit in an Int. |
 | `Vector.score(size, terms, constant: 0, divisor: 1)` | A new vector. It adds up the terms and the constant exactly, and divides once, rounding toward minus infinity. Products and subtotals may be any size. It fails as `plus` does if a final number doesn't fit in an Int. The constant and the divisor may be left out. |
 | `clamp(lowest, highest)` | A new vector, in which numbers below `lowest` become `lowest`, and those above `highest` become `highest`. |
 | `Vector.choose(mask, first, second)` | A new vector, with `first`'s numbers at the mask's positions, and `second`'s elsewhere. |
+
+Largest first lists equal numbers from the lower position, and smallest first is that ranking
+backward. But if the count cuts through equal numbers, the lower positions get the last places in
+either order. So [5, 5, 5], smallest first, gives [2, 1, 0] for a count of 3, and [1, 0] for a count
+of 2. To get the next page, take the positions that you've shown out of the mask and call again, since
+skipping the start of a longer smallest-first list can repeat or miss a tied item.
 
 | Term | What it adds to a score |
 |-|-|
@@ -108,6 +130,9 @@ AVX-512, sums and selections take up to twice as long.
 | `plus` | 0.02 ms | 0.07 ms | 0.3 ms | 1.1 ms |
 | `Vector.of` | 0.14 ms | 0.2 ms | 0.5 ms | |
 
+Listing ten or a hundred with `ranked` takes up to about a quarter longer than picking them with
+`top`. It reads and sorts the listed numbers on one core, so listing half a million takes 30 to 70 ms.
+
 `get`, `set` and `push` take a step for each plane, so they're much slower than a list's. An edit
 that adds or drops a plane also copies its segment, which takes up to about 0.015 ms, or as long as
 hundreds of other edits. A result of `plus` or `minus` may keep room for two planes that it doesn't
@@ -142,6 +167,9 @@ Proved, for vectors and masks of any size, and any Ints:
   rank among them, and none only if there isn't one.
 - `top` and `bottom` pick as many of the mask's positions as you asked for, or all of them if it has
   fewer. None that's left out beats one that's picked, and a tie goes to the lower position.
+- `ranked` lists as many of the mask's positions as you asked for, or all of them if it has fewer, and
+  none twice. They're in the order described, equal numbers included. None that's left out beats one
+  that's listed, and a tie for the last places goes to the lower position.
 - `plus` and `minus` give the ordinary answer at every position. They fail only if one doesn't fit in
   an Int, and then name the lowest such position.
 - `Vector.score` gives the exact total, divided and rounded down once, at every position, whatever
@@ -167,8 +195,9 @@ Where the proofs stop:
 Only tested:
 - The optimized code, with and without AVX-512, on one core and on four. test/optimized.sh compares its
   answers with plain arithmetic on lists: numbers of every width up to 64 bits, edits, scores, overflow,
-  and dense and sparse masks, at sizes around the ends of words, blocks and segments. It also has
-  several callers share a vector at once. test/million.sh checks the main calls on a million numbers.
+  lists in order, and dense and sparse masks, at sizes around the ends of words, blocks and segments.
+  It also has several callers share a vector at once. test/million.sh checks the main calls on a
+  million numbers.
 - That a score's constant is 0, and its divisor 1, if you leave them out.
 - The wording of `Overflow`'s message.
 
