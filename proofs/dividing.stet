@@ -125,14 +125,12 @@ proof fn division_starts(division: Division, totals: [Block], fitted: Block) {
   claim division.has_reached(shift, totals, fitted)
 
   remainders = division.remainders(shift, fitted)
-  prove is_digit_of(totals[totals.size - 1], division.dividends.lanes, totals.size - 1)
   prove every lane in 0..block_bits {
     remainders.lanes[lane] == upper(division.dividends.lanes[lane], shift)
       and has_lane(totals[totals.size - 1], lane) == has_digit(quotients.lanes[lane], shift)
   } by {
     number = division.dividends.lanes[lane]
     is_positive = quotients.lanes[lane] >= 0
-    unfold remainder_at(number, division.divisor, shift)
     sign_of_kept(division, lane, shift, is_positive)
     upper_of_upper(number, shift, division.top)
   }

@@ -333,7 +333,6 @@ pub proof fn sign_restores(shape: Shape, number: Int) {
   claim shape.sign_extended(low_bits(number, shape.depth())) == number
 
   upper_is_shift(number, shape.digits)
-  unfold low_bits(number, shape.depth())
   shifts_restore(number, shape.digits)  // Without this, an importer's search runs out.
 }
 

@@ -166,8 +166,6 @@ proof fn digit_is_final(addition: Addition, totals: [Block], shift: Int, next: I
   prove every lane in 0..block_bits {
     halved.lanes[lane] == upper(even.lanes[lane], 1)
       and has_digit(even.lanes[lane], 0) == has_digit(addition.after.lanes[lane], shift)
-  } by {
-    upper_step(addition.after.lanes[lane], shift)
   }
 
   lower_half_is_dropped(even, halved, totals[shift..], 1)
