@@ -168,26 +168,28 @@ Proved, for vectors and masks of any size, and any Ints:
 - `top` and `bottom` pick as many of the mask's positions as you asked for, or all of them if it has
   fewer. None that's left out beats one that's picked, and a tie goes to the lower position.
 - `ranked` lists as many of the mask's positions as you asked for, or all of them if it has fewer, and
-  none twice. They're in the order described, equal numbers included. None that's left out beats one
-  that's listed, and a tie for the last places goes to the lower position.
+  none twice. None that's left out beats one that's listed, and a tie for the last places goes to the
+  lower position.
+- That list is in order of its numbers. Equal numbers go from the lower position if it's largest
+  first, and from the higher if it's smallest first. So a short smallest-first list isn't always the
+  start of a longer one: see Calls for how to page.
 - `plus` and `minus` give the ordinary answer at every position. They fail only if one doesn't fit in
   an Int, and then name the lowest such position.
 - `Vector.score` gives the exact total, divided and rounded down once, at every position, whatever
   the number and order of its terms. It fails only if a final number doesn't fit in an Int, and then
   names the lowest such position.
 - `clamp` and `Vector.choose` give exactly the numbers described, at every position.
-- In every segment of every vector, whichever call made it, the planes end at the highest digit that
-  differs from the sign. A lower one is kept even if it's the same as the sign's. `plane_count` is
-  the fewest bits that hold the vector's numbers. Its planes number at most 64, cover its size, and
-  are zero past its end.
+- Whichever call made a vector, each of its segments has planes only up to the highest digit that its
+  numbers need, and a sign only if one is negative.
+- `plane_count` is the fewest bits that hold the vector's numbers, from 1 to 64.
 - Two vectors are `==` just if they have the same numbers, and two masks just if they have the same
   size and positions.
 - Every call ends, and none panics unless it breaks one of the rules under Calls.
 
 Where the proofs stop:
 - They say nothing about time or memory, and a call can still run out of memory.
-- They're about the source code. They take on trust the claims of Stet's standard library, that a
-  parallel loop gives a plain loop's result, and that the compiler's vector code is right.
+- They're about the source code. They take it on trust that Stet's standard library keeps its claims,
+  that a parallel loop gives a plain loop's result, and that the compiler's vector code is right.
 - To rely on the proof that nothing panics, write `claim never panics` on your function that makes
   the calls, as proved.stet does. Under `must not panic`, your release rejects most of the calls,
   since Stet doesn't use this package's claims there.
@@ -204,5 +206,5 @@ Only tested:
 The rules under Calls are checked at run time, unless the compiler proves that your call keeps them.
 tests/misuse.tests tests that breaking each one panics.
 
-Your program's first `stet prove` checks some of the package's claims again, which can take a minute
-or two. Later runs reuse that.
+Your program's first `stet prove` checks some of the package's claims again, which can take a few
+minutes. Later runs reuse that.
