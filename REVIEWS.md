@@ -38,3 +38,51 @@ skipping is the usual way to page. It works for largest first, so a caller may n
   `Vector.new()`.
 - As README.md says, a valid size can need more memory than there is. `Mask.empty(2^56)` isn't refused
   at once: it was still running when I stopped it after 2 s.
+
+## 2027-01-08, at 566d6c2
+**One bug was found: some development builds of an importer don't compile.** I saw no wrong answer.
+
+### The bug
+**Input.** In this folder, run `stet run demo/main.stet --wasm`. Or put this in src/host.stet of a
+project that has added the package, and run `stet build src/host.stet --lib python --dev -o dist`:
+
+```stet
+import local/bitplanes { Vector }
+
+export fn positive(values: [Int]) -> Int { Vector.of(values).compare(:greater, 0).count() }
+```
+
+**The right answer.** Both should build, and the demo should print what it does without `--wasm`.
+SPEC.md asks for a package that other programs import, and README.md rules out no kind of build. The
+demo ran this way at 10983c3, and fails at the next commit, 7a5c6d6.
+
+**What it did.** Nothing is built, and stet says:
+
+```text
+not built: Stet couldn't compile this program (Sides%where$…: it has no code). This is a bug in Stet.
+```
+
+`compare_each` and `clamp` fail in the same way, and so does `Vector.score`, with `Numbers%where`. The
+importer above also fails with `--dev` for C, Rust and Wasm, and with `--watch` for Python. Stet calls
+the fault its own, but it's the package that meets it, and the message gives an importer no way out.
+There is one: plain builds of all four work, as do the Python and Wasm releases that I tried. The gate
+makes none of the builds that fail, and `stet test --wasm` passes.
+
+### What else I tried
+The last review tried native answers and times, so this one tried other places where the package may
+run. The callers aren't committed, and all of these went right.
+- 90,000 chained steps against Python's integers, with numbers around 2^31, 2^32, 2^53 and 2^63. They
+  ran as JavaScript, in a `--min` build, with `STET_CORES` at 3, 7 and 64, and in a Python library, from
+  eight threads and after a fork. Another 14,000 ran in a Wasm release.
+- 10,000 queries on a million numbers, with two overflows after each. Memory stayed at about 50 MB.
+- 426 queries stopped partway by limits on time or memory. The query after each one was right.
+- 300 tasks, eight at a time, that edit one shared vector while others sum it and copy it.
+- A score of 2 million terms that nearly cancel (1.4 s), one of 10,000 terms on a million numbers
+  (1.4 s), listing 10 million in five patterns (at most 1.3 s), and README.md's way of paging through a
+  million mostly tied numbers, a hundred at a time (0.7 s).
+- Vectors and masks as constants, and a mask as a Map's key. An importer can't reach the segments,
+  assign `size`, or use a term after editing its vector.
+- An importer's own claims about the answers of `values`, `top`, `ranked`, `clamp` and `Vector.score`.
+
+Not tried: ARM, macOS and Windows, whose runtimes this toolchain lacks. The last review's question
+about paging is still open.
