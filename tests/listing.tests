@@ -38,16 +38,45 @@ test "a count of 0, an empty mask or an empty vector gives an empty list" {
   expect ranked([], order, 5).is_empty()
 }
 
-test "smallest first lists equal numbers from the higher position" {
-  expect ranked([70, -5, 92, 70, 41], :smallest_first, 4) == [1, 4, 3, 0]
-  expect ranked([5, 5, 5], :smallest_first, 3) == [2, 1, 0]
+test "equal numbers are listed from the lower position, in either order" {
+  order = each(Order.all)
+  expect ranked([5, 5, 5], order, 1) == [0]
+  expect ranked([5, 5, 5], order, 2) == [0, 1]
+  expect ranked([5, 5, 5], order, 3) == [0, 1, 2]
+  expect ranked([5, 5, 5], order, 4) == [0, 1, 2]
 }
 
-// This is rule 6 of NOTES.md, whose open question is about the smallest-first lists here.
-test "a tie for the last places goes to the lower positions, in either order" {
-  expect ranked([5, 5, 5], :largest_first, 2) == [0, 1]
-  expect ranked([5, 5, 5], :smallest_first, 2) == [1, 0]
-  expect ranked([70, -5, 92, 70, 41], :smallest_first, 3) == [1, 4, 0]
+test "a tie keeps its order whether or not the count cuts through it" {
+  values = [70, -5, 92, 70, 41]
+  expect ranked(values, :smallest_first, 3) == [1, 4, 0]
+  expect ranked(values, :smallest_first, 4) == [1, 4, 0, 3]
+  expect ranked(values, :smallest_first, 5) == [1, 4, 0, 3, 2]
+  expect ranked(values, :largest_first, 5) == [2, 0, 3, 4, 1]
+}
+
+test "ties at the ends of an Int are listed from the lower position" {
+  (lowest, highest) = (Int.min_value(), Int.max_value())
+  values = [highest, lowest, 0, lowest, highest, 0]
+  expect ranked(values, :smallest_first, highest) == [1, 3, 2, 5, 0, 4]
+  expect ranked(values, :largest_first, highest) == [0, 4, 2, 5, 1, 3]
+  expect Vector.of(values).ranked(:smallest_first, 4, Mask.of(6, [0, 2, 3, 4, 5])) == [3, 2, 5, 0]
+}
+
+test "ties across the ends of words and segments are listed from the lower position" {
+  var values = List.filled(70_000, 9)
+  for position in [63, 64, 65_535, 65_536, 69_999] { values[position] = -1 }
+  expect ranked(values, :smallest_first, 3) == [63, 64, 65_535]
+  expect ranked(values, :smallest_first, 7) == [63, 64, 65_535, 65_536, 69_999, 0, 1]
+}
+
+test "five pages of a million prices, with 200 at each price, show a hundred different items" {
+  prices = Vector.of(List.filled_by(1_000_000, p => 100 * (p % 5000) + 99))
+  var shown = List<Int>()
+  for count in [20, 40, 60, 80, 100] {
+    shown.extend(prices.ranked(:smallest_first, count, prices.all_positions()).last_items(20))
+  }
+
+  expect shown == List.filled_by(100, n => n * 5000)
 }
 
 // This uses neither the plain version nor `bottom`.
