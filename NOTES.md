@@ -1,17 +1,5 @@
 # Notes
 
-## Open questions
-- **Who gets the last places of a smallest-first list, when the count cuts through equal numbers?**
-  The ticket "List the results in order" reads the ranking from its other end, which would give them
-  to the higher positions. Rule 6 and SPEC.md give a tie to the lower position, and the ticket doesn't
-  name that rule, so we kept it: the list has the positions that `bottom` picks, in the ticket's
-  order. So [5, 5, 5] with a count of 2 gives [1, 0], where the ticket's words give [2, 1]. Every
-  other list is just as the ticket says.
-
-  The cost is that a shorter list isn't always the start of a longer one, since a count of 3 gives
-  [2, 1, 0]. Either of two changes would end that, and both are the owner's to make: list equal numbers
-  from the lower position in both directions, or exempt smallest-first lists from rule 6.
-
 ## Rules that must always hold
 1. I read back exactly the numbers that I stored, and changing one leaves the others alone.
 2. A comparison picks exactly the positions where it's true of the signed numbers.
@@ -29,6 +17,7 @@
 11. Bounds move a number only if it's outside them, and then to the nearer one.
 12. A choice has the first vector's number at my mask's positions, and the second's everywhere else.
 13. Every result is an ordinary vector, which works in every other call, and its inputs are left alone.
-14. A list is in order of its numbers, in the direction that I asked for. Equal numbers are in order of
-    position if it's largest first, and in the opposite order if it's smallest first.
+14. A list is in order of its numbers, in the direction that I asked for. In either direction, equal
+    numbers go from the lower position.
 15. A list has only positions of my mask, and none of them twice.
+16. For the same vector, mask and direction, a shorter list is always the start of a longer one.

@@ -98,7 +98,7 @@ fn Sample.check(self) {
     ("median", @vector.median(@mask) == @plain_median()),
     ("top", @vector.top(top_count, @mask).positions() == @plain_top()),
     ("ranked", @vector.ranked(:largest_first, top_count, @mask) == ranking[..top_count]),
-    ("ranked in full", @vector.ranked(:smallest_first, size, @mask) == ranking.reversed()),
+    ("ranked in full", @vector.ranked(:smallest_first, size, @mask) == @plain_ranking(1)),
   ]
 
   for (call, agrees) in verdicts {

@@ -80,15 +80,28 @@ test "five pages of a million prices, with 200 at each price, show a hundred dif
 }
 
 // This uses neither the plain version nor `bottom`.
-test "smallest first is the ranking from its other end, unless the count cuts through a tie" (
-  items: List<i8>,
-) {
+test "smallest first is largest first of the negated numbers" (items: List<i8>) {
   values = items.map(n => Int(n) / 16)
-  backward = ranked(values, :largest_first, values.size).reversed()
+  negated = values.map(n => -n)
   for count in 1..=values.size {
-    if count < values.size and values[backward[count - 1]] == values[backward[count]] { continue }
-    expect ranked(values, :smallest_first, count) == backward[..count]
+    expect ranked(values, :smallest_first, count) == ranked(negated, :largest_first, count)
   }
+}
+
+test "paging by skipping shows each of the mask's items once" (items: List<(i8, Bool)>) {
+  order = each(Order.all)
+  page_size = each(1, 3)
+  (values, among) = values_and_positions(items.map(item => (Int(item.0) / 32, item.1)))
+  vector = Vector.of(values)
+  mask = Mask.of(values.size, among)
+  var shown = List<Int>()
+  for page in 1..=among.size.ceil_div(page_size) {
+    longer = vector.ranked(order, page * page_size, mask)
+    shown.extend(longer[shown.size..])
+    expect shown == longer
+  }
+
+  expect shown.sorted() == among
 }
 
 test "paging by taking each page out of the mask shows every item once, in order" (

@@ -63,13 +63,8 @@ pub fn bottom(values: [Int], count: Int, among: [Int]) -> List<Int> {
 }
 
 pub fn ranked(values: [Int], order: Order, count: Int, among: [Int]) -> List<Int> {
-  ranking = among.sorted_by(position => (-i128(values[position]), position))
-  if order is :largest_first { return copy ranking.first_items(count) }
-
-  // A tie for the last places goes to the lower positions, by rule 6 of NOTES.md.
-  var has_place = List.filled(values.size, false)
-  for position in bottom(values, count, among) { has_place[position] = true }
-  ranking.reversed().filter(position => has_place[position])
+  sign = if order is :largest_first { -1 } else { 1 }
+  copy among.sorted_by(position => (i128(values[position]) * sign, position)).first_items(count)
 }
 
 // A term of a score, with a list of positions in place of a mask.
