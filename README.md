@@ -83,11 +83,10 @@ demo/main.stet is a longer example of filtering and ranking.
 | `clamp(lowest, highest)` | A new vector, in which numbers below `lowest` become `lowest`, and those above `highest` become `highest`. |
 | `Vector.choose(mask, first, second)` | A new vector, with `first`'s numbers at the mask's positions, and `second`'s elsewhere. |
 
-Largest first lists equal numbers from the lower position, and smallest first is that ranking
-backward. But if the count cuts through equal numbers, the lower positions get the last places in
-either order. So [5, 5, 5], smallest first, gives [2, 1, 0] for a count of 3, and [1, 0] for a count
-of 2. To get the next page, take the positions that you've shown out of the mask and call again, since
-skipping the start of a longer smallest-first list can repeat or miss a tied item.
+In either order, `ranked` lists equal numbers from the lower position, so [5, 5, 5] gives [0, 1] for a
+count of 2, and [0, 1, 2] for a count of 3. For the same vector, mask and order, a shorter list is
+always the start of a longer one. So you can page by asking for a longer list, and skipping what you've
+already shown.
 
 | Term | What it adds to a score |
 |-|-|
@@ -170,9 +169,8 @@ Proved, for vectors and masks of any size, and any Ints:
 - `ranked` lists as many of the mask's positions as you asked for, or all of them if it has fewer, and
   none twice. None that's left out beats one that's listed, and a tie for the last places goes to the
   lower position.
-- That list is in order of its numbers. Equal numbers go from the lower position if it's largest
-  first, and from the higher if it's smallest first. So a short smallest-first list isn't always the
-  start of a longer one: see Calls for how to page.
+- That list is in order of its numbers, with equal numbers from the lower position in either order.
+  For the same vector, mask and order, a shorter list is the start of a longer one.
 - `plus` and `minus` give the ordinary answer at every position. They fail only if one doesn't fit in
   an Int, and then name the lowest such position.
 - `Vector.score` gives the exact total, divided and rounded down once, at every position, whatever

@@ -258,20 +258,19 @@ fn Vector.select(self, end: End, count: Int, among: Mask) -> Mask {
   first_ranked(@segments, among, end, count)
 }
 
-// The ranking goes from the largest number down, with equal numbers in order of position. Smallest
-// first reads it from its other end.
+// In either order, equal numbers are listed from the lower position.
 pub type Order = largest_first | smallest_first
 
 // Whether one position comes before another in a list that has both.
 pub spec fn Vector.lists_before(self, order: Order, earlier: Int, later: Int) -> Bool {
   match order {
     :largest_first => End.largest.beats(@segments, earlier, later)
-    :smallest_first => End.largest.beats(@segments, later, earlier)
+    :smallest_first => End.smallest.beats(@segments, earlier, later)
   }
 }
 
 // Lists in order the positions that `top` picks, or `bottom` if it's smallest first. So in either
-// order, a tie for the last places goes to the lower positions.
+// order, a tie goes to the lower position, and a shorter list is the start of a longer one.
 pub fn Vector.ranked(self, order: Order, count: Int, among: Mask) -> List<Int> {
   require count >= 0, among.size == @size
   spec end = if order is :largest_first { End.largest } else { End.smallest }
@@ -297,15 +296,15 @@ pub fn Vector.ranked(self, order: Order, count: Int, among: Mask) -> List<Int> {
   }
 
   match order {
-    :largest_first => @ranking(@top(count, among))
-    :smallest_first => @ranking(@bottom(count, among)).reversed()
+    :largest_first => @ranking(:largest, @top(count, among))
+    :smallest_first => @ranking(:smallest, @bottom(count, among))
   }
 }
 
-type Entry { position: Int, number: Int }
+type Entry { position: Int, key: Int }
 
-// All of the mask's positions, largest first.
-fn Vector.ranking(self, chosen: Mask) -> List<Int> {
+// All of the mask's positions, in order from that end.
+fn Vector.ranking(self, end: End, chosen: Mask) -> List<Int> {
   require chosen.size == @size
   claim result.size == chosen.count()
   claim every position in result { chosen.has(position) }
@@ -314,15 +313,17 @@ fn Vector.ranking(self, chosen: Mask) -> List<Int> {
   }
 
   claim every j in 0..result.size {
-    every i in 0..j { End.largest.beats(@segments, result[i], result[j]) }
+    every i in 0..j { end.beats(@segments, result[i], result[j]) }
   }
 
   var entries = chosen.positions().map(position => {
-    Entry { position, number: @get(position) else panic("a mask's positions are in range") }
+    number = @get(position) else panic("a mask's positions are in range")
+    key = if end is :largest { -1 - number } else { number }  // `-number` could overflow.
+    Entry { position, key }
   })
 
-  // The sort is stable, so ties stay in order of position. `-number` could overflow.
-  entries.sort_by_int(entry => -1 - entry.number)
+  // The sort is stable, so ties stay in order of position.
+  entries.sort_by_int(entry => entry.key)
   entries.map(entry => entry.position)
 }
 
