@@ -322,9 +322,37 @@ fn Vector.ranking(self, end: End, chosen: Mask) -> List<Int> {
     Entry { position, key }
   })
 
+  if sorted_if_falling(entries) is some(positions) { return positions }
+
   // The sort is stable, so ties stay in order of position.
   entries.sort_by_int(entry => entry.key)
   entries.map(entry => entry.position)
+}
+
+// If the keys never rise, this sorts the positions by copying each run of ties, from the last. The
+// library's sort is quick on falling keys only if none are tied.
+fn sorted_if_falling(entries: [Entry]) -> List<Int>? {
+  proved require every j in 0..entries.size {
+    every i in 0..j { entries[i].position < entries[j].position }
+  }
+
+  claim if result is some(positions) { sorts_from(0, entries, positions) }
+
+  var positions = List<Int>(), end = entries.size
+  positions.reserve_exact(entries.size)
+  for start in reverse 0..entries.size {
+    invariant start <= end <= entries.size and (start > 0 or end == 0)
+    invariant every at in start..end { entries[at].key == entries[start - 1].key }
+    invariant end == 0 or every at in end..entries.size { entries[at].key < entries[end - 1].key }
+    invariant sorts_from(end, entries, positions)
+
+    if start > 0 and entries[start - 1].key == entries[start].key { continue }
+    if start > 0 and entries[start - 1].key < entries[start].key { return none }
+    for entry in entries[start..end] { positions.push(entry.position) }
+    end = start
+  }
+
+  positions
 }
 
 // Adds the two vectors' numbers at each position.

@@ -136,6 +136,15 @@ test "every count of any numbers is listed" (items: List<(Int, Bool)>) {
   expect_lists(values, among, List.filled_by(among.size + 2, n => n))
 }
 
+test "numbers that are stored in order, or all but one of them, are listed" (items: List<i8>) {
+  rising = items.map(n => Int(n) / 32).sorted()
+  for stored in [rising, rising.reversed()] {
+    for values in [stored, [0] + stored, stored + [0]] {
+      expect_lists(values, List.filled_by(values.size, p => p), [values.size / 2, values.size])
+    }
+  }
+}
+
 test "lists are right across blocks, with many ties and with few" {
   var rng = random.new(22)
   values = random_values(edit rng, each(edge_sizes), each(1, 4, 64))
