@@ -21,3 +21,4 @@
     numbers go from the lower position.
 15. A list has only positions of my mask, and none of them twice.
 16. For the same vector, mask and direction, a shorter list is always the start of a longer one.
+17. A program that imports the package builds for development too, and gives the same answers there.

@@ -10,7 +10,7 @@ import ./scores { score_agrees }
 const segment = 65_536
 
 // The kinds of list that are tried. A width counts the sign.
-type Kind = signed(Int) | unsigned(Int) | same(Int) | close_together | outliers | uneven
+pub type Kind = signed(Int) | unsigned(Int) | same(Int) | close_together | outliers | uneven
 
 const kinds: List<Kind> = [
   :signed(1),
@@ -62,6 +62,7 @@ fn holds_positions(mask: Mask, positions: [Int]) -> Bool {
 
 fn check_storing(vector: Vector, values: [Int]) {
   agree("of", holds_values(vector, values))
+  agree("all_positions", vector.all_positions() == Mask.full(values.size))
   for p in -1..=values.size { agree("get", vector.get(p) == values.get(p)) }
 }
 
@@ -197,9 +198,13 @@ fn check_masks(size: Int, rarity: Int, edit rng: random.Rng) {
     ("union", a.union(b), positions_where(size, p => in_a[p] or in_b[p])),
     ("difference", a.difference(b), positions_where(size, p => in_a[p] and not in_b[p])),
     ("complement", b.complement(), positions_where(size, p => not in_b[p])),
+    ("empty", Mask.empty(size), positions_where(size, _ => false)),
+    ("full", Mask.full(size), positions_where(size, _ => true)),
   ] {
     agree(call, holds_positions(mask, expected))
   }
+
+  agree("has", List.filled_by(size, p => b.has(p)) == in_b)
 }
 
 fn check_all(values: [Int], others: [Int], edit rng: random.Rng) {
@@ -240,7 +245,7 @@ fn callers_agree() -> Bool {
   not verdicts.has(false)
 }
 
-data Case { size: Int, left: Kind, right: Kind }
+pub data Case { size: Int, left: Kind, right: Kind }
 
 // Short lists try every width and every pair of kinds. Long ones try each kind on each side.
 fn cases() -> List<Case> {
@@ -258,15 +263,23 @@ fn cases() -> List<Case> {
   all
 }
 
-fn main() -> u8 {
+pub fn first_disagreement(trials: [Case]) -> Text? {
   var rng = random.new(1)
-  for Case { size, left, right } in cases() {
+  for Case { size, left, right } in trials {
     values = left.values(edit rng, size)
     others = right.values(edit rng, size)
     check_all(values, others, edit rng) catch e {
-      Log.line("{e.call} is wrong on {size} numbers of the kinds {left} and {right}")
-      return 1
+      return "{e.call} is wrong on {size} numbers of the kinds {left} and {right}"
     }
+  }
+
+  none
+}
+
+fn main() -> u8 {
+  if first_disagreement(cases()) is some(disagreement) {
+    Log.line("{disagreement}")
+    return 1
   }
 
   if not callers_agree() {
