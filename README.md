@@ -198,6 +198,9 @@ Only tested:
   lists in order, and dense and sparse masks, at sizes around the ends of words, blocks and segments.
   It also has several callers share a vector at once. test/million.sh checks the main calls on a
   million numbers.
+- Development builds. test/development.sh compares every call with plain arithmetic under `stet run`,
+  with `--js`, `--wasm` or neither, and in `--dev` libraries for C, Python and Rust. For Wasm,
+  JavaScript, Go, Swift and Kotlin, it only checks that such a library builds.
 - That a score's constant is 0, and its divisor 1, if you leave them out.
 - The wording of `Overflow`'s message.
 

@@ -12,7 +12,14 @@ import ./planes { Shape, all_end_below, bit_is_digit, is_digit_of }
 import ./proofs/digits { digits_give_range, has_digit, upper, upper_of_upper, upper_step }
 
 // A number of any size for each lane.
-pub spec data Numbers { lanes: List<Int> } where lanes.size == block_bits
+pub spec type Numbers { pub readonly lanes: List<Int> }
+  claim @lanes.size == block_bits
+
+pub spec fn Numbers.of(lanes: List<Int>) -> Numbers {
+  require lanes.size == block_bits
+
+  Numbers { lanes }
+}
 
 // Whether a stack has their lowest digits.
 pub spec fn Numbers.are_in(self, stack: [Block]) -> Bool {

@@ -1,8 +1,8 @@
 part of arithmetic
 
 // The sums or differences of one stack's lanes, which are written after the `earlier` blocks.
-spec data Sum { left: List<Int>, operation: Operation, right: List<Int>, earlier: List<Block> }
-  where left.size == block_bits, right.size == block_bits
+spec type Sum { left: List<Int>, operation: Operation, right: List<Int>, earlier: List<Block> }
+  claim @left.size == block_bits, @right.size == block_bits
 
 spec fn Sum.answers(self) -> List<Int> {
   opaque

@@ -6,8 +6,8 @@ spec fn Order.sign(self, lane: Int) -> Int {
 }
 
 // The numbers that one block compares, by lane.
-spec data Sides { left: List<Int>, right: List<Int> }
-  where left.size == block_bits, right.size == block_bits
+spec type Sides { left: List<Int>, right: List<Int> }
+  claim @left.size == block_bits, @right.size == block_bits
 
 inline fn beside_number(left: Planes, right: Int, at: Int) -> ProofOnly<Sides> {
   proof_only(Sides { left: left.lanes(at), right: in_every_lane(right) })

@@ -34,7 +34,8 @@ proof fn remainder_is_small(number: Int, divisor: Int, shift: Int) {
 }
 
 // `top` is the place of a remainder's sign.
-spec data Division { dividends: Numbers, divisor: Int, top: Int } where divisor >= 1, top >= 0
+spec type Division { dividends: Numbers, divisor: Int, top: Int }
+  claim @divisor >= 1, @top >= 0
 
 // Where the divisor didn't fit, it has been taken from the remainder anyway.
 spec fn Division.kept(self, lane: Int, shift: Int, has_fitted: Bool) -> Int {

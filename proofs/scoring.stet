@@ -39,9 +39,9 @@ spec fn totals_from(first: Int, size: Int, terms: [Term], constant: Int) -> Numb
     result.lanes[lane] == padded_total(size, terms, constant, first + lane)
   }
 
-  Numbers {
-    lanes: range_list(0, block_bits).map(lane => padded_total(size, terms, constant, first + lane)),
-  }
+  Numbers.of(
+    range_list(0, block_bits).map(lane => padded_total(size, terms, constant, first + lane))
+  )
 }
 
 spec fn Term.addends_from(self, first: Int) -> Numbers {
@@ -49,7 +49,7 @@ spec fn Term.addends_from(self, first: Int) -> Numbers {
 
   claim every lane in 0..block_bits { result.lanes[lane] == @addend(first + lane) }
 
-  Numbers { lanes: range_list(0, block_bits).map(lane => @addend(first + lane)) }
+  Numbers.of(range_list(0, block_bits).map(lane => @addend(first + lane)))
 }
 
 spec fn addition_of(first: Int, size: Int, terms: [Term], constant: Int, done: Int) -> Addition {
