@@ -129,8 +129,11 @@ AVX-512, sums and selections take up to twice as long.
 | `plus` | 0.02 ms | 0.07 ms | 0.3 ms | 1.1 ms |
 | `Vector.of` | 0.14 ms | 0.2 ms | 0.5 ms | |
 
-Listing ten or a hundred with `ranked` takes up to about a quarter longer than picking them with
-`top`. It reads and sorts the listed numbers on one core, so listing half a million takes 30 to 70 ms.
+Listing ten or a hundred with `ranked` takes up to about 0.05 ms longer than picking them with `top` or
+`bottom`. That counts for more where picking is quick. With a mask of about 300 positions in a million,
+listing a hundred takes about 0.044 ms, and picking them 0.027 ms. If the count covers the whole mask,
+listing can take several times as long as picking. It reads and sorts the listed numbers on one core, so
+listing half a million takes up to about 70 ms.
 
 `get`, `set` and `push` take a step for each plane, so they're much slower than a list's. An edit
 that adds or drops a plane also copies its segment, which takes up to about 0.015 ms, or as long as
