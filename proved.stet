@@ -141,6 +141,7 @@ pub fn list_twice(
   among: Mask,
 ) -> (List<Int>, List<Int>) {
   require among.size == vector.size, 0 <= fewer <= more
+  claim result.0.size == min(fewer, among.count()), result.1.size == min(more, among.count())
   claim result.0.is_prefix_of(result.1)
 
   shorter = vector.ranked(order, fewer, among)
