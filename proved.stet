@@ -172,6 +172,8 @@ proof fn lists_agree(vector: Vector, order: Order, among: Mask, a: [Int], b: [In
   if count > 0 {
     last = count - 1
     lists_agree(vector, order, among, a, b, last)
+
+    // Neither position came earlier, so the other list has it later, or leaves it out.
     prove a[last] == b[last] or vector.lists_before(order, a[last], b[last])
     prove a[last] == b[last] or vector.lists_before(order, b[last], a[last])
   }

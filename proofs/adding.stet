@@ -103,7 +103,6 @@ proof fn stack_is_summed(
     }
   } by {
     upper_step(answers[lane], wider)
-    prove has_lane(extra, lane) == has_digit(answers[lane], wider)
     prove has_lane(sign, lane) == (answers[lane] < 0)
     spelling_is_read(shape, stack, lane, answers[lane])
   }
