@@ -2,6 +2,7 @@ import bitplanes { Vector }
 import random
 import ./plain
 import ./samples { random_values }
+import ./vectors { expect_holds }
 
 test "planes come with a wide number, and go with the last one" {
   var vector = Vector.of([1, -2, 0])
@@ -12,6 +13,30 @@ test "planes come with a wide number, and go with the last one" {
   expect vector.plane_count() == 11
   vector.set(2, 0)
   expect vector.values() == [0, -2, 0] and vector.plane_count() == 2
+}
+
+test "a sum can be edited like any vector, and its input is left alone" {
+  vector = Vector.of([127, -128, 5])
+  var doubled = vector.plus(vector)
+  doubled.push(-3)
+  expect_holds(doubled, [254, -256, 10, -3])
+  expect doubled.plane_count() == 9
+
+  doubled.set(0, 1)
+  doubled.set(1, 0)
+  expect_holds(doubled, [1, 0, 10, -3])
+  expect doubled.plane_count() == 5
+  expect_holds(vector, [127, -128, 5])
+}
+
+test "a mask keeps its positions when its vector is edited, and then picks the new numbers" {
+  var vector = Vector.of([70, -5, 92])
+  mask = vector.compare(:greater, 0)
+  vector.set(0, -9)
+  vector.set(1, 100)
+  expect mask.positions() == [0, 2]
+  expect vector.sum(mask) == 83 and vector.median(mask) == -9
+  expect vector.ranked(:largest_first, 3, mask) == [2, 0]
 }
 
 // The narrow kinds of number make it likely that several share the greatest width.

@@ -69,6 +69,17 @@ test "ties across the ends of words and segments are listed from the lower posit
   expect ranked(values, :smallest_first, 7) == [63, 64, 65_535, 65_536, 69_999, 0, 1]
 }
 
+test "tied prices that are stored dearest first are listed cheapest first, across segments" {
+  prices = Vector.of(List.filled_by(70_000, p => (69_999 - p) / 4))
+  even = Mask.of(70_000, List.filled_by(35_000, n => 2 * n))
+  expect prices.ranked(:smallest_first, 5, even) == [69_996, 69_998, 69_992, 69_994, 69_988]
+
+  whole = prices.ranked(:smallest_first, Int.max_value(), even)
+  expect whole.size == 35_000
+  expect whole[2230..2234] == [65_536, 65_538, 65_532, 65_534]
+  expect whole.last_items(4) == [4, 6, 0, 2]
+}
+
 test "five pages of a million prices, with 200 at each price, show a hundred different items" {
   prices = Vector.of(List.filled_by(1_000_000, p => 100 * (p % 5000) + 99))
   var shown = List<Int>()

@@ -42,11 +42,11 @@ test "a mask of another size for a list panics, even at a count of 0" {
   expect panics((edit vector) => vector.ranked(order, count, Mask.full(size)).size) == (size != 3)
 }
 
-test "a negative size for a mask panics" {
-  size = each(-1, 0)
-  expect panics((edit _) => Mask.empty(size).size) == (size < 0)
-  expect panics((edit _) => Mask.full(size).size) == (size < 0)
-  expect panics((edit _) => Mask.of(size, []).size) == (size < 0)
+test "a size that's out of range for a mask panics" {
+  size = each(-1, 0, (1 << 56) + 1)
+  expect panics((edit _) => Mask.empty(size).size) == (size != 0)
+  expect panics((edit _) => Mask.full(size).size) == (size != 0)
+  expect panics((edit _) => Mask.of(size, []).size) == (size != 0)
 }
 
 test "a size that's out of range for a score panics" {

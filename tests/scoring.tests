@@ -48,6 +48,15 @@ test "a score may have no terms, or no positions" {
   expect Vector.score(0, [], constant: -7, divisor: 2) == Vector.new()
 }
 
+test "a term has a size only if its vector and its mask both do" {
+  (vector, three, four) = (Vector.of([1, 2, 3]), Mask.full(3), Mask.full(4))
+  size = each(-1, 3, 4)
+  expect Term.weighted(vector, 2).has_size(size) == (size == 3)
+  expect Term.weighted_among(vector, 2, three).has_size(size) == (size == 3)
+  expect Term.bonus(four, 2).has_size(size) == (size == 4)
+  expect not Term.weighted_among(vector, 2, four).has_size(size)
+}
+
 test "a total that's wider than an Int may be divided until it fits" {
   vector = Vector.of([largest, smallest, 5])
   expect Vector.score(3, [:weighted(vector, largest)], divisor: largest) == vector
@@ -101,6 +110,12 @@ test "an overflow names its lowest position, in any segment" {
   expect Vector.score(vector.size, [:weighted(vector, -(1 << 47))]) fails Overflow {
     position: 65_537,
   }
+}
+
+test "a score's overflow has its position in its message" {
+  vector = Vector.of([0, 1, largest])
+  message = "{Vector.score(3, [:weighted(vector, 2)]).size}" catch e { "{e}" }
+  expect message == "the result at position 2 doesn't fit in an Int"
 }
 
 test "every small number takes every small weight" {

@@ -125,6 +125,19 @@ test "a vector grows into a new segment, and its widest number may be in any" {
   }
 }
 
+test "a score and its bounded copy grow into a new segment" {
+  var score = Vector.score(65_535, [], constant: -7, divisor: 2), bounded = score.clamp(1, 9)
+  for value in [0, 6] {
+    score.push(value)
+    bounded.push(value)
+  }
+
+  all = score.all_positions()
+  expect score.sum(all) == -262_134 and bounded.sum(all) == 65_541
+  expect score.ranked(:largest_first, 3, all) == [65_536, 65_535, 0]
+  expect bounded.ranked(:largest_first, 3, all) == [65_536, 0, 1]
+}
+
 test "an overflow in a later segment names its position in the vector" {
   var values = List.filled(2 * segment + 5, 1)
   values[segment + 600] = Int.max_value()
