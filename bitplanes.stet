@@ -18,7 +18,7 @@ import ./proofs/counting { count_below, count_stays, sum_below, sum_continues }
 import ./proofs/digits { digits_give_range, is_int, is_significant, sign_repeats }
 import ./proofs/equality { planes_are_equal }
 import ./scoring { exact_score, score_segment }
-import ./selecting { End, first_ranked, value_of_rank }
+import ./selecting { End, select_best, value_of_rank }
 
 pub type Mask = mask.Mask
 pub type Comparison = comparing.Comparison
@@ -255,7 +255,7 @@ fn Vector.select(self, end: End, count: Int, among: Mask) -> Mask {
   }
 
   if count >= among.count() { return among }
-  first_ranked(@segments, among, end, count)
+  select_best(@segments, among, end, count)
 }
 
 // In either order, equal numbers are listed from the lower position.

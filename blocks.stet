@@ -93,26 +93,28 @@ pub inline fn choose(which: u64, if_set: u64, if_clear: u64) -> u64 {
   (which & if_set) | (~which & if_clear)
 }
 
-// A count for each 16 bits of a block, with room for a whole segment. Adding across a vector is
-// slow, so a loop leaves that until last. Wider lanes would be counted one at a time with AVX2.
-pub type Tally = [u16; tally_lanes]
+// A count for each 16-bit piece of a block, with room for a whole segment. Adding across a vector
+// is slow, so a loop leaves that until last. Wider pieces would be counted one at a time with AVX2.
+pub type Tally = [u16; tally_pieces]
 
-const tally_lanes = block_bits / 16
+const tally_pieces = block_bits / 16
 
-pub const no_bits: Tally = [0; tally_lanes]
+pub const no_bits: Tally = [0; tally_pieces]
 
 pub inline fn add_set_bits(edit tally: Tally, block: Block) {
   proved require tally.sum() <= segment_bits - block_bits
   claim tally.sum() == (old tally).sum() + lane_count(block)
 
-  var lanes = no_bits
-  for lane in 0..tally_lanes { lanes[lane] = u16.wrap(block[lane / 4] >> (lane % 4 * 16)) }
+  var pieces = no_bits
+  for piece in 0..tally_pieces {
+    pieces[piece] = u16.wrap(block[piece / 4] >> (piece % 4 * 16))
+  }
 
-  for lane in 0..tally_lanes {
-    invariant tally.sum() == (old tally).sum() + count_below(lane * 16, p => has_lane(block, p))
+  for piece in 0..tally_pieces {
+    invariant tally.sum() == (old tally).sum() + count_below(piece * 16, p => has_lane(block, p))
 
-    proof piece_is_counted(block, lane)
-    tally[lane] += u16(lanes[lane].count_ones())
+    proof piece_is_counted(block, piece)
+    tally[piece] += u16(pieces[piece].count_ones())
   }
 }
 
@@ -120,7 +122,7 @@ pub inline fn total(tally: Tally) -> Int {
   claim result == tally.sum()
 
   var sum: u32 = 0
-  for lane in 0..tally_lanes { sum += tally[lane] }
+  for piece in 0..tally_pieces { sum += tally[piece] }
   sum
 }
 

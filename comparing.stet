@@ -76,12 +76,12 @@ pub simd fn compare_with_number(left: Planes, comparison: Comparison, right: Int
     proof stack_is_stored(left, at, left.shape.digits)
     proof limit_is_spread(right)
     stack = left.stack(at)
-    order = Order.of_signs(left.shape.sign_in(stack), [spread(right < 0); block_words])
+    standing = Standing.of_signs(left.shape.sign_in(stack), [spread(right < 0); block_words])
       .then_digits(left.shape.digits, beside_number(left, right, at), digit => {
         (stream_in(stack, digit, lookahead), [right_digits[digit]; block_words])
       })
 
-    order.passing(comparison)
+    standing.passing(comparison)
   })
 }
 
@@ -103,7 +103,7 @@ pub simd fn compare_with_planes(
     proof stack_is_stored(right, at, digits)
     a = left.stack(at)
     b = right.stack(at)
-    order = Order.of_signs(left.shape.sign_in(a), right.shape.sign_in(b))
+    standing = Standing.of_signs(left.shape.sign_in(a), right.shape.sign_in(b))
       .then_digits(digits, beside_planes(left, right, at), digit => {
         if digit < shared {
           (stream_in(a, digit, left_lookahead), stream_in(b, digit, right_lookahead))
@@ -112,29 +112,29 @@ pub simd fn compare_with_planes(
         }
       })
 
-    order.passing(comparison)
+    standing.passing(comparison)
   })
 }
 
 // How the two sides compare at a block of positions. `greater` means nothing where they're tied.
-type Order { tied: Block, greater: Block }
+type Standing { tied: Block, greater: Block }
 
-inline fn Order.of_signs(left: Block, right: Block) -> Order {
+inline fn Standing.of_signs(left: Block, right: Block) -> Standing {
   claim every lane in 0..block_bits {
     result.sign(lane) == Int(has_lane(right, lane)) - Int(has_lane(left, lane))
   }
 
-  Order { tied: combine(left, right, (a, b) => ~(a ^ b)), greater: right }
+  Standing { tied: combine(left, right, (a, b) => ~(a ^ b)), greater: right }
 }
 
 // Breaks ties by the digits below the sign, a run at a time. Each run is read upward, as it lies in
 // memory, so within one the last difference decides.
-inline fn Order.then_digits(
+inline fn Standing.then_digits(
   self,
   digits: Digits,
   sides: ProofOnly<Sides>,
   blocks_of: fn(Size) -> (Block, Block),
-) -> Order {
+) -> Standing {
   proved require sides.are_ordered(self, digits)
   proved require every digit in 0..digits {
     if blocks_of(digit) returns blocks { sides.have_digits(blocks.0, blocks.1, digit) }
@@ -142,12 +142,12 @@ inline fn Order.then_digits(
 
   claim sides.are_ordered(result, 0)
 
-  var order = self, end = digits
+  var standing = self, end = digits
   while end > 0 {
-    invariant end <= digits and sides.are_ordered(order, end)
+    invariant end <= digits and sides.are_ordered(standing, end)
 
     start = max(end - run_digits, 0)
-    var run = Order { tied: ones, greater: zeros }
+    var run = Standing { tied: ones, greater: zeros }
     for digit in start..end {
       invariant sides.run_gives(run, start, digit)
 
@@ -156,18 +156,18 @@ inline fn Order.then_digits(
       run = run.overruled_by(left, right)
     }
 
-    proof run_breaks_ties(sides, order, run, start, end)
-    order = order.then(run)
-    proof order_is_final(sides, order, start)
-    if start == 0 or is_zero(order.tied) { break }
+    proof run_breaks_ties(sides, standing, run, start, end)
+    standing = standing.then(run)
+    proof standing_is_final(sides, standing, start)
+    if start == 0 or is_zero(standing.tied) { break }
     end = start
   }
 
-  order
+  standing
 }
 
 // A higher digit decides wherever the two sides differ in it.
-inline fn Order.overruled_by(self, left: Block, right: Block) -> Order {
+inline fn Standing.overruled_by(self, left: Block, right: Block) -> Standing {
   claim every lane in 0..block_bits {
     result.sign(lane)
       == if has_lane(left, lane) == has_lane(right, lane) {
@@ -185,11 +185,11 @@ inline fn Order.overruled_by(self, left: Block, right: Block) -> Order {
     tied[word] &= ~(left[word] ^ right[word])
   }
 
-  Order { tied, greater }
+  Standing { tied, greater }
 }
 
 // The lower digits decide wherever the two sides are tied.
-inline fn Order.then(self, lower: Order) -> Order {
+inline fn Standing.then(self, lower: Standing) -> Standing {
   claim every lane in 0..block_bits {
     result.sign(lane) == if @sign(lane) == 0 { lower.sign(lane) } else { @sign(lane) }
   }
@@ -200,10 +200,10 @@ inline fn Order.then(self, lower: Order) -> Order {
     tied[word] &= lower.tied[word]
   }
 
-  Order { tied, greater }
+  Standing { tied, greater }
 }
 
-inline fn Order.passing(self, comparison: Comparison) -> Block {
+inline fn Standing.passing(self, comparison: Comparison) -> Block {
   claim every lane in 0..block_bits { has_lane(result, lane) == comparison.holds(@sign(lane), 0) }
 
   if_less = spread(comparison.if_less)

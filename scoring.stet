@@ -13,7 +13,7 @@ import ./planes {
   Planes, Shape, all_end_below, has_appended, int_digits, is_digit_of, is_stored, stack_is_appended,
 }
 import ./proofs/digits { digits_give_range, ends_below, ints_have_63_digits, is_int, sign_repeats }
-import ./wide { Addition, Numbers, add_multiple, divide, remainder_digits }
+import ./wide { Addition, Numbers, add_multiple, divide, remainder_digits_for }
 
 // One part of a score. It borrows its vector and its mask.
 pub type Term =
@@ -217,12 +217,12 @@ pub simd fn score_segment(
   clear_padding(edit in_range, length)
 
   digits = score_digits(size, terms, constant, divisor, index)
-  lowest = remainder_digits(divisor)
+  remainder_digits = remainder_digits_for(divisor)
   shape = Shape { digits: min(digits, int_digits), has_sign: true }
-  var totals = List.filled(lowest + digits + 1, zeros), blocks = List<Block>()
+  var totals = List.filled(remainder_digits + digits + 1, zeros), blocks = List<Block>()
   blocks.reserve_exact(in_range.size * shape.depth())
   for at, lanes in in_range {
-    invariant blocks.size == at * shape.depth(), totals.size == lowest + digits + 1
+    invariant blocks.size == at * shape.depth(), totals.size == remainder_digits + digits + 1
     invariant every p in 0..at * block_bits {
       shape.number_at(blocks, p) == padded_score(size, terms, constant, divisor, start + p)
     }
@@ -242,7 +242,7 @@ pub simd fn score_segment(
     add_up(edit totals, size, terms, constant, index, at, lanes)
     divide(edit totals, divisor, proof_only(dividends))
 
-    scores = totals[lowest..]
+    scores = totals[remainder_digits..]
     if first_too_wide(scores, proof_only(numbers)) is some(lane) {
       return :overflow(start + at * block_bits + lane)
     }

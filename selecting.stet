@@ -81,9 +81,8 @@ pub fn value_of_rank(segments: [Planes], among: Mask, rank: Size) -> Int {
   value
 }
 
-// The positions of the `count` numbers that rank first, where `count` is from 1 to the mask's
-// count.
-pub fn first_ranked(segments: [Planes], among: Mask, end: End, count: Size) -> Mask {
+// The mask of the `count` numbers that rank first, where `count` is from 1 to the count of `among`.
+pub fn select_best(segments: [Planes], among: Mask, end: End, count: Size) -> Mask {
   proved require go_together(segments, among)
   proved require 1 <= count <= count_below(among.size, p => among.has(p))
   claim result.size == among.size

@@ -94,31 +94,31 @@ pub inline fn add_multiple(
 }
 
 // How many digits a remainder may have.
-pub inline fn remainder_digits(divisor: Int) -> Size {
+pub inline fn remainder_digits_for(divisor: Int) -> Size {
   require divisor >= 1
 
   Shape.of(divisor - 1).digits
 }
 
 // Long division in place, rounding down. It leaves the quotients, with their sign, above the lowest
-// `remainder_digits(divisor)` blocks, so the stack has to be deep enough for both.
+// `remainder_digits_for(divisor)` blocks, so the stack has to be deep enough for both.
 //
 // Each step subtracts the divisor without testing whether it fits. Where it didn't, the remainder
 // is left negative, and the next step makes up for that by adding instead.
 pub inline fn divide(edit totals: [Block], divisor: Int, dividends: ProofOnly<Numbers>) {
-  require divisor >= 1, totals.size > remainder_digits(divisor)
+  require divisor >= 1, totals.size > remainder_digits_for(divisor)
 
   spec quotients = dividends.over(divisor)
   proved require dividends.are_in(totals)
-  proved require all_end_below(quotients.lanes, totals.size - 1 - remainder_digits(divisor))
-  claim quotients.are_in(totals[remainder_digits(divisor)..])
+  proved require all_end_below(quotients.lanes, totals.size - 1 - remainder_digits_for(divisor))
+  claim quotients.are_in(totals[remainder_digits_for(divisor)..])
 
   if divisor == 1 { return }
-  top = remainder_digits(divisor)
+  remainder_digits = remainder_digits_for(divisor)
   var fitted = inverted(totals[totals.size - 1])
-  spec division = Division { dividends, divisor, top }
+  spec division = Division { dividends, divisor, remainder_digits }
   proof division_starts(division, totals, fitted)
-  for shift in reverse 0..totals.size - 1 - top {
+  for shift in reverse 0..totals.size - 1 - remainder_digits {
     // The remainders slide down the stack, between the dividends' digits and the quotients'.
     invariant division.has_reached(shift, totals, fitted)
 
@@ -126,7 +126,7 @@ pub inline fn divide(edit totals: [Block], divisor: Int, dividends: ProofOnly<Nu
     spec was_fitted = fitted
     spec step = division.step(shift, fitted)
     proof step_starts(division, shift, totals, fitted)
-    edit remainders = totals[shift..shift + top + 1]
+    edit remainders = totals[shift..shift + remainder_digits + 1]
     add_digits(edit remainders, fitted, proof_only(step), digit => {
       digit_in_every_lane(divisor, digit)
     })
@@ -134,8 +134,8 @@ pub inline fn divide(edit totals: [Block], divisor: Int, dividends: ProofOnly<Nu
     spec added = remainders
 
     // The next step doesn't read this sign, so the quotient's digit takes its place.
-    fitted = inverted(remainders[top])
-    remainders[top] = fitted
+    fitted = inverted(remainders[remainder_digits])
+    remainders[remainder_digits] = fitted
     proof step_ends(division, shift, before, was_fitted, added, totals, fitted)
   }
 }

@@ -1,7 +1,7 @@
 part of comparing
 
 // -1, 0 or 1, as a lane's left side is less, tied or greater.
-spec fn Order.sign(self, lane: Int) -> Int {
+spec fn Standing.sign(self, lane: Int) -> Int {
   if has_lane(@tied, lane) { 0 } else if has_lane(@greater, lane) { 1 } else { -1 }
 }
 
@@ -25,12 +25,12 @@ spec fn Sides.sign(self, lane: Int, lowest: Int) -> Int {
   if left == right { 0 } else if left > right { 1 } else { -1 }
 }
 
-spec fn Sides.are_ordered(self, order: Order, lowest: Int) -> Bool {
-  every lane in 0..block_bits { order.sign(lane) == @sign(lane, lowest) }
+spec fn Sides.are_ordered(self, standing: Standing, lowest: Int) -> Bool {
+  every lane in 0..block_bits { standing.sign(lane) == @sign(lane, lowest) }
 }
 
 // A run only has to be right where the digits above it are tied.
-spec fn Sides.run_gives(self, run: Order, start: Int, end: Int) -> Bool {
+spec fn Sides.run_gives(self, run: Standing, start: Int, end: Int) -> Bool {
   every lane in 0..block_bits {
     @sign(lane, end) != 0 or run.sign(lane) == @sign(lane, start)
   }
@@ -40,7 +40,7 @@ spec fn Sides.have_digits(self, left: Block, right: Block, digit: Int) -> Bool {
   is_digit_of(left, @left, digit) and is_digit_of(right, @right, digit)
 }
 
-proof fn run_rises(sides: Sides, run: Order, left: Block, right: Block, start: Int, digit: Int) {
+proof fn run_rises(sides: Sides, run: Standing, left: Block, right: Block, start: Int, digit: Int) {
   require 0 <= start <= digit,
     sides.run_gives(run, start, digit),
     sides.have_digits(left, right, digit)
@@ -55,21 +55,25 @@ proof fn run_rises(sides: Sides, run: Order, left: Block, right: Block, start: I
   }
 }
 
-proof fn run_breaks_ties(sides: Sides, order: Order, run: Order, start: Int, end: Int) {
-  require 0 <= start <= end, sides.are_ordered(order, end), sides.run_gives(run, start, end)
-  claim sides.are_ordered(order.then(run), start)
+proof fn run_breaks_ties(sides: Sides, standing: Standing, run: Standing, start: Int, end: Int) {
+  require 0 <= start <= end, sides.are_ordered(standing, end), sides.run_gives(run, start, end)
+  claim sides.are_ordered(standing.then(run), start)
 
-  prove every lane in 0..block_bits { order.then(run).sign(lane) == sides.sign(lane, start) } by {
+  prove every lane in 0..block_bits {
+    standing.then(run).sign(lane) == sides.sign(lane, start)
+  } by {
     upper_decides(sides.left[lane], sides.right[lane], start, end)
   }
 }
 
-proof fn order_is_final(sides: Sides, order: Order, lowest: Int) {
-  require 0 <= lowest, sides.are_ordered(order, lowest)
-  claim if every word in 0..block_words { order.tied[word] == 0 } { sides.are_ordered(order, 0) }
+proof fn standing_is_final(sides: Sides, standing: Standing, lowest: Int) {
+  require 0 <= lowest, sides.are_ordered(standing, lowest)
+  claim if every word in 0..block_words { standing.tied[word] == 0 } {
+    sides.are_ordered(standing, 0)
+  }
 
   prove every lane in 0..block_bits {
-    order.sign(lane) == 0 or order.sign(lane) == sides.sign(lane, 0)
+    standing.sign(lane) == 0 or standing.sign(lane) == sides.sign(lane, 0)
   } by {
     upper_decides(sides.left[lane], sides.right[lane], 0, lowest)
   }

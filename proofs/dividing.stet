@@ -33,9 +33,9 @@ proof fn remainder_is_small(number: Int, divisor: Int, shift: Int) {
   if shift > 0 { remainder_is_small(number, divisor, shift - 1) }
 }
 
-// `top` is the place of a remainder's sign.
-spec type Division { dividends: Numbers, divisor: Int, top: Int }
-  claim @divisor >= 1, @top >= 0
+// A remainder's sign lies just above its `remainder_digits` digits.
+spec type Division { dividends: Numbers, divisor: Int, remainder_digits: Int }
+  claim @divisor >= 1, @remainder_digits >= 0
 
 // Where the divisor didn't fit, it has been taken from the remainder anyway.
 spec fn Division.kept(self, lane: Int, shift: Int, has_fitted: Bool) -> Int {
@@ -65,13 +65,13 @@ spec fn Division.remainders(self, shift: Int, fitted: Block) -> Numbers {
 // From the bottom, the stack has the dividends' digits that are still to be brought down, the
 // remainders, and the quotients' digits that are done.
 spec fn Division.has_reached(self, shift: Int, totals: [Block], fitted: Block) -> Bool {
-  0 <= shift < totals.size - @top
+  0 <= shift < totals.size - @remainder_digits
     and every digit in 0..shift { is_digit_of(totals[digit], @dividends.lanes, digit) }
-    and every digit in shift..shift + @top {
+    and every digit in shift..shift + @remainder_digits {
       is_digit_of(totals[digit], @remainders(shift, fitted).lanes, digit - shift)
     }
-    and every digit in shift + @top..totals.size {
-      is_digit_of(totals[digit], @dividends.over(@divisor).lanes, digit - @top)
+    and every digit in shift + @remainder_digits..totals.size {
+      is_digit_of(totals[digit], @dividends.over(@divisor).lanes, digit - @remainder_digits)
     }
 }
 
@@ -106,18 +106,18 @@ spec fn Division.step(self, shift: Int, fitted: Block) -> Addition {
 }
 
 proof fn sign_of_kept(division: Division, lane: Int, shift: Int, has_fitted: Bool) {
-  require 0 <= lane < block_bits, shift >= 0, division.divisor <= 1 << division.top
-  claim has_digit(division.kept(lane, shift, has_fitted), division.top) != has_fitted
+  require 0 <= lane < block_bits, shift >= 0, division.divisor <= 1 << division.remainder_digits
+  claim has_digit(division.kept(lane, shift, has_fitted), division.remainder_digits) != has_fitted
 
   remainder_is_small(division.dividends.lanes[lane], division.divisor, shift)
-  digits_give_range(division.kept(lane, shift, has_fitted), division.top)
+  digits_give_range(division.kept(lane, shift, has_fitted), division.remainder_digits)
 }
 
 proof fn division_starts(division: Division, totals: [Block], fitted: Block) {
-  spec shift = totals.size - 1 - division.top
+  spec shift = totals.size - 1 - division.remainder_digits
   spec quotients = division.dividends.over(division.divisor)
 
-  require shift >= 0, division.divisor <= 1 << division.top
+  require shift >= 0, division.divisor <= 1 << division.remainder_digits
   require division.dividends.are_in(totals), all_end_below(quotients.lanes, shift)
   require every lane in 0..block_bits {
     has_lane(fitted, lane) != has_lane(totals[totals.size - 1], lane)
@@ -133,10 +133,10 @@ proof fn division_starts(division: Division, totals: [Block], fitted: Block) {
     number = division.dividends.lanes[lane]
     is_positive = quotients.lanes[lane] >= 0
     sign_of_kept(division, lane, shift, is_positive)
-    upper_of_upper(number, shift, division.top)
+    upper_of_upper(number, shift, division.remainder_digits)
   }
 
-  prove every digit in shift..shift + division.top {
+  prove every digit in shift..shift + division.remainder_digits {
     is_digit_of(totals[digit], remainders.lanes, digit - shift)
   } by {
     digit_moves(division.dividends, remainders, shift, digit - shift)
@@ -148,7 +148,8 @@ proof fn step_starts(division: Division, shift: Int, totals: [Block], fitted: Bl
 
   require shift >= 0, division.has_reached(shift + 1, totals, fitted)
 
-  claim step.is_right(fitted), step.before.are_in(totals[shift..shift + division.top + 1])
+  claim step.is_right(fitted),
+    step.before.are_in(totals[shift..shift + division.remainder_digits + 1])
 
   remainders = division.remainders(shift + 1, fitted)
   prove every lane in 0..block_bits {
@@ -159,7 +160,7 @@ proof fn step_starts(division: Division, shift: Int, totals: [Block], fitted: Bl
     remainder_step(division.dividends.lanes[lane], division.divisor, shift)
   }
 
-  prove every digit in 1..division.top + 1 {
+  prove every digit in 1..division.remainder_digits + 1 {
     is_digit_of(totals[shift + digit], step.before.lanes, digit)
   } by {
     digit_moves(step.before, remainders, 1, digit - 1)
@@ -176,18 +177,21 @@ proof fn step_ends(
   fitted: Block,
 ) {
   spec step = division.step(shift, was_fitted)
-  spec top = division.top
+  spec remainder_digits = division.remainder_digits
 
   require shift >= 0,
-    division.divisor <= 1 << top,
+    division.divisor <= 1 << remainder_digits,
     division.has_reached(shift + 1, before, was_fitted)
-  require added.size == top + 1, step.after.are_in(added), totals.size == before.size
-  require every lane in 0..block_bits { has_lane(fitted, lane) != has_lane(added[top], lane) }
+  require added.size == remainder_digits + 1, step.after.are_in(added), totals.size == before.size
+  require every lane in 0..block_bits {
+    has_lane(fitted, lane) != has_lane(added[remainder_digits], lane)
+  }
+
   require every digit in 0..totals.size {
     totals[digit]
-      == if digit == shift + top {
+      == if digit == shift + remainder_digits {
         fitted
-      } else if shift <= digit < shift + top {
+      } else if shift <= digit < shift + remainder_digits {
         added[digit - shift]
       } else {
         before[digit]
@@ -196,7 +200,7 @@ proof fn step_ends(
 
   claim division.has_reached(shift, totals, fitted)
 
-  prove is_digit_of(added[top], step.after.lanes, top)
+  prove is_digit_of(added[remainder_digits], step.after.lanes, remainder_digits)
   prove every lane in 0..block_bits {
     has_lane(fitted, lane) == has_digit(division.quotient(lane), shift)
   } by {

@@ -25,7 +25,7 @@ spec fn Round.is_chosen(self, p: Int) -> Bool { 0 <= p < @among.size and @among.
 spec fn Round.is_tied(self, p: Int) -> Bool { @is_chosen(p) and @span.has(number_of(@segments, p)) }
 
 spec fn Round.is_ahead(self, p: Int) -> Bool {
-  @is_chosen(p) and @span.is_behind(number_of(@segments, p), @end)
+  @is_chosen(p) and is_ahead_of(number_of(@segments, p), @span, @end)
 }
 
 spec fn Round.tied_below(self, end: Int) -> Int { count_below(end, p => @is_tied(p)) }
@@ -42,7 +42,7 @@ spec fn Round.is_tied_in(self, index: Int, p: Int) -> Bool {
 }
 
 spec fn Round.is_ahead_in(self, index: Int, p: Int) -> Bool {
-  @is_chosen_in(index, p) and @span.is_behind(@segments[index].number(p), @end)
+  @is_chosen_in(index, p) and is_ahead_of(@segments[index].number(p), @span, @end)
 }
 
 spec fn Round.tied_before(self, index: Int) -> Int {

@@ -6,10 +6,11 @@ spec data Span { lowest: Int, low: Int, high: Int }
 
 spec fn Span.has(self, number: Int) -> Bool { @low <= upper(number, @lowest) <= @high }
 
-spec fn Span.is_behind(self, number: Int, end: End) -> Bool {
+// Whether a number ranks ahead of all those in the span.
+spec fn is_ahead_of(number: Int, span: Span, end: End) -> Bool {
   match end {
-    :smallest => upper(number, @lowest) < @low
-    :largest => upper(number, @lowest) > @high
+    :smallest => upper(number, span.lowest) < span.low
+    :largest => upper(number, span.lowest) > span.high
   }
 }
 
@@ -71,7 +72,7 @@ proof fn next_round_is_ranked(shape: Shape, end: End, span: Span) {
 proof fn next_span_is_the_same(span: Span, number: Int, end: End) {
   require span.lowest > 0
   claim span.next().has(number) == span.has(number)
-  claim span.next().is_behind(number, end) == span.is_behind(number, end)
+  claim is_ahead_of(number, span.next(), end) == is_ahead_of(number, span, end)
 }
 
 proof fn pattern_is_remainder(number: Int, lowest: Int) {
@@ -93,8 +94,8 @@ proof fn earlier_pattern_is_ahead(span: Span, pattern: Int, best: Int, end: End,
 
   require span.is_ranked_by(best, end), 0 <= pattern < pattern_count, kept.low == kept.high
 
-  claim kept.is_behind(number, end)
-    == (span.is_behind(number, end) or (span.has(number) and is_earlier))
+  claim is_ahead_of(number, kept, end)
+    == (is_ahead_of(number, span, end) or (span.has(number) and is_earlier))
 
   pattern_is_remainder(number, span.lowest)
   prove kept.low.floor_mod(pattern_count) == pattern
