@@ -18,10 +18,11 @@ import ./proofs/counting { count_below, count_stays, sum_below, sum_continues }
 import ./proofs/digits { digits_give_range, is_int, is_significant, sign_repeats }
 import ./proofs/equality { planes_are_equal }
 import ./scoring { exact_score, score_segment }
-import ./selecting { End, select_best, value_of_rank }
+import ./selecting { select_best, value_of_rank }
 
 pub type Mask = mask.Mask
 pub type Comparison = comparing.Comparison
+pub type Order = selecting.Order
 pub type Term = scoring.Term
 
 // A list of Ints. Every segment but the last is full, and each has just the planes that it needs,
@@ -228,9 +229,9 @@ pub fn Vector.top(self, count: Int, among: Mask) -> Mask {
   require count >= 0, among.size == @size
   claim result.size == @size
   claim result.count() == min(count, among.count())
-  claim End.largest.ranks_first(@segments, among, result)
+  claim Order.largest_first.ranks_first(@segments, among, result)
 
-  @select(:largest, count, among)
+  @select(:largest_first, count, among)
 }
 
 // Like `top`, for the smallest numbers. Ties go to lower positions here too.
@@ -238,14 +239,14 @@ pub fn Vector.bottom(self, count: Int, among: Mask) -> Mask {
   require count >= 0, among.size == @size
   claim result.size == @size
   claim result.count() == min(count, among.count())
-  claim End.smallest.ranks_first(@segments, among, result)
+  claim Order.smallest_first.ranks_first(@segments, among, result)
 
-  @select(:smallest, count, among)
+  @select(:smallest_first, count, among)
 }
 
-fn Vector.select(self, end: End, count: Int, among: Mask) -> Mask {
+fn Vector.select(self, order: Order, count: Int, among: Mask) -> Mask {
   require count >= 0, among.size == @size
-  claim result.size == @size, end.ranks_first(@segments, among, result)
+  claim result.size == @size, order.ranks_first(@segments, among, result)
   claim count_below(@size, p => result.has(p)) == min(count, count_below(@size, p => among.has(p)))
 
   if count == 0 {
@@ -255,25 +256,18 @@ fn Vector.select(self, end: End, count: Int, among: Mask) -> Mask {
   }
 
   if count >= among.count() { return among }
-  select_best(@segments, among, end, count)
+  select_best(@segments, among, order, count)
 }
-
-// In either order, equal numbers are listed from the lower position.
-pub type Order = largest_first | smallest_first
 
 // Whether one position comes before another in a list that has both.
 pub spec fn Vector.lists_before(self, order: Order, earlier: Int, later: Int) -> Bool {
-  match order {
-    :largest_first => End.largest.beats(@segments, earlier, later)
-    :smallest_first => End.smallest.beats(@segments, earlier, later)
-  }
+  order.beats(@segments, earlier, later)
 }
 
 // Lists in order the positions that `top` picks, or `bottom` if it's smallest first. So in either
 // order, a tie goes to the lower position, and a shorter list is the start of a longer one.
 pub fn Vector.ranked(self, order: Order, count: Int, among: Mask) -> List<Int> {
   require count >= 0, among.size == @size
-  spec end = if order is :largest_first { End.largest } else { End.smallest }
   claim result.size == min(count, among.count())
   claim every position in result { 0 <= position < @size and among.has(position) }
   claim every j in 0..result.size {
@@ -282,11 +276,12 @@ pub fn Vector.ranked(self, order: Order, count: Int, among: Mask) -> List<Int> {
 
   claim every winner in result {
     every loser in 0..@size {
-      if among.has(loser) and not result.has(loser) { end.beats(@segments, winner, loser) }
+      if among.has(loser) and not result.has(loser) { order.beats(@segments, winner, loser) }
     }
   }
 
-  // Whatever the rule for ties, a page never shows an item twice, or a worse one above a better.
+  // A page never shows an item twice, or a worse one above a better. This doesn't use
+  // `Order.beats`, so that a slip there can't hide either harm.
   claim every j in 0..result.size {
     every i in 0..j {
       (above, below) = (@number(result[i]), @number(result[j]))
@@ -295,16 +290,13 @@ pub fn Vector.ranked(self, order: Order, count: Int, among: Mask) -> List<Int> {
     }
   }
 
-  match order {
-    :largest_first => @ranking(:largest, @top(count, among))
-    :smallest_first => @ranking(:smallest, @bottom(count, among))
-  }
+  @ranking(order, @select(order, count, among))
 }
 
 type Entry { position: Int, key: Int }
 
-// All of the mask's positions, in order from that end.
-fn Vector.ranking(self, end: End, chosen: Mask) -> List<Int> {
+// All of the mask's positions, in that order.
+fn Vector.ranking(self, order: Order, chosen: Mask) -> List<Int> {
   require chosen.size == @size
   claim result.size == chosen.count()
   claim every position in result { chosen.has(position) }
@@ -313,12 +305,12 @@ fn Vector.ranking(self, end: End, chosen: Mask) -> List<Int> {
   }
 
   claim every j in 0..result.size {
-    every i in 0..j { end.beats(@segments, result[i], result[j]) }
+    every i in 0..j { order.beats(@segments, result[i], result[j]) }
   }
 
   var entries = chosen.positions().map(position => {
     number = @get(position) else panic("a mask's positions are in range")
-    key = if end is :largest { -1 - number } else { number }  // `-number` could overflow.
+    key = if order is :largest_first { -1 - number } else { number }  // `-number` could overflow.
     Entry { position, key }
   })
 

@@ -18,18 +18,18 @@ import ./planes {
 import ./proofs/counting { count_below, count_continues, count_grows, count_stays }
 import ./proofs/digits { has_digit, is_int, upper, upper_decides, upper_step }
 
-// Which numbers rank first.
-pub type End = smallest | largest
+// Which numbers rank first. In either order, equal numbers go from the lower position.
+pub type Order = largest_first | smallest_first
 
-pub spec fn End.prefers(self, a: Int, b: Int) -> Bool {
+internal spec fn Order.prefers(self, a: Int, b: Int) -> Bool {
   match self {
-    :smallest => a < b
-    :largest => a > b
+    :smallest_first => a < b
+    :largest_first => a > b
   }
 }
 
 // Whether every chosen position is in the mask, and beats each one of the mask's that's left out.
-pub spec fn End.ranks_first(self, segments: [Planes], among: Mask, chosen: Mask) -> Bool {
+internal spec fn Order.ranks_first(self, segments: [Planes], among: Mask, chosen: Mask) -> Bool {
   every winner in 0..among.size {
     if chosen.has(winner) {
       among.has(winner) and every loser in 0..among.size {
@@ -39,7 +39,7 @@ pub spec fn End.ranks_first(self, segments: [Planes], among: Mask, chosen: Mask)
   }
 }
 
-pub spec fn End.beats(self, segments: [Planes], winner: Int, loser: Int) -> Bool {
+internal spec fn Order.beats(self, segments: [Planes], winner: Int, loser: Int) -> Bool {
   (a, b) = (number_of(segments, winner), number_of(segments, loser))
   @prefers(a, b) or (a == b and winner < loser)
 }
@@ -63,7 +63,7 @@ pub fn value_of_rank(segments: [Planes], among: Mask, rank: Size) -> Int {
   claim count_below(among.size, p => among.has(p) and number_of(segments, p) <= result) > rank
 
   var ties = List<Ties>()
-  verdict = search(segments, among, :number, :smallest, rank + 1, edit ties)
+  verdict = search(segments, among, :number, :smallest_first, rank + 1, edit ties)
   if verdict.cut.lowest == 0 {
     proof last_round_ranks(verdict.kept(), verdict.number, among.size)
     return verdict.number
@@ -82,15 +82,15 @@ pub fn value_of_rank(segments: [Planes], among: Mask, rank: Size) -> Int {
 }
 
 // The mask of the `count` numbers that rank first, where `count` is from 1 to the count of `among`.
-pub fn select_best(segments: [Planes], among: Mask, end: End, count: Size) -> Mask {
+pub fn select_best(segments: [Planes], among: Mask, order: Order, count: Size) -> Mask {
   proved require go_together(segments, among)
   proved require 1 <= count <= count_below(among.size, p => among.has(p))
   claim result.size == among.size
   claim count_below(among.size, p => result.has(p)) == count
-  claim end.ranks_first(segments, among, result)
+  claim order.ranks_first(segments, among, result)
 
   var ties = List<Ties>()
-  verdict = search(segments, among, :positions, end, count, edit ties)
+  verdict = search(segments, among, :positions, order, count, edit ties)
 
   // The places that are left go to the lowest of the tied positions.
   var places = List.filled(ties.size, 0), places_left = verdict.place
@@ -157,13 +157,13 @@ fn search(
   segments: [Planes],
   among: Mask,
   goal: Goal,
-  end: End,
+  order: Order,
   place: Int,
   edit ties: List<Ties>,
 ) -> Verdict {
   proved require go_together(segments, among)
   proved require 1 <= place <= count_below(among.size, p => among.has(p))
-  claim result.round.is_of(segments, among, goal, end), result.round.is_counted(ties)
+  claim result.round.is_of(segments, among, goal, order), result.round.is_counted(ties)
   claim result.finds(place), result.has_number()
   claim result.cut.lowest == 0 or result.meets(goal)
 
@@ -175,26 +175,26 @@ fn search(
   }
 
   highest = next_round(shape.depth())
-  first: ProofOnly<Round> = proof_only(Round { segments, among, goal, end, span: Span.of(shape) })
+  first: ProofOnly<Round> = proof_only(Round { segments, among, goal, order, span: Span.of(shape) })
   proof all_start_tied(first, shape)
   proof all_are_tied(first, among, among.size)
   ties = count_first_round(segments, among, goal, highest, first)
-  var verdict = judge(ties, highest, best_pattern(shape, highest, end), place, 0, first)
+  var verdict = judge(ties, highest, best_pattern(shape, highest, order), place, 0, first)
   proof first_digits_are_read(shape, verdict.cut.pattern)
   verdict.number = shape.sign_extended(verdict.number)
   while verdict.cut.lowest > 0 and not verdict.meets(goal) {
-    invariant verdict.round.is_of(segments, among, goal, end) and verdict.round.is_counted(ties)
+    invariant verdict.round.is_of(segments, among, goal, order) and verdict.round.is_counted(ties)
     invariant verdict.finds(place) and verdict.has_number() and verdict.cut.lowest <= highest
     decreases verdict.cut.lowest
 
     spec last = verdict
     lowest = next_round(verdict.cut.lowest)
     round: ProofOnly<Round> = proof_only(verdict.kept().next())
-    proof next_round_is_ranked(shape, end, verdict.kept().span)
+    proof next_round_is_ranked(shape, order, verdict.kept().span)
     proof next_round_has_same_counts(verdict.kept(), among.size)
     count_next_round(segments, goal, verdict, edit ties)
     verdict =
-      judge(ties, lowest, best_pattern(shape, lowest, end), verdict.place, verdict.number, round)
+      judge(ties, lowest, best_pattern(shape, lowest, order), verdict.place, verdict.number, round)
     proof next_digits_are_read(last.number, last.kept().span, verdict.cut.pattern)
   }
 
@@ -208,7 +208,7 @@ fn count_first_round(
   lowest: Digits,
   round: ProofOnly<Round>,
 ) -> List<Ties> {
-  proved require round.is_of(segments, among, goal, round.end), round.span.lowest == lowest
+  proved require round.is_of(segments, among, goal, round.order), round.span.lowest == lowest
   proved require round.ties_all(), round.span.is_narrow()
   claim round.is_counted(result)
 
@@ -224,7 +224,7 @@ fn count_first_round(
 
 fn count_next_round(segments: [Planes], goal: Goal, verdict: Verdict, edit ties: [Ties]) {
   spec round = verdict.kept().next()
-  proved require verdict.round.is_of(segments, verdict.round.among, goal, verdict.round.end)
+  proved require verdict.round.is_of(segments, verdict.round.among, goal, verdict.round.order)
   proved require verdict.round.is_counted(ties), verdict.is_fair(), verdict.cut.lowest > 0
   claim round.is_counted(ties)
 
@@ -256,13 +256,13 @@ inline fn Ties.follow(edit self, segments: [Planes], index: Int, verdict: Verdic
 inline fn next_round(lowest: Int) -> Digits { max(lowest - round_digits, 0) }
 
 // A 1 makes a number larger, except in the sign and the digits that repeat it.
-fn best_pattern(shape: Shape, lowest: Digits, end: End) -> Pattern {
+fn best_pattern(shape: Shape, lowest: Digits, order: Order) -> Pattern {
   require lowest <= shape.digits
 
   below_sign = (1 << min(shape.digits - lowest, round_digits)) - 1
-  match end {
-    :largest => below_sign
-    :smallest => pattern_count - 1 - below_sign
+  match order {
+    :largest_first => below_sign
+    :smallest_first => pattern_count - 1 - below_sign
   }
 }
 
@@ -276,7 +276,7 @@ fn judge(
 ) -> Verdict {
   proved require round.is_counted(ties), round.span.lowest == lowest, lowest < 64
   proved require 1 <= place <= round.tied_below(round.among.size)
-  proved require round.span.is_ranked_by(best, round.end)
+  proved require round.span.is_ranked_by(best, round.order)
   claim identical(result.round, round), result.cut.lowest == lowest
   claim result.finds(place + round.ahead_below(round.among.size))
   claim result.number == number | (result.cut.pattern <<% lowest)

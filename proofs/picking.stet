@@ -56,7 +56,7 @@ proof fn pick_beats(verdict: Verdict, winner: Int, loser: Int) {
 
   require verdict.is_final(), verdict.picks(winner), kept.is_chosen(loser), not verdict.picks(loser)
 
-  claim kept.end.beats(kept.segments, winner, loser)
+  claim kept.order.beats(kept.segments, winner, loser)
 
   upper_decides(
     number_of(kept.segments, winner),
@@ -73,12 +73,12 @@ proof fn picks_rank_first(verdict: Verdict, chosen: Mask) {
 
   require verdict.is_final(), verdict.gives(chosen)
 
-  claim round.end.ranks_first(round.segments, round.among, chosen)
+  claim round.order.ranks_first(round.segments, round.among, chosen)
 
   prove every winner in 0..chosen.size {
     every loser in 0..chosen.size {
       if chosen.has(winner) and round.among.has(loser) and not chosen.has(loser) {
-        round.end.beats(round.segments, winner, loser)
+        round.order.beats(round.segments, winner, loser)
       }
     }
   } by {

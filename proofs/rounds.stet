@@ -2,13 +2,13 @@
 part of selecting
 
 // A search, and the numbers that are still tied in it.
-spec data Round { segments: List<Planes>, among: Mask, goal: Goal, end: End, span: Span }
+spec data Round { segments: List<Planes>, among: Mask, goal: Goal, order: Order, span: Span }
 
-spec fn Round.is_of(self, segments: [Planes], among: Mask, goal: Goal, end: End) -> Bool {
+spec fn Round.is_of(self, segments: [Planes], among: Mask, goal: Goal, order: Order) -> Bool {
   identical(@segments, segments)
     and identical(@among, among)
     and @goal == goal
-    and @end == end
+    and @order == order
     and @is_valid()
 }
 
@@ -25,7 +25,7 @@ spec fn Round.is_chosen(self, p: Int) -> Bool { 0 <= p < @among.size and @among.
 spec fn Round.is_tied(self, p: Int) -> Bool { @is_chosen(p) and @span.has(number_of(@segments, p)) }
 
 spec fn Round.is_ahead(self, p: Int) -> Bool {
-  @is_chosen(p) and is_ahead_of(number_of(@segments, p), @span, @end)
+  @is_chosen(p) and is_ahead_of(number_of(@segments, p), @span, @order)
 }
 
 spec fn Round.tied_below(self, end: Int) -> Int { count_below(end, p => @is_tied(p)) }
@@ -42,7 +42,7 @@ spec fn Round.is_tied_in(self, index: Int, p: Int) -> Bool {
 }
 
 spec fn Round.is_ahead_in(self, index: Int, p: Int) -> Bool {
-  @is_chosen_in(index, p) and is_ahead_of(@segments[index].number(p), @span, @end)
+  @is_chosen_in(index, p) and is_ahead_of(@segments[index].number(p), @span, @order)
 }
 
 spec fn Round.tied_before(self, index: Int) -> Int {
@@ -91,7 +91,7 @@ spec fn Verdict.kept(self) -> Round { @round.narrowed(@cut.pattern) }
 
 spec fn Round.allows(self, cut: Cut) -> Bool {
   kept = @span.narrowed(cut.pattern)
-  @span.lowest == cut.lowest and @span.is_ranked_by(cut.best, @end) and kept.low == kept.high
+  @span.lowest == cut.lowest and @span.is_ranked_by(cut.best, @order) and kept.low == kept.high
 }
 
 spec fn Verdict.is_fair(self) -> Bool { @round.allows(@cut) }
@@ -217,7 +217,7 @@ proof fn next_round_has_same_counts(round: Round, end: Int) {
 
   if end > 0 {
     next_round_has_same_counts(round, end - 1)
-    next_span_is_the_same(round.span, number_of(round.segments, end - 1), round.end)
+    next_span_is_the_same(round.span, number_of(round.segments, end - 1), round.order)
   }
 }
 
@@ -236,7 +236,7 @@ proof fn cut_is_tracked(round: Round, cut: Cut, index: Int, before: Ties, after:
   } by {
     prove after.has_cut_block(before, planes, cut, p / block_bits)
     pattern_narrows(round.span, cut.pattern, planes.number(p))
-    earlier_pattern_is_ahead(round.span, cut.pattern, cut.best, round.end, planes.number(p))
+    earlier_pattern_is_ahead(round.span, cut.pattern, cut.best, round.order, planes.number(p))
     step_is_xor(cut.pattern, cut.best)
     step_is_xor(pattern_of(planes.number(p), cut.lowest), cut.best)
   }
@@ -276,7 +276,7 @@ proof fn all_steps_have_all_ties(round: Round, best: Int, end: Int) {
 proof fn earlier_steps_are_ahead(round: Round, best: Int, step: Int, end: Int) {
   spec kept = round.narrowed(step_of(step, best))
 
-  require round.span.is_ranked_by(best, round.end), 0 <= step < pattern_count, end >= 0
+  require round.span.is_ranked_by(best, round.order), 0 <= step < pattern_count, end >= 0
   require kept.span.low == kept.span.high
 
   claim kept.ahead_below(end) == round.ahead_below(end) + round.in_first_steps(best, step, end)
@@ -289,7 +289,7 @@ proof fn earlier_steps_are_ahead(round: Round, best: Int, step: Int, end: Int) {
       round.span,
       step_of(step, best),
       best,
-      round.end,
+      round.order,
       number_of(round.segments, end - 1),
     )
   }
@@ -305,7 +305,7 @@ proof fn last_round_ranks(round: Round, value: Int, end: Int) {
   spec among = round.among
   spec segments = round.segments
 
-  require round.end is :smallest,
+  require round.order is :smallest_first,
     round.span == Span { lowest: 0, low: value, high: value },
     end <= among.size
 
@@ -323,7 +323,10 @@ proof fn one_tie_ranks(round: Round, position: Int, value: Int, end: Int) {
   spec segments = round.segments
 
   require value == number_of(segments, position)
-  require round.end is :smallest, round.span.lowest >= 0, round.is_tied(position), end <= among.size
+  require round.order is :smallest_first,
+    round.span.lowest >= 0,
+    round.is_tied(position),
+    end <= among.size
 
   claim count_below(end, p => among.has(p) and number_of(segments, p) < value)
     <= round.ahead_below(end) + round.tied_below(end) - Int(position < end)

@@ -7,10 +7,10 @@ spec data Span { lowest: Int, low: Int, high: Int }
 spec fn Span.has(self, number: Int) -> Bool { @low <= upper(number, @lowest) <= @high }
 
 // Whether a number ranks ahead of all those in the span.
-spec fn is_ahead_of(number: Int, span: Span, end: End) -> Bool {
-  match end {
-    :smallest => upper(number, span.lowest) < span.low
-    :largest => upper(number, span.lowest) > span.high
+spec fn is_ahead_of(number: Int, span: Span, order: Order) -> Bool {
+  match order {
+    :smallest_first => upper(number, span.lowest) < span.low
+    :largest_first => upper(number, span.lowest) > span.high
   }
 }
 
@@ -53,26 +53,26 @@ proof fn step_is_xor(pattern: Int, best: Int) {
 }
 
 // Whether `judge` comes to its values in the order of their rank.
-spec fn Span.is_ranked_by(self, best: Int, end: End) -> Bool {
+spec fn Span.is_ranked_by(self, best: Int, order: Order) -> Bool {
   @is_narrow() and 0 <= best < pattern_count and every a in @low..=@high {
-    every b in @low..=@high { is_in_step(a, b, best, end) }
+    every b in @low..=@high { is_in_step(a, b, best, order) }
   }
 }
 
-spec fn is_in_step(a: Int, b: Int, best: Int, end: End) -> Bool {
-  end.prefers(a, b)
+spec fn is_in_step(a: Int, b: Int, best: Int, order: Order) -> Bool {
+  order.prefers(a, b)
     == (step_of(a.floor_mod(pattern_count), best) < step_of(b.floor_mod(pattern_count), best))
 }
 
-proof fn next_round_is_ranked(shape: Shape, end: End, span: Span) {
+proof fn next_round_is_ranked(shape: Shape, order: Order, span: Span) {
   require span.low == span.high, 0 < span.lowest <= shape.depth() - round_digits
-  claim span.next().is_ranked_by(best_pattern(shape, span.next().lowest, end), end)
+  claim span.next().is_ranked_by(best_pattern(shape, span.next().lowest, order), order)
 }
 
-proof fn next_span_is_the_same(span: Span, number: Int, end: End) {
+proof fn next_span_is_the_same(span: Span, number: Int, order: Order) {
   require span.lowest > 0
   claim span.next().has(number) == span.has(number)
-  claim is_ahead_of(number, span.next(), end) == is_ahead_of(number, span, end)
+  claim is_ahead_of(number, span.next(), order) == is_ahead_of(number, span, order)
 }
 
 proof fn pattern_is_remainder(number: Int, lowest: Int) {
@@ -88,14 +88,14 @@ proof fn pattern_narrows(span: Span, pattern: Int, number: Int) {
   pattern_is_remainder(number, span.lowest)
 }
 
-proof fn earlier_pattern_is_ahead(span: Span, pattern: Int, best: Int, end: End, number: Int) {
+proof fn earlier_pattern_is_ahead(span: Span, pattern: Int, best: Int, order: Order, number: Int) {
   spec kept = span.narrowed(pattern)
   spec is_earlier = step_of(pattern_of(number, span.lowest), best) < step_of(pattern, best)
 
-  require span.is_ranked_by(best, end), 0 <= pattern < pattern_count, kept.low == kept.high
+  require span.is_ranked_by(best, order), 0 <= pattern < pattern_count, kept.low == kept.high
 
-  claim is_ahead_of(number, kept, end)
-    == (is_ahead_of(number, span, end) or (span.has(number) and is_earlier))
+  claim is_ahead_of(number, kept, order)
+    == (is_ahead_of(number, span, order) or (span.has(number) and is_earlier))
 
   pattern_is_remainder(number, span.lowest)
   prove kept.low.floor_mod(pattern_count) == pattern
