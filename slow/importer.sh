@@ -1,7 +1,7 @@
 #!/bin/sh
 # A program that imports the package proves some of its claims again, without proofs/found/, and a
 # lemma that passes here can fail there. This tries a program that makes every call, and claims that
-# none panics. Run it from the package's folder.
+# none panics and that lists can be paged. Run it from the package's folder.
 set -e
 
 package=$PWD
@@ -19,5 +19,8 @@ done
 mv src/optimized.stet src/main.stet
 sed -e '/^must /d' -e 's#^import ./bitplanes#import local/bitplanes#' "$package/proved.stet" \
   > src/calls.stet
+mkdir src/proofs
+sed 's#^import ../bitplanes#import local/bitplanes#' "$package/proofs/paging.stet" \
+  > src/proofs/paging.stet
 stet prove
 stet prove deps
