@@ -1,37 +1,18 @@
-import bitplanes { Overflow, Vector }
+import bitplanes { Vector }
 import random
-import ./plain
-import ./samples { edge_sizes, random_values }
+import ./agreement { addition_agrees, holds_values }
+import ./samples { edge_sizes, int_ends, random_values }
 
 test "a carry adds a plane, and a result that cancels out drops them" {
   vector = Vector.of([127, -128, 5])
   doubled = vector.plus(vector)
-  expect doubled.values() == [254, -256, 10] and doubled.plane_count() == 9
+  expect holds_values(doubled, [254, -256, 10]) and doubled.plane_count() == 9
   nothing = doubled.minus(doubled)
-  expect nothing.values() == [0, 0, 0] and nothing.plane_count() == 1
-}
-
-// `sign` is 1 to add, and -1 to subtract.
-fn added(left: [Int], sign: Int, right: [Int]) -> Vector {
-  a = Vector.of(left)
-  b = Vector.of(right)
-  if sign == 1 { a.plus(b) } else { a.minus(b) }
+  expect holds_values(nothing, [0, 0, 0]) and nothing.plane_count() == 1
 }
 
 fn expect_adds(left: [Int], right: [Int]) {
-  for sign in [1, -1] {
-    exact = List.filled_by(left.size, p => i128(left[p]) + i128(right[p]) * sign)
-    if exact.find_where(n => Int.of(n) is none) is some(first) {
-      expect added(left, sign, right) fails Overflow { position: first }
-      continue
-    }
-
-    expected = exact.map(n => Int(n))
-    vector = added(left, sign, right)
-    expect vector.values() == expected
-    expect vector.plane_count() == plain.plane_count(expected)
-    expect vector == Vector.of(expected)
-  }
+  for sign in [1, -1] { expect addition_agrees(left, sign, right) }
 }
 
 test "any two vectors add and subtract" (pairs: List<(Int, Int)>) {
@@ -45,8 +26,7 @@ test "every pair of small numbers adds and subtracts" {
 }
 
 test "a result at the end of Int's range is kept, and one past it fails" {
-  ends = [Int.min_value(), Int.min_value() + 1, -1, 0, 1, Int.max_value() - 1, Int.max_value()]
-  expect_adds([each(ends)], [each(ends)])
+  expect_adds([each(int_ends)], [each(int_ends)])
 }
 
 test "vectors of different widths add and subtract across blocks" {
@@ -67,7 +47,8 @@ test "an overflow names its lowest position" {
   var values = List.filled(2100, 1)
   values[1500] = Int.min_value()
   values[2099] = Int.max_value()
-  message = "{added(values, 1, values).size}" catch e { "{e}" }
+  vector = Vector.of(values)
+  message = "{vector.plus(vector).size}" catch e { "{e}" }
   expect message == "the result at position 1500 doesn't fit in an Int"
 }
 

@@ -1,18 +1,18 @@
 import bitplanes { Mask, Vector }
 import random
+import ./agreement { holds_values }
 import ./plain
 import ./samples { edge_sizes, positions_where, random_positions, random_values }
-import ./vectors { expect_holds }
 
 test "a choice keeps only the planes of the numbers that it chose" {
   chosen = Vector.choose(Mask.of(3, [0, 2]), Vector.of([1, 1000, -2]), Vector.of([-500, 0, 70_000]))
-  expect_holds(chosen, [1, 0, -2])
+  expect holds_values(chosen, [1, 0, -2])
   expect chosen.plane_count() == 2
 }
 
 fn expect_chooses(among: [Int], first: [Int], second: [Int]) {
   chosen = Vector.choose(Mask.of(first.size, among), Vector.of(first), Vector.of(second))
-  expect_holds(chosen, plain.choose(among, first, second))
+  expect holds_values(chosen, plain.choose(among, first, second))
 }
 
 test "any mask chooses between any two vectors" (items: List<(Bool, Int, Int)>) {

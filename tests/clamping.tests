@@ -1,19 +1,22 @@
 import bitplanes { Vector }
 import random
+import ./agreement { holds_values }
 import ./plain
-import ./samples { edge_sizes, random_values }
-import ./vectors { expect_holds }
+import ./samples { edge_sizes, int_ends, random_values }
 
 test "bounds move only the numbers that are outside them" {
   vector = Vector.of([520, 430, -2, 575])
-  expect_holds(vector.clamp(0, 500), [500, 430, 0, 500])
-  expect_holds(vector.clamp(7, 7), [7, 7, 7, 7])
+  expect holds_values(vector.clamp(0, 500), [500, 430, 0, 500])
+  expect holds_values(vector.clamp(7, 7), [7, 7, 7, 7])
   expect vector.clamp(Int.min_value(), Int.max_value()) == vector
 }
 
 fn expect_clamps(values: [Int], a: Int, b: Int) {
   (lowest, highest) = (min(a, b), max(a, b))
-  expect_holds(Vector.of(values).clamp(lowest, highest), plain.clamp(values, lowest, highest))
+  expect holds_values(
+    Vector.of(values).clamp(lowest, highest),
+    plain.clamp(values, lowest, highest),
+  )
 }
 
 test "any vector takes any bounds" (values: List<Int>, a: Int, b: Int) {
@@ -29,8 +32,7 @@ test "every small number takes every pair of small bounds" {
 }
 
 test "numbers and bounds may be at the ends of Int's range" {
-  ends = [Int.min_value(), Int.min_value() + 1, -1, 0, 1, Int.max_value() - 1, Int.max_value()]
-  expect_clamps(each([0], [-1], ends), each(ends), each(ends))
+  expect_clamps(each([0], [-1], int_ends), each(int_ends), each(int_ends))
 }
 
 test "bounds that leave out zero don't reach past a vector's end" {

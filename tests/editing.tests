@@ -1,32 +1,31 @@
 import bitplanes { Vector }
 import random
-import ./plain
+import ./agreement { holds_values }
 import ./samples { random_values }
-import ./vectors { expect_holds }
 
 test "planes come with a wide number, and go with the last one" {
   var vector = Vector.of([1, -2, 0])
   vector.set(0, 1000)
   vector.set(2, -1000)
-  expect vector.values() == [1000, -2, -1000] and vector.plane_count() == 11
+  expect holds_values(vector, [1000, -2, -1000]) and vector.plane_count() == 11
   vector.set(0, 0)
   expect vector.plane_count() == 11
   vector.set(2, 0)
-  expect vector.values() == [0, -2, 0] and vector.plane_count() == 2
+  expect holds_values(vector, [0, -2, 0]) and vector.plane_count() == 2
 }
 
 test "a sum can be edited like any vector, and its input is left alone" {
   vector = Vector.of([127, -128, 5])
   var doubled = vector.plus(vector)
   doubled.push(-3)
-  expect_holds(doubled, [254, -256, 10, -3])
+  expect holds_values(doubled, [254, -256, 10, -3])
   expect doubled.plane_count() == 9
 
   doubled.set(0, 1)
   doubled.set(1, 0)
-  expect_holds(doubled, [1, 0, 10, -3])
+  expect holds_values(doubled, [1, 0, 10, -3])
   expect doubled.plane_count() == 5
-  expect_holds(vector, [127, -128, 5])
+  expect holds_values(vector, [127, -128, 5])
 }
 
 test "a mask keeps its positions when its vector is edited, and then picks the new numbers" {
@@ -67,9 +66,7 @@ test "a vector behaves like a list" (steps: List<Step>) {
       }
     }
 
-    expect vector.values() == model
-    expect vector.plane_count() == plain.plane_count(model)
-    expect vector == Vector.of(model)
+    expect holds_values(vector, model)
   }
 }
 
@@ -77,10 +74,10 @@ test "a vector grows across blocks, and shrinks to one plane" {
   var rng = random.new(3), vector = Vector.new()
   values = random_values(edit rng, 2100, each(1, 5, 64))
   for value in values { vector.push(value) }
-  expect vector == Vector.of(values)
+  expect holds_values(vector, values)
 
   for position in 0..values.size { vector.set(position, -1) }
-  expect vector == Vector.of(List.filled(values.size, -1))
+  expect holds_values(vector, List.filled(values.size, -1))
   expect vector.plane_count() == 1
 }
 
@@ -89,6 +86,6 @@ test "the last negative number may be in any block" {
   for (position, value) in [(3, -1), (1099, -2), (3, 5), (1099, 5)] {
     vector.set(position, value)
     values[position] = value
-    expect vector.values() == values and vector == Vector.of(values)
+    expect holds_values(vector, values)
   }
 }

@@ -1,6 +1,6 @@
 import bitplanes { Mask, Order, Vector }
 import random
-import ./plain
+import ./agreement { check_lists }
 import ./samples { edge_sizes, random_positions, random_values, values_and_positions }
 
 fn ranked(values: [Int], order: Order, count: Int) -> List<Int> {
@@ -132,26 +132,16 @@ test "paging by taking each page out of the mask shows every item once, in order
   expect shown.map(p => if order is :smallest_first { values[p] } else { -values[p] }).is_sorted()
 }
 
-fn expect_lists(values: [Int], among: [Int], counts: [Int]) {
-  vector = Vector.of(values)
-  mask = Mask.of(values.size, among)
-  for order in Order.all {
-    for count in counts {
-      expect vector.ranked(order, count, mask) == plain.ranked(values, order, count, among)
-    }
-  }
-}
-
 test "every count of any numbers is listed" (items: List<(Int, Bool)>) {
   (values, among) = values_and_positions(items)
-  expect_lists(values, among, List.filled_by(among.size + 2, n => n))
+  check_lists(values, among, List.filled_by(among.size + 2, n => n))
 }
 
 test "numbers that are stored in order, or all but one of them, are listed" (items: List<i8>) {
   rising = items.map(n => Int(n) / 32).sorted()
   for stored in [rising, rising.reversed()] {
     for values in [stored, [0] + stored, stored + [0]] {
-      expect_lists(values, List.filled_by(values.size, p => p), [values.size / 2, values.size])
+      check_lists(values, List.filled_by(values.size, p => p), [values.size / 2, values.size])
     }
   }
 }
@@ -160,5 +150,5 @@ test "lists are right across blocks, with many ties and with few" {
   var rng = random.new(22)
   values = random_values(edit rng, each(edge_sizes), each(1, 4, 64))
   among = random_positions(edit rng, values.size, each(1, 30))
-  expect_lists(values, among, [1, among.size / 3, among.size])
+  check_lists(values, among, [1, among.size / 3, among.size])
 }

@@ -1,13 +1,14 @@
 // Compares every call with plain arithmetic, in a built program. Only there does the package use
 // vector instructions and several cores. test/optimized.sh runs it.
-import bitplanes { Comparison, Mask, Order, Overflow, Vector }
+import bitplanes { Comparison, Mask, Vector }
 import parallel
 import random
+import ./agreement {
+  addition_agrees, agree, check_lists, check_selections, holds_positions, holds_values,
+  score_agrees,
+}
 import ./plain
-import ./samples { edge_sizes, positions_where, random_positions, random_values }
-import ./scores { score_agrees }
-
-const segment = 65_536
+import ./samples { edge_sizes, positions_where, random_positions, random_values, segment }
 
 // The kinds of list that are tried. A width counts the sign.
 pub type Kind = signed(Int) | unsigned(Int) | same(Int) | close_together | outliers | uneven
@@ -39,25 +40,6 @@ fn Kind.values(self, edit rng: random.Rng, size: Int) -> List<Int> {
     :outliers => if rng.below(size / 3 + 1) == 0 { wide[p] } else { rng.below(4) }
     :uneven => wide[p] >> [60, 0, 63, 31][p / segment % 4]
   })
-}
-
-data Disagreement { call: Text }
-
-fn agree(call: Str, is_right: Bool) {
-  if not is_right { fail Disagreement { call } }
-}
-
-// `==` also sees the padding, and any spare plane.
-fn holds_values(vector: Vector, values: [Int]) -> Bool {
-  vector.values() == values
-    and vector == Vector.of(values)
-    and vector.plane_count() == plain.plane_count(values)
-}
-
-fn holds_positions(mask: Mask, positions: [Int]) -> Bool {
-  mask.positions() == positions
-    and mask.count() == positions.size
-    and mask == Mask.of(mask.size, positions)
 }
 
 fn check_storing(vector: Vector, values: [Int]) {
@@ -98,28 +80,14 @@ fn check_comparing(vector: Vector, values: [Int], others: [Int]) {
   }
 }
 
-// `sign` is 1 to add, and -1 to subtract.
-fn added(left: Vector, sign: Int, right: [Int]) -> Vector {
-  if sign == 1 { left.plus(Vector.of(right)) } else { left.minus(Vector.of(right)) }
-}
-
-fn overflow_of(left: Vector, sign: Int, right: [Int]) -> Int? {
-  _ = added(left, sign, right) catch Overflow { position } { return position }
-  none
-}
-
-fn check_adding(vector: Vector, values: [Int], others: [Int]) {
+fn check_adding(values: [Int], others: [Int]) {
   for (call, sign) in [("plus", 1), ("minus", -1)] {
-    exact = List.filled_by(values.size, p => Int.of(i128(values[p]) + i128(others[p]) * sign))
-    agree(
-      "{call}'s overflow",
-      overflow_of(vector, sign, others) == exact.find_where(n => n is none),
-    )
+    agree(call, addition_agrees(values, sign, others))
 
     // Wide numbers nearly always overflow somewhere, so it tries again without the pairs that do.
+    exact = plain.added(values, sign, others)
     safe = List.filled_by(values.size, p => if exact[p] is none { 0 } else { others[p] })
-    expected = List.filled_by(values.size, p => exact[p] else values[p])
-    agree(call, holds_values(added(vector, sign, safe), expected) catch _ { false })
+    agree("{call} with no overflow", addition_agrees(values, sign, safe))
   }
 }
 
@@ -170,22 +138,7 @@ fn check_masked(vector: Vector, values: [Int], among: [Int]) {
     agree("nth_smallest {rank}", vector.nth_smallest(rank, mask) == sorted.get(rank))
   }
 
-  for count in [1, among.size * 2 / 3] {
-    top = plain.top(values, count, among)
-    agree("top {count}", holds_positions(vector.top(count, mask), top))
-    bottom = plain.bottom(values, count, among)
-    agree("bottom {count}", holds_positions(vector.bottom(count, mask), bottom))
-  }
-}
-
-fn check_listing(vector: Vector, values: [Int], among: [Int]) {
-  mask = Mask.of(values.size, among)
-  for order in Order.all {
-    for count in [10, among.size * 2 / 3, Int.max_value()] {
-      expected = plain.ranked(values, order, count, among)
-      agree("ranked {order} {count}", vector.ranked(order, count, mask) == expected)
-    }
-  }
+  check_selections(values, among, [1, among.size * 2 / 3])
 }
 
 fn check_masks(size: Int, rarity: Int, edit rng: random.Rng) {
@@ -212,13 +165,14 @@ fn check_all(values: [Int], others: [Int], edit rng: random.Rng) {
   check_storing(vector, values)
   check_editing(values, others, edit rng)
   check_comparing(vector, values, others)
-  check_adding(vector, values, others)
+  check_adding(values, others)
   check_clamping(vector, values, others)
   check_scoring(values, others, edit rng)
   for rarity in [1, 7, 700, 50_000] {
     check_choosing(vector, values, others, random_positions(edit rng, values.size, rarity))
     check_masked(vector, values, random_positions(edit rng, values.size, rarity))
-    check_listing(vector, values, random_positions(edit rng, values.size, rarity))
+    listed = random_positions(edit rng, values.size, rarity)
+    check_lists(values, listed, [10, listed.size * 2 / 3, Int.max_value()])
     check_masks(values.size, rarity, edit rng)
   }
 }

@@ -23,6 +23,11 @@ pub fn holds(left: Int, comparison: Comparison, right: Int) -> Bool {
   }
 }
 
+// `sign` is 1 to add, and -1 to subtract. An answer is none if it doesn't fit in an Int.
+pub fn added(left: [Int], sign: Int, right: [Int]) -> List<Int?> {
+  List.filled_by(left.size, p => Int.of(i128(left[p]) + i128(right[p]) * sign))
+}
+
 pub fn choose(among: [Int], first: [Int], second: [Int]) -> List<Int> {
   var chosen = copy second
   for position in among { chosen[position] = first[position] }

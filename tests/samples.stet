@@ -4,6 +4,20 @@ import random
 // The sizes on either side of a word's end and a block's end.
 pub const edge_sizes = [0, 1, 63, 64, 65, 511, 512, 513, 1023, 1024, 1025, 2048, 2100]
 
+// The number of positions in a full segment.
+pub const segment = 65_536
+
+// The numbers at each end of an Int's range, and on either side of zero.
+pub const int_ends = [
+  Int.min_value(),
+  Int.min_value() + 1,
+  -1,
+  0,
+  1,
+  Int.max_value() - 1,
+  Int.max_value(),
+]
+
 // Each position is chosen with a chance of one in `rarity`.
 pub fn random_positions(edit rng: random.Rng, size: Int, rarity: Int) -> List<Int> {
   positions_where(size, _ => rng.below(rarity) == 0)

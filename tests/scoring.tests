@@ -1,9 +1,8 @@
 import bitplanes { Mask, Overflow, Term, Vector }
 import random
+import ./agreement { holds_values, score_agrees }
 import ./plain
-import ./samples { edge_sizes, positions_where, random_positions, random_values }
-import ./scores { score_agrees }
-import ./vectors { expect_holds }
+import ./samples { edge_sizes, int_ends, positions_where, random_positions, random_values }
 
 const largest = Int.max_value()
 const smallest = Int.min_value()
@@ -21,29 +20,29 @@ test "a score is weighted, given a bonus, scaled down and capped" {
   ]
 
   score = Vector.score(4, terms, divisor: 100)
-  expect_holds(score, [520, 430, -2, 575])
+  expect holds_values(score, [520, 430, -2, 575])
   expect score.plane_count() == 11 and score.top(1, score.all_positions()).positions() == [3]
 
   capped = score.clamp(0, 500)
-  expect_holds(capped, [500, 430, 0, 500])
+  expect holds_values(capped, [500, 430, 0, 500])
   expect capped.plane_count() == 10 and capped.top(1, capped.all_positions()).positions() == [0]
 }
 
 test "the total is divided once, rounding toward minus infinity" {
   vector = Vector.of([-7, -5, -1, 0, 5, 7])
   term: Term = :weighted(vector, 1)
-  expect_holds(Vector.score(6, [term], divisor: 2), [-4, -3, -1, 0, 2, 3])
-  expect_holds(Vector.score(6, [term], constant: 1, divisor: 2), [-3, -2, 0, 0, 3, 4])
+  expect holds_values(Vector.score(6, [term], divisor: 2), [-4, -3, -1, 0, 2, 3])
+  expect holds_values(Vector.score(6, [term], constant: 1, divisor: 2), [-3, -2, 0, 0, 3, 4])
   expect Vector.score(6, [term, term], divisor: 2) == vector
 }
 
 test "a score may have no terms, or no positions" {
   score = Vector.score(3, [], constant: -7, divisor: 2)
-  expect_holds(score, [-4, -4, -4])
+  expect holds_values(score, [-4, -4, -4])
   expect score.plane_count() == 3 and score.sum(score.all_positions()) == -12
 
   raised = score.clamp(1, 9)
-  expect_holds(raised, [1, 1, 1])
+  expect holds_values(raised, [1, 1, 1])
   expect raised.sum(raised.all_positions()) == 3
   expect Vector.score(0, [], constant: -7, divisor: 2) == Vector.new()
 }
@@ -85,7 +84,7 @@ test "every small total takes every small divisor" {
 test "products that are wider than an Int may cancel out" {
   vector = Vector.of([largest, smallest, 5])
   score = Vector.score(3, [:weighted(vector, largest), :weighted(vector, -largest)], constant: 3)
-  expect_holds(score, [3, 3, 3])
+  expect holds_values(score, [3, 3, 3])
   expect score.plane_count() == 3
 }
 
@@ -100,7 +99,7 @@ test "only the positions in a term's mask can overflow" {
   vector = Vector.of([1, smallest, smallest])
   expect Vector.score(3, [:weighted(vector, -1)]) fails Overflow { position: 1 }
   score = Vector.score(3, [:weighted_among(vector, -1, Mask.of(3, [0]))])
-  expect_holds(score, [-1, 0, 0])
+  expect holds_values(score, [-1, 0, 0])
   expect score.plane_count() == 1
 }
 
@@ -125,8 +124,12 @@ test "every small number takes every small weight" {
 }
 
 test "numbers, weights, the constant and the divisor may be at the ends of Int's range" {
-  ends = [smallest, smallest + 1, -1, 0, 1, largest - 1, largest]
-  expect score_agrees(1, [:weighted([each(ends)], each(ends))], each(ends), each(1, 2, largest))
+  expect score_agrees(
+    1,
+    [:weighted([each(int_ends)], each(int_ends))],
+    each(int_ends),
+    each(1, 2, largest),
+  )
 }
 
 // These are the largest totals for their planes, so they'd be the first to wrap around.

@@ -1,11 +1,9 @@
 // Vectors that are long enough to have several segments, which needn't have the same planes.
-import bitplanes { Comparison, Mask, Order, Overflow, Vector }
+import bitplanes { Comparison, Mask, Overflow, Vector }
 import random
+import ./agreement { addition_agrees, check_lists, check_selections, holds_values, score_agrees }
 import ./plain
-import ./samples { positions_where, random_positions, random_values, values_and_positions }
-import ./scores { score_agrees }
-
-const segment = 65_536
+import ./samples { positions_where, random_positions, random_values, segment, values_and_positions }
 
 // Two whole segments and part of a third, with a width for each. An odd width has no negatives.
 fn uneven_values(edit rng: random.Rng, widths: [Int; 3]) -> List<Int> {
@@ -24,10 +22,9 @@ test "segments of different widths read back, compare and add" {
   right = uneven_values(edit rng, [4, 3, 40])
   a = Vector.of(left)
   b = Vector.of(right)
-  expect a.values() == left and a.plane_count() == 12 and b.plane_count() == 40
+  expect holds_values(a, left) and a.plane_count() == 12 and b.plane_count() == 40
   for p in [segment - 1, segment, 2 * segment, left.size] { expect b.get(p) == right.get(p) }
-  expect a.plus(b) == Vector.of(List.filled_by(left.size, p => left[p] + right[p]))
-  expect a.minus(b) == Vector.of(List.filled_by(left.size, p => left[p] - right[p]))
+  for sign in [1, -1] { expect addition_agrees(left, sign, right) }
 
   for comparison in Comparison.all {
     expect a.compare(comparison, 7).positions()
@@ -46,24 +43,16 @@ test "segments of different widths are summed and ranked together" {
   expect vector.sum(mask) == plain.sum(values, among)
 
   sorted = plain.sorted(values, among)
-  for count in [1, among.size / 5, among.size / 2, among.size - 1] {
-    expect vector.nth_smallest(count, mask) == sorted[count]
-    expect vector.top(count, mask) == Mask.of(values.size, plain.top(values, count, among))
-    expect vector.bottom(count, mask) == Mask.of(values.size, plain.bottom(values, count, among))
-  }
+  counts = [1, among.size / 5, among.size / 2, among.size - 1]
+  for count in counts { expect vector.nth_smallest(count, mask) == sorted[count] }
+  check_selections(values, among, counts)
 }
 
 test "segments of different widths are listed in order together" {
   var rng = random.new(21)
   values = uneven_values(edit rng, each([1, 12, 5], [4, 3, 64]))
   among = random_positions(edit rng, values.size, 100)
-  vector = Vector.of(values)
-  mask = Mask.of(values.size, among)
-  for order in Order.all {
-    for count in [10, among.size / 2, among.size] {
-      expect vector.ranked(order, count, mask) == plain.ranked(values, order, count, among)
-    }
-  }
+  check_lists(values, among, [10, among.size / 2, among.size])
 }
 
 test "edited numbers are listed in order across a segment's end" {
@@ -80,15 +69,18 @@ test "segments of different widths are chosen between" {
   first = uneven_values(edit rng, [1, 12, 5])
   second = uneven_values(edit rng, [4, 3, 40])
   among = random_positions(edit rng, first.size, 2)
-  expect Vector.choose(Mask.of(first.size, among), Vector.of(first), Vector.of(second))
-    == Vector.of(plain.choose(among, first, second))
+  chosen = Vector.choose(Mask.of(first.size, among), Vector.of(first), Vector.of(second))
+  expect holds_values(chosen, plain.choose(among, first, second))
 }
 
 test "segments of different widths get the same bounds" {
   var rng = random.new(17)
   values = uneven_values(edit rng, [1, 12, 5])
   (lowest, highest) = each((-100, 9), (3, 5000))
-  expect Vector.of(values).clamp(lowest, highest) == Vector.of(plain.clamp(values, lowest, highest))
+  expect holds_values(
+    Vector.of(values).clamp(lowest, highest),
+    plain.clamp(values, lowest, highest),
+  )
 }
 
 test "segments of different widths are scored" {
@@ -115,13 +107,13 @@ test "a vector grows into a new segment, and its widest number may be in any" {
   for value in [5, -300, 0, 70_000] {
     vector.push(value)
     values.push(value)
-    expect vector == Vector.of(values) and vector.plane_count() == plain.plane_count(values)
+    expect holds_values(vector, values)
   }
 
   for position in [segment + 1, segment - 1] {
     vector.set(position, 0)
     values[position] = 0
-    expect vector == Vector.of(values) and vector.plane_count() == plain.plane_count(values)
+    expect holds_values(vector, values)
   }
 }
 
@@ -157,9 +149,7 @@ test "any numbers are summed and ranked across a segment's end" (
   among = picks.map(pick => start + pick)
   vector = Vector.of(values)
   mask = Mask.of(values.size, among)
-  wanted = Int(count) % (among.size + 1)
   expect vector.sum(mask) == plain.sum(values, among)
   expect vector.median(mask) == plain.median(values, among)
-  expect vector.top(wanted, mask).positions() == plain.top(values, wanted, among)
-  expect vector.bottom(wanted, mask).positions() == plain.bottom(values, wanted, among)
+  check_selections(values, among, [Int(count) % (among.size + 1)])
 }

@@ -1,6 +1,6 @@
 import bitplanes { Vector }
 import random
-import ./plain
+import ./agreement { holds_values }
 import ./samples { edge_sizes, random_values }
 
 fn planes_for(values: List<Int>) -> Int { Vector.of(values).plane_count() }
@@ -18,9 +18,7 @@ test planes_for {
 
 fn expect_reads_back(values: [Int]) {
   vector = Vector.of(values)
-  expect vector.size == values.size
-  expect vector.values() == values
-  expect vector.plane_count() == plain.plane_count(values)
+  expect holds_values(vector, values)
   for position in -1..=values.size { expect vector.get(position) == values.get(position) }
 }
 

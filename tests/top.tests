@@ -1,6 +1,6 @@
 import bitplanes { Mask, Vector }
 import random
-import ./plain
+import ./agreement { check_selections }
 import ./samples {
   edge_sizes, positions_where, random_positions, random_values, values_and_positions,
 }
@@ -26,18 +26,9 @@ test "if every number is the same, the first positions win" {
   expect vector.top(count, vector.all_positions()).positions() == positions_where(count, _ => true)
 }
 
-fn expect_selects(values: [Int], among: [Int], counts: [Int]) {
-  vector = Vector.of(values)
-  mask = Mask.of(values.size, among)
-  for count in counts {
-    expect vector.top(count, mask).positions() == plain.top(values, count, among)
-    expect vector.bottom(count, mask).positions() == plain.bottom(values, count, among)
-  }
-}
-
 test "every count of any numbers is selected" (items: List<(Int, Bool)>) {
   (values, among) = values_and_positions(items)
-  expect_selects(values, among, List.filled_by(among.size + 2, n => n))
+  check_selections(values, among, List.filled_by(among.size + 2, n => n))
 }
 
 // This is worded from the side of a position that lost, and doesn't use the plain version.
@@ -59,12 +50,12 @@ test "selections are right across blocks, with dense masks and sparse ones" {
   var rng = random.new(10)
   values = random_values(edit rng, each(edge_sizes), each(1, 4, 64))
   among = random_positions(edit rng, values.size, each(1, 2, 300))
-  expect_selects(values, among, [1, among.size / 3, among.size * 9 / 10])
+  check_selections(values, among, [1, among.size / 3, among.size * 9 / 10])
 }
 
 test "a few candidates that are far apart survive when the empty blocks are dropped" {
   var rng = random.new(11)
   values = random_values(edit rng, 20_000, each(3, 30))
   among = random_positions(edit rng, values.size, 500)
-  expect_selects(values, among, List.filled_by(among.size, n => n))
+  check_selections(values, among, List.filled_by(among.size, n => n))
 }
