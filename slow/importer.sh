@@ -12,7 +12,7 @@ stet new "$folder/user" tool empty
 cd "$folder/user"
 stet add "$package" local/bitplanes
 rm -f src/main.tests
-for name in agreement optimized plain samples; do
+for name in agreement every_call optimized plain samples; do
   sed 's#^import bitplanes#import local/bitplanes#' "$package/tests/$name.stet" > "src/$name.stet"
 done
 

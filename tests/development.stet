@@ -1,7 +1,7 @@
 // A caller of the package, which test/development.sh builds for development, both as a program and
 // as a library.
 import bitplanes { Term, Vector }
-import ./optimized { Case, first_disagreement }
+import ./every_call { Case, first_disagreement }
 
 // Each of these makes every call. The last has two segments, so that it can use several cores.
 const cases: List<Case> = [
