@@ -2,8 +2,8 @@ part proofs/adding, proofs/summing
 
 import ./bitmap { has_position }
 import ./blocks {
-  Block, add_set_bits, block_bits, block_words, combine, has_lane, is_zero, lane_count, no_bits,
-  prefetch_blocks, spread, stream_in, stream_out, total, zeros,
+  Block, add_set_bits, block_bits, block_words, both, differing, has_lane, is_zero, lane_count,
+  no_bits, prefetch_blocks, spread, stream_in, stream_out, total, zeros,
 }
 import ./planes {
   Planes, Shape, all_end_below, int_digits, is_digit_of, is_stored, spelling_is_read,
@@ -38,7 +38,7 @@ pub simd fn sum_among(planes: Planes, chosen: [Block]) -> i128 {
         tallies[d].sum() == with_digit(planes, chosen, d, (at + 1) * block_bits)
       }
 
-      bits = combine(stream_in(stack, digit, lookahead), block, (a, b) => a & b)
+      bits = both(stream_in(stack, digit, lookahead), block)
       proof digit_is_counted(planes, chosen, at, digit, bits)
       add_set_bits(edit tallies[digit], bits)
     }
@@ -174,7 +174,7 @@ pub simd fn ripple(
     proof stack_is_added(shape, sum.earlier, blocks, at)
     proof stack_is_summed(sum, wider, shape, blocks[sum.earlier.size..], extra, sign)
 
-    lacks_extra = not has_extra and not is_zero(combine(extra, sign, (x, y) => x ^ y))
+    lacks_extra = not has_extra and not is_zero(differing(extra, sign))
     lacks_sign = not has_sign and not is_zero(sign)
     if lacks_extra or lacks_sign {
       has_extra = has_extra or lacks_extra

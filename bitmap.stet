@@ -2,8 +2,9 @@ part proofs/bitmap
 
 import masks
 import ./blocks {
-  Block, SegmentSize, add_set_bits, block_bits, block_words, blocks_for, clear_padding, combine,
-  has_lane, is_set, lane_count, no_bits, nonzero_words, segment_blocks, total,
+  Block, SegmentSize, add_set_bits, block_bits, block_words, blocks_for, both, clear_padding,
+  either, first_only, has_lane, inverted, is_set, lane_count, no_bits, nonzero_words,
+  segment_blocks, total,
 }
 import ./proofs/counting { count_below, count_continues, count_stays }
 
@@ -145,27 +146,23 @@ pub simd fn Bitmap.merged(self, rule: Rule, other: Bitmap) -> Bitmap {
   claim every p in 0..@size { result.has(p) == keeps(rule, @has(p), other.has(p)) }
 
   match rule {
-    :both => @merged_by(other, (a, b) => a & b)
-    :either => @merged_by(other, (a, b) => a | b)
-    :first_only => @merged_by(other, (a, b) => a & ~b)
-    :not_first => @merged_by(other, (a, _) => ~a)
+    :both => @merged_by(other, both)
+    :either => @merged_by(other, either)
+    :first_only => @merged_by(other, first_only)
+    :not_first => @merged_by(other, (block, _) => inverted(block))
   }
 }
 
-inline fn Bitmap.merged_by(self, other: Bitmap, rule: fn(u64, u64) -> u64) -> Bitmap {
+inline fn Bitmap.merged_by(self, other: Bitmap, rule: fn(Block, Block) -> Block) -> Bitmap {
   require other.size == @size
 
   var blocks = List<Block>()
   blocks.reserve_exact(@blocks.size)
   for at, block in @blocks {
     invariant blocks.size == at
-    invariant every done in 0..at {
-      every word in 0..block_words {
-        blocks[done][word] == rule(@blocks[done][word], other.blocks[done][word])
-      }
-    }
+    invariant every done in 0..at { blocks[done] == rule(@blocks[done], other.blocks[done]) }
 
-    blocks.push(combine(block, other.blocks[at], rule))
+    blocks.push(rule(block, other.blocks[at]))
   }
 
   Bitmap.of_blocks(@size, blocks)

@@ -52,15 +52,13 @@ pub inline fn is_set(bitmap: [Block], position: Int) -> Bool {
   (word >> (position % 64)) & 1 == 1
 }
 
-pub inline fn put_bit(edit bitmap: [Block], position: Size, is_on: Bool) {
+pub inline fn set_bit(edit bitmap: [Block], position: Size) {
   require position / block_bits < bitmap.size
   claim every p in 0..bitmap.size * block_bits {
-    is_set(bitmap, p) == if p == position { is_on } else { is_set(old bitmap, p) }
+    is_set(bitmap, p) == (p == position or is_set(old bitmap, p))
   }
 
-  edit word = bitmap[position / block_bits][position % block_bits / 64]
-  bit = u64(1) << (position % 64)
-  word = (word & ~bit) | (spread(is_on) & bit)  // A branch here would be hard to predict.
+  bitmap[position / block_bits][position % block_bits / 64] |= u64(1) << (position % 64)
 }
 
 // Clears the part of the last block that lies past the end of a bitmap of `size` positions.
@@ -83,13 +81,61 @@ pub inline fn combine(a: Block, b: Block, rule: fn(u64, u64) -> u64) -> Block {
   combined
 }
 
+pub inline fn both(a: Block, b: Block) -> Block {
+  claim every lane in 0..block_bits {
+    has_lane(result, lane) == (has_lane(a, lane) and has_lane(b, lane))
+  }
+
+  combine(a, b, (x, y) => x & y)
+}
+
+pub inline fn either(a: Block, b: Block) -> Block {
+  claim every lane in 0..block_bits {
+    has_lane(result, lane) == (has_lane(a, lane) or has_lane(b, lane))
+  }
+
+  combine(a, b, (x, y) => x | y)
+}
+
+pub inline fn first_only(a: Block, b: Block) -> Block {
+  claim every lane in 0..block_bits {
+    has_lane(result, lane) == (has_lane(a, lane) and not has_lane(b, lane))
+  }
+
+  combine(a, b, (x, y) => x & ~y)
+}
+
+pub inline fn differing(a: Block, b: Block) -> Block {
+  claim every lane in 0..block_bits {
+    has_lane(result, lane) == (has_lane(a, lane) != has_lane(b, lane))
+  }
+
+  claim every word in 0..block_words { (result[word] == 0) == (a[word] == b[word]) }
+
+  combine(a, b, (x, y) => x ^ y)
+}
+
 pub inline fn inverted(block: Block) -> Block {
   claim every lane in 0..block_bits { has_lane(result, lane) != has_lane(block, lane) }
 
-  combine(block, ones, (a, b) => a ^ b)
+  differing(block, ones)
 }
 
-pub inline fn choose(which: u64, if_set: u64, if_clear: u64) -> u64 {
+pub inline fn blend(which: Block, if_set: Block, if_clear: Block) -> Block {
+  claim every lane in 0..block_bits {
+    has_lane(result, lane)
+      == if has_lane(which, lane) { has_lane(if_set, lane) } else { has_lane(if_clear, lane) }
+  }
+
+  var blended = zeros
+  for word in 0..block_words {
+    blended[word] = blend_word(which[word], if_set[word], if_clear[word])
+  }
+
+  blended
+}
+
+pub inline fn blend_word(which: u64, if_set: u64, if_clear: u64) -> u64 {
   (which & if_set) | (~which & if_clear)
 }
 

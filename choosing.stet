@@ -4,8 +4,7 @@ part proofs/choosing
 
 import ./bitmap { has_position }
 import ./blocks {
-  Block, block_bits, block_words, choose, clear_padding, digit_in_every_lane, has_lane, stream_out,
-  zeros,
+  Block, blend, block_bits, clear_padding, digit_in_every_lane, has_lane, stream_out,
 }
 import ./comparing { Comparison, compare_with_number }
 import ./planes {
@@ -123,18 +122,4 @@ fn clamped_shape(shape: Shape, lowest: Int, highest: Int) -> Shape {
   largest = Int.max_value() >> (int_digits - shape.digits)
   smallest = if shape.has_sign { -1 - largest } else { 0 }
   Shape.of(smallest.clamp(lowest, highest)).widened(Shape.of(largest.clamp(lowest, highest)))
-}
-
-inline fn blend(which: Block, if_set: Block, if_clear: Block) -> Block {
-  claim every lane in 0..block_bits {
-    has_lane(result, lane)
-      == if has_lane(which, lane) { has_lane(if_set, lane) } else { has_lane(if_clear, lane) }
-  }
-
-  var blended = zeros
-  for word in 0..block_words {
-    blended[word] = choose(which[word], if_set[word], if_clear[word])
-  }
-
-  blended
 }

@@ -3,8 +3,8 @@
 part proofs/comparing
 
 import ./blocks {
-  Block, block_bits, block_words, blocks_by, choose, combine, has_lane, is_zero, ones, spread,
-  stream_in, zeros,
+  Block, blend_word, block_bits, block_words, blocks_by, combine, differing, has_lane, inverted,
+  is_zero, ones, spread, stream_in, zeros,
 }
 import ./planes {
   Digits, Planes, holding_is_fitting, int_digits, is_digit_of, is_sign_of, is_stored,
@@ -69,6 +69,9 @@ pub simd fn compare_with_number(left: Planes, comparison: Comparison, right: Int
   }
 
   lookahead = left.lookahead()
+
+  // The limit's digits are spread once for the whole segment. `digit_in_every_lane` would do that
+  // again for each stack, which makes a comparison up to a third slower.
   var right_digits = [u64(0); 64]
   for digit in 0..64 { right_digits[digit] = spread((right >> digit) & 1 == 1) }
 
@@ -124,7 +127,7 @@ inline fn Standing.of_signs(left: Block, right: Block) -> Standing {
     result.sign(lane) == Int(has_lane(right, lane)) - Int(has_lane(left, lane))
   }
 
-  Standing { tied: combine(left, right, (a, b) => ~(a ^ b)), greater: right }
+  Standing { tied: inverted(differing(left, right)), greater: right }
 }
 
 // Breaks ties by the digits below the sign, a run at a time. Each run is read upward, as it lies in
@@ -181,7 +184,7 @@ inline fn Standing.overruled_by(self, left: Block, right: Block) -> Standing {
 
   var tied = @tied, greater = @greater
   for word in 0..block_words {
-    greater[word] = choose(left[word] ^ right[word], left[word], greater[word])
+    greater[word] = blend_word(left[word] ^ right[word], left[word], greater[word])
     tied[word] &= ~(left[word] ^ right[word])
   }
 
@@ -196,7 +199,7 @@ inline fn Standing.then(self, lower: Standing) -> Standing {
 
   var tied = @tied, greater = @greater
   for word in 0..block_words {
-    greater[word] = choose(tied[word], lower.greater[word], greater[word])
+    greater[word] = blend_word(tied[word], lower.greater[word], greater[word])
     tied[word] &= lower.tied[word]
   }
 
@@ -212,6 +215,6 @@ inline fn Standing.passing(self, comparison: Comparison) -> Block {
   combine(
     @tied,
     @greater,
-    (tied, greater) => choose(tied, if_equal, choose(greater, if_greater, if_less)),
+    (tied, greater) => blend_word(tied, if_equal, blend_word(greater, if_greater, if_less)),
   )
 }

@@ -3,8 +3,8 @@ part proofs/mask
 import parallel
 import ./bitmap { Bitmap, Rule, lists_lowest, set_below }
 import ./blocks {
-  Block, blocks_for, is_set, ones, put_bit, segment_bits, segment_blocks, segment_size,
-  segments_for, zeros,
+  Block, blocks_for, is_set, ones, segment_bits, segment_blocks, segment_size, segments_for,
+  set_bit, zeros,
 }
 import ./proofs/counting { count_below, is_filter }
 import ./proofs/equality { bitmaps_are_equal }
@@ -68,7 +68,7 @@ pub fn Mask.of(size: Size, positions: [Int]) -> Mask {
   for done, position in positions {
     invariant every p in 0..size { is_set(blocks, p) == positions[..done].has(p) }
 
-    put_bit(edit blocks, position, true)
+    set_bit(edit blocks, position)
   }
 
   Mask.of_blocks(size, blocks)

@@ -9,8 +9,8 @@ part proofs/planes
 
 import masks
 import ./blocks {
-  Block, BlockCount, Lookahead, SegmentSize, block_bits, blocks_for, combine, first_lane, has_lane,
-  is_zero, prefetch_blocks, segment_bits, spread, zeros,
+  Block, BlockCount, Lookahead, SegmentSize, blend_word, block_bits, blocks_for, differing,
+  first_lane, has_lane, is_zero, prefetch_blocks, segment_bits, spread, zeros,
 }
 import ./proofs/digits {
   ends_below, has_digit, ints_have_63_digits, is_int, is_significant, sign_repeats, upper,
@@ -228,7 +228,7 @@ inline fn write_lane(edit stack: [Block], lane: Size, value: Int) {
   word = lane / 64
   bit = u64(1) << (lane % 64)
   for digit in 0..stack.size {
-    stack[digit][word] = (stack[digit][word] & ~bit) | (spread((value >> digit) & 1 == 1) & bit)
+    stack[digit][word] = blend_word(bit, spread((value >> digit) & 1 == 1), stack[digit][word])
     proof upper_is_shift(value, digit)
     prove changes_lane((old stack)[digit], stack[digit], lane, has_digit(value, digit))
   }
@@ -332,7 +332,7 @@ inline fn Planes.significant_in(self, stack: [Block], digit: Size) -> Block {
       == (has_lane(stack[digit], lane) != @shape.bit_in(stack, @shape.digits, lane))
   }
 
-  combine(stack[digit], @shape.sign_in(stack), (bits, signs) => bits ^ signs)
+  differing(stack[digit], @shape.sign_in(stack))
 }
 
 // The lowest position that's set in a bitmap, which is worked out a stack at a time.

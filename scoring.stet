@@ -4,9 +4,9 @@ part proofs/scoring
 
 import ./bitplanes { Vector }
 import ./blocks {
-  Block, BlockCount, block_bits, block_words, blocks_for, clear_padding, combine,
-  digit_in_every_lane, first_lane, has_lane, is_set, is_zero, ones, segment_bits, segment_size,
-  segments_for, stream_out, zeros,
+  Block, BlockCount, block_bits, block_words, blocks_for, both, clear_padding, differing,
+  digit_in_every_lane, either, first_lane, has_lane, is_set, is_zero, ones, segment_bits,
+  segment_size, segments_for, stream_out, zeros,
 }
 import ./mask { Mask }
 import ./planes {
@@ -156,7 +156,7 @@ inline fn add_up(
   claim totals_from(first, size, terms, constant).are_in(totals)
 
   for digit in 0..totals.size {
-    block = combine(digit_in_every_lane(constant, digit), in_range, (a, b) => a & b)
+    block = both(digit_in_every_lane(constant, digit), in_range)
     proof sign_repeats(0, 0, digit)
     prove is_digit_of(block, totals_from(first, size, terms[..0], constant).lanes, digit)
     totals[digit] = block
@@ -278,9 +278,9 @@ inline fn first_too_wide(stack: [Block], numbers: ProofOnly<Numbers>) -> Int? {
       has_lane(too_wide, lane) != ends_below(numbers.lanes[lane], digit)
     }
 
-    differs = combine(stack[digit], sign, (a, b) => a ^ b)
+    differs = differing(stack[digit], sign)
     proof digit_shows_width(numbers, stack, digit, differs)
-    too_wide = combine(too_wide, differs, (a, b) => a | b)
+    too_wide = either(too_wide, differs)
   }
 
   proof narrow_numbers_are_ints(numbers, stack.size - 1)

@@ -8,8 +8,9 @@ import masks
 import parallel
 import ./bitmap { Bitmap, bit_is_counted, has_position, set_below }
 import ./blocks {
-  Block, BlockCount, add_set_bits, block_bits, block_words, combine, first_lane, has_lane, is_zero,
-  lane_count, no_bits, ones_of_word, segment_bits, segment_blocks, spread, stream_in, total, zeros,
+  Block, BlockCount, add_set_bits, block_bits, block_words, both, either, first_lane, first_only,
+  has_lane, is_zero, lane_count, no_bits, ones_of_word, segment_bits, segment_blocks, spread,
+  stream_in, total, zeros,
 }
 import ./mask { Mask }
 import ./planes {
@@ -410,7 +411,7 @@ inline fn split(tied: Block, digit: Block) -> (Block, Block) {
       and has_lane(result.1, lane) == (has_lane(tied, lane) and has_lane(digit, lane))
   }
 
-  (combine(tied, digit, (a, b) => a & ~b), combine(tied, digit, (a, b) => a & b))
+  (first_only(tied, digit), both(tied, digit))
 }
 
 // Keeps the ties that have the cut's pattern.
@@ -471,14 +472,6 @@ inline fn cut_digit(block: Block, bits: Block, cut: Cut, digit: Size) -> (Block,
   }
 
   (tied, ahead)
-}
-
-inline fn either(a: Block, b: Block) -> Block {
-  claim every lane in 0..block_bits {
-    has_lane(result, lane) == (has_lane(a, lane) or has_lane(b, lane))
-  }
-
-  combine(a, b, (x, y) => x | y)
 }
 
 // A round uses so little of each stack that it prefetches eight stacks ahead.

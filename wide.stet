@@ -6,7 +6,7 @@ part proofs/dividing, proofs/wide
 
 import ./arithmetic { add_blocks, is_full_adder }
 import ./blocks {
-  Block, block_bits, block_words, combine, digit_in_every_lane, has_lane, inverted, spread,
+  Block, block_bits, block_words, both, differing, digit_in_every_lane, has_lane, inverted, spread,
 }
 import ./planes { Shape, all_end_below, bit_is_digit, is_digit_of }
 import ./proofs/digits { digits_give_range, has_digit, upper, upper_of_upper, upper_step }
@@ -46,7 +46,7 @@ inline fn add_digits(
     invariant addition.carries(negated, carry, digit)
 
     block = block_of(digit)
-    bits = combine(block, negated, (a, b) => a ^ b)
+    bits = differing(block, negated)
     proof carries_on(addition, negated, totals[digit], block, bits, carry, digit)
     totals[digit] = add_blocks(totals[digit], bits, 0, edit carry)
   }
@@ -84,7 +84,7 @@ pub inline fn add_multiple(
       proof step_is_right(addition, shift, rest, next, negated)
       spec step = addition.step(shift, rest, next)
       add_digits(edit totals[shift..], negated, proof_only(step), digit => {
-        combine(shape.digit_in(stack, digit), among, (a, b) => a & b)
+        both(shape.digit_in(stack, digit), among)
       })
     }
 
