@@ -291,7 +291,7 @@ pub fn Vector.ranked(self, order: Order, count: Int, among: Mask) -> List<Int> {
     }
   }
 
-  sorted_positions(@segments, @select(order, count, among), order)
+  sorted_positions(self, @select(order, count, among), order)
 }
 
 // Adds the two vectors' numbers at each position.

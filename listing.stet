@@ -2,17 +2,16 @@
 
 part proofs/listing
 
-import ./blocks { segment_bits }
+import ./bitplanes { Vector }
 import ./mask { Mask }
-import ./planes { Planes }
-import ./selecting { Order, go_together }
+import ./selecting { Order }
 
 // Lower keys are listed first.
 type Entry { position: Int, key: Int }
 
 // All of the mask's positions, in order of their numbers.
-pub fn sorted_positions(segments: [Planes], chosen: Mask, order: Order) -> List<Int> {
-  proved require go_together(segments, chosen)
+pub fn sorted_positions(vector: Vector, chosen: Mask, order: Order) -> List<Int> {
+  require chosen.size == vector.size
   claim result.size == chosen.count()
   claim every position in result { chosen.has(position) }
   claim every p in 0..chosen.size {
@@ -20,13 +19,14 @@ pub fn sorted_positions(segments: [Planes], chosen: Mask, order: Order) -> List<
   }
 
   claim every j in 0..result.size {
-    every i in 0..j { order.beats(segments, result[i], result[j]) }
+    every i in 0..j { order.beats(vector.segments, result[i], result[j]) }
   }
 
+  // Flipping the numbers' bits reverses their order with no branch. Negating one could overflow.
+  flip = if order is :largest_first { -1 } else { 0 }
   var entries = chosen.positions().map(position => {
-    number = segments[position / segment_bits].get(position % segment_bits)
-    key = if order is :largest_first { -1 - number } else { number }  // `-number` could overflow.
-    Entry { position, key }
+    number = vector.get(position) else panic("a mask's positions are in range")
+    Entry { position, key: number ^ flip }
   })
 
   if sorted_if_falling(entries) is some(positions) { return positions }
