@@ -6,11 +6,12 @@ import ./blocks {
   no_bits, prefetch_blocks, spread, stream_in, stream_out, total, zeros,
 }
 import ./planes {
-  Planes, Shape, all_end_below, int_digits, is_digit_of, is_stored, spelling_is_read,
-  stack_is_added, stack_is_stored, wider_fits_all,
+  Planes, Shape, int_digits, is_stored, spelling_is_read, stack_is_added, stack_is_stored,
+  wider_fits_all,
 }
 import ./proofs/counting { count_below, count_continues, count_stays, sum_below }
 import ./proofs/digits { has_digit, upper, upper_is_shift, upper_step }
+import ./proofs/numbers { Numbers, all_end_below, is_digit_of }
 
 // The sum of the chosen numbers below position `end`.
 pub spec fn chosen_sum(planes: Planes, chosen: [Block], end: Int) -> Int {
@@ -117,7 +118,7 @@ pub simd fn ripple(
 
     decreases (3 - Int(has_extra) - Int(has_sign)) * stack_count - at
 
-    spec sum = Sum { left: left.lanes(at), operation, right: right.lanes(at), earlier: blocks }
+    spec sum = Sum { left: left.numbers(at), operation, right: right.numbers(at), earlier: blocks }
     proof stack_is_stored(left, at, wider)
     proof stack_is_stored(right, at, wider)
     proof stack_is_stored(left, at, wider + 1)

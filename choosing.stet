@@ -8,10 +8,11 @@ import ./blocks {
 }
 import ./comparing { Comparison, compare_with_number }
 import ./planes {
-  Planes, Shape, digit_is_stored, has_appended, holding_is_fitting, int_digits, is_digit_of,
-  is_stored, stack_is_appended, wider_fits_all,
+  Planes, Shape, digit_is_stored, holding_is_fitting, int_digits, is_stored, stack_is_appended,
+  wider_fits_all,
 }
 import ./proofs/digits { digits_give_range, is_int }
+import ./proofs/numbers { Numbers, has_appended, is_digit_of }
 
 pub spec fn chosen_number(chosen: [Block], first: Planes, second: Planes, position: Int) -> Int {
   if has_position(chosen, position) { first.number(position) } else { second.number(position) }
@@ -104,7 +105,7 @@ fn positions_where(planes: Planes, comparison: Comparison, limit: Int) -> List<B
     every lane in 0..block_bits {
       has_lane(block, lane)
         == (at * block_bits + lane < planes.size
-          and comparison.holds(planes.lanes(at)[lane], limit))
+          and comparison.holds(planes.numbers(at).lanes[lane], limit))
     }
   }
 

@@ -6,11 +6,9 @@ import ./blocks {
   Block, blend_word, block_bits, block_words, blocks_by, combine, differing, has_lane, inverted,
   is_zero, ones, spread, stream_in, zeros,
 }
-import ./planes {
-  Digits, Planes, holding_is_fitting, int_digits, is_digit_of, is_sign_of, is_stored,
-  stack_is_stored,
-}
+import ./planes { Digits, Planes, holding_is_fitting, int_digits, is_stored, stack_is_stored }
 import ./proofs/digits { is_int, upper, upper_decides, upper_is_shift }
+import ./proofs/numbers { Numbers, is_digit_of, is_sign_of }
 
 // The columns say whether a comparison holds if its left side is less, equal or greater.
 pub table Comparison | if_less: Bool | if_equal: Bool | if_greater: Bool {
@@ -35,18 +33,18 @@ pub spec fn Comparison.holds(self, left: Int, right: Int) -> Bool {
 }
 
 // Whether a block has just the lanes where the comparison holds.
-internal spec fn Comparison.picks(self, block: Block, left: [Int], right: [Int]) -> Bool {
-  left.size == block_bits
-    and right.size == block_bits
-    and every lane in 0..block_bits { has_lane(block, lane) == @holds(left[lane], right[lane]) }
+internal spec fn Comparison.picks(self, block: Block, left: Numbers, right: Numbers) -> Bool {
+  every lane in 0..block_bits {
+    has_lane(block, lane) == @holds(left.lanes[lane], right.lanes[lane])
+  }
 }
 
-pub spec fn in_every_lane(number: Int) -> List<Int> {
+pub spec fn in_every_lane(number: Int) -> Numbers {
   opaque
 
-  claim result.size == block_bits, every lane in 0..block_bits { result[lane] == number }
+  claim every lane in 0..block_bits { result.lanes[lane] == number }
 
-  range_list(0, block_bits).map(_ => number)
+  Numbers.of(range_list(0, block_bits).map(_ => number))
 }
 
 // Each digit settles about half of the ties, so a run of this many usually settles a whole block,
@@ -58,7 +56,7 @@ pub simd fn compare_with_number(left: Planes, comparison: Comparison, right: Int
   require left.shape.digits <= int_digits
   claim result.size == left.stack_count()
   claim every at, block in result {
-    comparison.picks(block, left.lanes(at), in_every_lane(right))
+    comparison.picks(block, left.numbers(at), in_every_lane(right))
   }
 
   proof holding_is_fitting(left.shape, right)
@@ -96,7 +94,7 @@ pub simd fn compare_with_planes(
 ) -> List<Block> {
   require left.size == right.size
   claim result.size == left.stack_count()
-  claim every at, block in result { comparison.picks(block, left.lanes(at), right.lanes(at)) }
+  claim every at, block in result { comparison.picks(block, left.numbers(at), right.numbers(at)) }
 
   (left_lookahead, right_lookahead) = (left.lookahead(), right.lookahead())
   shared = min(left.shape.digits, right.shape.digits)

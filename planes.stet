@@ -16,6 +16,7 @@ import ./proofs/digits {
   ends_below, has_digit, ints_have_63_digits, is_int, is_significant, sign_repeats, upper,
   upper_is_shift,
 }
+import ./proofs/numbers { Numbers, all_end_below, has_appended, is_digit_of, is_sign_of }
 
 // The number of digits below an Int's sign. A sum that overflows has one more.
 pub const int_digits = 63

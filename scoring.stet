@@ -9,11 +9,10 @@ import ./blocks {
   segment_size, segments_for, stream_out, zeros,
 }
 import ./mask { Mask }
-import ./planes {
-  Planes, Shape, all_end_below, has_appended, int_digits, is_digit_of, is_stored, stack_is_appended,
-}
+import ./planes { Planes, Shape, int_digits, is_stored, stack_is_appended }
 import ./proofs/digits { digits_give_range, ends_below, ints_have_63_digits, is_int, sign_repeats }
-import ./wide { Addition, Numbers, add_multiple, divide, remainder_digits_for }
+import ./proofs/numbers { Numbers, all_end_below, has_appended, is_digit_of }
+import ./wide { Addition, add_multiple, divide, remainder_digits_for }
 
 // One part of a score. It borrows its vector and its mask.
 pub type Term =
@@ -158,7 +157,7 @@ inline fn add_up(
   for digit in 0..totals.size {
     block = both(digit_in_every_lane(constant, digit), in_range)
     proof sign_repeats(0, 0, digit)
-    prove is_digit_of(block, totals_from(first, size, terms[..0], constant).lanes, digit)
+    prove is_digit_of(block, totals_from(first, size, terms[..0], constant), digit)
     totals[digit] = block
   }
 
@@ -249,7 +248,7 @@ pub simd fn score_segment(
 
     spec earlier = blocks
     for digit in 0..shape.depth() {
-      invariant has_appended(earlier, blocks, numbers.lanes, digit)
+      invariant has_appended(earlier, blocks, numbers, digit)
 
       stream_out(edit blocks, scores[digit])
     }
@@ -258,7 +257,7 @@ pub simd fn score_segment(
       ints_have_63_digits(numbers.lanes[lane])
     }
 
-    proof stack_is_appended(shape, earlier, blocks, at, numbers.lanes)
+    proof stack_is_appended(shape, earlier, blocks, at, numbers)
   }
 
   :segment(Planes.of_stacks(length, shape, blocks))
@@ -267,7 +266,7 @@ pub simd fn score_segment(
 // The lowest lane whose number doesn't fit in an Int. The stack ends with the sign.
 inline fn first_too_wide(stack: [Block], numbers: ProofOnly<Numbers>) -> Int? {
   require stack.size > 0
-  proved require numbers.are_in(stack), all_end_below(numbers.lanes, stack.size - 1)
+  proved require numbers.are_in(stack), all_end_below(numbers, stack.size - 1)
   claim if result is some(lane) { 0 <= lane < block_bits and not is_int(numbers.lanes[lane]) }
   claim every lane in 0..(result else block_bits) { is_int(numbers.lanes[lane]) }
 

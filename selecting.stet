@@ -13,11 +13,10 @@ import ./blocks {
   stream_in, total, zeros,
 }
 import ./mask { Mask }
-import ./planes {
-  Digits, Planes, Shape, digit_is_stored, int_digits, is_digit_of, number_of, wider_fits_all,
-}
+import ./planes { Digits, Planes, Shape, digit_is_stored, int_digits, number_of, wider_fits_all }
 import ./proofs/counting { count_below, count_continues, count_grows, count_stays }
 import ./proofs/digits { has_digit, is_int, upper, upper_decides, upper_step }
+import ./proofs/numbers { is_digit_of }
 
 // Which numbers rank first. In either order, equal numbers go from the lower position.
 pub type Order = largest_first | smallest_first
@@ -478,7 +477,7 @@ inline fn cut_digit(block: Block, bits: Block, cut: Cut, digit: Size) -> (Block,
 inline fn digits_from(planes: Planes, at: BlockCount, lowest: Digits) -> [Block; round_digits] {
   proved require at < planes.stack_count()
   claim every lane in 0..block_bits {
-    pattern_in(result, lane) == pattern_of(planes.lanes(at)[lane], lowest)
+    pattern_in(result, lane) == pattern_of(planes.numbers(at).lanes[lane], lowest)
   }
 
   lookahead = 8 * planes.shape.depth()
@@ -489,8 +488,11 @@ inline fn digits_from(planes: Planes, at: BlockCount, lowest: Digits) -> [Block;
     if index < stack.size { digits[digit] = stream_in(stack, index, lookahead) }
   }
 
-  prove is_digit_of(digits[0], planes.lanes(at), lowest) by { digit_is_stored(planes, at, lowest) }
-  prove is_digit_of(digits[1], planes.lanes(at), lowest + 1) by {
+  prove is_digit_of(digits[0], planes.numbers(at), lowest) by {
+    digit_is_stored(planes, at, lowest)
+  }
+
+  prove is_digit_of(digits[1], planes.numbers(at), lowest + 1) by {
     digit_is_stored(planes, at, lowest + 1)
   }
 

@@ -8,23 +8,9 @@ import ./arithmetic { add_blocks, is_full_adder }
 import ./blocks {
   Block, block_bits, block_words, both, differing, digit_in_every_lane, has_lane, inverted, spread,
 }
-import ./planes { Shape, all_end_below, bit_is_digit, is_digit_of }
+import ./planes { Shape, bit_is_digit }
 import ./proofs/digits { digits_give_range, has_digit, upper, upper_of_upper, upper_step }
-
-// A number of any size for each lane.
-pub spec type Numbers { pub readonly lanes: List<Int> }
-  claim @lanes.size == block_bits
-
-pub spec fn Numbers.of(lanes: List<Int>) -> Numbers {
-  require lanes.size == block_bits
-
-  Numbers { lanes }
-}
-
-// Whether a stack has their lowest digits.
-pub spec fn Numbers.are_in(self, stack: [Block]) -> Bool {
-  every digit in 0..stack.size { is_digit_of(stack[digit], @lanes, digit) }
-}
+import ./proofs/numbers { Numbers, all_end_below, is_digit_of }
 
 // Adds a number to each lane's total, or subtracts it in the lanes of `negated`.
 inline fn add_digits(
@@ -35,7 +21,7 @@ inline fn add_digits(
 ) {
   proved require addition.before.are_in(totals), addition.is_right(negated)
   proved require every digit in 0..totals.size {
-    if block_of(digit) returns block { is_digit_of(block, addition.addends.lanes, digit) }
+    if block_of(digit) returns block { is_digit_of(block, addition.addends, digit) }
   }
 
   claim addition.after.are_in(totals)
@@ -110,7 +96,7 @@ pub inline fn divide(edit totals: [Block], divisor: Int, dividends: ProofOnly<Nu
 
   spec quotients = dividends.over(divisor)
   proved require dividends.are_in(totals)
-  proved require all_end_below(quotients.lanes, totals.size - 1 - remainder_digits_for(divisor))
+  proved require all_end_below(quotients, totals.size - 1 - remainder_digits_for(divisor))
   claim quotients.are_in(totals[remainder_digits_for(divisor)..])
 
   if divisor == 1 { return }

@@ -1,16 +1,18 @@
 part of arithmetic
 
 // The sums or differences of one stack's lanes, which are written after the `earlier` blocks.
-spec type Sum { left: List<Int>, operation: Operation, right: List<Int>, earlier: List<Block> }
-  claim @left.size == block_bits, @right.size == block_bits
+spec type Sum { left: Numbers, operation: Operation, right: Numbers, earlier: List<Block> }
 
-spec fn Sum.answers(self) -> List<Int> {
+spec fn Sum.answers(self) -> Numbers {
   opaque
 
-  claim result.size == block_bits
-  claim every lane in 0..block_bits { result[lane] == @operation.of(@left[lane], @right[lane]) }
+  claim every lane in 0..block_bits {
+    result.lanes[lane] == @operation.of(@left.lanes[lane], @right.lanes[lane])
+  }
 
-  range_list(0, block_bits).map(lane => @operation.of(@left[lane], @right[lane]))
+  Numbers.of(
+    range_list(0, block_bits).map(lane => @operation.of(@left.lanes[lane], @right.lanes[lane]))
+  )
 }
 
 // The rest of an answer is the sum of the carry and the rest of the two sides. Flipping the bits of
@@ -18,9 +20,10 @@ spec fn Sum.answers(self) -> List<Int> {
 spec fn Sum.carries_in(self, lane: Int, carry: Block, digit: Int) -> Bool {
   require 0 <= lane < block_bits
 
-  right = upper(@right[lane], digit)
+  right = upper(@right.lanes[lane], digit)
   addend = if @operation is :subtract { -1 - right } else { right }
-  upper(@answers()[lane], digit) == upper(@left[lane], digit) + addend + Int(has_lane(carry, lane))
+  upper(@answers().lanes[lane], digit)
+    == upper(@left.lanes[lane], digit) + addend + Int(has_lane(carry, lane))
 }
 
 spec fn Sum.carries(self, carry: Block, digit: Int) -> Bool {
@@ -62,12 +65,12 @@ proof fn adds_digit(sum: Sum, a: Block, b: Block, carry: Block, digit: Int) {
     }
   } by {
     prove every lane in 0..block_bits {
-      has_lane(out, lane) == has_digit(sum.answers()[lane], digit)
+      has_lane(out, lane) == has_digit(sum.answers().lanes[lane], digit)
         and sum.carries_in(lane, next, digit + 1)
     } by {
-      upper_step(sum.left[lane], digit)
-      upper_step(sum.right[lane], digit)
-      upper_step(sum.answers()[lane], digit)
+      upper_step(sum.left.lanes[lane], digit)
+      upper_step(sum.right.lanes[lane], digit)
+      upper_step(sum.answers().lanes[lane], digit)
     }
   }
 }
@@ -99,11 +102,11 @@ proof fn stack_is_summed(
   claim every lane in 0..block_bits {
     if (shape.digits > wider or extra[lane / 64] == sign[lane / 64])
         and (shape.has_sign or sign[lane / 64] == 0) {
-      shape.number_in(stack, lane) == answers[lane]
+      shape.number_in(stack, lane) == answers.lanes[lane]
     }
   } by {
-    upper_step(answers[lane], wider)
-    prove has_lane(sign, lane) == (answers[lane] < 0)
-    spelling_is_read(shape, stack, lane, answers[lane])
+    upper_step(answers.lanes[lane], wider)
+    prove has_lane(sign, lane) == (answers.lanes[lane] < 0)
+    spelling_is_read(shape, stack, lane, answers.lanes[lane])
   }
 }

@@ -1,15 +1,16 @@
 part of choosing
 
-spec fn chosen_lanes(chosen: [Block], first: Planes, second: Planes, at: Int) -> List<Int> {
+spec fn chosen_lanes(chosen: [Block], first: Planes, second: Planes, at: Int) -> Numbers {
   opaque
 
-  claim result.size == block_bits
   claim every lane in 0..block_bits {
-    result[lane] == chosen_number(chosen, first, second, at * block_bits + lane)
+    result.lanes[lane] == chosen_number(chosen, first, second, at * block_bits + lane)
   }
 
-  range_list(0, block_bits)
-    .map(lane => chosen_number(chosen, first, second, at * block_bits + lane))
+  Numbers.of(
+    range_list(0, block_bits)
+      .map(lane => chosen_number(chosen, first, second, at * block_bits + lane))
+  )
 }
 
 // Like `bounded`, but the padding stays zero.
@@ -17,16 +18,17 @@ spec fn clamped_number(planes: Planes, lowest: Int, highest: Int, position: Int)
   if position < planes.size { bounded(planes.number(position), lowest, highest) } else { 0 }
 }
 
-spec fn clamped_lanes(planes: Planes, lowest: Int, highest: Int, at: Int) -> List<Int> {
+spec fn clamped_lanes(planes: Planes, lowest: Int, highest: Int, at: Int) -> Numbers {
   opaque
 
-  claim result.size == block_bits
   claim every lane in 0..block_bits {
-    result[lane] == clamped_number(planes, lowest, highest, at * block_bits + lane)
+    result.lanes[lane] == clamped_number(planes, lowest, highest, at * block_bits + lane)
   }
 
-  range_list(0, block_bits)
-    .map(lane => clamped_number(planes, lowest, highest, at * block_bits + lane))
+  Numbers.of(
+    range_list(0, block_bits)
+      .map(lane => clamped_number(planes, lowest, highest, at * block_bits + lane))
+  )
 }
 
 proof fn between_fits(shape: Shape, low: Int, number: Int, high: Int) {
@@ -46,7 +48,9 @@ proof fn clamped_lanes_fit(planes: Planes, lowest: Int, highest: Int, at: Int) {
   require planes.shape.digits <= int_digits, 0 <= at < planes.stack_count()
 
   spec shape = clamped_shape(planes.shape, lowest, highest)
-  claim every lane in 0..block_bits { shape.fits(clamped_lanes(planes, lowest, highest, at)[lane]) }
+  claim every lane in 0..block_bits {
+    shape.fits(clamped_lanes(planes, lowest, highest, at).lanes[lane])
+  }
 
   largest = Int.max_value() >> (int_digits - planes.shape.digits)
   largest_of_digits(planes.shape.digits)
@@ -55,7 +59,7 @@ proof fn clamped_lanes_fit(planes: Planes, lowest: Int, highest: Int, at: Int) {
   holding_is_fitting(shape, low)
   prove shape.fits(low) and shape.fits(high)
   prove every lane in 0..block_bits {
-    shape.fits(clamped_lanes(planes, lowest, highest, at)[lane])
+    shape.fits(clamped_lanes(planes, lowest, highest, at).lanes[lane])
   } by {
     number = planes.number(at * block_bits + lane)
     is_stored(planes, at * block_bits + lane)

@@ -5,23 +5,22 @@ spec fn Standing.sign(self, lane: Int) -> Int {
   if has_lane(@tied, lane) { 0 } else if has_lane(@greater, lane) { 1 } else { -1 }
 }
 
-// The numbers that one block compares, by lane.
-spec type Sides { left: List<Int>, right: List<Int> }
-  claim @left.size == block_bits, @right.size == block_bits
+// The numbers that one block compares.
+spec type Sides { left: Numbers, right: Numbers }
 
 inline fn beside_number(left: Planes, right: Int, at: Int) -> ProofOnly<Sides> {
-  proof_only(Sides { left: left.lanes(at), right: in_every_lane(right) })
+  proof_only(Sides { left: left.numbers(at), right: in_every_lane(right) })
 }
 
 inline fn beside_planes(left: Planes, right: Planes, at: Int) -> ProofOnly<Sides> {
-  proof_only(Sides { left: left.lanes(at), right: right.lanes(at) })
+  proof_only(Sides { left: left.numbers(at), right: right.numbers(at) })
 }
 
 // How a lane's numbers compare, leaving out their digits below `lowest`.
 spec fn Sides.sign(self, lane: Int, lowest: Int) -> Int {
   require 0 <= lane < block_bits
 
-  (left, right) = (upper(@left[lane], lowest), upper(@right[lane], lowest))
+  (left, right) = (upper(@left.lanes[lane], lowest), upper(@right.lanes[lane], lowest))
   if left == right { 0 } else if left > right { 1 } else { -1 }
 }
 
@@ -51,7 +50,7 @@ proof fn run_rises(sides: Sides, run: Standing, left: Block, right: Block, start
   prove every lane in 0..block_bits {
     sides.sign(lane, digit + 1) != 0 or higher.sign(lane) == sides.sign(lane, start)
   } by {
-    upper_decides(sides.left[lane], sides.right[lane], start, digit)
+    upper_decides(sides.left.lanes[lane], sides.right.lanes[lane], start, digit)
   }
 }
 
@@ -62,7 +61,7 @@ proof fn run_breaks_ties(sides: Sides, standing: Standing, run: Standing, start:
   prove every lane in 0..block_bits {
     standing.then(run).sign(lane) == sides.sign(lane, start)
   } by {
-    upper_decides(sides.left[lane], sides.right[lane], start, end)
+    upper_decides(sides.left.lanes[lane], sides.right.lanes[lane], start, end)
   }
 }
 
@@ -75,7 +74,7 @@ proof fn standing_is_final(sides: Sides, standing: Standing, lowest: Int) {
   prove every lane in 0..block_bits {
     standing.sign(lane) == 0 or standing.sign(lane) == sides.sign(lane, 0)
   } by {
-    upper_decides(sides.left[lane], sides.right[lane], 0, lowest)
+    upper_decides(sides.left.lanes[lane], sides.right.lanes[lane], 0, lowest)
   }
 }
 

@@ -1,14 +1,5 @@
 part of wide
 
-pub spec fn Numbers.over(self, divisor: Int) -> Numbers {
-  opaque
-
-  require divisor >= 1
-  claim every lane in 0..block_bits { result.lanes[lane] == @lanes[lane].floor_div(divisor) }
-
-  Numbers { lanes: range_list(0, block_bits).map(lane => @lanes[lane].floor_div(divisor)) }
-}
-
 // What's left when a number is divided without its digits below `shift`.
 spec fn remainder_at(number: Int, divisor: Int, shift: Int) -> Int {
   opaque
@@ -57,21 +48,19 @@ spec fn Division.remainders(self, shift: Int, fitted: Block) -> Numbers {
     result.lanes[lane] == @kept(lane, shift, has_lane(fitted, lane))
   }
 
-  Numbers {
-    lanes: range_list(0, block_bits).map(lane => @kept(lane, shift, has_lane(fitted, lane))),
-  }
+  Numbers.of(range_list(0, block_bits).map(lane => @kept(lane, shift, has_lane(fitted, lane))))
 }
 
 // From the bottom, the stack has the dividends' digits that are still to be brought down, the
 // remainders, and the quotients' digits that are done.
 spec fn Division.has_reached(self, shift: Int, totals: [Block], fitted: Block) -> Bool {
   0 <= shift < totals.size - @remainder_digits
-    and every digit in 0..shift { is_digit_of(totals[digit], @dividends.lanes, digit) }
+    and every digit in 0..shift { is_digit_of(totals[digit], @dividends, digit) }
     and every digit in shift..shift + @remainder_digits {
-      is_digit_of(totals[digit], @remainders(shift, fitted).lanes, digit - shift)
+      is_digit_of(totals[digit], @remainders(shift, fitted), digit - shift)
     }
     and every digit in shift + @remainder_digits..totals.size {
-      is_digit_of(totals[digit], @dividends.over(@divisor).lanes, digit - @remainder_digits)
+      is_digit_of(totals[digit], @dividends.over(@divisor), digit - @remainder_digits)
     }
 }
 
@@ -92,16 +81,14 @@ spec fn Division.step(self, shift: Int, fitted: Block) -> Addition {
 
   lanes = range_list(0, block_bits)
   Addition {
-    before: Numbers {
-      lanes: lanes.map(
+    before: Numbers.of(
+      lanes.map(
         lane => 2 * @kept(lane, shift + 1, has_lane(fitted, lane))
           + Int(has_digit(@dividends.lanes[lane], shift))
-      ),
-    },
-    addends: Numbers { lanes: lanes.map(_ => @divisor) },
-    after: Numbers {
-      lanes: lanes.map(lane => @kept(lane, shift, has_digit(@quotient(lane), shift))),
-    },
+      )
+    ),
+    addends: Numbers.of(lanes.map(_ => @divisor)),
+    after: Numbers.of(lanes.map(lane => @kept(lane, shift, has_digit(@quotient(lane), shift)))),
   }
 }
 
@@ -118,7 +105,7 @@ proof fn division_starts(division: Division, totals: [Block], fitted: Block) {
   spec quotients = division.dividends.over(division.divisor)
 
   require shift >= 0, division.divisor <= 1 << division.remainder_digits
-  require division.dividends.are_in(totals), all_end_below(quotients.lanes, shift)
+  require division.dividends.are_in(totals), all_end_below(quotients, shift)
   require every lane in 0..block_bits {
     has_lane(fitted, lane) != has_lane(totals[totals.size - 1], lane)
   }
@@ -137,7 +124,7 @@ proof fn division_starts(division: Division, totals: [Block], fitted: Block) {
   }
 
   prove every digit in shift..shift + division.remainder_digits {
-    is_digit_of(totals[digit], remainders.lanes, digit - shift)
+    is_digit_of(totals[digit], remainders, digit - shift)
   } by {
     digit_moves(division.dividends, remainders, shift, digit - shift)
   }
@@ -161,7 +148,7 @@ proof fn step_starts(division: Division, shift: Int, totals: [Block], fitted: Bl
   }
 
   prove every digit in 1..division.remainder_digits + 1 {
-    is_digit_of(totals[shift + digit], step.before.lanes, digit)
+    is_digit_of(totals[shift + digit], step.before, digit)
   } by {
     digit_moves(step.before, remainders, 1, digit - 1)
   }
@@ -200,7 +187,7 @@ proof fn step_ends(
 
   claim division.has_reached(shift, totals, fitted)
 
-  prove is_digit_of(added[remainder_digits], step.after.lanes, remainder_digits)
+  prove is_digit_of(added[remainder_digits], step.after, remainder_digits)
   prove every lane in 0..block_bits {
     has_lane(fitted, lane) == has_digit(division.quotient(lane), shift)
   } by {

@@ -94,29 +94,13 @@ proof fn overflow_is_significant(planes: Planes) {
   }
 }
 
-// The numbers in one stack, by lane.
-pub spec fn Planes.lanes(self, at: Int) -> List<Int> {
+// The numbers in one stack.
+pub spec fn Planes.numbers(self, at: Int) -> Numbers {
   opaque
 
-  claim result.size == block_bits
-  claim every lane in 0..block_bits { result[lane] == @number(at * block_bits + lane) }
+  claim every lane in 0..block_bits { result.lanes[lane] == @number(at * block_bits + lane) }
 
-  range_list(0, block_bits).map(lane => @number(at * block_bits + lane))
-}
-
-// Whether a block has one digit of each lane's number.
-pub spec fn is_digit_of(block: Block, numbers: [Int], digit: Int) -> Bool {
-  numbers.size == block_bits
-    and every lane in 0..block_bits { has_lane(block, lane) == has_digit(numbers[lane], digit) }
-}
-
-pub spec fn is_sign_of(block: Block, numbers: [Int]) -> Bool {
-  numbers.size == block_bits
-    and every lane in 0..block_bits { has_lane(block, lane) == (numbers[lane] < 0) }
-}
-
-pub spec fn all_end_below(numbers: [Int], digit: Int) -> Bool {
-  every number in numbers { ends_below(number, digit) }
+  Numbers.of(range_list(0, block_bits).map(lane => @number(at * block_bits + lane)))
 }
 
 pub proof fn digit_is_stored(planes: Planes, at: Int, digit: Int) {
@@ -125,10 +109,14 @@ pub proof fn digit_is_stored(planes: Planes, at: Int, digit: Int) {
 
   require 0 <= at < planes.stack_count(), 0 <= digit
 
-  claim is_digit_of(if index < stack.size { stack[index] } else { zeros }, planes.lanes(at), digit)
+  claim is_digit_of(
+    if index < stack.size { stack[index] } else { zeros },
+    planes.numbers(at),
+    digit,
+  )
 
   prove every lane in 0..block_bits {
-    planes.shape.bit_in(stack, digit, lane) == has_digit(planes.lanes(at)[lane], digit)
+    planes.shape.bit_in(stack, digit, lane) == has_digit(planes.numbers(at).lanes[lane], digit)
   } by {
     bit_is_digit(planes.shape, stack, lane, digit)
   }
@@ -141,10 +129,10 @@ proof fn sign_is_stored(planes: Planes, at: Int, digit: Int) {
 
   require 0 <= at < planes.stack_count(), index <= digit
 
-  claim is_sign_of(if index < stack.size { stack[index] } else { zeros }, planes.lanes(at))
-  claim all_end_below(planes.lanes(at), digit)
+  claim is_sign_of(if index < stack.size { stack[index] } else { zeros }, planes.numbers(at))
+  claim all_end_below(planes.numbers(at), digit)
 
-  prove every lane, number in planes.lanes(at) {
+  prove every lane, number in planes.numbers(at).lanes {
     planes.shape.bit_in(stack, index, lane) == (number < 0) and ends_below(number, digit)
   } by {
     is_stored(planes, at * block_bits + lane)
@@ -161,9 +149,9 @@ pub proof fn stack_is_stored(planes: Planes, at: Int, top: Int) {
   require 0 <= at < planes.stack_count(), digits <= top
 
   claim stack.size == planes.shape.depth()
-  claim is_sign_of(sign, planes.lanes(at)), all_end_below(planes.lanes(at), top)
+  claim is_sign_of(sign, planes.numbers(at)), all_end_below(planes.numbers(at), top)
   claim every digit in 0..=top {
-    is_digit_of(if digit < digits { stack[digit] } else { sign }, planes.lanes(at), digit)
+    is_digit_of(if digit < digits { stack[digit] } else { sign }, planes.numbers(at), digit)
   } by {
     digit_is_stored(planes, at, digit)
   }
@@ -199,31 +187,24 @@ pub proof fn stack_is_added(shape: Shape, before: [Block], after: [Block], at: I
   claim shape.stack_of(after, at) == after[before.size..]
 }
 
-// Whether the blocks are the earlier ones, and then the lowest digits of a stack's numbers.
-pub spec fn has_appended(earlier: [Block], blocks: [Block], numbers: [Int], digits: Int) -> Bool {
-  blocks.size == earlier.size + digits
-    and earlier.is_prefix_of(blocks)
-    and every digit in 0..digits { is_digit_of(blocks[earlier.size + digit], numbers, digit) }
-}
-
 pub proof fn stack_is_appended(
   shape: Shape,
   earlier: [Block],
   blocks: [Block],
   at: Int,
-  numbers: [Int],
+  numbers: Numbers,
 ) {
-  require at >= 0, earlier.size == at * shape.depth(), numbers.size == block_bits
+  require at >= 0, earlier.size == at * shape.depth()
   require has_appended(earlier, blocks, numbers, shape.depth())
-  require every lane in 0..block_bits { shape.fits(numbers[lane]) }
+  require every lane in 0..block_bits { shape.fits(numbers.lanes[lane]) }
   claim every p in 0..at * block_bits { shape.number_at(blocks, p) == shape.number_at(earlier, p) }
   claim every p in at * block_bits..(at + 1) * block_bits {
-    shape.number_at(blocks, p) == numbers[p - at * block_bits]
+    shape.number_at(blocks, p) == numbers.lanes[p - at * block_bits]
   }
 
   stack = blocks[earlier.size..]
-  prove every lane in 0..block_bits { shape.number_in(stack, lane) == numbers[lane] } by {
-    spelling_is_read(shape, stack, lane, numbers[lane])
+  prove every lane in 0..block_bits { shape.number_in(stack, lane) == numbers.lanes[lane] } by {
+    spelling_is_read(shape, stack, lane, numbers.lanes[lane])
   }
 }
 

@@ -198,7 +198,7 @@ proof fn scores_are_quotients(
     numbers.lanes[lane] == padded_score(size, terms, constant, divisor, first + lane)
   }
 
-  claim all_end_below(numbers.lanes, digits)
+  claim all_end_below(numbers, digits)
 
   sign_repeats(0, 0, digits)
   prove every lane in 0..block_bits {
@@ -209,9 +209,7 @@ proof fn scores_are_quotients(
 }
 
 proof fn digit_shows_width(numbers: Numbers, stack: [Block], digit: Int, differs: Block) {
-  require 0 <= digit < stack.size,
-    numbers.are_in(stack),
-    all_end_below(numbers.lanes, stack.size - 1)
+  require 0 <= digit < stack.size, numbers.are_in(stack), all_end_below(numbers, stack.size - 1)
   require every word in 0..block_words {
     differs[word] == stack[digit][word] ^ stack[stack.size - 1][word]
   }
@@ -223,7 +221,7 @@ proof fn digit_shows_width(numbers: Numbers, stack: [Block], digit: Int, differs
 }
 
 proof fn narrow_numbers_are_ints(numbers: Numbers, digits: Int) {
-  require digits >= 0, all_end_below(numbers.lanes, digits)
+  require digits >= 0, all_end_below(numbers, digits)
   claim every lane in 0..block_bits {
     is_int(numbers.lanes[lane]) == ends_below(numbers.lanes[lane], min(int_digits, digits))
   } by {

@@ -24,7 +24,7 @@ proof fn digit_is_counted(planes: Planes, chosen: [Block], at: Int, digit: Int, 
     == with_digit(planes, chosen, digit, at * block_bits) + lane_count(bits)
 
   stack_is_stored(planes, at, planes.shape.digits)
-  prove is_digit_of(stack[digit], planes.lanes(at), digit)
+  prove is_digit_of(stack[digit], planes.numbers(at), digit)
   count_continues(
     at * block_bits,
     block_bits,

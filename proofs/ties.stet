@@ -126,7 +126,8 @@ proof fn live_block_is_counted(
 
   require every lane in 0..block_bits {
     has_lane(found, lane)
-      == (has_lane(ties.bitmap[at], lane) and pattern_of(planes.lanes(at)[lane], lowest) == pattern)
+      == (has_lane(ties.bitmap[at], lane)
+        and pattern_of(planes.numbers(at).lanes[lane], lowest) == pattern)
   }
 
   claim with_pattern(ties.bitmap, planes, lowest, pattern, (at + 1) * block_bits)
@@ -172,7 +173,7 @@ spec fn Ties.has_cut_block(self, before: Ties, planes: Planes, cut: Cut, at: Int
     and @bitmap.size == before.bitmap.size
     and @ahead.size == before.ahead.size
     and every lane in 0..block_bits {
-      pattern = pattern_of(planes.lanes(at)[lane], cut.lowest)
+      pattern = pattern_of(planes.numbers(at).lanes[lane], cut.lowest)
       was_tied = has_lane(before.bitmap[at], lane)
       has_lane(@bitmap[at], lane) == (was_tied and pattern == cut.pattern)
         and (at >= @ahead.size

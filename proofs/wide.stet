@@ -35,13 +35,12 @@ proof fn carries_on(
   digit: Int,
 ) {
   require digit >= 0, addition.carries(negated, carry, digit)
-  require is_digit_of(total, addition.before.lanes, digit),
-    is_digit_of(addend, addition.addends.lanes, digit)
+  require is_digit_of(total, addition.before, digit), is_digit_of(addend, addition.addends, digit)
   require every word in 0..block_words { flipped[word] == addend[word] ^ negated[word] }
   claim every out: Block {
     every next: Block {
       if is_full_adder(total, flipped, 0, carry, out, next) {
-        is_digit_of(out, addition.after.lanes, digit) and addition.carries(negated, next, digit + 1)
+        is_digit_of(out, addition.after, digit) and addition.carries(negated, next, digit + 1)
       }
     }
   } by {
@@ -77,10 +76,10 @@ spec fn Addition.lacking(self, shift: Int, rest: Int) -> Numbers {
     result.lanes[lane] == upper(@after.lanes[lane], shift) - rest * @addends.lanes[lane]
   }
 
-  Numbers {
-    lanes: range_list(0, block_bits)
-      .map(lane => upper(@after.lanes[lane], shift) - rest * @addends.lanes[lane]),
-  }
+  Numbers.of(
+    range_list(0, block_bits)
+      .map(lane => upper(@after.lanes[lane], shift) - rest * @addends.lanes[lane])
+  )
 }
 
 // The step that leaves the rest of the weight even.
@@ -118,11 +117,6 @@ proof fn addends_are_masked(
   }
 }
 
-// Whether these are the other numbers without their digits below `shift`.
-spec fn Numbers.are_upper_of(self, whole: Numbers, shift: Int) -> Bool {
-  every lane in 0..block_bits { @lanes[lane] == upper(whole.lanes[lane], shift) }
-}
-
 proof fn digit_moves(whole: Numbers, higher: Numbers, shift: Int, digit: Int) {
   require shift >= 0, digit >= 0, higher.are_upper_of(whole, shift)
   claim every lane in 0..block_bits {
@@ -137,7 +131,7 @@ proof fn halves_are_joined(whole: Numbers, higher: Numbers, stack: [Block], shif
   require whole.are_in(stack[..shift]), higher.are_in(stack[shift..])
   claim whole.are_in(stack)
 
-  prove every digit in shift..stack.size { is_digit_of(stack[digit], whole.lanes, digit) } by {
+  prove every digit in shift..stack.size { is_digit_of(stack[digit], whole, digit) } by {
     digit_moves(whole, higher, shift, digit - shift)
   }
 }
@@ -147,7 +141,7 @@ proof fn lower_half_is_dropped(whole: Numbers, higher: Numbers, stack: [Block], 
   claim higher.are_in(stack[shift..])
 
   prove every digit in 0..stack.size - shift {
-    is_digit_of(stack[shift + digit], higher.lanes, digit)
+    is_digit_of(stack[shift + digit], higher, digit)
   } by {
     digit_moves(whole, higher, shift, digit)
   }
