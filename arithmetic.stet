@@ -11,7 +11,7 @@ import ./planes {
 }
 import ./proofs/counting { count_below, count_continues, count_stays, sum_below }
 import ./proofs/digits { has_digit, upper, upper_is_shift, upper_step }
-import ./proofs/numbers { Numbers, all_end_below, is_digit_of }
+import ./proofs/numbers { Numbers, all_end_below, has_appended, is_digit_of }
 
 // The sum of the chosen numbers below position `end`.
 pub spec fn chosen_sum(planes: Planes, chosen: [Block], end: Int) -> Int {
@@ -96,9 +96,7 @@ pub simd fn ripple(
   proved require left.shape.digits <= int_digits, right.shape.digits <= int_digits
   claim operation.gives(left, right, result)
 
-  // To subtract, add the flipped bits and a carry of 1. In the padding that's 0 + -1 + 1, so it
-  // stays zero.
-  flip = spread(operation is :subtract)
+  negated = [spread(operation is :subtract); block_words]
   shared = min(left.shape.digits, right.shape.digits)
   wider = max(left.shape.digits, right.shape.digits)
   stack_count = left.stack_count()
@@ -118,7 +116,8 @@ pub simd fn ripple(
 
     decreases (3 - Int(has_extra) - Int(has_sign)) * stack_count - at
 
-    spec sum = Sum { left: left.numbers(at), operation, right: right.numbers(at), earlier: blocks }
+    spec earlier = blocks
+    spec addition = operation.addition(left.numbers(at), right.numbers(at))
     proof stack_is_stored(left, at, wider)
     proof stack_is_stored(right, at, wider)
     proof stack_is_stored(left, at, wider + 1)
@@ -127,53 +126,56 @@ pub simd fn ripple(
     b = right.stack(at)
     a_sign = left.shape.sign_in(a)
     b_sign = right.shape.sign_in(b)
-    var carry = [flip; block_words]
+    var carry = copy negated
     for digit in 0..shared {
-      invariant sum.is_written(blocks, digit) and sum.carries(carry, digit)
+      invariant has_appended(earlier, blocks, addition.after, digit)
+      invariant addition.carries(negated, carry, digit)
 
-      proof adds_digit(sum, a[digit], b[digit], carry, digit)
+      proof carries_on(addition, negated, a[digit], b[digit], carry, digit)
       stream_out(
         edit blocks,
         add_blocks(
           stream_in(a, digit, prefetch_blocks),
           stream_in(b, digit, prefetch_blocks),
-          flip,
+          negated,
           edit carry,
         ),
       )
     }
 
     for digit in shared..left.shape.digits {
-      invariant sum.is_written(blocks, digit) and sum.carries(carry, digit)
+      invariant has_appended(earlier, blocks, addition.after, digit)
+      invariant addition.carries(negated, carry, digit)
 
-      proof adds_digit(sum, a[digit], b_sign, carry, digit)
+      proof carries_on(addition, negated, a[digit], b_sign, carry, digit)
       stream_out(
         edit blocks,
-        add_blocks(stream_in(a, digit, prefetch_blocks), b_sign, flip, edit carry),
+        add_blocks(stream_in(a, digit, prefetch_blocks), b_sign, negated, edit carry),
       )
     }
 
     for digit in shared..right.shape.digits {
       spec done = max(digit, left.shape.digits)
 
-      invariant sum.is_written(blocks, done) and sum.carries(carry, done)
+      invariant has_appended(earlier, blocks, addition.after, done)
+      invariant addition.carries(negated, carry, done)
 
-      proof adds_digit(sum, a_sign, b[digit], carry, digit)
+      proof carries_on(addition, negated, a_sign, b[digit], carry, digit)
       stream_out(
         edit blocks,
-        add_blocks(a_sign, stream_in(b, digit, prefetch_blocks), flip, edit carry),
+        add_blocks(a_sign, stream_in(b, digit, prefetch_blocks), negated, edit carry),
       )
     }
 
-    proof one_more_digit_is_enough(sum, carry, wider)
-    proof adds_digit(sum, a_sign, b_sign, carry, wider)
-    extra = add_blocks(a_sign, b_sign, flip, edit carry)
-    proof adds_digit(sum, a_sign, b_sign, carry, wider + 1)
-    sign = add_blocks(a_sign, b_sign, flip, edit carry)
+    proof one_more_digit_is_enough(addition, negated, carry, wider)
+    proof carries_on(addition, negated, a_sign, b_sign, carry, wider)
+    extra = add_blocks(a_sign, b_sign, negated, edit carry)
+    proof carries_on(addition, negated, a_sign, b_sign, carry, wider + 1)
+    sign = add_blocks(a_sign, b_sign, negated, edit carry)
     if has_extra { stream_out(edit blocks, extra) }
     if has_sign { stream_out(edit blocks, sign) }
-    proof stack_is_added(shape, sum.earlier, blocks, at)
-    proof stack_is_summed(sum, wider, shape, blocks[sum.earlier.size..], extra, sign)
+    proof stack_is_added(shape, earlier, blocks, at)
+    proof stack_is_summed(addition.after, wider, shape, blocks[earlier.size..], extra, sign)
 
     lacks_extra = not has_extra and not is_zero(differing(extra, sign))
     lacks_sign = not has_sign and not is_zero(sign)
@@ -194,12 +196,14 @@ pub simd fn ripple(
   Planes.of_stacks(left.size, Shape { digits: wider + Int(has_extra), has_sign }, blocks)
 }
 
-pub inline fn add_blocks(a: Block, b: Block, flip: u64, edit carry: Block) -> Block {
-  claim is_full_adder(a, b, flip, old carry, result, carry)
+// One digit of a + b, or of a - b in the lanes of `negated`. To subtract is to add the flipped bits
+// and 1, so the lowest digit's carry has to be `negated` too.
+pub inline fn add_blocks(a: Block, b: Block, negated: Block, edit carry: Block) -> Block {
+  claim is_full_adder(a, b, negated, old carry, result, carry)
 
   var sum = zeros
   for word in 0..block_words {
-    (sum[word], carry[word]) = add_bits(a[word], b[word] ^ flip, carry[word])
+    (sum[word], carry[word]) = add_bits(a[word], b[word] ^ negated[word], carry[word])
   }
 
   sum

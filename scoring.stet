@@ -2,6 +2,7 @@
 
 part proofs/scoring
 
+import ./arithmetic { Addition }
 import ./bitplanes { Vector }
 import ./blocks {
   Block, BlockCount, block_bits, block_words, blocks_for, both, clear_padding, differing,
@@ -12,7 +13,7 @@ import ./mask { Mask }
 import ./planes { Planes, Shape, int_digits, is_stored, stack_is_appended }
 import ./proofs/digits { digits_give_range, ends_below, ints_have_63_digits, is_int, sign_repeats }
 import ./proofs/numbers { Numbers, all_end_below, has_appended, is_digit_of }
-import ./wide { Addition, add_multiple, divide, remainder_digits_for }
+import ./wide { add_multiple, divide, remainder_digits_for }
 
 // One part of a score. It borrows its vector and its mask.
 pub type Term =

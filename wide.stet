@@ -4,9 +4,9 @@
 
 part proofs/dividing, proofs/wide
 
-import ./arithmetic { add_blocks, is_full_adder }
+import ./arithmetic { Addition, add_blocks, carries_on }
 import ./blocks {
-  Block, block_bits, block_words, both, differing, digit_in_every_lane, has_lane, inverted, spread,
+  Block, block_bits, block_words, both, digit_in_every_lane, has_lane, inverted, spread,
 }
 import ./planes { Shape, bit_is_digit }
 import ./proofs/digits { digits_give_range, has_digit, upper, upper_of_upper, upper_step }
@@ -32,9 +32,8 @@ inline fn add_digits(
     invariant addition.carries(negated, carry, digit)
 
     block = block_of(digit)
-    bits = differing(block, negated)
-    proof carries_on(addition, negated, totals[digit], block, bits, carry, digit)
-    totals[digit] = add_blocks(totals[digit], bits, 0, edit carry)
+    proof carries_on(addition, negated, totals[digit], block, carry, digit)
+    totals[digit] = add_blocks(totals[digit], block, negated, edit carry)
   }
 }
 
@@ -48,17 +47,18 @@ pub inline fn add_multiple(
   weight: Int,
   addition: ProofOnly<Addition>,
 ) {
-  proved require addition.before.are_in(totals), addition.is_multiple(shape, stack, among, weight)
+  proved require addition.before.are_in(totals),
+    adds_multiple(addition, shape, stack, among, weight)
   claim addition.after.are_in(totals)
 
   var rest = weight
   for shift in 0..totals.size {
     // The digits below `shift` are final, and those above lack only the rest of the weight.
     invariant addition.after.are_in(totals[..shift])
-    invariant addition.lacking(shift, rest).are_in(totals[shift..])
+    invariant totals_lacking(addition, shift, rest).are_in(totals[shift..])
 
     if rest == 0 {
-      proof halves_are_joined(addition.after, addition.lacking(shift, 0), totals, shift)
+      proof halves_are_joined(addition.after, totals_lacking(addition, shift, 0), totals, shift)
       return
     }
 
@@ -68,7 +68,7 @@ pub inline fn add_multiple(
       negated = [spread(starts_run); block_words]
       proof addends_are_masked(addition, shape, stack, among, weight, totals.size)
       proof step_is_right(addition, shift, rest, next, negated)
-      spec step = addition.step(shift, rest, next)
+      spec step = step_to_even(addition, shift, rest, next)
       add_digits(edit totals[shift..], negated, proof_only(step), digit => {
         both(shape.digit_in(stack, digit), among)
       })
