@@ -2,11 +2,11 @@ part proofs/adding, proofs/summing
 
 import ./bitmap { has_position }
 import ./blocks {
-  Block, add_set_bits, block_bits, block_words, both, differing, has_lane, is_zero, lane_count,
-  no_bits, prefetch_blocks, spread, stream_in, stream_out, total, zeros,
+  Block, BlockCount, add_set_bits, block_bits, block_words, both, differing, has_lane, is_zero,
+  lane_count, no_bits, prefetch_blocks, spread, stream_in, stream_out, total, zeros,
 }
 import ./planes {
-  Planes, Shape, int_digits, is_stored, spelling_is_read, stack_is_added, stack_is_stored,
+  Digits, Planes, Shape, int_digits, is_stored, spelling_is_read, stack_is_added, stack_is_stored,
   wider_fits_all,
 }
 import ./proofs/counting { count_below, count_continues, count_stays, sum_below }
@@ -83,9 +83,9 @@ pub fn room_for_sum(left: Planes, right: Planes) -> List<Block> {
   blocks
 }
 
-// Ripples a carry up through each stack. The result may need a sign, and one more digit than the
-// wider side. It starts with neither, and starts again if a stack needs one. That happens at most
-// twice, and usually at the first stack.
+// Adds or subtracts two segments, a stack at a time. The result may need a sign, and one more digit
+// than the wider side. It starts with neither, and starts again if a stack needs one. That happens
+// at most twice, and usually at the first stack.
 pub simd fn ripple(
   left: Planes,
   operation: Operation,
@@ -96,8 +96,6 @@ pub simd fn ripple(
   proved require left.shape.digits <= int_digits, right.shape.digits <= int_digits
   claim operation.gives(left, right, result)
 
-  negated = [spread(operation is :subtract); block_words]
-  shared = min(left.shape.digits, right.shape.digits)
   wider = max(left.shape.digits, right.shape.digits)
   stack_count = left.stack_count()
   var blocks = room
@@ -117,65 +115,12 @@ pub simd fn ripple(
     decreases (3 - Int(has_extra) - Int(has_sign)) * stack_count - at
 
     spec earlier = blocks
-    spec addition = operation.addition(left.numbers(at), right.numbers(at))
-    proof stack_is_stored(left, at, wider)
-    proof stack_is_stored(right, at, wider)
-    proof stack_is_stored(left, at, wider + 1)
-    proof stack_is_stored(right, at, wider + 1)
-    a = left.stack(at)
-    b = right.stack(at)
-    a_sign = left.shape.sign_in(a)
-    b_sign = right.shape.sign_in(b)
-    var carry = copy negated
-    for digit in 0..shared {
-      invariant has_appended(earlier, blocks, addition.after, digit)
-      invariant addition.carries(negated, carry, digit)
-
-      proof carries_on(addition, negated, a[digit], b[digit], carry, digit)
-      stream_out(
-        edit blocks,
-        add_blocks(
-          stream_in(a, digit, prefetch_blocks),
-          stream_in(b, digit, prefetch_blocks),
-          negated,
-          edit carry,
-        ),
-      )
-    }
-
-    for digit in shared..left.shape.digits {
-      invariant has_appended(earlier, blocks, addition.after, digit)
-      invariant addition.carries(negated, carry, digit)
-
-      proof carries_on(addition, negated, a[digit], b_sign, carry, digit)
-      stream_out(
-        edit blocks,
-        add_blocks(stream_in(a, digit, prefetch_blocks), b_sign, negated, edit carry),
-      )
-    }
-
-    for digit in shared..right.shape.digits {
-      spec done = max(digit, left.shape.digits)
-
-      invariant has_appended(earlier, blocks, addition.after, done)
-      invariant addition.carries(negated, carry, done)
-
-      proof carries_on(addition, negated, a_sign, b[digit], carry, digit)
-      stream_out(
-        edit blocks,
-        add_blocks(a_sign, stream_in(b, digit, prefetch_blocks), negated, edit carry),
-      )
-    }
-
-    proof one_more_digit_is_enough(addition, negated, carry, wider)
-    proof carries_on(addition, negated, a_sign, b_sign, carry, wider)
-    extra = add_blocks(a_sign, b_sign, negated, edit carry)
-    proof carries_on(addition, negated, a_sign, b_sign, carry, wider + 1)
-    sign = add_blocks(a_sign, b_sign, negated, edit carry)
+    spec answers = operation.answers(left.numbers(at), right.numbers(at))
+    (extra, sign) = add_stack(left, operation, right, at, edit blocks)
     if has_extra { stream_out(edit blocks, extra) }
     if has_sign { stream_out(edit blocks, sign) }
     proof stack_is_added(shape, earlier, blocks, at)
-    proof stack_is_summed(addition.after, wider, shape, blocks[earlier.size..], extra, sign)
+    proof stack_is_summed(answers, wider, shape, blocks[earlier.size..], extra, sign)
 
     lacks_extra = not has_extra and not is_zero(differing(extra, sign))
     lacks_sign = not has_sign and not is_zero(sign)
@@ -194,6 +139,90 @@ pub simd fn ripple(
   }
 
   Planes.of_stacks(left.size, Shape { digits: wider + Int(has_extra), has_sign }, blocks)
+}
+
+// Ripples a carry up through one stack, and appends as many of the answers' digits as the wider
+// side has. It returns the next digit and the sign, which may not need planes.
+inline fn add_stack(
+  left: Planes,
+  operation: Operation,
+  right: Planes,
+  at: BlockCount,
+  edit blocks: List<Block>,
+) -> (Block, Block) {
+  spec answers = operation.answers(left.numbers(at), right.numbers(at))
+  spec digits = max(left.shape.digits, right.shape.digits)
+  proved require left.size == right.size, at < left.stack_count()
+  claim has_appended(old blocks, blocks, answers, digits), all_end_below(answers, digits + 1)
+  claim is_digit_of(result.0, answers, digits), is_digit_of(result.1, answers, digits + 1)
+
+  shared = min(left.shape.digits, right.shape.digits)
+  wider = max(left.shape.digits, right.shape.digits)
+  proof stack_is_stored(left, at, wider)
+  proof stack_is_stored(right, at, wider)
+  proof stack_is_stored(left, at, wider + 1)
+  proof stack_is_stored(right, at, wider + 1)
+  a = left.stack(at)
+  b = right.stack(at)
+  a_sign = left.shape.sign_in(a)
+  b_sign = right.shape.sign_in(b)
+  negated = [spread(operation is :subtract); block_words]
+  addition: ProofOnly<Addition> =
+    proof_only(Addition { before: left.numbers(at), addends: right.numbers(at), after: answers })
+  var carry = copy negated
+
+  // The narrower side's sign stands for the digits that it lacks. One loop would have to test for
+  // that at each digit, which is up to 30% slower.
+  append_digits(edit blocks, 0, shared, negated, edit carry, addition, digit => {
+    (stream_in(a, digit, prefetch_blocks), stream_in(b, digit, prefetch_blocks))
+  })
+
+  append_digits(edit blocks, shared, left.shape.digits, negated, edit carry, addition, digit => {
+    (stream_in(a, digit, prefetch_blocks), b_sign)
+  })
+
+  append_digits(edit blocks, left.shape.digits, wider, negated, edit carry, addition, digit => {
+    (a_sign, stream_in(b, digit, prefetch_blocks))
+  })
+
+  proof one_more_digit_is_enough(addition, negated, carry, wider)
+  proof carries_on(addition, negated, a_sign, b_sign, carry, wider)
+  extra = add_blocks(a_sign, b_sign, negated, edit carry)
+  proof carries_on(addition, negated, a_sign, b_sign, carry, wider + 1)
+  (extra, add_blocks(a_sign, b_sign, negated, edit carry))
+}
+
+// Appends the answers' digits from `start` up to `end`, after their lower ones.
+inline fn append_digits(
+  edit blocks: List<Block>,
+  start: Digits,
+  end: Digits,
+  negated: Block,
+  edit carry: Block,
+  addition: ProofOnly<Addition>,
+  blocks_of: fn(Size) -> (Block, Block),
+) {
+  proved require start <= end, start <= blocks.size
+
+  spec earlier = (old blocks)[..old blocks.size - start]
+  proved require has_appended(earlier, blocks, addition.after, start)
+  proved require addition.carries(negated, carry, start)
+  proved require every digit in start..end {
+    if blocks_of(digit) returns sides {
+      is_digit_of(sides.0, addition.before, digit) and is_digit_of(sides.1, addition.addends, digit)
+    }
+  }
+
+  claim has_appended(earlier, blocks, addition.after, end), addition.carries(negated, carry, end)
+
+  for digit in start..end {
+    invariant has_appended(earlier, blocks, addition.after, digit)
+    invariant addition.carries(negated, carry, digit)
+
+    (a, b) = blocks_of(digit)
+    proof carries_on(addition, negated, a, b, carry, digit)
+    stream_out(edit blocks, add_blocks(a, b, negated, edit carry))
+  }
 }
 
 // One digit of a + b, or of a - b in the lanes of `negated`. To subtract is to add the flipped bits

@@ -83,10 +83,6 @@ spec fn Operation.answers(self, left: Numbers, right: Numbers) -> Numbers {
   Numbers.of(range_list(0, block_bits).map(lane => @of(left.lanes[lane], right.lanes[lane])))
 }
 
-spec fn Operation.addition(self, left: Numbers, right: Numbers) -> Addition {
-  Addition { before: left, addends: right, after: @answers(left, right) }
-}
-
 proof fn one_more_digit_is_enough(addition: Addition, negated: Block, carry: Block, wider: Int) {
   require wider >= 0, addition.carries(negated, carry, wider)
   require all_end_below(addition.before, wider), all_end_below(addition.addends, wider)
