@@ -1,66 +1,96 @@
 # bitplanes
 
-A Stet package for filtering and scoring many small integers. A `Vector` keeps one bitmap, or
-*plane*, for each binary digit, so a single instruction works on 64 or more positions. Comparisons
-return a `Mask` of positions, which you can combine and pass to sums, medians and top selections.
+This Stet package scores, filters and ranks many items by their integers, such as the ratings and
+prices of a million products. Every answer is what ordinary signed arithmetic gives, and nothing ever
+wraps around.
 
-Add it to your program with `stet add PATH_TO_THIS_FOLDER local/bitplanes`.
+A `Vector` is a list of Ints, with one for each item. An item's *position* is its index in that list,
+counting from 0. A *mask*, whose type is `Mask`, is a set of positions. You get one by comparing a
+vector with a limit, and pass it to other calls to say which items they should look at.
 
-```stet
-import local/bitplanes { Vector }
+Inside, a vector keeps one bitmap, or *plane*, for each binary digit of its numbers. So small numbers
+take little memory, and a single instruction works on 64 or more positions.
 
-fn main() {
-  scores = Vector.of([70, -5, 92, 70, 41])
-  totals = scores.plus(Vector.of([10, 0, 3, 10, -50]))  // 80, -5, 95, 80, -9
-  passed = totals.compare(:greater, 0)
+## Score, filter and list some items
 
-  Console.print("{passed.positions()}")                 // [0, 2, 3]
-  Console.print("{totals.sum(passed)}")                 // 255
-  Console.print("{totals.top(2, passed).positions()}")  // [0, 2], since ties go to lower positions
-}
-```
-
-A weighted score takes one call, and can then be capped, everywhere or just at a mask's positions:
+Add the package to your program with `stet add PATH_TO_THIS_FOLDER local/bitplanes`. This program
+scores six products, keeps those that cost at most 5,000, and lists the first two pages, best first.
 
 ```stet
-import local/bitplanes { Term, Vector }
+import local/bitplanes { Overflow, Term, Vector }
 
-fn main() {
-  relevance = Vector.of([900, 400, 0, 650])
-  rating = Vector.of([3, 5, 0, 4])
-  price = Vector.of([20_000, 5000, 150, 0])
+const names: List<Text> = ["desk", "lamp", "pen", "mug", "rug", "fan"]
+const page_size = 2
+
+fn main() -> u8 {
+  rating = Vector.of([5, 5, 1, 4, 3, 3])
+  price = Vector.of([20_000, 5000, 150, 900, 4000, 4000])
+
+  // An item's score is (3000 * rating - price) / 100, with 5000 more in the total for five stars.
   five_stars = rating.compare(:equal, 5)
-  terms: List<Term> = [
-    :weighted(relevance, 70),
-    :weighted(rating, 3000),
-    :weighted(price, -1),
-    :bonus(five_stars, 5000),
-  ]
+  terms: List<Term> = [:weighted(rating, 3000), :weighted(price, -1), :bonus(five_stars, 5000)]
+  scores = Vector.score(names.size, terms, divisor: 100) catch Overflow { position } {
+    Log.line("the score of item {position} doesn't fit in an Int")
+    return 1
+  }
 
-  score = Vector.score(4, terms, divisor: 100)  // 520, 430, -2, 575
-  capped = score.clamp(0, 500)                  // 500, 430, 0, 500
+  affordable = price.compare(:at_most, 5000)
+  for page in 1..=2 {
+    // List the positions as far as the end of this page, and skip those of the earlier pages.
+    listed = scores.ranked(:largest_first, page * page_size, affordable)
+    skipped = min((page - 1) * page_size, listed.size)
+    Console.print("Page {page}")
+    for position in listed[skipped..] {
+      score = scores.get(position) else panic("a listed position is in range")
+      Console.print("  {names[position]} scores {score}")
+    }
+  }
 
-  on_sale = price.compare(:less, 1000)
-  Console.print("{Vector.choose(on_sale, capped, score).values()}")  // [520, 430, 0, 500]
+  0
 }
 ```
 
-For a page of results, `ranked` lists the best positions in order:
+It prints the lines below. The rug and the fan are tied, so the one at the lower position comes first.
+
+```text
+Page 1
+  lamp scores 150
+  mug scores 111
+Page 2
+  rug scores 50
+  fan scores 50
+```
+
+## Add, sum and cap some numbers
+
+You can also add two vectors, sum the numbers at a mask's positions, or get the best of them as another
+mask. `clamp` keeps every number within bounds, and `Vector.choose` applies that to just some items.
 
 ```stet
-import local/bitplanes { Vector }
+import local/bitplanes { Mask, Vector }
 
 fn main() {
-  scores = Vector.of([70, -5, 92, 70, 41])
-  prices = Vector.of([20_000, 5000, 150, 0, 900])
-  passed = scores.compare(:greater, 0)
+  totals = Vector.of([70, -5, 92, 70, 41]).plus(Vector.of([10, 0, 3, 10, -50]))
+  Console.print("Totals: {totals.values()}")
 
-  Console.print("{scores.ranked(:largest_first, 3, passed)}")    // [2, 0, 3]
-  Console.print("{prices.ranked(:smallest_first, 10, passed)}")  // [3, 2, 4, 0]
+  passed = totals.compare(:greater, 0)
+  Console.print("Those at {passed.positions()} add up to {totals.sum(passed)}")
+  Console.print("The best two are at {totals.top(2, passed).positions()}")
+
+  late = Mask.of(totals.size, [1, 2])
+  capped = Vector.choose(late, totals.clamp(0, 50), totals)
+  Console.print("With the late ones capped: {capped.values()}")
 }
 ```
 
-demo/main.stet is a longer example of filtering and ranking.
+```text
+Totals: [80, -5, 95, 80, -9]
+Those at [0, 2, 3] add up to 255
+The best two are at [0, 2]
+With the late ones capped: [80, 0, 50, 80, -9]
+```
+
+demo/main.stet is another example, which combines two masks and takes a median.
 
 ## Calls
 
@@ -111,10 +141,18 @@ range. A call that breaks one of those rules panics.
 
 ## Speed
 
-Vectors and masks are divided into segments of 65,536 positions, and a call shares its segments among
-the cores. The answers are the same on any number of them, and `STET_CORES=1` keeps a program to one.
-Each segment has just the planes that it needs, so one wide number widens only its own segment, and
-a segment with no negative number stores no sign.
+The package suits long vectors that you query often, and edit or read out much less.
+
+- Calls on a whole vector are fast. A query that scores, filters and ranks a million items takes about
+  0.5 ms on four cores, or 1.1 ms on one. That's bench/catalog/main.stet, whose five vectors take about
+  6 MB. Narrower numbers take less memory, and usually less time.
+- Calls on one number are slow. `get`, `set` and `push` take a step for each plane, so they're much
+  slower than a list's. Use `Vector.of` and `values` to store or read many at once.
+- Short lists are cheap, and long ones aren't. Listing the best hundred of a million takes about
+  0.1 ms, but listing half a million takes up to about 70 ms. Paging lists the earlier pages again, so
+  a late page costs as much as a long list.
+
+### Times of the calls
 
 These are rough times from bench/main.stet, for a million random numbers and a mask of half of them,
 on four cores of a Xeon with AVX-512. On one core a call takes up to five times as long. Without
@@ -132,20 +170,11 @@ AVX-512, sums and selections take up to twice as long.
 Listing ten or a hundred with `ranked` takes up to about 0.05 ms longer than picking them with `top` or
 `bottom`. That counts for more where picking is quick. With a mask of about 300 positions in a million,
 listing a hundred takes about 0.044 ms, and picking them 0.027 ms. If the count covers the whole mask,
-listing can take several times as long as picking. It reads and sorts the listed numbers on one core, so
-listing half a million takes up to about 70 ms.
+listing can take several times as long as picking, since it reads and sorts the numbers on one core.
 
-`get`, `set` and `push` take a step for each plane, so they're much slower than a list's. An edit
-that adds or drops a plane also copies its segment, which takes up to about 0.015 ms, or as long as
-hundreds of other edits. A result of `plus` or `minus` may keep room for two planes that it doesn't
-use.
-
-bench/catalog/main.stet scores, filters and ranks a million items of five numbers each. Its vectors
-take about 6 MB, and a query takes about 0.5 ms on four cores, or 1.1 ms on one.
-
-bench/score/main.stet times the score above with its bounds, on a million items with relevance up to
-1,000, ratings up to 5 and prices up to 500,000. Doing it by hand means reading each vector out to a
-list, looping over those, and building a new vector.
+bench/score/main.stet times a score of three weighted vectors and a bonus, and then its bounds. It has
+a million items, with relevance up to 1,000, ratings up to 5 and prices up to 500,000. Doing it by hand
+means reading each vector out to a list, looping over those, and building a new vector.
 
 | | Four cores | One core | Four, without AVX-512 | One, without AVX-512 |
 |-|-:|-:|-:|-:|
@@ -156,9 +185,19 @@ A score's time grows with the width of its totals, and with the ones in its weig
 in its divisor. A million 64-bit numbers with the worst 63-bit weight, divided by that again, take
 about 4 ms on four cores. On a million 20-bit numbers, `clamp` and `choose` take about 0.05 ms.
 
+### Cores, memory and edits
+
+Vectors and masks are divided into *segments* of 65,536 positions, and a call shares its segments among
+the cores. The answers are the same on any number of them, and `STET_CORES=1` keeps a program to one.
+
+Each segment has just the planes that it needs, so one wide number widens only its own segment, and
+a segment with no negative number stores no sign. A result of `plus` or `minus` may keep room for two
+planes that it doesn't use. An edit that adds or drops a plane copies its segment, which takes up to
+about 0.025 ms, or as long as hundreds of other edits.
+
 ## What's proved, and what's tested
 
-Proved, for vectors and masks of any size, and any Ints:
+The compiler proves these statements, for vectors and masks of any size, and for any Ints:
 - `get` and `values` return the numbers that were stored. `set` and `push` store their number, and
   leave the others alone.
 - Each of the six comparisons picks exactly the positions where it's true, against a limit or
@@ -187,7 +226,7 @@ Proved, for vectors and masks of any size, and any Ints:
   size and positions.
 - Every call ends, and none panics unless it breaks one of the rules under Calls.
 
-Where the proofs stop:
+The proofs have these limits:
 - They say nothing about time or memory, and a call can still run out of memory.
 - They're about the source code. They take it on trust that Stet's standard library keeps its claims,
   that a parallel loop gives a plain loop's result, and that the compiler's vector code is right.
@@ -195,17 +234,18 @@ Where the proofs stop:
   the calls, as proved.stet does. Under `must not panic`, your release rejects most of the calls,
   since Stet doesn't use this package's claims there.
 
-Only tested:
-- The optimized code, with and without AVX-512, on one core and on four. test/optimized.sh compares its
-  answers with plain arithmetic on lists: numbers of every width up to 64 bits, edits, scores, overflow,
-  lists in order, and dense and sparse masks, at sizes around the ends of words, blocks and segments.
-  It also has several callers share a vector at once. test/million.sh checks the main calls on a
-  million numbers.
-- Development builds. test/development.sh compares every call with plain arithmetic under `stet run`,
-  with `--js`, `--wasm` or neither, and in `--dev` libraries for C, Python and Rust. For Wasm,
-  JavaScript, Go, Swift and Kotlin, it only checks that such a library builds.
-- That a score's constant is 0, and its divisor 1, if you leave them out.
-- The wording of `Overflow`'s message.
+These things are only tested:
+- The optimized code gives the right answers, with and without AVX-512, on one core and on four.
+  test/optimized.sh compares them with plain arithmetic on lists. It tries numbers of every width up to
+  64 bits, edits, scores, overflow, lists in order, and dense and sparse masks, at sizes around the ends
+  of words, blocks and segments. It also has several callers share a vector at once. test/million.sh
+  checks the main calls on a million numbers.
+- Development builds give the same answers. test/development.sh compares every call with plain
+  arithmetic under `stet run`, with `--js`, `--wasm` or neither, and in `--dev` libraries for C, Python
+  and Rust. For Wasm, JavaScript, Go, Swift and Kotlin, it only checks that such a library builds.
+- A score's constant is 0, and its divisor is 1, if you leave them out.
+- An `Overflow`'s message names its position.
+- The two programs on this page print what it says. test/readme.sh runs them as an importer would.
 
 The rules under Calls are checked at run time, unless the compiler proves that your call keeps them.
 tests/misuse.tests tests that breaking each one panics.
