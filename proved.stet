@@ -59,6 +59,12 @@ pub fn choose_by_mask(mask: Mask, a: Vector, b: Vector) {
   _ = Vector.choose(mask, a, b)
 }
 
+pub fn read_term(term: Term, size: Int) {
+  claim never panics
+
+  _ = term.has_size(size)
+}
+
 pub fn score_any_terms(size: Int, terms: [Term], constant: Int, divisor: Int) {
   require 0 <= size <= 1 << 56, divisor >= 1
   require every term in terms {
