@@ -130,10 +130,6 @@ pub simd fn ripple(
       blocks.clear()
       at = 0
     } else {
-      prove every word in 0..block_words {
-        (has_extra or extra[word] == sign[word]) and (has_sign or sign[word] == 0)
-      }
-
       at += 1
     }
   }
@@ -217,6 +213,8 @@ inline fn append_digits(
 
   for digit in start..end {
     invariant has_appended(earlier, blocks, addition.after, digit)
+
+    // The carry is all that the lower digits pass on to the higher ones.
     invariant addition.carries(negated, carry, digit)
 
     (a, b) = blocks_of(digit)

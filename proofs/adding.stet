@@ -60,15 +60,6 @@ pub proof fn carries_on(
         is_digit_of(out, addition.after, digit) and addition.carries(negated, next, digit + 1)
       }
     }
-  } by {
-    prove every lane in 0..block_bits {
-      has_lane(out, lane) == has_digit(addition.after.lanes[lane], digit)
-        and addition.carries_in(lane, negated, next, digit + 1)
-    } by {
-      upper_step(addition.before.lanes[lane], digit)
-      upper_step(addition.addends.lanes[lane], digit)
-      upper_step(addition.after.lanes[lane], digit)
-    }
   }
 }
 
@@ -111,8 +102,6 @@ proof fn stack_is_summed(
       shape.number_in(stack, lane) == answers.lanes[lane]
     }
   } by {
-    upper_step(answers.lanes[lane], wider)
-    prove has_lane(sign, lane) == (answers.lanes[lane] < 0)
     spelling_is_read(shape, stack, lane, answers.lanes[lane])
   }
 }

@@ -110,6 +110,7 @@ proof fn digit_is_final(addition: Addition, totals: [Block], shift: Int, next: I
 
   claim addition.after.are_in(totals[..shift + 1]), halved.are_in(totals[shift + 1..])
 
+  // What's still to be added is even, so halving the totals halves it exactly.
   prove every lane in 0..block_bits {
     halved.lanes[lane] == upper(even.lanes[lane], 1)
       and has_digit(even.lanes[lane], 0) == has_digit(addition.after.lanes[lane], shift)
