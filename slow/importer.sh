@@ -17,10 +17,8 @@ for name in agreement every_call optimized plain samples; do
 done
 
 mv src/optimized.stet src/main.stet
-sed -e '/^must /d' -e 's#^import ./bitplanes#import local/bitplanes#' "$package/proved.stet" \
-  > src/calls.stet
-mkdir src/proofs
-sed 's#^import ../bitplanes#import local/bitplanes#' "$package/proofs/paging.stet" \
-  > src/proofs/paging.stet
+sed -e '/^must /d' -e '/^import .*paging/d' -e 's#^import ./bitplanes#import local/bitplanes#' \
+  "$package/proved.stet" > src/calls.stet
+sed 's#^import ../bitplanes#import local/bitplanes#' "$package/proofs/paging.stet" > src/paging.stet
 stet prove
 stet prove deps
